@@ -1,0 +1,61 @@
+# Notes
+
+## Open questions
+- **May a party pass a rope that it is to bring out itself?** We say yes, or no plan that was
+  approved on the surface could ever start. Only another party's approval closes a rope.
+- **Can a removal be approved once its party is underground?** We say yes, under the same rules,
+  since a returning party may be within earshot of the entrance. The controller is first reminded
+  that the party may never hear of it.
+- **What about a rescue?** There's no override. If an overdue party may bring a rope out, the board
+  won't sign rescuers in past it, so a rescue has to be run off the board.
+- **Is there just one controller?** Several people may hold the role, and any of them can act at any
+  time, even for a party that they lead. An admin counts as a controller.
+- **Does the cave have loops?** We take "branching" to mean that there's one way to each place. It
+  may have several entrances, but a party comes out the way that it went in.
+
+## Rules that always hold
+### Ropes
+- Removing a rope is never approved while another party underground has a destination beyond it.
+- No party is signed in past a rope that another party may bring out, even when both requests
+  arrive together.
+- So nobody underground ever depends on a rope that someone else has been told they may take.
+- A rope is approved for one party at a time, and only if that party asked for it and passes it.
+- No party is signed in past a drop with no rope, unless it carries one to rig there.
+
+### Parties
+- Only a controller approves a removal, signs a party in or marks it out.
+- Once a party is underground, its plan can't change and its approvals can't be taken back, since
+  nobody could tell it. It holds its ropes until it's marked out, however late it is.
+- Only its leader writes or changes a party's plan.
+
+### The cave and the records
+- Only a controller changes the survey, or records whether a rope is in place.
+- The way to a party's destination never changes while that party is on the board.
+- Nothing in the logbook is ever changed or removed.
+- Only its owner changes an emergency contact.
+
+### Who may see and do what
+| Who | Sees | Does |
+|-|-|-|
+| A visitor | The sign-in form | Nothing. People join by invitation |
+| A member | The board, the ropes, the survey, the logbook, and their own emergency contact | Plans trips as their leader, and changes or cancels those plans until they're signed in |
+| A controller | Also email addresses, and the emergency contact of each leader on the board | Also approves, signs in, marks out, cancels any waiting plan, keeps the survey, and invites members |
+| An admin | The same as a controller | Also gives out roles |
+
+## Other rules that you'd notice
+- A party is overdue as soon as its time out has passed, by the server's clock. Times are shown in
+  each device's own zone.
+- A plan can't be saved or signed in once its time out has passed. Nor is it signed in while that's
+  over a week away, since a mistyped date would silence the overdue alarm.
+- A leader can't be signed in with a second party while their first is underground.
+- A plan that clashes with others can still be saved, since the clash may be over before it starts.
+- Changing a plan's destination or ropes drops its approvals. Changing anything else keeps them.
+- A request that hasn't been approved means "leave the rope in", and doesn't hold up a sign-in.
+- Marking a party out records what really happened. An approved rope that was left is open again,
+  and a rope that was carried in only counts once the controller confirms that it was left rigged.
+- A rope that came out without approval, or is reported missing, is recorded as out even if a party
+  is beyond it. The board then raises an alarm that the party is cut off.
+- A newly surveyed drop has no rope until someone records one.
+- No two places share a name, and nor do two drops. A place can't be moved, and can only be removed
+  if nothing lies beyond it and no party is going there.
+- The sample cave can only be loaded into an empty survey.
