@@ -1,0 +1,14 @@
+// The survey of the cave.
+import ../../src/survey
+import ./layout { Shell }
+
+view SurveyScreen() at "/" in Shell {
+  live places = await Server.survey.places()
+
+  <title>"Survey"</title>
+  <h1>"Survey"</h1>
+  if @places.is_empty() { <p class="empty">"Nothing has been surveyed yet."</p> }
+  <ul class="list">
+    for place in @places { <li>{place.details.name}</li> }
+  </ul>
+}

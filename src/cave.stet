@@ -1,0 +1,30 @@
+// The cave is a tree of places. Each is reached from the one before it, on foot or down a drop.
+// A drop and its rope go by the id of the place at their foot.
+
+// A form shows the message that follows each `where`.
+pub type Name = Text
+  where not it.is_blank() and it.char_count() <= 40, "Enter a name of up to 40 characters."
+
+pub type Notes = Text where it.char_count() <= 500, "Keep the notes to 500 characters."
+pub type Meters = Int where 1 <= it <= 999, "Enter a depth from 1 to 999 meters."
+
+pub data Drop { name: Name, meters: Meters }
+
+// What a surveyor writes down about a place. `drop` is none if it's reached on foot.
+pub data Details { name: Name, drop: Drop? = none, notes: Notes = "" }
+
+pub data Place {
+  details: Details,
+
+  // The ids of the places on the way in, from an entrance up to and including this one. So a place
+  // is beyond a rope exactly when its route has that rope's id.
+  route: List<Text>,
+
+  // This is none while the drop's rope is in place, and if there's no drop.
+  unroped_since: Moment? = none,
+}
+
+// This is none for an entrance.
+pub fn Place.parent_id(self) -> Text? {
+  if @route.size < 2 { none } else { @route[@route.size - 2] }
+}
