@@ -1,6 +1,10 @@
 // The map of the cave, which every member reads and the controllers keep.
-import server/backend { User }
-import ./cave { Details }
+import calls { Edit, Seen }
+import unicode
+import server/backend { Tx, User }
+import ./access
+import ./cave { Details, Place }
+import ./sample_cave
 import ./state { State }
 
 // `depth` adds up the drops on the way there, in meters.
@@ -18,3 +22,74 @@ pub fn in_order(db: State) -> List<SurveyedPlace> {
     depth: place.route.sum(step => db.places.get(step)?.details.drop?.meters else 0),
   })
 }
+
+pub fn find(db: State, id: Str) -> Place {
+  db.places.get(id) else fail calls.not_found("That place is no longer on the survey.")
+}
+
+// With no `parent_id`, this adds an entrance. It returns the new place's id.
+export mutation add(edit db: State, edit tx: Tx, parent_id: Text?, details: Details) -> Text {
+  access.check_controller(tx, "change the survey")
+  id = tx.new_id()
+  check_names_are_free(db, id, details)
+  var route = if parent_id is some(parent) { find(db, parent).route } else { List<Text>() }
+  route.push(id)
+
+  // Nobody should count on a rope until someone has said that it's there.
+  unroped_since: Moment? = if details.drop is none { none } else { tx.now }
+  db.places.insert(id, Place { details, route, unroped_since })
+  id
+}
+
+export mutation correct(edit db: State, edit tx: Tx, id: Text, change: Edit<Details>) -> Details {
+  access.check_controller(tx, "change the survey")
+  var place = find(db, id)
+  details = change.over(place.details)
+  check_names_are_free(db, id, details)
+  if (details.drop is none) != (place.details.drop is none) {
+    place.unroped_since = if details.drop is none { none } else { tx.now }
+  }
+
+  place.details = details
+  db.places.put(id, place)
+  details
+}
+
+export mutation remove(edit db: State, edit tx: Tx, id: Text, seen: Seen<Details>) {
+  access.check_controller(tx, "change the survey")
+  place = find(db, id)
+  seen.check_unchanged(place.details)
+  if db.places.all().to_list().any(((other_id, other)) => other_id != id and other.route.has(id)) {
+    fail calls.invalid("Remove the places beyond {place.details.name} first.")
+  }
+
+  db.places.remove(id)
+}
+
+export mutation load_sample(edit db: State, edit tx: Tx) {
+  access.check_controller(tx, "load the sample cave")
+  if db.places.size() > 0 {
+    fail calls.invalid("The sample cave only goes in an empty survey.")
+  }
+
+  sample_cave.add_to(edit db, edit tx)
+}
+
+// People go by these names underground, so two ropes that shared one could be mixed up.
+fn check_names_are_free(db: State, id: Str, details: Details) {
+  for row in db.places.all() {
+    if row.key() == id { continue }
+    other = row.value().details
+    if is_same_name(other.name, details.name) {
+      fail calls.invalid("There's already a place called {other.name}.")
+    }
+
+    if other.drop is some(taken)
+        and details.drop is some(drop)
+        and is_same_name(taken.name, drop.name) {
+      fail calls.invalid("There's already a drop called {taken.name}.")
+    }
+  }
+}
+
+fn is_same_name(a: Str, b: Str) -> Bool { unicode.name_key(a) == unicode.name_key(b) }

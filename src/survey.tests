@@ -1,11 +1,74 @@
 import test_tabs
 import server/scenarios { anonymous }
-import ./account { joined }
+import ./account { joined, signed_in }
+import ./cave { Drop }
+import ./club { place, refusal, with_cave }
 import ./main { play }
 
 test "a new server has an empty survey, which only members see" with scenarios, test_tabs {
   play(() => {
     expect joined("ann").open_tab("/").is_visible("Nothing has been surveyed yet.")
     expect anonymous().send(Server.survey.places()) fails e and e.kind is :signed_out
+  })
+}
+
+fn pitch(name: Str, drop_name: Str, meters: Int) -> Details {
+  Details { name, drop: Drop { name: drop_name, meters } }
+}
+
+test "places are listed branch by branch, each as deep as the drops above it" with scenarios {
+  play(() => {
+    con = signed_in("admin")
+    top = con.send(Server.survey.add(none, pitch("Top", "First", 10)))
+    left = con.send(Server.survey.add(top, Details { name: "Left" }))
+    _ = con.send(Server.survey.add(top, pitch("Right", "Second", 7)))
+    _ = con.send(Server.survey.add(left, pitch("Far Left", "Third", 20)))
+    listed = con.send(Server.survey.places()).map(it => "{it.details.name} {it.depth}")
+    expect listed == ["Top 10", "Left 10", "Far Left 30", "Right 17"]
+  })
+}
+
+test "no two places share a name, and nor do two drops" with scenarios {
+  play(() => {
+    con = with_cave()
+    expect refusal(con, Server.survey.add(none, Details { name: " the SUMP" }))
+      == "There's already a place called The Sump."
+    sump = place(con, "The Sump")
+    renaming = Edit.of(sump.details, pitch("The Sump", "big pitch", 9))
+    expect refusal(con, Server.survey.correct(sump.id, renaming))
+      == "There's already a drop called Big Pitch."
+  })
+}
+
+test "a place is only removed once nothing lies beyond it" with scenarios {
+  play(() => {
+    con = with_cave()
+    (stream, sump) = (place(con, "Streamway"), place(con, "The Sump"))
+    removing = Server.survey.remove(stream.id, Seen.of(stream.details))
+    expect refusal(con, removing) == "Remove the places beyond Streamway first."
+    con.send(Server.survey.remove(sump.id, Seen.of(sump.details)))
+    con.send(removing)
+    expect refusal(con, Server.survey.add(stream.id, Details { name: "Duck" }))
+      == "That place is no longer on the survey."
+  })
+}
+
+test "the sample cave isn't loaded over a survey" with scenarios {
+  play(() => {
+    expect refusal(with_cave(), Server.survey.load_sample())
+      .contains("only goes in an empty survey")
+  })
+}
+
+test "a member can't change the survey" with scenarios {
+  play(() => {
+    (con, ann) = (with_cave(), joined("ann"))
+    (sump, duck) = (place(con, "The Sump"), Details { name: "Duck" })
+    refused = "Only a controller can change the survey."
+    expect refusal(ann, Server.survey.add(none, duck)) == refused
+    expect refusal(ann, Server.survey.correct(sump.id, Edit.of(sump.details, duck))) == refused
+    expect refusal(ann, Server.survey.remove(sump.id, Seen.of(sump.details))) == refused
+    expect refusal(ann, Server.survey.load_sample())
+      == "Only a controller can load the sample cave."
   })
 }
