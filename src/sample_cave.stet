@@ -1,6 +1,6 @@
 // A made-up cave, for a club that wants to try the board before it enters its own survey.
 import server/backend { Tx }
-import ./cave { Details, Drop, Meters, Name, Notes, Place }
+import ../share/cave { Details, Drop, Meters, Name, Notes, Place }
 import ./state { State }
 
 // `after` names the place before this one, which is earlier in the list.

@@ -3,7 +3,7 @@
 import server/members
 import server/saved_state
 import server/store
-import ./cave { Place }
+import ../share/cave { Place }
 import ./roles
 import ./roles { Role }
 

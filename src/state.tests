@@ -1,6 +1,6 @@
 // These tests break each rule on purpose. The mutations never do, so nothing else would notice if a
 // rule were weakened or removed.
-import ./cave { Details }
+import ../share/cave { Details }
 
 // Returns the name of the rule that stops this edit, or "" if none does. Con is the controller.
 fn broken_rule(user_id: Str, make_edit: fn(edit State)) -> Text {

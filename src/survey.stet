@@ -3,7 +3,7 @@ import calls { Edit, Seen }
 import unicode
 import server/backend { Tx, User }
 import ./access
-import ./cave { Details, Place }
+import ../share/cave { Details, Place }
 import ./sample_cave
 import ./state { State }
 

@@ -1,7 +1,7 @@
-import test_tabs
+import test_tabs { css }
 import server/scenarios { anonymous }
 import ./account { joined, signed_in }
-import ./cave { Drop }
+import ../share/cave { Drop }
 import ./club { place, refusal, with_cave }
 import ./main { play }
 
@@ -70,5 +70,17 @@ test "a member can't change the survey" with scenarios {
     expect refusal(ann, Server.survey.remove(sump.id, Seen.of(sump.details))) == refused
     expect refusal(ann, Server.survey.load_sample())
       == "Only a controller can load the sample cave."
+  })
+}
+
+// ## Through the page
+
+test "the drawing has every place, and each rope with its length" with scenarios, test_tabs {
+  play(() => {
+    tab = with_cave().open_tab("/")
+    expect tab.count(css(".cave .place")) == 9
+    expect tab.texts(css(".rope .name"))
+      == ["Entrance Shaft", "Crystal Pot", "Big Pitch", "Wet Pitch", "Blind Pot"]
+    expect tab.texts(css(".rope .length")) == ["18 m", "12 m", "42 m", "15 m", "25 m"]
   })
 }

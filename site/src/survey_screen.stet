@@ -1,5 +1,6 @@
 // The survey of the cave.
 import ../../src/survey
+import ./cave_map { CaveMap }
 import ./layout { Shell }
 
 view SurveyScreen() at "/" in Shell {
@@ -8,7 +9,5 @@ view SurveyScreen() at "/" in Shell {
   <title>"Survey"</title>
   <h1>"Survey"</h1>
   if @places.is_empty() { <p class="empty">"Nothing has been surveyed yet."</p> }
-  <ul class="list">
-    for place in @places { <li>{place.details.name}</li> }
-  </ul>
+  <CaveMap places={@places}/>
 }

@@ -1,0 +1,80 @@
+// Draws the cave from the side, with its ropes and the parties' destinations.
+import extra/zoomable { Zoomable }
+import ../../src/survey { SurveyedPlace }
+import ./section { Spot }
+
+pub table RopeLook | label: Str {
+  rigged           | "In place"
+  needed           | "Needed by a party below"
+  leaving          | "Approved to come out"
+  missing          | "No rope"
+}
+
+pub type PinLook = waiting | underground | alarm
+
+// A party's name, under its destination.
+pub data Pin { key id: Text, place_id: Text, label: Text, look: PinLook }
+
+// A rope that isn't in `ropes` is drawn as in place. The passages on `route` are lit.
+pub view CaveMap(
+  places: [SurveyedPlace],
+  ropes: Map<Text, RopeLook> = Map(),
+  pins: [Pin] = [],
+  route: [Text] = [],
+  on.pick: Text,
+) {
+  live drawn = section.lay_out(places, pins.map(pin => copy pin.place_id))
+
+  <figure>
+    <Zoomable label="Side view of the cave">
+      <svg class="cave" viewBox="0 0 {@drawn.width} {@drawn.height}">
+        <rect class="sky" width={@drawn.width} height={section.surface_y}/>
+        <rect class="turf" y={section.surface_y - 4} width={@drawn.width} height="6"/>
+        for spot in @drawn.spots { <path class="passage" d={spot.passage()}/> }
+        for spot in @drawn.spots if route.has(spot.id) {
+          <path class="passage lit" d={spot.passage()}/>
+        }
+        for spot in @drawn.spots {
+          <Rope spot={spot} look={ropes.get(spot.id) else :rigged}/>
+          <g class="place" class.lit={route.has(spot.id)} on.click={on.pick(spot.id)}>
+            <ellipse cx={spot.x} cy={spot.y} rx="20" ry="13"/>
+            <text x={spot.x} y={spot.y - 20}>{shortened(spot.place.details.name)}</text>
+          </g>
+          for i, pin in pins.filter(it => it.place_id == spot.id) key pin.id {
+            <PinLabel pin={pin} right={spot.x + 18} top={spot.y + 17 + i * section.pin_height}/>
+          }
+        }
+      </svg>
+    </Zoomable>
+    <figcaption>
+      for look in RopeLook.all { <span class="key is-{look.name}">{look.label}</span> }
+    </figcaption>
+  </figure>
+}
+
+view Rope(spot: Spot, look: RopeLook) {
+  drop = spot.place.details.drop else return
+  x = spot.rope_x()
+
+  <g class="rope is-{look.name}">
+    <line x1={x} y1={spot.level - 2} x2={x} y2={spot.y + 2}/>
+    <circle cx={x} cy={spot.level - 2} r="5"/>
+    <text class="name" x={x + 15} y={spot.level + 2}>{shortened(drop.name)}</text>
+    <text class="length" x={x + 15} y={spot.level + 19}>"{drop.meters} m"</text>
+  </g>
+}
+
+view PinLabel(pin: Pin, right: Int, top: Int) {
+  label = shortened(pin.label)
+  width = label.char_count() * 8 + 16
+
+  <g class="pin is-{pin.look.name}">
+    <rect x={right - width} y={top} width={width} height="20" rx="10"/>
+    <text x={right - width / 2} y={top + 14}>{label}</text>
+  </g>
+}
+
+// A longer name would run into the next column.
+fn shortened(name: Str) -> Text {
+  if name.char_count() <= 18 { name } else { "{name.first_bytes(17)}…" }
+}

@@ -1,0 +1,34 @@
+import ../../share/cave { Details, Drop }
+
+// Each step adds a place after backing out of some, so any list of them is a survey in order.
+data Step { back: u8, meters: u8, pins: u8 }
+
+fn survey_of(steps: [Step]) -> (List<SurveyedPlace>, List<Text>) {
+  var places = List<SurveyedPlace>(), pinned = List<Text>(), route = List<Text>()
+  for i, step in steps {
+    route.truncate(max(0, route.size - step.back % 3))
+    drop: Drop? = if step.meters % 2 == 0 { none } else { Drop { name: "A", meters: step.meters } }
+    details = Details { name: "B", drop }
+    places.push(SurveyedPlace { id: "{i}", parent_id: route.last(), details, depth: 0 })
+    route.push("{i}")
+    pinned.grow_by(step.pins % 3, "{i}")
+  }
+
+  (places, pinned)
+}
+
+test "in any cave, every place is inside the drawing, and no two passages cross" (
+  steps: List<Step>,
+) {
+  (places, pinned) = survey_of(steps)
+  drawn = lay_out(places, pinned)
+  expect drawn.spots.size == places.size
+  for i, spot in drawn.spots {
+    expect 0 < spot.x < drawn.width and surface_y < spot.y < drawn.height
+    expect (spot.y > spot.level) == (spot.place.details.drop is not none)
+    for above in drawn.spots[..i].filter(other => other.x == spot.x) {
+      expect above.y + pinned.count(id => id == above.id) * pin_height < spot.level
+      expect above.from == spot.from or above.level < spot.from.1
+    }
+  }
+}
