@@ -8,7 +8,13 @@ import ./sample_cave
 import ./state { State }
 
 // `depth` adds up the drops on the way there, in meters.
-pub data SurveyedPlace { key id: Text, parent_id: Text?, details: Details, depth: Int }
+pub data SurveyedPlace {
+  key id: Text,
+  parent_id: Text?,
+  route: List<Text>,
+  details: Details,
+  depth: Int,
+}
 
 export query places(_user: User, db: State) -> List<SurveyedPlace> { in_order(db) }
 
@@ -18,6 +24,7 @@ pub fn in_order(db: State) -> List<SurveyedPlace> {
   rows.map(((id, place)) => SurveyedPlace {
     id,
     parent_id: place.parent_id(),
+    route: place.route,
     details: place.details,
     depth: place.route.sum(step => db.places.get(step)?.details.drop?.meters else 0),
   })

@@ -84,3 +84,42 @@ test "the drawing has every place, and each rope with its length" with scenarios
     expect tab.texts(css(".rope .length")) == ["18 m", "12 m", "42 m", "15 m", "25 m"]
   })
 }
+
+test "a controller surveys an entrance and a drop, corrects it, and removes it"
+    with scenarios, test_tabs {
+  play(() => {
+    tab = signed_in("admin").open_tab("/")
+    tab.click("Add an entrance")
+    tab.type("Name of the place", "Adit")
+    tab.click("Add to the survey")
+    tab.click("Add a place beyond")
+    tab.type("Name of the place", "Lake")
+    tab.click("It's reached down a drop")
+    tab.type("Name of the drop", "Winze")
+    tab.type("Depth in meters", "0")
+    tab.click("Add to the survey")
+    expect tab.is_visible("Enter a depth from 1 to 999 meters.")
+    tab.type("Depth in meters", "30")
+    tab.click("Add to the survey")
+    expect tab.is_visible("30 m down, at the foot of Winze")
+
+    tab.click("Edit")
+    tab.type("Depth in meters", "33")
+    tab.click("Save")
+    expect tab.is_visible("2 places, 1 drop, 33 m deep")
+    tab.click("Remove")
+    tab.click("Remove it")
+    expect tab.is_visible("1 place, 0 drops, 0 m deep")
+  })
+}
+
+test "a member picks a place, and sees the way there but no way to change it"
+    with scenarios, test_tabs {
+  play(() => {
+    (_, tab) = (with_cave(), joined("ann").open_tab("/"))
+    tab.click(css(".cave .place", text: "The Dig"))
+    expect tab.is_visible("85 m down, at the foot of Blind Pot")
+    expect tab.texts(css(".place.lit")) == ["Rowan Sink", "Crossroads", "Great Hall", "The Dig"]
+    expect not tab.is_visible("Edit") and not tab.is_visible("Add an entrance")
+  })
+}

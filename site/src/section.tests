@@ -9,8 +9,9 @@ fn survey_of(steps: [Step]) -> (List<SurveyedPlace>, List<Text>) {
     route.truncate(max(0, route.size - step.back % 3))
     drop: Drop? = if step.meters % 2 == 0 { none } else { Drop { name: "A", meters: step.meters } }
     details = Details { name: "B", drop }
-    places.push(SurveyedPlace { id: "{i}", parent_id: route.last(), details, depth: 0 })
+    parent_id: Text? = route.last()
     route.push("{i}")
+    places.push(SurveyedPlace { id: "{i}", parent_id, route, details, depth: 0 })
     pinned.grow_by(step.pins % 3, "{i}")
   }
 

@@ -1,13 +1,115 @@
-// The survey of the cave.
-import ../../src/survey
+// The survey of the cave, which members browse and controllers change.
+import calls
+import icons { Icon }
+import extra/tree_view
+import extra/viewers/trees
+import widgets/dialog
+import ../../src/account
+import ../../src/survey { SurveyedPlace }
 import ./cave_map { CaveMap }
 import ./layout { Shell }
+import ./place_forms { NewPlaceDialog, PlaceEditor }
 
-view SurveyScreen() at "/" in Shell {
+view SurveyScreen(edit place: Text = "") at "/" in Shell {
   live places = await Server.survey.places()
+  live is_controller = await Server.account.is_controller()
+  live chosen = @places.first_where(it => it.id == @place) else @places.first()
+  var is_adding = false
 
   <title>"Survey"</title>
-  <h1>"Survey"</h1>
-  if @places.is_empty() { <p class="empty">"Nothing has been surveyed yet."</p> }
-  <CaveMap places={@places}/>
+  <header>
+    <hgroup>
+      <h1>"Survey"</h1>
+      <p>{summary(@places)}</p>
+    </hgroup>
+    if @is_controller {
+      <button on.click={@is_adding = true}><Icon name={icons.plus}/>"Add an entrance"</button>
+    }
+  </header>
+  if @chosen is some(chosen) {
+    <div class="columns">
+      <div class="wide">
+        <CaveMap places={@places} route={chosen.route} on.pick={@place = value}/>
+      </div>
+      <div class="stack">
+        <PlaceCard
+          key={chosen.id}
+          place={chosen}
+          may_edit={@is_controller}
+          on.add={@place = value}
+        />
+        <tree_view.Tree
+          items={branches(@places, none)}
+          label="Places"
+          selected={chosen.id}
+          selects_branches={true}
+          on.select={@place = value}
+        />
+      </div>
+    </div>
+  } else {
+    <div class="empty">
+      <p>"Nothing has been surveyed yet."</p>
+      if @is_controller {
+        <button on.click={await Server.survey.load_sample()}>"Load a sample cave"</button>
+      }
+    </div>
+  }
+  if @is_adding {
+    <NewPlaceDialog parent={none} on.add={@place = value} on.close={@is_adding = false}/>
+  }
+}
+
+fn summary(places: [SurveyedPlace]) -> Text {
+  drops = places.count(place => place.details.drop is not none)
+  depth = places.map(place => place.depth).max() else 0
+  "{places.size.with_noun("place", "places")}, {drops.with_noun("drop", "drops")}, {depth} m deep"
+}
+
+fn branches(places: [SurveyedPlace], parent_id: Str?) -> List<trees.Item> {
+  places.filter(place => place.parent_id == parent_id).map(place => trees.Item {
+    id: place.id,
+    label: place.details.name,
+    detail: if place.details.drop is some(drop) { "↓ {drop.meters} m" } else { "" },
+    children: branches(places, place.id),
+    starts_open: true,
+  })
+}
+
+view PlaceCard(place: SurveyedPlace, may_edit: Bool, on.add: Text) {
+  live details = place.details
+  live decision = calls.deciding_on(@details)
+  var is_adding = false
+  var is_editing = false
+
+  fn remove() {
+    question = "Remove {@details.name} from the survey?"
+    if await dialog.confirm(question, accept: "Remove it", is_destructive: true) {
+      await Server.survey.remove(place.id, @decision.seen)
+    }
+  }
+
+  <article class="card stack place-card">
+    <hgroup>
+      <h2>{@details.name}</h2>
+      <p>
+        "{place.depth} m down, "
+        if @details.drop is some(drop) { "at the foot of {drop.name}" } else { "reached on foot" }
+      </p>
+    </hgroup>
+    if not @details.notes.is_blank() { <p>{@details.notes}</p> }
+    if may_edit {
+      <div class="row">
+        <button class="small primary" on.click={@is_adding = true}>"Add a place beyond"</button>
+        <button class="small" on.click={@is_editing = true}>"Edit"</button>
+        <button class="small ghost" on.click={await remove()}>"Remove"</button>
+      </div>
+    }
+  </article>
+  if @is_adding {
+    <NewPlaceDialog parent={place} on.add={on.add(value)} on.close={@is_adding = false}/>
+  }
+  if @is_editing {
+    <PlaceEditor place={place} on.close={@is_editing = false}/>
+  }
 }
