@@ -2,14 +2,16 @@ import server/access_test { Customer }
 import server/scenarios { anonymous }
 import server/two_worlds
 import ./account { joined, signed_in }
+import ./club { plan_for, with_cave }
 import ./main { play }
 import ./people { invited }
+import ./plans
 
 // This fails if a user can see or change what's another's, or use what's only for controllers. It
 // finds each export by itself. What the whole club is meant to share is listed here.
 test "each route keeps users apart" with scenarios {
   set_time_limit(5m)
-  access_test.run(play, set_up_users, [
+  access_test.run(play_in_cave, set_up_users, [
     :shared("/_calls/account/join"),
     :shared("/_calls/reset/*"),
     :shared("/_calls/survey/places"),
@@ -32,6 +34,13 @@ test "only controllers can tell what a member's email address is" with scenarios
   })
 }
 
+fn play_in_cave(scene: fn()) {
+  play(() => {
+    _ = with_cave()
+    scene()
+  })
+}
+
 // List what a lower role may use after `except`, so that a route that's added later is refused too.
 const only_for_admins = """
   /_calls/people/* except /_calls/people/list /_calls/people/invite /_calls/people/withdraw
@@ -45,6 +54,11 @@ fn set_up_users(name: Str) -> Customer {
   expect signed_out.post("/_calls/sign_out", "").status() == 204
   ((clerk, _), (leaver, leaver_id)) =
     (invited("clerk-{name}", :controller), invited("left-{name}", :controller))
+  _ = user.send(
+    Server.plans.add(plan_for(user, "{name} trip", "The Sump", remove: ["Wet Pitch"], rig: [
+      "Wet Pitch",
+    ]))
+  )
   Customer {
     people: [user],
     staff: [copy admin, copy clerk],  // They may see every user's data.

@@ -7,6 +7,7 @@
 //         └─[Blind Pot]─ The Dig
 import calls { ExportCall }
 import server/scenarios { TestClient }
+import ../share/party { Plan }
 import ./account { signed_in }
 import ./survey { SurveyedPlace }
 
@@ -22,6 +23,27 @@ pub fn place(member: TestClient, name: Str) -> SurveyedPlace {
   places = member.send(Server.survey.places())
   copy (places.first_where(it => it.details.name == name or it.details.drop?.name == name)
     else panic("not on the survey"))
+}
+
+pub fn ids(member: TestClient, names: [Str]) -> List<Text> {
+  names.map(name => place(member, name).id)
+}
+
+pub fn plan_for(
+  leader: TestClient,
+  name: Str,
+  destination: Str,
+  remove: [Str] = [],
+  rig: [Str] = [],
+  lasting: Duration = 4h,
+) -> Plan {
+  Plan {
+    name,
+    destination: place(leader, destination).id,
+    due_out: Clock.now() + lasting,
+    to_remove: ids(leader, remove),
+    to_rig: ids(leader, rig),
+  }
 }
 
 // Returns what the person is told, or "" if the call works.

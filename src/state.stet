@@ -4,8 +4,10 @@ import server/members
 import server/saved_state
 import server/store
 import ../share/cave { Place }
+import ../share/party { Party }
 import ./roles
 import ./roles { Role }
+import ./rules
 
 // A form shows the message that follows each `where`.
 pub type UserName = Text
@@ -15,6 +17,9 @@ pub type State {
   // By user id. Show these to others, and not email addresses.
   pub names: store.Table<Text, UserName> = store.Table(),
   pub places: store.Table<Text, Place> = store.Table(),  // by id
+
+  // By id. It has only the parties that are waiting or underground, so it stays small.
+  pub parties: store.Table<Text, Party> = store.Table(),
 }
 
 pub State is store.Tables
@@ -39,7 +44,7 @@ pub State is saved_state.Stored {
 
   // These run after every change, whichever mutation made it. If one is broken, nothing is saved.
   fn rules(before: State, after: State, edit tx: saved_state.Tx) {
-    State { names, places } = after
+    State { names, places, parties: _ } = after
     is_controller = roles.is_controller(tx.role)
 
     only_own_name = names.all_changes(before.names, (member_id, _, _) => member_id == tx.user_id)
@@ -50,5 +55,31 @@ pub State is saved_state.Stored {
       is_controller or places.all_changes(before.places, (_, _, _) => false),
     )
     proved require kept_survey
+
+    kept_routes = tx.keeps_rule(
+      "the way to a party's destination doesn't change",
+      rules.routes_in_use_are_fixed(before, after),
+    )
+    proved require kept_routes
+
+    kept_plans = tx.keeps_rule(
+      "only its leader writes a party's plan",
+      rules.plans_are_by(before, after, tx.user_id),
+    )
+    proved require kept_plans
+  }
+
+  // These run after every change too, and a new release tests them on all the rows that it finds.
+  fn invariants(before: State, after: State, edit checks: saved_state.Checks) {
+    checks.guard_rule(
+      "a place's route follows on from its parent's",
+      rules.routes_follow_on(before, after),
+    )
+
+    kept_party_routes = checks.keeps_rule(
+      "a party's route is the way to its destination",
+      rules.parties_follow_the_survey(before, after),
+    )
+    proved require kept_party_routes
   }
 }

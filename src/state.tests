@@ -1,10 +1,36 @@
 // These tests break each rule on purpose. The mutations never do, so nothing else would notice if a
 // rule were weakened or removed.
-import ../share/cave { Details }
+import ../share/cave { Details, Drop }
+import ../share/party { Plan }
+
+// Two drops lead to the hall and then the sump. Ann plans to go to the hall, and Bo to the sump.
+fn sample_state() -> State {
+  var db = State {}
+  db.places.insert("hall", below_drop(["hall"]))
+  db.places.insert("sump", below_drop(["hall", "sump"]))
+  db.parties.insert("a", party_of("ann", ["hall"]))
+  db.parties.insert("b", party_of("bo", ["hall", "sump"]))
+  db
+}
+
+fn below_drop(route: List<Text>) -> Place {
+  Place { details: Details { name: "Somewhere", drop: Drop { name: "Pitch", meters: 9 } }, route }
+}
+
+// The party asks for every rope on its way.
+fn party_of(leader_id: Str, route: List<Text>) -> Party {
+  destination = route.last() else ""
+  plan = Plan { name: "Cavers", destination, due_out: Moment.epoch(), to_remove: route }
+  Party { leader_id, plan, route }
+}
+
+fn change(edit db: State, id: Str, make_edit: fn(edit Party)) {
+  _ = db.parties.update(id, party => make_edit(edit party))
+}
 
 // Returns the name of the rule that stops this edit, or "" if none does. Con is the controller.
 fn broken_rule(user_id: Str, make_edit: fn(edit State)) -> Text {
-  before = State {}
+  before = sample_state()
   role = if user_id == "con" { Role.controller } else { Role.member }
   var after = copy before, tx = saved_state.fake_tx(user_id, Moment.epoch(), role.rank())
   make_edit(edit after)
@@ -21,4 +47,33 @@ test "only a controller changes the survey" {
   adit = Place { details: Details { name: "Adit" }, route: ["adit"] }
   expect broken_rule("con", db => db.places.put("adit", adit)) == ""
   expect broken_rule("ann", db => db.places.put("adit", adit)).contains("changes the survey")
+}
+
+test "a place's route follows on from its parent's" {
+  rule = "follows on from its parent's"
+  expect broken_rule("con", db => db.places.put("dig", below_drop(["hall", "sump", "dig"]))) == ""
+  expect broken_rule("con", db => db.places.put("dig", below_drop(["sump", "dig"]))).contains(rule)
+  expect broken_rule("con", db => db.places.put("dig", below_drop(["hall"]))).contains(rule)
+  expect broken_rule("con", db => db.places.put("sump", below_drop(["sump"]))).contains(rule)
+}
+
+test "the way to a party's destination doesn't change" {
+  level = Place { details: Details { name: "Hall" }, route: ["hall"] }
+  expect broken_rule("con", db => db.places.put("hall", level)).contains("doesn't change")
+  expect broken_rule("con", db => db.places.remove("sump")).contains("doesn't change")
+}
+
+test "a party's route is the way to its destination" {
+  expect broken_rule("cy", db => db.parties.put("c", party_of("cy", ["hall", "sump"]))) == ""
+  expect broken_rule("cy", db => db.parties.put("c", party_of("cy", ["sump"])))
+    .contains("a party's route")
+}
+
+test "only its leader writes a party's plan" {
+  rule = "only its leader"
+  deeper = party_of("ann", ["hall", "sump"])
+  expect broken_rule("ann", db => db.parties.put("a", deeper)) == ""
+  expect broken_rule(each("bo", "con"), db => db.parties.put(each("a", "c"), deeper)).contains(rule)
+  expect broken_rule("bo", db => change(edit db, "a", party => { party.leader_id = "bo" }))
+    .contains(rule)
 }

@@ -54,6 +54,7 @@ export mutation correct(edit db: State, edit tx: Tx, id: Text, change: Edit<Deta
   details = change.over(place.details)
   check_names_are_free(db, id, details)
   if (details.drop is none) != (place.details.drop is none) {
+    check_not_in_use(db, id, place)
     place.unroped_since = if details.drop is none { none } else { tx.now }
   }
 
@@ -70,6 +71,7 @@ export mutation remove(edit db: State, edit tx: Tx, id: Text, seen: Seen<Details
     fail calls.invalid("Remove the places beyond {place.details.name} first.")
   }
 
+  check_not_in_use(db, id, place)
   db.places.remove(id)
 }
 
@@ -80,6 +82,14 @@ export mutation load_sample(edit db: State, edit tx: Tx) {
   }
 
   sample_cave.add_to(edit db, edit tx)
+}
+
+fn check_not_in_use(db: State, id: Str, place: Place) {
+  if db.parties.all().values().first_where(party => party.route.has(id)) is some(party) {
+    fail calls.invalid(
+      "{place.details.name} is on the route of {party.plan.name}, so that has to wait until they're off the board."
+    )
+  }
 }
 
 // People go by these names underground, so two ropes that shared one could be mixed up.

@@ -36,7 +36,13 @@ pub view CaveMap(
         }
         for spot in @drawn.spots {
           <Rope spot={spot} look={ropes.get(spot.id) else :rigged}/>
-          <g class="place" class.lit={route.has(spot.id)} on.click={on.pick(spot.id)}>
+          // A click is only a shortcut, since each screen also has a list of places to pick from.
+          <g
+            role="presentation"
+            class="place"
+            class.lit={route.has(spot.id)}
+            on.click={on.pick(spot.id)}
+          >
             <ellipse cx={spot.x} cy={spot.y} rx="20" ry="13"/>
             <text x={spot.x} y={spot.y - 20}>{shortened(spot.place.details.name)}</text>
           </g>

@@ -107,7 +107,7 @@ view PlaceCard(place: SurveyedPlace, may_edit: Bool, on.add: Text) {
     }
   </article>
   if @is_adding {
-    <NewPlaceDialog parent={place} on.add={on.add(value)} on.close={@is_adding = false}/>
+    <NewPlaceDialog parent={copy place} on.add={on.add(value)} on.close={@is_adding = false}/>
   }
   if @is_editing {
     <PlaceEditor place={place} on.close={@is_editing = false}/>

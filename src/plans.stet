@@ -1,0 +1,62 @@
+// What a leader does before descending.
+import calls { Edit, Seen }
+import server/backend { Tx }
+import ../share/party { Party, Plan }
+import ./access
+import ./state { State }
+import ./survey
+
+pub fn find(db: State, id: Str) -> Party {
+  db.parties.get(id) else fail calls.not_found("That party is no longer on the board.")
+}
+
+// Returns the new party's id.
+export mutation add(edit db: State, edit tx: Tx, plan: Plan) -> Text {
+  route = checked_route(db, plan, tx.now)
+  id = tx.new_id()
+  db.parties.insert(id, Party { leader_id: tx.user_id, plan, route })
+  id
+}
+
+export mutation revise(edit db: State, edit tx: Tx, id: Text, change: Edit<Plan>) -> Plan {
+  var party = find(db, id)
+  access.check_plan(tx, party, :revise)
+  plan = change.over(party.plan)
+  party.route = checked_route(db, plan, tx.now)
+  if not has_same_ropework(plan, party.plan) { party.approved.clear() }
+  party.plan = plan
+  db.parties.put(id, party)
+  plan
+}
+
+export mutation cancel(edit db: State, edit tx: Tx, id: Text, seen: Seen<Plan>) {
+  party = find(db, id)
+  access.check_plan(tx, party, :cancel)
+  seen.check_unchanged(party.plan)
+  db.parties.remove(id)
+}
+
+// These are the parts of a plan that a controller's approval rests on.
+fn has_same_ropework(a: Plan, b: Plan) -> Bool {
+  a.destination == b.destination and a.to_remove == b.to_remove and a.to_rig == b.to_rig
+}
+
+// Returns the way to the plan's destination, or fails if the plan makes no sense. A clash with
+// another party is no reason to fail, since it may be over by the time that this one sets off.
+fn checked_route(db: State, plan: Plan, now: Moment) -> List<Text> {
+  if plan.due_out <= now {
+    fail calls.invalid("That time has already passed.", field: "due_out")
+  }
+
+  destination = survey.find(db, plan.destination)
+  drops = destination.route.filter(id => db.places.get(id)?.details.drop is not none)
+  if not (is_choice_of(plan.to_remove, drops) and is_choice_of(plan.to_rig, drops)) {
+    fail calls.invalid("Choose only from the ropes on the way to {destination.details.name}.")
+  }
+
+  destination.route
+}
+
+fn is_choice_of(chosen: [Text], offered: [Text]) -> Bool {
+  chosen.all(id => offered.has(id)) and Set.of(chosen).size == chosen.size
+}
