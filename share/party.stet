@@ -20,6 +20,6 @@ pub data Party {
   route: List<Text>,          // This is the destination's.
   approved: List<Text> = [],  // The ropes that they may bring out.
   went_in: Moment? = none,
-}
+} where approved.all(rope => plan.to_remove.has(rope) and route.has(rope))
 
 pub fn Party.is_underground(self) -> Bool { @went_in is not none }

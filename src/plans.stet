@@ -19,13 +19,16 @@ export mutation add(edit db: State, edit tx: Tx, plan: Plan) -> Text {
 }
 
 export mutation revise(edit db: State, edit tx: Tx, id: Text, change: Edit<Plan>) -> Plan {
-  var party = find(db, id)
+  party = find(db, id)
   access.check_plan(tx, party, :revise)
   plan = change.over(party.plan)
-  party.route = checked_route(db, plan, tx.now)
-  if not has_same_ropework(plan, party.plan) { party.approved.clear() }
-  party.plan = plan
-  db.parties.put(id, party)
+  route = checked_route(db, plan, tx.now)
+  if has_same_ropework(plan, party.plan) {
+    db.parties.put(id, Party { ..party, plan })
+  } else {
+    db.parties.put(id, Party { ..party, plan, route, approved: [] })
+  }
+
   plan
 }
 

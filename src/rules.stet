@@ -1,6 +1,7 @@
 // The longer rules about saved data, which state.stet names and enforces. Each compares the State
 // before a change with the State after it. They share no code with the mutations' own checks, so
 // that one slip can't get into both.
+import ../share/party { Party }
 import ./state { State }
 
 // ## The cave
@@ -41,4 +42,117 @@ pub fn plans_are_by(before: State, after: State, user_id: Str) -> Bool {
     party.leader_id == previous.leader_id
       and (party.leader_id == user_id or party.plan == previous.plan)
   })
+}
+
+// This is all that someone who isn't a controller may do. A leader does drop approvals, by changing
+// the plan.
+pub fn nothing_is_decided(before: State, after: State) -> Bool {
+  after.parties.all_changes(before.parties, (_, old_party, new_party) => {
+    old_party?.went_in is none
+      and new_party?.went_in is none
+      and (new_party is not some(party) or party.approved.all(rope => may_remove(old_party, rope)))
+  })
+}
+
+pub fn underground_plans_stand(before: State, after: State) -> Bool {
+  after.parties.all_changes(before.parties, (_, old_party, new_party) => {
+    (some(previous), some(party)) = (old_party, new_party) else return true
+    previous.went_in is none
+      or (party.went_in == previous.went_in
+        and party.plan == previous.plan
+        and previous.approved.all(rope => party.approved.has(rope)))
+  })
+}
+
+// ## Ropes
+
+pub fn no_approval_strands_anyone(before: State, after: State) -> Bool {
+  all_new_approvals(
+    before,
+    after,
+    (rope, other) => other.went_in is none or not other.route.has(rope),
+  )
+}
+
+pub fn one_approval_for_each_rope(before: State, after: State) -> Bool {
+  all_new_approvals(before, after, (rope, other) => not other.approved.has(rope))
+}
+
+pub fn nobody_passes_an_approved_rope(before: State, after: State) -> Bool {
+  all_sign_ins(before, after, (id, party) => {
+    all_others(after, id, other => other.approved.all(rope => not party.route.has(rope)))
+  })
+}
+
+pub fn nobody_passes_a_bare_drop(before: State, after: State) -> Bool {
+  all_sign_ins(before, after, (_, party) => {
+    party.route.all(id => after.places.get(id)?.unroped_since is none or party.plan.to_rig.has(id))
+  })
+}
+
+// This is the harm that the board is there to prevent. It looks at the whole board, and not at how
+// it came to be that way.
+pub fn nobody_depends_on_a_leaving_rope(db: State) -> Bool {
+  claim if result { is_safe(db) }
+
+  ids = db.parties.all().keys()
+  prove every id: Text {
+    if db.parties.row(id) is not none { ids.has(id) }
+  }
+
+  for done, id in ids {
+    invariant every earlier in ids[..done] { has_way_home(db, earlier) }
+
+    if not can_get_home(db, id) { return false }
+  }
+
+  true
+}
+
+fn can_get_home(db: State, id: Str) -> Bool {
+  claim if result { has_way_home(db, id) }
+
+  below = db.parties.get(id) else return true
+  below.went_in is none
+    or all_others(db, id, other => other.approved.all(rope => not below.route.has(rope)))
+}
+
+pub spec fn is_safe(db: State) -> Bool {
+  every id: Text { has_way_home(db, id) }
+}
+
+spec fn has_way_home(db: State, id: Str) -> Bool {
+  every other_id: Text {
+    if other_id != id
+        and db.parties.row(id) is some(below)
+        and below.went_in is not none
+        and db.parties.row(other_id) is some(other) {
+      every rope in other.approved { not below.route.has(rope) }
+    }
+  }
+}
+
+pub proof fn a_new_board_is_safe() { claim is_safe(State {}) }
+
+fn may_remove(party: Party?, rope: Str) -> Bool { party is some(it) and it.approved.has(rope) }
+
+// Tests each rope that has just been approved against every other party on the board.
+fn all_new_approvals(before: State, after: State, is_fine: fn(Str, Party) -> Bool) -> Bool {
+  after.parties.all_changes(before.parties, (id, old_party, new_party) => {
+    party = new_party else return true
+    party.approved.all(rope => {
+      may_remove(old_party, rope) or all_others(after, id, other => is_fine(rope, other))
+    })
+  })
+}
+
+fn all_sign_ins(before: State, after: State, is_fine: fn(Str, Party) -> Bool) -> Bool {
+  after.parties.all_changes(before.parties, (id, old_party, new_party) => {
+    party = new_party else return true
+    party.went_in is none or old_party?.went_in is not none or is_fine(id, party)
+  })
+}
+
+fn all_others(db: State, id: Str, is_fine: fn(Party) -> Bool) -> Bool {
+  db.parties.all().to_list().all(((other_id, other)) => other_id == id or is_fine(other))
 }

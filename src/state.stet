@@ -67,6 +67,47 @@ pub State is saved_state.Stored {
       rules.plans_are_by(before, after, tx.user_id),
     )
     proved require kept_plans
+
+    kept_decisions = tx.keeps_rule(
+      "only a controller approves a removal, signs a party in or marks it out",
+      is_controller or rules.nothing_is_decided(before, after),
+    )
+    proved require kept_decisions
+
+    kept_underground = tx.keeps_rule(
+      "a party's plan and approvals stand while it's underground",
+      rules.underground_plans_stand(before, after),
+    )
+    proved require kept_underground
+
+    kept_approvals = tx.keeps_rule(
+      "no removal is approved with another party beyond the rope",
+      rules.no_approval_strands_anyone(before, after),
+    )
+    proved require kept_approvals
+
+    kept_sign_ins = tx.keeps_rule(
+      "no party is signed in past a rope that another may remove",
+      rules.nobody_passes_an_approved_rope(before, after),
+    )
+    proved require kept_sign_ins
+
+    kept_one_remover = tx.keeps_rule(
+      "a rope is approved for one party at a time",
+      rules.one_approval_for_each_rope(before, after),
+    )
+    proved require kept_one_remover
+
+    kept_rigging = tx.keeps_rule(
+      "no party is signed in past a bare drop that it won't rig",
+      rules.nobody_passes_a_bare_drop(before, after),
+    )
+    proved require kept_rigging
+
+    // Whatever the rules above allow, no mutation turns a safe board into an unsafe one.
+    if not tx.skips_proof {
+      proved require if rules.is_safe(before) { rules.is_safe(after) }
+    }
   }
 
   // These run after every change too, and a new release tests them on all the rows that it finds.
@@ -81,5 +122,8 @@ pub State is saved_state.Stored {
       rules.parties_follow_the_survey(before, after),
     )
     proved require kept_party_routes
+
+    is_safe = rules.nobody_depends_on_a_leaving_rope(after)
+    checks.guard_rule("nobody underground depends on a rope that another party may remove", is_safe)
   }
 }

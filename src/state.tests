@@ -28,9 +28,17 @@ fn change(edit db: State, id: Str, make_edit: fn(edit Party)) {
   _ = db.parties.update(id, party => make_edit(edit party))
 }
 
+fn approve(edit db: State, id: Str, rope: Str) {
+  party = db.parties.get(id) else panic("no such party")
+  db.parties.put(id, Party { ..party, approved: [rope] })
+}
+
+fn sign_in(edit db: State, id: Str) {
+  change(edit db, id, party => { party.went_in = Moment.epoch() })
+}
+
 // Returns the name of the rule that stops this edit, or "" if none does. Con is the controller.
-fn broken_rule(user_id: Str, make_edit: fn(edit State)) -> Text {
-  before = sample_state()
+fn broken_rule(user_id: Str, before: State = sample_state(), make_edit: fn(edit State)) -> Text {
   role = if user_id == "con" { Role.controller } else { Role.member }
   var after = copy before, tx = saved_state.fake_tx(user_id, Moment.epoch(), role.rank())
   make_edit(edit after)
@@ -76,4 +84,64 @@ test "only its leader writes a party's plan" {
   expect broken_rule(each("bo", "con"), db => db.parties.put(each("a", "c"), deeper)).contains(rule)
   expect broken_rule("bo", db => change(edit db, "a", party => { party.leader_id = "bo" }))
     .contains(rule)
+}
+
+test "only a controller approves a removal, signs a party in or marks it out" {
+  var below = sample_state()
+  sign_in(edit below, "a")
+  user = each("ann", "bo", "con")
+  for broken in [
+    broken_rule(user, db => approve(edit db, "a", "hall")),
+    broken_rule(user, db => sign_in(edit db, "a")),
+    broken_rule(user, below, db => db.parties.remove("a")),
+  ] {
+    expect if user == "con" { broken == "" } else { broken.contains("only a controller approves") }
+  }
+}
+
+test "a party's plan and approvals stand while it's underground" {
+  var below = State { ..sample_state(), parties: store.Table() }
+  below.parties.insert("c", party_of("con", ["hall"]))
+  approve(edit below, "c", "hall")
+  sign_in(edit below, "c")
+  for broken in [
+    broken_rule("con", below, db => change(edit db, "c", party => { party.approved = [] })),
+    broken_rule("con", below, db => change(edit db, "c", party => { party.went_in = none })),
+    broken_rule("con", below, db => change(edit db, "c", party => { party.plan.due_out += 1h })),
+  ] {
+    expect broken.contains("stand while it's underground")
+  }
+}
+
+test "no removal is approved with another party beyond the rope" {
+  var below = sample_state()
+  sign_in(edit below, "a")
+  expect broken_rule("con", below, db => approve(edit db, "b", "hall")).contains("no removal")
+  expect broken_rule("con", below, db => approve(edit db, "b", "sump")) == ""
+  expect broken_rule("con", below, db => approve(edit db, "a", "hall")) == ""
+}
+
+test "no party is signed in past a rope that another may remove, or approved for it too" {
+  var approved = sample_state()
+  approve(edit approved, "a", "hall")
+  expect broken_rule("con", approved, db => sign_in(edit db, "b")).contains("no party is signed in")
+  expect broken_rule("con", approved, db => sign_in(edit db, "a")) == ""
+  expect broken_rule("con", approved, db => approve(edit db, "b", "hall"))
+    .contains("one party at a")
+}
+
+test "no party is signed in past a bare drop that it won't rig" {
+  var bare = sample_state()
+  _ = bare.places.update("sump", place => { place.unroped_since = Moment.epoch() })
+  expect broken_rule("con", bare, db => sign_in(edit db, "b")).contains("past a bare drop")
+  expect broken_rule("con", bare, db => sign_in(edit db, "a")) == ""
+  change(edit bare, "b", party => { party.plan.to_rig = ["sump"] })
+  expect broken_rule("con", bare, db => sign_in(edit db, "b")) == ""
+}
+
+test "nobody underground depends on a rope that another party may remove" {
+  var unsafe = sample_state()
+  approve(edit unsafe, "a", "hall")
+  sign_in(edit unsafe, "b")
+  expect broken_rule("ann", unsafe, db => db.names.put("ann", "Ann")).contains("nobody underground")
 }
