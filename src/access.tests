@@ -15,6 +15,7 @@ test "each route keeps users apart" with scenarios {
     :shared("/_calls/account/join"),
     :shared("/_calls/reset/*"),
     :shared("/_calls/survey/places"),
+    :shared("/_calls/board/*"),
   ])
 }
 
@@ -62,7 +63,11 @@ fn set_up_users(name: Str) -> Customer {
   Customer {
     people: [user],
     staff: [copy admin, copy clerk],  // They may see every user's data.
-    staff_only: ["/_calls/people/*", "/_calls/survey/* except /_calls/survey/places"],
+    staff_only: [
+      "/_calls/people/*",
+      "/_calls/control/*",
+      "/_calls/survey/* except /_calls/survey/places",
+    ],
     refused: [(signed_out, "/_calls/account/my_name"), (clerk, only_for_admins)],
     leavers: [(leaver, admin.new_call(Server.people.set_disabled(leaver_id, true)))],
   }

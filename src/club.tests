@@ -5,11 +5,14 @@
 //     └─[Big Pitch]─ Great Hall
 //         ├─ Streamway ─[Wet Pitch]─ The Sump
 //         └─[Blind Pot]─ The Dig
-import calls { ExportCall }
+import calls { ExportCall, Seen }
 import server/scenarios { TestClient }
 import ../share/party { Plan }
 import ./account { signed_in }
+import ./board { ListedParty }
 import ./survey { SurveyedPlace }
+import ./plans
+import ./control
 
 // Returns a controller, who has loaded the sample cave.
 pub fn with_cave() -> TestClient {
@@ -44,6 +47,36 @@ pub fn plan_for(
     to_remove: ids(leader, remove),
     to_rig: ids(leader, rig),
   }
+}
+
+pub fn plan_trip(
+  leader: TestClient,
+  name: Str,
+  destination: Str,
+  remove: [Str] = [],
+  rig: [Str] = [],
+  lasting: Duration = 4h,
+) {
+  _ = leader.send(Server.plans.add(plan_for(leader, name, destination, remove, rig, lasting)))
+}
+
+pub fn listed(member: TestClient, party: Str) -> ListedParty {
+  parties = member.send(Server.board.current()).parties
+  copy (parties.first_where(it => it.terms.plan.name == party) else panic("not on the board"))
+}
+
+// These make a call from the board as it is now, which a test may then send at any time.
+
+pub fn approving(member: TestClient, party: Str, rope: Str) -> ExportCall<()> {
+  Server.control.approve(Seen.of(listed(member, party).terms), place(member, rope).id)
+}
+
+pub fn withdrawing(member: TestClient, party: Str, rope: Str) -> ExportCall<()> {
+  Server.control.withdraw(Seen.of(listed(member, party).terms), place(member, rope).id)
+}
+
+pub fn signing_in(member: TestClient, party: Str) -> ExportCall<()> {
+  Server.control.sign_in(Seen.of(listed(member, party).terms))
 }
 
 // Returns what the person is told, or "" if the call works.

@@ -1,0 +1,64 @@
+// The controller's decisions. Mutations take effect one at a time, so of two that arrive together,
+// the second is checked against the board as the first left it.
+import calls { Seen }
+import server/backend { Tx }
+import ../share/party { Party, Plan }
+import ./access
+import ./clearance { Obstacle }
+import ./plans
+import ./state { State }
+
+// A party as the controller saw it when they decided. Their screen may be out of date, so each
+// decision is refused if any of this has changed since.
+pub data Terms { id: Text, plan: Plan, approved: List<Text>, went_in: Moment? }
+
+pub fn Terms.new(id: Str, party: Party) -> Terms {
+  Terms { id, plan: party.plan, approved: party.approved, went_in: party.went_in }
+}
+
+export mutation approve(edit db: State, edit tx: Tx, seen: Seen<Terms>, rope: Text) {
+  access.check_controller(tx, "approve a removal")
+  (id, party) = (seen.value.id, party_as_seen(db, seen))
+  if party.approved.has(rope) { return }
+  if not (party.plan.to_remove.has(rope) and party.route.has(rope)) {
+    fail calls.invalid("{party.plan.name} hasn't asked to bring that rope out.")
+  }
+
+  check_clear("Not approved.", clearance.removal_obstacles(db, id, rope))
+  db.parties.put(id, Party { ..party, approved: party.approved + [rope] })
+}
+
+export mutation withdraw(edit db: State, edit tx: Tx, seen: Seen<Terms>, rope: Text) {
+  access.check_controller(tx, "withdraw an approval")
+  (id, party) = (seen.value.id, party_as_seen(db, seen))
+  if not party.approved.has(rope) { return }
+  if party.is_underground() {
+    fail calls.invalid(
+      "{party.plan.name} is underground and can't be told, so the approval stands."
+    )
+  }
+
+  db.parties.put(id, Party { ..party, approved: party.approved.filter(other => other != rope) })
+}
+
+export mutation sign_in(edit db: State, edit tx: Tx, seen: Seen<Terms>) {
+  access.check_controller(tx, "sign a party in")
+  (id, party) = (seen.value.id, party_as_seen(db, seen))
+  if party.is_underground() {
+    fail calls.invalid("{party.plan.name} is already underground.")
+  }
+
+  check_clear("Not signed in.", clearance.entry_obstacles(db, id, party, tx.now))
+  db.parties.put(id, Party { ..party, went_in: tx.now })
+}
+
+fn party_as_seen(db: State, seen: Seen<Terms>) -> Party {
+  party = plans.find(db, seen.value.id)
+  seen.check_unchanged(Terms(seen.value.id, party))
+  party
+}
+
+fn check_clear(verdict: Str, obstacles: [Obstacle]) {
+  if obstacles.is_empty() { return }
+  fail calls.invalid("{verdict} {obstacles.map(obstacle => obstacle.explained()).join(" ")}")
+}

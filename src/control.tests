@@ -1,0 +1,124 @@
+import calls { Edit }
+import tasks
+import server/scenarios { anonymous, wait }
+import ./account { joined }
+import ./club { approving, listed, plan_trip, refusal, signing_in, with_cave, withdrawing }
+import ./main { play }
+import ./board
+
+test "a rope can't be approved with another party beyond it, but others can" with scenarios {
+  play(() => {
+    (con, ann, bo) = (with_cave(), joined("ann"), joined("bo"))
+    plan_trip(ann, "Diggers", "The Dig")
+    plan_trip(bo, "Divers", "The Sump", remove: ["Entrance Shaft", "Big Pitch", "Wet Pitch"])
+    con.send(signing_in(con, "Diggers"))
+    for rope in ["Entrance Shaft", "Big Pitch"] {
+      expect refusal(con, approving(con, "Divers", rope))
+        == "Not approved. Diggers is underground beyond {rope}, and needs its rope to get out."
+    }
+
+    expect refusal(con, approving(con, "Divers", "Wet Pitch")) == ""
+    expect refusal(con, approving(con, "Diggers", "Blind Pot"))
+      == "Diggers hasn't asked to bring that rope out."
+  })
+}
+
+test "an approval closes a rope to other parties, until it's withdrawn" with scenarios {
+  play(() => {
+    (con, ann, bo) = (with_cave(), joined("ann"), joined("bo"))
+    plan_trip(ann, "Divers", "The Sump", remove: ["Big Pitch"])
+    plan_trip(bo, "Tourists", "Great Hall", remove: ["Big Pitch"])
+    plan_trip(con, "Novices", "Crossroads")
+    con.send(approving(con, "Divers", "Big Pitch"))
+    closed = "Divers has approval to bring out the rope on Big Pitch."
+    expect refusal(con, signing_in(con, "Tourists")) == "Not signed in. {closed}"
+    expect refusal(con, approving(con, "Tourists", "Big Pitch")) == "Not approved. {closed}"
+    expect refusal(con, signing_in(con, "Novices")) == ""
+    con.send(withdrawing(con, "Divers", "Big Pitch"))
+    expect refusal(con, signing_in(con, "Tourists")) == ""
+  })
+}
+
+test "of an approval and a sign-in that arrive together, exactly one succeeds" with scenarios {
+  play(() => {
+    (con, ann) = (with_cave(), joined("ann"))
+    plan_trip(con, "Divers", "The Sump", remove: ["Big Pitch"])
+    plan_trip(ann, "Diggers", "The Dig")
+    requests = [approving(con, "Divers", "Big Pitch"), signing_in(con, "Diggers")]
+    first = each(0, 1)
+    _ = simulate(only: [], () => tasks.map_index(2, i => con.post_call(requests[(first + i) % 2])))
+    is_approved = not listed(con, "Divers").terms.approved.is_empty()
+    expect is_approved != (listed(con, "Diggers").status is :underground)
+  })
+}
+
+test "once a party is underground, its plan and its approvals stand" with scenarios {
+  play(() => {
+    (con, ann) = (with_cave(), joined("ann"))
+    plan_trip(ann, "Divers", "The Sump", remove: ["Wet Pitch"])
+    con.send(approving(con, "Divers", "Wet Pitch"))
+    con.send(signing_in(con, "Divers"))
+    expect refusal(con, withdrawing(con, "Divers", "Wet Pitch"))
+      == "Divers is underground and can't be told, so the approval stands."
+    expect refusal(con, signing_in(con, "Divers")) == "Divers is already underground."
+
+    Terms { id, plan, .. } = listed(ann, "Divers").terms
+    stands = "That party is underground, so its plan stands until it's marked out."
+    later = Plan { ..plan, due_out: plan.due_out + 1h }
+    expect refusal(ann, Server.plans.revise(id, Edit.of(plan, later))) == stands
+    for member in [ann, con] {
+      expect refusal(member, Server.plans.cancel(id, Seen.of(plan))) == stands
+    }
+  })
+}
+
+test "a new destination drops a plan's approvals, and a new time doesn't" with scenarios {
+  play(() => {
+    (con, ann) = (with_cave(), joined("ann"))
+    plan_trip(ann, "Divers", "The Sump", remove: ["Big Pitch"])
+    con.send(approving(con, "Divers", "Big Pitch"))
+    stale_sign_in = signing_in(con, "Divers")
+    Terms { id, plan, .. } = listed(ann, "Divers").terms
+    later =
+      ann.send(Server.plans.revise(id, Edit.of(plan, Plan { ..plan, due_out: plan.due_out + 1h })))
+    expect listed(ann, "Divers").terms.approved.size == 1
+    expect refusal(con, stale_sign_in).contains("changed since you saw it")
+
+    elsewhere = Plan { ..later, destination: club.place(ann, "The Dig").id }
+    _ = ann.send(Server.plans.revise(id, Edit.of(later, elsewhere)))
+    expect listed(ann, "Divers").terms.approved.is_empty()
+  })
+}
+
+test "a party isn't signed in with a doubtful time out, or while its leader is below"
+    with scenarios {
+  play(() => {
+    con = with_cave()
+    plan_trip(con, "Dawdlers", "Crossroads", lasting: 1m)
+    plan_trip(con, "Campers", "Crossroads", lasting: 169h)
+    plan_trip(con, "First", "Crossroads", lasting: 167h)
+    plan_trip(con, "Second", "Crossroads")
+    wait(2m)
+    expect refusal(con, signing_in(con, "Dawdlers")).contains("The time out has already passed")
+    expect refusal(con, signing_in(con, "Campers")).contains("The time out is over a week away.")
+    con.send(signing_in(con, "First"))
+    expect refusal(con, signing_in(con, "Second")).contains("still underground with First.")
+  })
+}
+
+test "neither a leader nor a stranger can make a controller's decisions" with scenarios {
+  play(() => {
+    (_, ann) = (with_cave(), joined("ann"))
+    plan_trip(ann, "Divers", "The Sump", remove: ["Wet Pitch"])
+    for call in [
+      approving(ann, "Divers", "Wet Pitch"),
+      withdrawing(ann, "Divers", "Wet Pitch"),
+      signing_in(ann, "Divers"),
+    ] {
+      expect refusal(ann, call).starts_with("Only a controller can")
+      expect anonymous().send(call) fails e and e.kind is :signed_out
+    }
+
+    expect anonymous().send(Server.board.current()) fails e and e.kind is :signed_out
+  })
+}
