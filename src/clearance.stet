@@ -27,34 +27,41 @@ pub fn Obstacle.explained(self) -> Text {
   }
 }
 
-// Returns why a party may not be approved to bring a rope out.
+// Returns why a party may not be approved to bring a rope out. The store's rules would all hold if
+// everything were refused, so this claims exactly when nothing is in the way.
 pub fn removal_obstacles(db: State, party_id: Str, rope: Str) -> List<Obstacle> {
-  claim result.is_empty() == every id: Text {
-    if id != party_id and db.parties.row(id) is some(other) {
-      not (other.went_in is not none and other.route.has(rope)) and not other.approved.has(rope)
-    }
-  }
+  claim result.is_empty() == (is_unneeded(db, party_id, rope) and is_open(db, party_id, rope))
 
-  beyond = others(db, party_id).filter(other => other.is_underground() and other.route.has(rope))
-  beyond.map(other => Obstacle.party_beyond(rope_name(db, rope), other.plan.name))
+  beyond = others(db, party_id, other => other.is_underground() and other.route.has(rope))
+  beyond.map(name => Obstacle.party_beyond(rope_name(db, rope), name))
     + rival_approvals(db, party_id, rope)
 }
 
 // Returns why a party may not be signed in now.
 pub fn entry_obstacles(db: State, party_id: Str, party: Party, now: Moment) -> List<Obstacle> {
-  var obstacles = party.route.flat_map(step => step_obstacles(db, party_id, party, step))
-  for other in others(db, party_id) {
-    if other.is_underground() and other.leader_id == party.leader_id {
-      obstacles.push(:leader_below(other.plan.name))
-    }
+  claim result.is_empty()
+    == (party.route.all(step => is_passable(db, party_id, party, step))
+      and is_on_surface(db, party_id, party.leader_id)
+      and now < party.plan.due_out <= now + 168h)
+
+  var obstacles = List<Obstacle>()
+  for done, step in party.route {
+    invariant obstacles.is_empty()
+      == party.route[..done].all(it => is_passable(db, party_id, party, it))
+
+    obstacles += step_obstacles(db, party_id, party, step)
   }
 
+  led = others(db, party_id, other => other.is_underground() and other.leader_id == party.leader_id)
+  if led.first() is some(name) { obstacles.push(:leader_below(name)) }
   if party.plan.due_out <= now { obstacles.push(:time_passed) }
   if party.plan.due_out > now + longest_trip { obstacles.push(:time_too_far) }
   obstacles
 }
 
 fn step_obstacles(db: State, party_id: Str, party: Party, step: Str) -> List<Obstacle> {
+  claim result.is_empty() == is_passable(db, party_id, party, step)
+
   var obstacles = rival_approvals(db, party_id, step)
   if db.places.get(step)?.unroped_since is not none and not party.plan.to_rig.has(step) {
     obstacles.push(:no_rope(rope_name(db, step)))
@@ -64,14 +71,68 @@ fn step_obstacles(db: State, party_id: Str, party: Party, step: Str) -> List<Obs
 }
 
 fn rival_approvals(db: State, party_id: Str, rope: Str) -> List<Obstacle> {
-  rivals = others(db, party_id).filter(other => other.approved.has(rope))
-  rivals.map(other => Obstacle.approved_for(rope_name(db, rope), other.plan.name))
+  claim result.is_empty() == is_open(db, party_id, rope)
+
+  rivals = others(db, party_id, other => other.approved.has(rope))
+  rivals.map(name => Obstacle.approved_for(rope_name(db, rope), name))
 }
 
-fn others(db: State, party_id: Str) -> List<Party> {
-  db.parties.all().to_list().filter(((id, _)) => id != party_id).map(((_, party)) => copy party)
+// Returns the names of the other parties that pass the test.
+fn others(db: State, party_id: Str, is_wanted: readonly fn(Party) -> Bool) -> List<Text> {
+  claim result.is_empty() == every id: Text {
+    id == party_id or db.parties.row(id) is not some(other) or not is_wanted(other)
+  }
+
+  var names = List<Text>()
+  ids = db.parties.all().keys()
+  prove every id: Text {
+    if db.parties.row(id) is not none { ids.has(id) }
+  }
+
+  for done, id in ids {
+    invariant names.is_empty() == every seen in ids[..done] {
+      seen == party_id or db.parties.row(seen) is not some(other) or not is_wanted(other)
+    }
+
+    if id != party_id and db.parties.get(id) is some(other) and is_wanted(other) {
+      names.push(other.plan.name)
+    }
+  }
+
+  names
 }
 
 pub fn rope_name(db: State, rope: Str) -> Text {
   db.places.get(rope)?.details.drop?.name else "an unknown drop"
+}
+
+// ## The words that the claims use
+
+// No other party is underground beyond this rope.
+spec fn is_unneeded(db: State, party_id: Str, rope: Str) -> Bool {
+  every id: Text {
+    if id != party_id and db.parties.row(id) is some(other) {
+      other.went_in is none or not other.route.has(rope)
+    }
+  }
+}
+
+// No other party may bring this rope out.
+spec fn is_open(db: State, party_id: Str, rope: Str) -> Bool {
+  every id: Text {
+    if id != party_id and db.parties.row(id) is some(other) { not other.approved.has(rope) }
+  }
+}
+
+spec fn is_passable(db: State, party_id: Str, party: Party, step: Str) -> Bool {
+  is_open(db, party_id, step)
+    and (db.places.row(step)?.unroped_since is none or party.plan.to_rig.has(step))
+}
+
+spec fn is_on_surface(db: State, party_id: Str, leader_id: Str) -> Bool {
+  every id: Text {
+    if id != party_id and db.parties.row(id) is some(other) {
+      other.went_in is none or other.leader_id != leader_id
+    }
+  }
 }
