@@ -16,6 +16,7 @@ test "each route keeps users apart" with scenarios {
     :shared("/_calls/reset/*"),
     :shared("/_calls/survey/places"),
     :shared("/_calls/board/*"),
+    :shared("/_calls/ropes/list"),
   ])
 }
 
@@ -66,6 +67,7 @@ fn set_up_users(name: Str) -> Customer {
     staff_only: [
       "/_calls/people/*",
       "/_calls/control/*",
+      "/_calls/ropes/report",
       "/_calls/survey/* except /_calls/survey/places",
     ],
     refused: [(signed_out, "/_calls/account/my_name"), (clerk, only_for_admins)],

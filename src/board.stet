@@ -9,6 +9,14 @@ import ./state { State }
 
 pub type Status = waiting | underground | overdue
 
+// Whether a party may bring a rope out. Unless that's approved, it has to leave the rope in.
+pub type Removal = not_asked | blocked(reasons: List<Text>) | approvable | approved
+
+// What a party will climb a drop by. One that's underground with a rope missing is cut off.
+pub type Rigging = in_place | carried | missing
+
+pub data PartyRope { key id: Text, name: Text, meters: Int, removal: Removal, rigging: Rigging }
+
 pub data ListedParty {
   key id: Text,
   terms: Terms,
@@ -16,7 +24,8 @@ pub data ListedParty {
   leader: Text,
   destination: Text,
   route: List<Text>,
-  holdups: List<Text>,  // Why it can't be signed in yet, if it's waiting.
+  ropes: List<PartyRope>,  // The ropes that it depends on, from the top.
+  holdups: List<Text>,     // Why it can't be signed in yet, if it's waiting.
   may_revise: Bool,
   may_cancel: Bool,
 }
@@ -43,6 +52,7 @@ fn listed_party(db: State, user: User, id: Str, party: Party, now: Moment) -> Li
     leader: account.name_of(db, party.leader_id),
     destination: db.places.get(party.plan.destination)?.details.name else panic("a rule keeps it"),
     route: party.route,
+    ropes: party.route.filter_map(step => party_rope(db, id, party, step)),
     holdups: obstacles.map(obstacle => obstacle.explained()),
     may_revise: access.plan_refusal(user.id, user.role, party, :revise) is none,
     may_cancel: access.plan_refusal(user.id, user.role, party, :cancel) is none,
@@ -54,4 +64,32 @@ fn status_of(party: Party, now: Moment) -> Status {
 
   if not party.is_underground() { return :waiting }
   if now > party.plan.due_out { :overdue } else { :underground }
+}
+
+// This is none for a step that has no drop.
+fn party_rope(db: State, party_id: Str, party: Party, step: Str) -> PartyRope? {
+  place = try db.places.get(step)
+  drop = try place.details.drop
+  PartyRope {
+    id: step,
+    name: drop.name,
+    meters: drop.meters,
+    removal: removal_of(db, party_id, party, step),
+    rigging: rigging_of(party, step, place.unroped_since),
+  }
+}
+
+fn removal_of(db: State, party_id: Str, party: Party, rope: Str) -> Removal {
+  if party.approved.has(rope) { return :approved }
+  if not party.plan.to_remove.has(rope) { return :not_asked }
+  obstacles = clearance.removal_obstacles(db, party_id, rope)
+  if obstacles.is_empty() { :approvable } else { :blocked(obstacles.map(it => it.explained())) }
+}
+
+fn rigging_of(party: Party, rope: Str, unroped_since: Moment?) -> Rigging {
+  since = unroped_since else return :in_place
+
+  // A rope that has gone since the party went in may be the very one that it rigged.
+  is_newly_gone = party.went_in is some(went_in) and since > went_in
+  if party.plan.to_rig.has(rope) and not is_newly_gone { :carried } else { :missing }
 }

@@ -13,6 +13,7 @@ import ./board { ListedParty }
 import ./survey { SurveyedPlace }
 import ./plans
 import ./control
+import ./ropes
 
 // Returns a controller, who has loaded the sample cave.
 pub fn with_cave() -> TestClient {
@@ -77,6 +78,25 @@ pub fn withdrawing(member: TestClient, party: Str, rope: Str) -> ExportCall<()> 
 
 pub fn signing_in(member: TestClient, party: Str) -> ExportCall<()> {
   Server.control.sign_in(Seen.of(listed(member, party).terms))
+}
+
+pub fn marking_out(
+  member: TestClient,
+  party: Str,
+  removed: [Str] = [],
+  rigged: [Str] = [],
+) -> ExportCall<()> {
+  Server.control.mark_out(
+    Seen.of(listed(member, party).terms),
+    ids(member, removed),
+    ids(member, rigged),
+  )
+}
+
+pub fn reporting(member: TestClient, name: Str, is_in_place: Bool) -> ExportCall<()> {
+  ropes_now = member.send(Server.ropes.list())
+  rope = ropes_now.first_where(it => it.name == name) else panic("no such rope")
+  Server.ropes.report(rope.id, Seen.of(rope.unroped_since), is_in_place)
 }
 
 // Returns what the person is told, or "" if the call works.

@@ -6,7 +6,9 @@ import ../share/party { Party, Plan }
 import ./access
 import ./clearance { Obstacle }
 import ./plans
+import ./ropes
 import ./state { State }
+import ./survey
 
 // A party as the controller saw it when they decided. Their screen may be out of date, so each
 // decision is refused if any of this has changed since.
@@ -50,6 +52,39 @@ export mutation sign_in(edit db: State, edit tx: Tx, seen: Seen<Terms>) {
 
   check_clear("Not signed in.", clearance.entry_obstacles(db, id, party, tx.now))
   db.parties.put(id, Party { ..party, went_in: tx.now })
+}
+
+// `removed` and `rigged` are what the party says it did, which may not be what it planned. Even a
+// removal that wasn't approved is recorded, so that the board can show who is cut off.
+export mutation mark_out(
+  edit db: State,
+  edit tx: Tx,
+  seen: Seen<Terms>,
+  removed: List<Text>,
+  rigged: List<Text>,
+) {
+  access.check_controller(tx, "mark a party out")
+  (id, party) = (seen.value.id, party_as_seen(db, seen))
+  if not party.is_underground() {
+    fail calls.invalid("{party.plan.name} hasn't been signed in.")
+  }
+
+  drops = survey.drops_on(db, party.route)
+  if not removed.all(rope => drops.has(rope)) {
+    fail calls.invalid("A party can only have removed ropes that were on its way.")
+  }
+
+  if not rigged.all(rope => party.plan.to_rig.has(rope) and not removed.has(rope)) {
+    fail calls.invalid("A party can only have rigged ropes that it carried in and left behind.")
+  }
+
+  for rope in drops {
+    if removed.has(rope) or rigged.has(rope) {
+      ropes.record(edit db, rope, rigged.has(rope), tx.now)
+    }
+  }
+
+  db.parties.remove(id)
 }
 
 fn party_as_seen(db: State, seen: Seen<Terms>) -> Party {

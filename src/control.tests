@@ -2,7 +2,9 @@ import calls { Edit }
 import tasks
 import server/scenarios { anonymous, wait }
 import ./account { joined }
-import ./club { approving, listed, plan_trip, refusal, signing_in, with_cave, withdrawing }
+import ./club {
+  approving, listed, marking_out, plan_trip, refusal, signing_in, with_cave, withdrawing,
+}
 import ./main { play }
 import ./board
 
@@ -114,6 +116,8 @@ test "neither a leader nor a stranger can make a controller's decisions" with sc
       approving(ann, "Divers", "Wet Pitch"),
       withdrawing(ann, "Divers", "Wet Pitch"),
       signing_in(ann, "Divers"),
+      marking_out(ann, "Divers"),
+      club.reporting(ann, "Wet Pitch", is_in_place: false),
     ] {
       expect refusal(ann, call).starts_with("Only a controller can")
       expect anonymous().send(call) fails e and e.kind is :signed_out

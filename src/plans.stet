@@ -52,7 +52,7 @@ fn checked_route(db: State, plan: Plan, now: Moment) -> List<Text> {
   }
 
   destination = survey.find(db, plan.destination)
-  drops = destination.route.filter(id => db.places.get(id)?.details.drop is not none)
+  drops = survey.drops_on(db, destination.route)
   if not (is_choice_of(plan.to_remove, drops) and is_choice_of(plan.to_rig, drops)) {
     fail calls.invalid("Choose only from the ropes on the way to {destination.details.name}.")
   }

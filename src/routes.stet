@@ -8,6 +8,7 @@ import ./control
 import ./people
 import ./plans
 import ./reset
+import ./ropes
 import ./state { database }
 import ./survey
 
@@ -26,6 +27,7 @@ pub fn add(edit router: backend.Router) {
   people.add_routes(edit router)
   plans.add_routes(edit router)
   reset.add_routes(edit router)
+  ropes.add_routes(edit router)
   survey.add_routes(edit router)
   backend.add_sign_out(edit router, database)
   router.background(() => account_mail.send_codes(database))

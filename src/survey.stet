@@ -34,6 +34,10 @@ pub fn find(db: State, id: Str) -> Place {
   db.places.get(id) else fail calls.not_found("That place is no longer on the survey.")
 }
 
+pub fn drops_on(db: State, route: [Text]) -> List<Text> {
+  route.filter(id => db.places.get(id)?.details.drop is not none)
+}
+
 // With no `parent_id`, this adds an entrance. It returns the new place's id.
 export mutation add(edit db: State, edit tx: Tx, parent_id: Text?, details: Details) -> Text {
   access.check_controller(tx, "change the survey")

@@ -1,0 +1,63 @@
+// Which drops have a rope on them, and who depends on each.
+import calls { Seen }
+import server/backend { Tx, User }
+import ../share/party { Party }
+import ./access
+import ./state { State }
+import ./survey
+
+pub data PartyName { key id: Text, name: Text }
+
+pub data Rope {
+  key id: Text,
+  name: Text,
+  meters: Int,
+  leads_to: Text,
+  unroped_since: Moment?,
+  needed_by: List<PartyName>,   // These are underground beyond it.
+  awaited_by: List<PartyName>,  // These are on the surface, and plan to pass it.
+  approved_for: PartyName?,
+}
+
+export query list(_user: User, db: State) -> List<Rope> {
+  survey.in_order(db).filter_map(place => {
+    (id, drop) = (place.id, try place.details.drop)
+    Rope {
+      id,
+      name: drop.name,
+      meters: drop.meters,
+      leads_to: place.details.name,
+      unroped_since: db.places.get(id)?.unroped_since,
+      needed_by: parties_where(db, party => party.is_underground() and party.route.has(id)),
+      awaited_by: parties_where(db, party => not party.is_underground() and party.route.has(id)),
+      approved_for: parties_where(db, party => party.approved.has(id)).first(),
+    }
+  })
+}
+
+fn parties_where(db: State, is_wanted: fn(Party) -> Bool) -> List<PartyName> {
+  wanted = db.parties.all().to_list().filter(((_, party)) => is_wanted(party))
+  wanted.map(((id, party)) => PartyName { id, name: party.plan.name })
+}
+
+// Records what someone has found at a drop. That's news and not permission, so it's accepted even
+// if a party is beyond the rope. `seen` is the drop's `unroped_since`.
+export mutation report(
+  edit db: State,
+  edit tx: Tx,
+  id: Text,
+  seen: Seen<Moment?>,
+  is_in_place: Bool,
+) {
+  access.check_controller(tx, "record whether a rope is in place")
+  place = survey.find(db, id)
+  if place.details.drop is none { fail calls.invalid("There's no drop there.") }
+  seen.check_unchanged(place.unroped_since)
+  record(edit db, id, is_in_place, tx.now)
+}
+
+pub fn record(edit db: State, id: Str, is_in_place: Bool, now: Moment) {
+  var place = survey.find(db, id)
+  place.unroped_since = if is_in_place { none } else { place.unroped_since else now }
+  db.places.put(id, place)
+}

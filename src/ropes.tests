@@ -1,0 +1,108 @@
+import server/scenarios { TestClient, kill, start, wait }
+import ../share/cave { Details, Drop }
+import ./account { joined }
+import ./club {
+  approving, listed, marking_out, place, plan_trip, refusal, reporting, signing_in, with_cave,
+}
+import ./main { play }
+import ./board
+
+fn bare_drops(member: TestClient) -> List<Text> {
+  member.send(Server.ropes.list())
+    .filter(it => it.unroped_since is not none)
+    .map(it => copy it.name)
+}
+
+test "a party holds its ropes through a restart, however late, until it's marked out"
+    with scenarios {
+  play(() => {
+    (con, ann) = (with_cave(), joined("ann"))
+    plan_trip(ann, "Diggers", "The Dig", lasting: 1m)
+    plan_trip(con, "Deriggers", "Great Hall", remove: ["Big Pitch"])
+    con.send(signing_in(con, "Diggers"))
+    kill()
+    wait(1h)
+    start([])
+    expect listed(con, "Diggers").status is :overdue
+    expect refusal(ann, marking_out(ann, "Diggers")) == "Only a controller can mark a party out."
+    expect refusal(con, approving(con, "Deriggers", "Big Pitch")).contains("Diggers is underground")
+    con.send(marking_out(con, "Diggers"))
+    expect refusal(con, approving(con, "Deriggers", "Big Pitch")) == ""
+  })
+}
+
+test "a rope that came out has to be rigged again, and one that was left is open again"
+    with scenarios {
+  play(() => {
+    (con, ann) = (with_cave(), joined("ann"))
+    plan_trip(con, "Divers", "The Sump", remove: ["Big Pitch", "Wet Pitch"])
+    for rope in ["Big Pitch", "Wet Pitch"] { con.send(approving(con, "Divers", rope)) }
+    con.send(signing_in(con, "Divers"))
+    con.send(marking_out(con, "Divers", removed: ["Wet Pitch"]))
+    expect bare_drops(con) == ["Wet Pitch"]
+
+    plan_trip(ann, "Tourists", "The Sump")
+    plan_trip(con, "Riggers", "The Sump", rig: ["Wet Pitch"])
+    con.send(signing_in(con, "Riggers"))
+    expect listed(con, "Riggers").ropes.map(it => it.rigging) == [:in_place, :in_place, :carried]
+    expect refusal(con, signing_in(con, "Tourists"))
+      == "Not signed in. There's no rope on Wet Pitch, and the plan doesn't include rigging it."
+    con.send(marking_out(con, "Riggers", rigged: ["Wet Pitch"]))
+    expect refusal(con, signing_in(con, "Tourists")) == ""
+  })
+}
+
+test "a party is only marked out from underground, with a report that could be true"
+    with scenarios {
+  play(() => {
+    con = with_cave()
+    plan_trip(con, "Divers", "The Sump", rig: ["Wet Pitch"])
+    expect refusal(con, marking_out(con, "Divers")) == "Divers hasn't been signed in."
+    con.send(signing_in(con, "Divers"))
+    expect refusal(con, marking_out(con, "Divers", removed: ["Blind Pot"])).contains("on its way")
+    expect refusal(con, marking_out(con, "Divers", rigged: ["Big Pitch"])).contains("carried in")
+    both = marking_out(con, "Divers", removed: ["Wet Pitch"], rigged: ["Wet Pitch"])
+    expect refusal(con, both).contains("left behind")
+  })
+}
+
+test "a removal that wasn't approved cuts off those beyond, even if they rigged it" with scenarios {
+  play(() => {
+    (con, ann) = (with_cave(), joined("ann"))
+    plan_trip(ann, "Diggers", "The Dig", rig: ["Big Pitch"][..each(0, 1)])
+    plan_trip(con, "Tourists", "Great Hall")
+    for party in ["Diggers", "Tourists"] { con.send(signing_in(con, party)) }
+    con.send(marking_out(con, "Tourists", removed: ["Big Pitch"]))
+    expect listed(con, "Diggers").ropes.map(it => it.rigging) == [:in_place, :missing, :in_place]
+  })
+}
+
+test "a new drop has no rope until one is reported, and a stale report is refused" with scenarios {
+  play(() => {
+    con = with_cave()
+    details = Details { name: "Beyond", drop: Drop { name: "New Pot", meters: 8 } }
+    _ = con.send(Server.survey.add(place(con, "The Dig").id, details))
+    expect bare_drops(con) == ["New Pot"]
+    rigged = reporting(con, "New Pot", is_in_place: true)
+    con.send(rigged)
+    expect bare_drops(con).is_empty()
+    con.send(reporting(con, "New Pot", is_in_place: false))
+    expect refusal(con, rigged).contains("changed since you saw it")
+  })
+}
+
+test "a party leaves the board together with its rope, whatever crashes" with scenarios {
+  play(() => {
+    con = with_cave()
+    plan_trip(con, "Divers", "The Sump", remove: ["Wet Pitch"])
+    con.send(approving(con, "Divers", "Wet Pitch"))
+    con.send(signing_in(con, "Divers"))
+    call = marking_out(con, "Divers", removed: ["Wet Pitch"])
+    same_call = con.with_header("idempotency-key", "out")
+    _ = simulate(() => same_call.post_call(call))
+    is_out = con.send(Server.board.current()).parties.is_empty()
+    expect is_out == (bare_drops(con) == ["Wet Pitch"])
+    same_call.send(call)
+    expect bare_drops(con) == ["Wet Pitch"]
+  })
+}
