@@ -12,3 +12,39 @@
 .sign-in-again::backdrop { background: var(--background) }
 fieldset[name=code] { display: contents }
 .short-form { max-width: 32rem }
+
+/* The drawing of the cave, with a narrower column beside it. */
+.beside-map { display: grid; grid-template-columns: minmax(0, 1fr) var(--side, 12rem); gap: 1.5rem; align-items: start }
+.survey { --side: 20rem }
+
+/* The board */
+.alarms { --gap: .5rem }
+.alarms .alert { max-width: none; background: #b42318; color: #fff; font-size: 1rem }
+.alarms svg, .alarms a { color: inherit }
+.alarms:empty { display: none }
+.tally { display: grid; gap: 1rem; margin: 0; align-self: stretch; align-content: space-between }
+.tally > div { padding-inline-start: 1rem; border-inline-start: 3px solid var(--border) }
+.tally dt { color: var(--muted-foreground); font-size: .875rem }
+.tally dd { margin: 0; font-size: 2rem; font-weight: 650; line-height: 1.25; overflow-wrap: anywhere }
+.tally dd.muted { font-size: .875rem; font-weight: 400 }
+
+/* A party's card */
+.parties { display: grid; grid-template-columns: repeat(auto-fill, minmax(min(100%, 21rem), 1fr)); gap: 1rem }
+.party { display: flex; flex-direction: column; gap: .75rem; border-top: 4px solid var(--border); overflow-wrap: anywhere }
+.party.is-underground { border-top-color: #2ea3dd }
+.party.in-trouble { border-color: #d92d20 }
+.party > * { margin: 0 }
+.party h3 { margin: 0; font-size: 1.15rem }
+.facts, .rope-list { margin: 0; padding: 0; list-style: none }
+.facts li { display: flex; gap: .5rem; margin: 0; padding-block: .1rem }
+.facts svg { flex: none; margin-top: .2em; color: var(--muted-foreground) }
+.rope-list li { display: flex; flex-wrap: wrap; align-items: center; gap: .25rem .5rem; margin: 0; padding-block: .5rem; border-top: 1px solid var(--border) }
+.rope-name { flex: 1; font-weight: 550 }
+.rope-name small, .remark { color: var(--muted-foreground); font-weight: 400 }
+.remark { flex-basis: 100% }
+
+@media (max-width: 56rem) {
+  .beside-map { grid-template-columns: minmax(0, 1fr) }
+  .tally { grid-template-columns: 1fr 1fr }
+  .tally dd { font-size: 1.5rem }
+}

@@ -21,6 +21,7 @@ pub data ListedParty {
   key id: Text,
   terms: Terms,
   status: Status,
+  minutes_left: Int,  // Until it's due out, by the server's clock, since a device's may be wrong.
   leader: Text,
   destination: Text,
   route: List<Text>,
@@ -30,12 +31,10 @@ pub data ListedParty {
   may_cancel: Bool,
 }
 
-// The parties are in the order that they're due out.
-pub data Board { parties: List<ListedParty> }
-
-export query current(user: User, db: State, now: Now) -> Board {
-  parties = db.parties.all().to_list().sorted_by(((_, party)) => party.plan.due_out)
-  Board { parties: parties.map(((id, party)) => listed_party(db, user, id, party, now)) }
+// Lists the parties in the order that they're due out.
+export query parties(user: User, db: State, now: Now) -> List<ListedParty> {
+  rows = db.parties.all().to_list().sorted_by(((_, party)) => party.plan.due_out)
+  rows.map(((id, party)) => listed_party(db, user, id, party, now))
 }
 
 fn listed_party(db: State, user: User, id: Str, party: Party, now: Moment) -> ListedParty {
@@ -49,6 +48,7 @@ fn listed_party(db: State, user: User, id: Str, party: Party, now: Moment) -> Li
     id,
     terms: Terms(id, party),
     status: status_of(party, now),
+    minutes_left: (party.plan.due_out - now).ms() / 60_000,
     leader: account.name_of(db, party.leader_id),
     destination: db.places.get(party.plan.destination)?.details.name else panic("a rule keeps it"),
     route: party.route,

@@ -62,7 +62,7 @@ pub fn plan_trip(
 }
 
 pub fn listed(member: TestClient, party: Str) -> ListedParty {
-  parties = member.send(Server.board.current()).parties
+  parties = member.send(Server.board.parties())
   copy (parties.first_where(it => it.terms.plan.name == party) else panic("not on the board"))
 }
 

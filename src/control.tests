@@ -123,6 +123,6 @@ test "neither a leader nor a stranger can make a controller's decisions" with sc
       expect anonymous().send(call) fails e and e.kind is :signed_out
     }
 
-    expect anonymous().send(Server.board.current()) fails e and e.kind is :signed_out
+    expect anonymous().send(Server.board.parties()) fails e and e.kind is :signed_out
   })
 }

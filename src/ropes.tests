@@ -100,7 +100,7 @@ test "a party leaves the board together with its rope, whatever crashes" with sc
     call = marking_out(con, "Divers", removed: ["Wet Pitch"])
     same_call = con.with_header("idempotency-key", "out")
     _ = simulate(() => same_call.post_call(call))
-    is_out = con.send(Server.board.current()).parties.is_empty()
+    is_out = con.send(Server.board.parties()).is_empty()
     expect is_out == (bare_drops(con) == ["Wet Pitch"])
     same_call.send(call)
     expect bare_drops(con) == ["Wet Pitch"]

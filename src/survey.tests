@@ -7,7 +7,7 @@ import ./main { play }
 
 test "a new server has an empty survey, which only members see" with scenarios, test_tabs {
   play(() => {
-    expect joined("ann").open_tab("/").is_visible("Nothing has been surveyed yet.")
+    expect joined("ann").open_tab("/survey").is_visible("Nothing has been surveyed yet.")
     expect anonymous().send(Server.survey.places()) fails e and e.kind is :signed_out
   })
 }
@@ -77,7 +77,7 @@ test "a member can't change the survey" with scenarios {
 
 test "the drawing has every place, and each rope with its length" with scenarios, test_tabs {
   play(() => {
-    tab = with_cave().open_tab("/")
+    tab = with_cave().open_tab("/survey")
     expect tab.count(css(".cave .place")) == 9
     expect tab.texts(css(".rope .name"))
       == ["Entrance Shaft", "Crystal Pot", "Big Pitch", "Wet Pitch", "Blind Pot"]
@@ -88,7 +88,7 @@ test "the drawing has every place, and each rope with its length" with scenarios
 test "a controller surveys an entrance and a drop, corrects it, and removes it"
     with scenarios, test_tabs {
   play(() => {
-    tab = signed_in("admin").open_tab("/")
+    tab = signed_in("admin").open_tab("/survey")
     tab.click("Add an entrance")
     tab.type("Name of the place", "Adit")
     tab.click("Add to the survey")
@@ -116,7 +116,7 @@ test "a controller surveys an entrance and a drop, corrects it, and removes it"
 test "a member picks a place, and sees the way there but no way to change it"
     with scenarios, test_tabs {
   play(() => {
-    (_, tab) = (with_cave(), joined("ann").open_tab("/"))
+    (_, tab) = (with_cave(), joined("ann").open_tab("/survey"))
     tab.click(css(".cave .place", text: "The Dig"))
     expect tab.is_visible("85 m down, at the foot of Blind Pot")
     expect tab.texts(css(".place.lit")) == ["Rowan Sink", "Crossroads", "Great Hall", "The Dig"]

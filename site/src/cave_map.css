@@ -1,6 +1,6 @@
 /* A cave is dark whatever the page's theme, so the drawing has colors of its own. */
 figure { margin: 0; overflow: hidden; border-radius: var(--radius); background: #231e1b }
-.cave { display: block; width: 100%; height: auto; background: #231e1b; font-size: 14px }
+.cave { display: block; width: 100%; height: auto; background: #231e1b; font-size: 16px }
 .sky { fill: light-dark(#d7e6ee, #2b3a47) }
 .turf { fill: #6b8a45 }
 
@@ -21,9 +21,9 @@ figure { margin: 0; overflow: hidden; border-radius: var(--radius); background: 
 .rope.is-missing line { stroke-dasharray: 0 8 }
 .rope circle { fill: #231e1b; stroke: var(--rope); stroke-width: 2.5 }
 .rope .name { fill: var(--rope); font-style: italic }
-.rope .length { fill: #b0a497; font-size: 12px }
+.rope .length { fill: #b0a497; font-size: 14px }
 
-.pin text { font-size: 12px; font-weight: 600; text-anchor: middle; fill: #10222c }
+.pin text { font-size: 14px; font-weight: 600; text-anchor: middle; fill: #10222c }
 .pin.is-underground rect { fill: #6fd0ff }
 .pin.is-alarm rect { fill: #d92d20 }
 .pin.is-alarm text { fill: #fff }

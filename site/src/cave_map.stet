@@ -76,7 +76,7 @@ view PinLabel(pin: Pin, right: Int, top: Int) {
 
   <g class="pin is-{pin.look.name}">
     <rect x={right - width} y={top} width={width} height="20" rx="10"/>
-    <text x={right - width / 2} y={top + 14}>{label}</text>
+    <text x={right - width / 2} y={top + 15}>{label}</text>
   </g>
 }
 

@@ -5,13 +5,15 @@ import extra/tree_view
 import extra/viewers/trees
 import widgets/dialog
 import ../../src/account
+import ../../src/ropes
 import ../../src/survey { SurveyedPlace }
-import ./cave_map { CaveMap }
+import ./board_map { BoardMap }
 import ./layout { Shell }
 import ./place_forms { NewPlaceDialog, PlaceEditor }
 
-view SurveyScreen(edit place: Text = "") at "/" in Shell {
+view SurveyScreen(edit place: Text = "") at "/survey" in Shell {
   live places = await Server.survey.places()
+  live all_ropes = await Server.ropes.list()
   live is_controller = await Server.account.is_controller()
   live chosen = @places.first_where(it => it.id == @place) else @places.first()
   var is_adding = false
@@ -27,10 +29,8 @@ view SurveyScreen(edit place: Text = "") at "/" in Shell {
     }
   </header>
   if @chosen is some(chosen) {
-    <div class="columns">
-      <div class="wide">
-        <CaveMap places={@places} route={chosen.route} on.pick={@place = value}/>
-      </div>
+    <div class="beside-map survey">
+      <BoardMap places={@places} ropes={@all_ropes} route={chosen.route} on.pick={@place = value}/>
       <div class="stack">
         <PlaceCard
           key={chosen.id}

@@ -1,0 +1,109 @@
+// The first screen: who is underground, who is waiting, and who is in trouble.
+import icons { Icon }
+import locale
+import tab
+import ../../src/board { ListedParty }
+import ../../src/ropes
+import ../../src/survey
+import ./board_map { BoardMap }
+import ./layout { Shell }
+import ./party_card { PartyCard, is_in_trouble, ropes_cutting_off }
+import ./words
+
+view BoardScreen() at "/" in Shell {
+  live parties = await Server.board.parties()
+  live all_ropes = await Server.ropes.list()
+  live places = await Server.survey.places()
+  live below = @parties.filter(party => party.status is not :waiting)
+  live waiting = @parties.filter(party => party.status is :waiting)
+  live troubled = @parties.count(is_in_trouble)
+
+  // A hidden tab stops following changes, but its title still has to raise the alarm.
+  task keep_watch {
+    run while not tab.visible
+
+    loop {
+      await sleep(30s)
+      Server.refresh()
+    }
+  }
+
+  <title>
+    {if @troubled > 0 { "⚠ {@troubled} overdue or cut off" } else { "Surface board" }}
+  </title>
+  <header>
+    <h1>"Surface board"</h1>
+  </header>
+  if @places.is_empty() {
+    <div class="empty">
+      <p>"The cave has to be surveyed before anyone can plan a trip."</p>
+      <a class="button" href="/survey">"Go to the survey"</a>
+    </div>
+    return
+  }
+
+  <div class="stack alarms" role="alert">
+    for party in @below { <Alarms party={party}/> }
+  </div>
+  <div class="beside-map">
+    <BoardMap places={@places} ropes={@all_ropes} parties={@parties}/>
+    <Tally below={@below} waiting={@waiting.size}/>
+  </div>
+  <Group title="Underground" parties={@below} empty="Everyone is out."/>
+  <Group title="Waiting to go in" parties={@waiting} empty="No trips are planned."/>
+}
+
+view Alarms(party: ListedParty) {
+  name = party.terms.plan.name
+  missing = ropes_cutting_off(party)
+
+  if not missing.is_empty() {
+    <p class="alert danger">
+      <Icon name={icons.siren}/>
+      <span>
+        <strong>"{name} is cut off."</strong>" There's no rope on {locale.list(missing)}."
+      </span>
+    </p>
+  }
+  if party.status is :overdue {
+    <p class="alert danger">
+      <Icon name={icons.siren}/>
+      <span>
+        <strong>"{name} is overdue."</strong>
+        " They went to {party.destination}, and were due out {words.day_and_time(party.terms.plan.due_out)}."
+      </span>
+    </p>
+  }
+}
+
+view Tally(below: [ListedParty], waiting: Int) {
+  overdue = below.count(party => party.status is :overdue)
+
+  <dl class="tally">
+    <div>
+      <dt>"People underground"</dt>
+      <dd>"{below.sum(party => 1 + party.terms.plan.companions.size)}"</dd>
+    </div>
+    <div><dt>"Parties overdue"</dt><dd class.danger={overdue > 0}>"{overdue}"</dd></div>
+    <div><dt>"Parties waiting"</dt><dd>"{waiting}"</dd></div>
+    <div>
+      <dt>"Next due out"</dt>
+      if below.first_where(party => party.status is :underground) is some(next) {
+        <dd>{locale.moment_time(next.terms.plan.due_out)}</dd>
+        <dd class="muted">"{next.terms.plan.name}, in {words.time_from_due(next)}"</dd>
+      } else {
+        <dd>"–"</dd>
+      }
+    </div>
+  </dl>
+}
+
+view Group(title: Str, parties: [ListedParty], empty: Str) {
+  <section aria-label={title}>
+    <h2>{title}</h2>
+    if parties.is_empty() { <p class="muted">{empty}</p> }
+    <div class="parties">
+      for party in parties { <PartyCard party={party}/> }
+    </div>
+  </section>
+}

@@ -1,0 +1,76 @@
+// One party on the board, with each rope that it depends on.
+import icons { Icon }
+import ../../src/board { ListedParty, PartyRope }
+import ./words
+
+// Returns the ropes that a party underground needs, and that aren't there.
+pub fn ropes_cutting_off(party: ListedParty) -> List<Text> {
+  if party.status is :waiting { return [] }
+  party.ropes.filter(rope => rope.rigging is :missing).map(rope => copy rope.name)
+}
+
+pub fn is_in_trouble(party: ListedParty) -> Bool {
+  party.status is :overdue or not ropes_cutting_off(party).is_empty()
+}
+
+pub view PartyCard(party: ListedParty) {
+  live plan = party.terms.plan
+
+  <article
+    class="card party is-{party.status.name}"
+    class.in-trouble={is_in_trouble(party)}
+    aria-label={@plan.name}
+  >
+    <div class="row">
+      <h3>{@plan.name}</h3>
+      <StatusBadge party={party}/>
+    </div>
+    <ul class="facts">
+      <li><Icon name={icons.map_pin}/><strong>{party.destination}</strong></li>
+      <li><Icon name={icons.users}/>{words.everyone_in(party)}</li>
+      <li><Icon name={icons.clock}/>"Due out {words.day_and_time(@plan.due_out)}"</li>
+      if not @plan.notes.is_blank() { <li><Icon name={icons.sticky_note}/>{@plan.notes}</li> }
+    </ul>
+    <ul class="rope-list" aria-label="Ropes that {@plan.name} depends on">
+      for rope in party.ropes { <RopeRow rope={rope}/> }
+      if party.ropes.is_empty() { <li class="muted">"No ropes on this route."</li> }
+    </ul>
+    if not party.holdups.is_empty() {
+      <p class="alert warning">"Can't go in yet. {party.holdups.join(" ")}"</p>
+    }
+  </article>
+}
+
+view StatusBadge(party: ListedParty) {
+  match party.status {
+    :overdue => <span class="badge danger end">"{words.time_from_due(party)} overdue"</span>
+    :underground => <span class="badge end">"{words.time_from_due(party)} left"</span>
+    :waiting if party.holdups.is_empty() => <span class="badge success end">"Clear to go"</span>
+    :waiting => <span class="badge warning end">"Held"</span>
+  }
+}
+
+view RopeRow(rope: PartyRope) {
+  <li>
+    <span class="rope-name">{rope.name} <small>" {rope.meters} m"</small></span>
+    match rope.rigging {
+      :in_place => {}
+      :carried => <span class="badge">"Rig it"</span>
+      :missing => <span class="badge danger">"No rope"</span>
+    }
+    if rope.removal is :approved {
+      <span class="order badge warning">"Bring out"</span>
+    } else {
+      <span class="order muted">"Leave in"</span>
+    }
+    match rope.removal {
+      :blocked(reasons) => <small class="remark">
+        "Asked to bring it out, but {reasons.join(" ")}"
+      </small>
+      :approvable => <small class="remark">
+        "Asked to bring it out. Nobody else below needs it."
+      </small>
+      :not_asked | :approved => {}
+    }
+  </li>
+}

@@ -1,0 +1,102 @@
+// These read the board back from the page, and compare it with answers worked out by hand.
+import test_tabs { BrowserTab, css }
+import server/scenarios { TestClient, becomes_true, wait }
+import ../share/party { Plan }
+import ./account { joined }
+import ./club { approving, marking_out, plan_for, plan_trip, reporting, signing_in, with_cave }
+import ./main { play }
+import ./plans
+
+// Returns the controller. Three parties are below, one of them due out in a minute, and two wait.
+pub fn busy_day() -> TestClient {
+  (con, ann, bo, cy, di) = (with_cave(), joined("Ann"), joined("Bo"), joined("Cy"), joined("Di"))
+  divers = plan_for(ann, "Divers", "The Sump", remove: ["Big Pitch", "Wet Pitch"], lasting: 6h)
+  _ = ann.send(Server.plans.add(Plan { ..divers, companions: ["Eve Marsh", "Femi Oke"] }))
+  plan_trip(bo, "Diggers", "The Dig", lasting: 1m)
+  plan_trip(cy, "Photographers", "Straw Gallery", lasting: 150m)
+  plan_trip(di, "Late Shift", "The Sump", lasting: 8h)
+  con.send(reporting(con, "Crystal Pot", is_in_place: false))
+  plan_trip(con, "Surveyors", "The Grotto", remove: ["Crystal Pot"], rig: ["Crystal Pot"])
+  con.send(approving(con, "Divers", "Wet Pitch"))
+  for party in ["Divers", "Diggers", "Photographers"] { con.send(signing_in(con, party)) }
+  con
+}
+
+// Reads part of a party's card.
+pub fn on_card(tab: BrowserTab, party: Str, selector: Str) -> List<Text> {
+  tab.texts(css("article[aria-label='{party}'] {selector}"))
+}
+
+test "an empty board says what to do first, and then that everyone is out"
+    with scenarios, test_tabs {
+  play(() => {
+    tab = account.signed_in("admin").open_tab("/")
+    tab.click("Go to the survey")
+    tab.click("Load a sample cave")
+    tab.click("Board")
+    expect tab.is_visible("Everyone is out.") and tab.is_visible("No trips are planned.")
+    expect tab.texts(css(".tally dd")) == ["0", "0", "0", "–"]
+  })
+}
+
+test "the board lists each party's ropes, and what it's to do with them" with scenarios, test_tabs {
+  play(() => {
+    tab = busy_day().open_tab("/")
+    expect tab.texts(css("[aria-label=Underground] h3")) == ["Diggers", "Photographers", "Divers"]
+    expect tab.texts(css("[aria-label^=Waiting] h3")) == ["Surveyors", "Late Shift"]
+    expect on_card(tab, "Divers", ".facts li")
+      == ["The Sump", "Ann (leader), Eve Marsh, and Femi Oke", "Due out Mar 1, 3:00 PM"]
+    expect on_card(tab, "Divers", ".rope-name")
+      == ["Entrance Shaft 18 m", "Big Pitch 42 m", "Wet Pitch 15 m"]
+    expect on_card(tab, "Divers", ".order") == ["Leave in", "Leave in", "Bring out"]
+    expect on_card(tab, "Divers", ".remark") == [
+      "Asked to bring it out, but Diggers is underground beyond Big Pitch, and needs its rope to get out.",
+    ]
+    expect on_card(tab, "Photographers", ".rope-name") == ["Entrance Shaft 18 m"]
+    expect on_card(tab, "Surveyors", ".badge") == ["Clear to go", "Rig it"]
+    expect on_card(tab, "Late Shift", ".badge") == ["Held"]
+    expect on_card(tab, "Late Shift", ".alert")
+      == ["Can't go in yet. Divers has approval to bring out the rope on Wet Pitch."]
+  })
+}
+
+test "the drawing colors each rope and each party" with scenarios, test_tabs {
+  play(() => {
+    tab = busy_day().open_tab("/")
+    expect tab.texts(css(".rope.is-needed .name")) == ["Entrance Shaft", "Big Pitch", "Blind Pot"]
+    expect tab.texts(css(".rope.is-leaving .name")) == ["Wet Pitch"]
+    expect tab.texts(css(".rope.is-missing .name")) == ["Crystal Pot"]
+    expect tab.texts(css(".pin.is-underground")) == ["Photographers", "Divers", "Diggers"]
+    expect tab.texts(css(".pin.is-waiting")) == ["Surveyors", "Late Shift"]
+  })
+}
+
+test "a party goes overdue with nobody touching the board, even in a hidden tab"
+    with scenarios, test_tabs {
+  play(() => {
+    tab = busy_day().open_tab("/")
+    expect tab.texts(css(".tally dd"))[..4] == ["5", "0", "2", "9:01 AM"]
+    expect tab.count(css(".alarms p")) == 0
+    is_hidden = each(false, true)
+    if is_hidden { tab.hide() }
+    wait(150s)
+    expect tab.title() == "⚠ 1 overdue or cut off"
+    if is_hidden { tab.show() }
+    expect tab.texts(css(".alarms p"))
+      == ["Diggers is overdue. They went to The Dig, and were due out Mar 1, 9:01 AM."]
+    expect tab.texts(css(".tally dd"))
+      == ["5", "1", "2", "11:30 AM", "Photographers, in 2 h 27 min"]
+    expect on_card(tab, "Diggers", ".badge") == ["1 min overdue"]
+    expect tab.texts(css(".pin.is-alarm")) == ["Diggers"]
+  })
+}
+
+test "a rope that goes missing raises an alarm for just those beyond it" with scenarios, test_tabs {
+  play(() => {
+    con = busy_day()
+    tab = con.open_tab("/")
+    con.send(marking_out(con, "Divers", removed: ["Big Pitch", "Wet Pitch"]))
+    alarm = "Diggers is cut off. There's no rope on Big Pitch."
+    expect becomes_true(5s, () => tab.texts(css(".alarms p")) == [alarm])
+  })
+}
