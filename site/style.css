@@ -40,8 +40,13 @@ fieldset[name=code] { display: contents }
 .facts svg { flex: none; margin-top: .2em; color: var(--muted-foreground) }
 .rope-list li { display: flex; flex-wrap: wrap; align-items: center; gap: .25rem .5rem; margin: 0; padding-block: .5rem; border-top: 1px solid var(--border) }
 .rope-name { flex: 1; font-weight: 550 }
-.rope-name small, .remark { color: var(--muted-foreground); font-weight: 400 }
-.remark { flex-basis: 100% }
+.rope-name small, .remark small { color: var(--muted-foreground); font-weight: 400 }
+.remark { display: flex; flex-basis: 100%; align-items: center; justify-content: space-between; gap: .5rem }
+.remark button { flex: none }
+.party .actions { margin-top: auto }
+.remark:empty, .actions:empty { display: none }
+.briefing { padding: .75rem 1rem .75rem 2rem; border-radius: var(--radius); background: var(--muted); font-weight: 550 }
+.rope-questions { --gap: .5rem }
 
 @media (max-width: 56rem) {
   .beside-map { grid-template-columns: minmax(0, 1fr) }

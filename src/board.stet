@@ -10,7 +10,12 @@ import ./state { State }
 pub type Status = waiting | underground | overdue
 
 // Whether a party may bring a rope out. Unless that's approved, it has to leave the rope in.
-pub type Removal = not_asked | blocked(reasons: List<Text>) | approvable | approved
+// `would_hold` names the waiting parties that an approval would keep on the surface.
+pub type Removal =
+  | not_asked
+  | blocked(reasons: List<Text>)
+  | approvable(would_hold: List<Text>)
+  | approved
 
 // What a party will climb a drop by. One that's underground with a rope missing is cut off.
 pub type Rigging = in_place | carried | missing
@@ -83,7 +88,8 @@ fn removal_of(db: State, party_id: Str, party: Party, rope: Str) -> Removal {
   if party.approved.has(rope) { return :approved }
   if not party.plan.to_remove.has(rope) { return :not_asked }
   obstacles = clearance.removal_obstacles(db, party_id, rope)
-  if obstacles.is_empty() { :approvable } else { :blocked(obstacles.map(it => it.explained())) }
+  if not obstacles.is_empty() { return :blocked(obstacles.map(it => it.explained())) }
+  :approvable(clearance.others(db, party_id, other => other.route.has(rope)))
 }
 
 fn rigging_of(party: Party, rope: Str, unroped_since: Moment?) -> Rigging {

@@ -49,8 +49,9 @@ test "the board lists each party's ropes, and what it's to do with them" with sc
     expect on_card(tab, "Divers", ".rope-name")
       == ["Entrance Shaft 18 m", "Big Pitch 42 m", "Wet Pitch 15 m"]
     expect on_card(tab, "Divers", ".order") == ["Leave in", "Leave in", "Bring out"]
-    expect on_card(tab, "Divers", ".remark") == [
+    expect on_card(tab, "Divers", ".remark small") == [
       "Asked to bring it out, but Diggers is underground beyond Big Pitch, and needs its rope to get out.",
+      "Approved, and closed to other parties.",
     ]
     expect on_card(tab, "Photographers", ".rope-name") == ["Entrance Shaft 18 m"]
     expect on_card(tab, "Surveyors", ".badge") == ["Clear to go", "Rig it"]

@@ -78,7 +78,7 @@ fn rival_approvals(db: State, party_id: Str, rope: Str) -> List<Obstacle> {
 }
 
 // Returns the names of the other parties that pass the test.
-fn others(db: State, party_id: Str, is_wanted: readonly fn(Party) -> Bool) -> List<Text> {
+pub fn others(db: State, party_id: Str, is_wanted: readonly fn(Party) -> Bool) -> List<Text> {
   claim result.is_empty() == every id: Text {
     id == party_id or db.parties.row(id) is not some(other) or not is_wanted(other)
   }

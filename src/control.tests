@@ -1,12 +1,14 @@
 import calls { Edit }
 import tasks
-import server/scenarios { anonymous, wait }
+import test_tabs { css }
+import server/scenarios { anonymous, becomes_true, wait }
 import ./account { joined }
 import ./club {
   approving, listed, marking_out, plan_trip, refusal, signing_in, with_cave, withdrawing,
 }
 import ./main { play }
-import ./board
+import ./board { busy_day, on_card }
+import ./people
 
 test "a rope can't be approved with another party beyond it, but others can" with scenarios {
   play(() => {
@@ -124,5 +126,90 @@ test "neither a leader nor a stranger can make a controller's decisions" with sc
     }
 
     expect anonymous().send(Server.board.parties()) fails e and e.kind is :signed_out
+  })
+}
+
+// ## Through the page
+
+test "a controller approves, briefs and signs in a party, and later marks it out"
+    with scenarios, test_tabs {
+  play(() => {
+    tab = busy_day().open_tab("/")
+    tab.click("Approve Crystal Pot for Surveyors")
+    tab.click("Withdraw Crystal Pot from Surveyors")
+    expect on_card(tab, "Surveyors", ".order") == ["Leave in", "Leave in"]
+    tab.click("Approve Crystal Pot for Surveyors")
+    tab.click("Sign in Surveyors")
+    expect tab.texts(css(".briefing li")) == [
+      "Leave the rope in on Entrance Shaft.",
+      "Rig Crystal Pot, and bring the rope out again.",
+      "Be out by Mar 1, 1:00 PM.",
+    ]
+    tab.click("Sign them in")
+    expect tab.is_visible("Surveyors is signed in.")
+
+    tab.click("Mark out Surveyors")
+    is_left = each(true, false)
+    if is_left { tab.click("Left Crystal Pot rigged") }
+    tab.click("They're all out")
+    expect tab.is_visible("Surveyors is out.")
+    expect (tab.count(css(".rope.is-missing")) == 0) == is_left
+  })
+}
+
+test "an approved rope is recorded as out, once, whatever the network does"
+    with scenarios, test_tabs {
+  play(() => {
+    tab = busy_day().open_tab("/")
+    expect tab.is_disabled("Sign in Late Shift")
+    tab.click("Mark out Divers")
+    expect tab.is_checked("Brought out Wet Pitch")
+    expect not tab.is_checked("Brought out Big Pitch, without approval")
+    tab.set_network(
+      each(:lost_request(1), :lost_reply(1), :repeat(2s)),
+      only: "/_calls/control/mark_out",
+    )
+    tab.click("They're all out")
+    expect becomes_true(20s, () => tab.is_visible("Divers is out."))
+    wait(3s)
+    expect tab.texts(css(".rope.is-missing .name")) == ["Crystal Pot", "Wet Pitch"]
+  })
+}
+
+test "a rope can be approved for a returning party once the one beyond is out"
+    with scenarios, test_tabs {
+  play(() => {
+    con = busy_day()
+    con.send(marking_out(con, "Diggers"))
+    tab = con.open_tab("/")
+    expect tab.is_visible("Asked to bring it out. Approving that would hold up Late Shift.")
+    tab.click("Approve Big Pitch for Divers")
+    tab.click("Approve anyway")
+    expect on_card(tab, "Divers", ".order") == ["Leave in", "Bring out", "Bring out"]
+    expect on_card(tab, "Divers", "button") == ["Mark out"]
+  })
+}
+
+test "a sign-in that another controller's approval overtakes is refused, with the reason"
+    with scenarios, test_tabs {
+  play(() => {
+    (con, (second, _)) = (with_cave(), people.invited("flo", :controller))
+    plan_trip(con, "Divers", "The Sump", remove: ["Big Pitch"])
+    plan_trip(second, "Diggers", "The Dig")
+    tab = second.open_tab("/")
+    tab.click("Sign in Diggers")
+    tab.set_network(:late_request(2s), only: "/_calls/control/sign_in")
+    tab.click("Sign them in")
+    con.send(approving(con, "Divers", "Big Pitch"))
+    reason = "Not signed in. Divers has approval to bring out the rope on Big Pitch."
+    expect becomes_true(5s, () => tab.is_visible(reason))
+    expect listed(con, "Diggers").status is :waiting
+  })
+}
+
+test "a leader underground has no buttons on the board" with scenarios, test_tabs {
+  play(() => {
+    _ = busy_day()
+    expect account.signed_in("ann").open_tab("/").count(css(".party button")) == 0
   })
 }

@@ -2,6 +2,7 @@
 import icons { Icon }
 import locale
 import tab
+import ../../src/account
 import ../../src/board { ListedParty }
 import ../../src/ropes
 import ../../src/survey
@@ -14,6 +15,7 @@ view BoardScreen() at "/" in Shell {
   live parties = await Server.board.parties()
   live all_ropes = await Server.ropes.list()
   live places = await Server.survey.places()
+  live is_controller = await Server.account.is_controller()
   live below = @parties.filter(party => party.status is not :waiting)
   live waiting = @parties.filter(party => party.status is :waiting)
   live troubled = @parties.count(is_in_trouble)
@@ -49,8 +51,18 @@ view BoardScreen() at "/" in Shell {
     <BoardMap places={@places} ropes={@all_ropes} parties={@parties}/>
     <Tally below={@below} waiting={@waiting.size}/>
   </div>
-  <Group title="Underground" parties={@below} empty="Everyone is out."/>
-  <Group title="Waiting to go in" parties={@waiting} empty="No trips are planned."/>
+  <Group
+    title="Underground"
+    parties={@below}
+    is_controller={@is_controller}
+    empty="Everyone is out."
+  />
+  <Group
+    title="Waiting to go in"
+    parties={@waiting}
+    is_controller={@is_controller}
+    empty="No trips are planned."
+  />
 }
 
 view Alarms(party: ListedParty) {
@@ -98,12 +110,12 @@ view Tally(below: [ListedParty], waiting: Int) {
   </dl>
 }
 
-view Group(title: Str, parties: [ListedParty], empty: Str) {
+view Group(title: Str, parties: [ListedParty], is_controller: Bool, empty: Str) {
   <section aria-label={title}>
     <h2>{title}</h2>
     if parties.is_empty() { <p class="muted">{empty}</p> }
     <div class="parties">
-      for party in parties { <PartyCard party={party}/> }
+      for party in parties { <PartyCard party={party} is_controller={is_controller}/> }
     </div>
   </section>
 }

@@ -1,6 +1,8 @@
 // One party on the board, with each rope that it depends on.
 import icons { Icon }
-import ../../src/board { ListedParty, PartyRope }
+import locale
+import ../../src/board { ListedParty, PartyRope, Removal }
+import ./party_actions { GateButton, RemovalButton }
 import ./words
 
 // Returns the ropes that a party underground needs, and that aren't there.
@@ -13,7 +15,7 @@ pub fn is_in_trouble(party: ListedParty) -> Bool {
   party.status is :overdue or not ropes_cutting_off(party).is_empty()
 }
 
-pub view PartyCard(party: ListedParty) {
+pub view PartyCard(party: ListedParty, is_controller: Bool) {
   live plan = party.terms.plan
 
   <article
@@ -32,12 +34,19 @@ pub view PartyCard(party: ListedParty) {
       if not @plan.notes.is_blank() { <li><Icon name={icons.sticky_note}/>{@plan.notes}</li> }
     </ul>
     <ul class="rope-list" aria-label="Ropes that {@plan.name} depends on">
-      for rope in party.ropes { <RopeRow rope={rope}/> }
+      for rope in party.ropes {
+        <RopeRow rope={rope}>
+          if is_controller { <RemovalButton party={party} rope={rope}/> }
+        </RopeRow>
+      }
       if party.ropes.is_empty() { <li class="muted">"No ropes on this route."</li> }
     </ul>
     if not party.holdups.is_empty() {
       <p class="alert warning">"Can't go in yet. {party.holdups.join(" ")}"</p>
     }
+    <div class="row actions">
+      if is_controller { <GateButton party={party}/> }
+    </div>
   </article>
 }
 
@@ -50,7 +59,7 @@ view StatusBadge(party: ListedParty) {
   }
 }
 
-view RopeRow(rope: PartyRope) {
+view RopeRow(rope: PartyRope, children: view()) {
   <li>
     <span class="rope-name">{rope.name} <small>" {rope.meters} m"</small></span>
     match rope.rigging {
@@ -63,14 +72,19 @@ view RopeRow(rope: PartyRope) {
     } else {
       <span class="order muted">"Leave in"</span>
     }
-    match rope.removal {
-      :blocked(reasons) => <small class="remark">
-        "Asked to bring it out, but {reasons.join(" ")}"
-      </small>
-      :approvable => <small class="remark">
-        "Asked to bring it out. Nobody else below needs it."
-      </small>
-      :not_asked | :approved => {}
-    }
+    <div class="remark">
+      if remark_on(rope.removal) is some(remark) { <small>{remark}</small> }
+      children()
+    </div>
   </li>
+}
+
+fn remark_on(removal: Removal) -> Text? {
+  match removal {
+    :not_asked => none
+    :blocked(reasons) => "Asked to bring it out, but {reasons.join(" ")}"
+    :approvable(held) if held.is_empty() => "Asked to bring it out. Nobody else needs it."
+    :approvable(held) => "Asked to bring it out. Approving that would hold up {locale.list(held)}."
+    :approved => "Approved, and closed to other parties."
+  }
 }

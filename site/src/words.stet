@@ -1,6 +1,6 @@
 // Wording that several screens share.
 import locale
-import ../../src/board { ListedParty }
+import ../../src/board { ListedParty, PartyRope }
 
 pub fn day_and_time(at: Moment) -> Text {
   "{locale.moment_date(at, :month_and_day)}, {locale.moment_time(at)}"
@@ -18,4 +18,15 @@ pub fn time_from_due(party: ListedParty) -> Text {
 
 pub fn everyone_in(party: ListedParty) -> Text {
   locale.list(["{party.leader} (leader)"] + party.terms.plan.companions.map(name => Text(name)))
+}
+
+// What a party is told to do about one rope.
+pub fn instruction(rope: PartyRope) -> Text {
+  match (rope.rigging, rope.removal is :approved) {
+    (:in_place, true) => "Bring out the rope on {rope.name}."
+    (:in_place, false) => "Leave the rope in on {rope.name}."
+    (:carried, true) => "Rig {rope.name}, and bring the rope out again."
+    (:carried, false) => "Rig {rope.name}, and leave the rope in."
+    (:missing, _) => "There's no rope on {rope.name}."
+  }
 }
