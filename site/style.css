@@ -48,8 +48,18 @@ fieldset[name=code] { display: contents }
 .briefing { padding: .75rem 1rem .75rem 2rem; border-radius: var(--radius); background: var(--muted); font-weight: 550 }
 .rope-questions { --gap: .5rem }
 
+/* Planning a trip */
+form:has(.planner) { max-width: none }
+.planner { display: grid; grid-template-columns: 20rem minmax(0, 1fr); gap: 1.5rem; align-items: start }
+.companions { --gap: .375rem }
+.rope-choices { display: grid; grid-template-columns: repeat(auto-fill, minmax(16rem, 1fr)); gap: 1rem }
+.rope-choices .card { display: flex; flex-direction: column; gap: .375rem; padding: 1rem }
+.rope-choices .card > * { flex: none; margin: 0 }
+.verdict { --gap: .5rem }
+.verdict .alert { max-width: none }
+
 @media (max-width: 56rem) {
-  .beside-map { grid-template-columns: minmax(0, 1fr) }
+  .planner, .beside-map { grid-template-columns: minmax(0, 1fr) }
   .tally { grid-template-columns: 1fr 1fr }
   .tally dd { font-size: 1.5rem }
 }

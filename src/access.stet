@@ -34,8 +34,6 @@ table plan_rules(
   :revise | false | false | _     => "Only its leader can change a party's plan."
 }
 
-pub fn check_plan(tx: Tx, party: Party, action: PlanAction) {
-  if plan_refusal(tx.user_id, tx.role, party, action) is some(reason) {
-    fail calls.forbidden(reason)
-  }
+pub fn check_plan(user_id: Str, rank: Int, party: Party, action: PlanAction) {
+  if plan_refusal(user_id, rank, party, action) is some(reason) { fail calls.forbidden(reason) }
 }

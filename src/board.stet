@@ -58,7 +58,7 @@ fn listed_party(db: State, user: User, id: Str, party: Party, now: Moment) -> Li
     destination: db.places.get(party.plan.destination)?.details.name else panic("a rule keeps it"),
     route: party.route,
     ropes: party.route.filter_map(step => party_rope(db, id, party, step)),
-    holdups: obstacles.map(obstacle => obstacle.explained()),
+    holdups: clearance.explain(obstacles),
     may_revise: access.plan_refusal(user.id, user.role, party, :revise) is none,
     may_cancel: access.plan_refusal(user.id, user.role, party, :cancel) is none,
   }
@@ -88,7 +88,7 @@ fn removal_of(db: State, party_id: Str, party: Party, rope: Str) -> Removal {
   if party.approved.has(rope) { return :approved }
   if not party.plan.to_remove.has(rope) { return :not_asked }
   obstacles = clearance.removal_obstacles(db, party_id, rope)
-  if not obstacles.is_empty() { return :blocked(obstacles.map(it => it.explained())) }
+  if not obstacles.is_empty() { return :blocked(clearance.explain(obstacles)) }
   :approvable(clearance.others(db, party_id, other => other.route.has(rope)))
 }
 

@@ -15,7 +15,9 @@ pub type Obstacle =
   | time_passed
   | time_too_far
 
-pub fn Obstacle.explained(self) -> Text {
+pub fn explain(obstacles: [Obstacle]) -> List<Text> { obstacles.map(it => it.explained()) }
+
+fn Obstacle.explained(self) -> Text {
   match self {
     :party_beyond(rope, party) =>
       "{party} is underground beyond {rope}, and needs its rope to get out."
@@ -40,16 +42,16 @@ pub fn removal_obstacles(db: State, party_id: Str, rope: Str) -> List<Obstacle> 
 // Returns why a party may not be signed in now.
 pub fn entry_obstacles(db: State, party_id: Str, party: Party, now: Moment) -> List<Obstacle> {
   claim result.is_empty()
-    == (party.route.all(step => is_passable(db, party_id, party, step))
+    == (party.route.all(step => is_passable(db, party_id, party.plan.to_rig, step))
       and is_on_surface(db, party_id, party.leader_id)
       and now < party.plan.due_out <= now + 168h)
 
   var obstacles = List<Obstacle>()
   for done, step in party.route {
     invariant obstacles.is_empty()
-      == party.route[..done].all(it => is_passable(db, party_id, party, it))
+      == party.route[..done].all(it => is_passable(db, party_id, party.plan.to_rig, it))
 
-    obstacles += step_obstacles(db, party_id, party, step)
+    obstacles += step_obstacles(db, party_id, party.plan.to_rig, step)
   }
 
   led = others(db, party_id, other => other.is_underground() and other.leader_id == party.leader_id)
@@ -59,11 +61,12 @@ pub fn entry_obstacles(db: State, party_id: Str, party: Party, now: Moment) -> L
   obstacles
 }
 
-fn step_obstacles(db: State, party_id: Str, party: Party, step: Str) -> List<Obstacle> {
-  claim result.is_empty() == is_passable(db, party_id, party, step)
+// Returns why a party may not take one step of its route.
+pub fn step_obstacles(db: State, party_id: Str, to_rig: [Text], step: Str) -> List<Obstacle> {
+  claim result.is_empty() == is_passable(db, party_id, to_rig, step)
 
   var obstacles = rival_approvals(db, party_id, step)
-  if db.places.get(step)?.unroped_since is not none and not party.plan.to_rig.has(step) {
+  if db.places.get(step)?.unroped_since is not none and not to_rig.has(step) {
     obstacles.push(:no_rope(rope_name(db, step)))
   }
 
@@ -124,9 +127,8 @@ spec fn is_open(db: State, party_id: Str, rope: Str) -> Bool {
   }
 }
 
-spec fn is_passable(db: State, party_id: Str, party: Party, step: Str) -> Bool {
-  is_open(db, party_id, step)
-    and (db.places.row(step)?.unroped_since is none or party.plan.to_rig.has(step))
+spec fn is_passable(db: State, party_id: Str, to_rig: [Text], step: Str) -> Bool {
+  is_open(db, party_id, step) and (db.places.row(step)?.unroped_since is none or to_rig.has(step))
 }
 
 spec fn is_on_surface(db: State, party_id: Str, leader_id: Str) -> Bool {

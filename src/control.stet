@@ -95,5 +95,5 @@ fn party_as_seen(db: State, seen: Seen<Terms>) -> Party {
 
 fn check_clear(verdict: Str, obstacles: [Obstacle]) {
   if obstacles.is_empty() { return }
-  fail calls.invalid("{verdict} {obstacles.map(obstacle => obstacle.explained()).join(" ")}")
+  fail calls.invalid("{verdict} {clearance.explain(obstacles).join(" ")}")
 }

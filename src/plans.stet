@@ -1,13 +1,45 @@
 // What a leader does before descending.
 import calls { Edit, Seen }
-import server/backend { Tx }
+import server/backend { Tx, User }
 import ../share/party { Party, Plan }
 import ./access
+import ./clearance
 import ./state { State }
 import ./survey
 
 pub fn find(db: State, id: Str) -> Party {
   db.parties.get(id) else fail calls.not_found("That party is no longer on the board.")
+}
+
+// Returns a plan to the one person who may change it.
+export query own(user: User, db: State, id: Text) -> Plan {
+  party = find(db, id)
+  access.check_plan(user.id, user.role, party, :revise)
+  party.plan
+}
+
+// What would keep a party from being signed in, and its removals from being approved.
+pub data Clashes { entry: List<Text>, removal: List<Text> }
+
+// Checks a plan that's still being written. `party_id` is "" if it has never been saved.
+export query clashes(
+  _user: User,
+  db: State,
+  party_id: Text,
+  destination: Text,
+  to_remove: List<Text>,
+  to_rig: List<Text>,
+) -> Clashes {
+  route = survey.find(db, destination).route
+  wanted = route.filter(step => to_remove.has(step))
+  Clashes {
+    entry: clearance.explain(
+      route.flat_map(step => clearance.step_obstacles(db, party_id, to_rig, step))
+    ),
+    removal: clearance.explain(
+      wanted.flat_map(rope => clearance.removal_obstacles(db, party_id, rope))
+    ),
+  }
 }
 
 // Returns the new party's id.
@@ -20,7 +52,7 @@ export mutation add(edit db: State, edit tx: Tx, plan: Plan) -> Text {
 
 export mutation revise(edit db: State, edit tx: Tx, id: Text, change: Edit<Plan>) -> Plan {
   party = find(db, id)
-  access.check_plan(tx, party, :revise)
+  access.check_plan(tx.user_id, tx.role, party, :revise)
   plan = change.over(party.plan)
   route = checked_route(db, plan, tx.now)
   if has_same_ropework(plan, party.plan) {
@@ -34,14 +66,16 @@ export mutation revise(edit db: State, edit tx: Tx, id: Text, change: Edit<Plan>
 
 export mutation cancel(edit db: State, edit tx: Tx, id: Text, seen: Seen<Plan>) {
   party = find(db, id)
-  access.check_plan(tx, party, :cancel)
+  access.check_plan(tx.user_id, tx.role, party, :cancel)
   seen.check_unchanged(party.plan)
   db.parties.remove(id)
 }
 
 // These are the parts of a plan that a controller's approval rests on.
 fn has_same_ropework(a: Plan, b: Plan) -> Bool {
-  a.destination == b.destination and a.to_remove == b.to_remove and a.to_rig == b.to_rig
+  a.destination == b.destination
+    and a.to_remove.sorted() == b.to_remove.sorted()
+    and a.to_rig.sorted() == b.to_rig.sorted()
 }
 
 // Returns the way to the plan's destination, or fails if the plan makes no sense. A clash with

@@ -1,7 +1,9 @@
-import server/scenarios { wait }
+import test_tabs { css }
+import server/scenarios { becomes_true, wait }
 import ../share/cave { Details }
-import ./account { joined }
-import ./club { place, plan_for, refusal, with_cave }
+import ./account { joined, signed_in }
+import ./board { busy_day, on_card }
+import ./club { place, plan_for, refusal, signing_in, with_cave }
 import ./main { play }
 
 test "a plan names only ropes on its way, each once, and a time that's still to come"
@@ -55,5 +57,75 @@ test "a place on a party's way can be renamed, but keeps its drop and can't be r
     expect refusal(con, Server.survey.correct(sump.id, leveling)) == refused
     renaming = Edit.of(sump.details, Details { ..sump.details, name: "Sump One" })
     expect refusal(con, Server.survey.correct(sump.id, renaming)) == ""
+  })
+}
+
+// ## Through the page
+
+test "a new plan is checked against the parties below as it's written" with scenarios, test_tabs {
+  play(() => {
+    (_, tab) = (busy_day(), joined("Gil").open_tab("/"))
+    tab.click("Plan a trip")
+    tab.type("Name of the party", "Sherpas")
+    tab.paste("Who is going with you", "Hal, Ida,")
+    tab.type("Destination", "The Sump")
+    tab.click("Ask to bring it out: Big Pitch")
+    expect tab.texts(css(".verdict p")) == [
+      "You'd be held on the surface. Divers has approval to bring out the rope on Wet Pitch.",
+      "Leave the rope in. Divers is underground beyond Big Pitch, and needs its rope to get out.",
+      "Leave the rope in. Diggers is underground beyond Big Pitch, and needs its rope to get out.",
+    ]
+
+    // Big Pitch isn't on the way to the new destination, so it drops out of the plan.
+    tab.click(css(".cave .place", text: "The Grotto"))
+    expect tab.has_text(css(".verdict"), "There's no rope on Crystal Pot")
+    tab.click("We'll rig it: Crystal Pot")
+    expect tab.texts(css(".verdict p"))
+      == ["As the board stands, these ropes clash with no other party."]
+
+    tab.type("Due out", "2027-03-01T08:00")
+    tab.click("Put it on the board")
+    expect tab.is_visible("That time has already passed.")
+    tab.type("Due out", "2027-03-01T18:30")
+    tab.click("Put it on the board")
+    expect on_card(tab, "Sherpas", ".facts li")
+      == ["The Grotto", "Gil (leader), Hal, and Ida", "Due out Mar 1, 6:30 PM"]
+    expect on_card(tab, "Sherpas", ".badge") == ["Clear to go", "Rig it"]
+  })
+}
+
+test "a companion whose name is too long stops the form, and isn't dropped"
+    with scenarios, test_tabs {
+  play(() => {
+    tab = with_cave().open_tab("/plan")
+    tab.type("Name of the party", "Sherpas")
+    tab.type("Destination", "Crossroads")
+    tab.type("Due out", "2027-03-01T18:30")
+    tab.type("Who is going with you", "x".repeat(41))
+    tab.click("Put it on the board")
+    expect tab.has_text(css("form"), "Enter a name of up to 40 characters.")
+  })
+}
+
+test "a leader who is held picks a nearer destination, and then cancels" with scenarios, test_tabs {
+  play(() => {
+    (_, tab) = (busy_day(), signed_in("di").open_tab("/"))
+    tab.click("Change Late Shift")
+    tab.type("Destination", "Streamway")
+    tab.click("Save the plan")
+    expect on_card(tab, "Late Shift", ".badge") == ["Clear to go"]
+    tab.click("Cancel trip for Late Shift")
+    tab.click("Cancel the trip")
+    expect tab.texts(css("[aria-label^=Waiting] h3")) == ["Surveyors"]
+  })
+}
+
+test "a leader who is still editing is told that the party has gone in" with scenarios, test_tabs {
+  play(() => {
+    con = busy_day()
+    tab = con.open_tab("/")
+    tab.click("Change Surveyors")
+    con.send(signing_in(con, "Surveyors"))
+    expect becomes_true(5s, () => tab.has_text(css("body"), "That party is underground"))
   })
 }

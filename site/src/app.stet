@@ -6,6 +6,7 @@ import ./layout { Doorway }
 import ./account_screen
 import ./board_screen
 import ./people_screen
+import ./plan_screens
 import ./reset_screens
 import ./sign_in { SignInForm }
 import ./survey_screen

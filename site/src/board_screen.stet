@@ -35,6 +35,9 @@ view BoardScreen() at "/" in Shell {
   </title>
   <header>
     <h1>"Surface board"</h1>
+    if not @places.is_empty() {
+      <a class="button primary" href="/plan"><Icon name={icons.plus}/>"Plan a trip"</a>
+    }
   </header>
   if @places.is_empty() {
     <div class="empty">

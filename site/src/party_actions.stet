@@ -5,6 +5,7 @@ import widgets/dialog
 import widgets/toasts
 import ../../src/board { ListedParty, PartyRope }
 import ../../src/control
+import ../../src/plans
 import ./gate_dialogs { MarkOutDialog, Report, SignInDialog }
 
 pub view GateButton(party: ListedParty) {
@@ -80,6 +81,31 @@ pub view RemovalButton(party: ListedParty, rope: PartyRope) {
       on.click={await Server.control.withdraw(@decision.seen, rope.id)}
     >
       "Withdraw"
+    </button>
+  }
+}
+
+pub view PlanButtons(party: ListedParty) {
+  live name = party.terms.plan.name
+  live decision = calls.deciding_on(party.terms.plan)
+
+  fn cancel() {
+    if await dialog.confirm(
+      "Take {@name} off the board?",
+      accept: "Cancel the trip",
+      decline: "Keep it",
+      is_destructive: true,
+    ) {
+      await Server.plans.cancel(party.id, @decision.seen)
+    }
+  }
+
+  if party.may_revise {
+    <a class="button" href="/plan/{party.id}" aria-label="Change {@name}">"Change"</a>
+  }
+  if party.may_cancel {
+    <button class="ghost" aria-label="Cancel trip for {@name}" on.click={await cancel()}>
+      "Cancel trip"
     </button>
   }
 }

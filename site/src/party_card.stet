@@ -2,7 +2,7 @@
 import icons { Icon }
 import locale
 import ../../src/board { ListedParty, PartyRope, Removal }
-import ./party_actions { GateButton, RemovalButton }
+import ./party_actions { GateButton, PlanButtons, RemovalButton }
 import ./words
 
 // Returns the ropes that a party underground needs, and that aren't there.
@@ -46,6 +46,7 @@ pub view PartyCard(party: ListedParty, is_controller: Bool) {
     }
     <div class="row actions">
       if is_controller { <GateButton party={party}/> }
+      <PlanButtons party={party}/>
     </div>
   </article>
 }

@@ -1,0 +1,140 @@
+// The fields of a plan, which is checked against the board as it's filled in.
+import calls
+import editing { Draft }
+import locale
+import widgets/combobox
+import ../../share/party { Companions, Plan }
+import ../../src/plans
+import ../../src/ropes { Rope }
+import ../../src/survey { SurveyedPlace }
+import ./board_map { BoardMap }
+import ./layout { Field }
+
+// `party_id` is "" for a new plan. The children are the form's buttons.
+pub view PlanFields(
+  party_id: Str,
+  edit plan: Draft<Plan>,
+  places: [SurveyedPlace],
+  ropes: [Rope],
+  children: view(),
+) {
+  live destination = @plan.destination.text()
+  live route = route_to(places, @destination)
+
+  fn choose_destination(id: Str) {
+    way = route_to(places, id)
+    @plan.destination.set(id)
+    @plan.to_remove.retain(rope => way.has(rope.text()))
+    @plan.to_rig.retain(rope => way.has(rope.text()))
+  }
+
+  <div class="planner">
+    <div class="stack">
+      <Field label="Name of the party" value={edit @plan.name} required/>
+      <CompanionsField companions={edit @plan.companions}/>
+      <label>
+        "Destination"
+        <select
+          value={edit @plan.destination}
+          required
+          on.change={choose_destination(@plan.destination.text())}
+        >
+          <option value="">"The farthest place you might reach"</option>
+          for place in places { <option value={place.id}>{place.details.name}</option> }
+        </select>
+      </label>
+      <Field label="Due out" type="datetime-local" value={edit @plan.due_out} required/>
+      <label>"Notes for the surface" <textarea value={edit @plan.notes}></textarea></label>
+    </div>
+    <BoardMap places={places} ropes={ropes} route={@route} on.pick={choose_destination(value)}/>
+  </div>
+  if not @route.is_empty() {
+    <div class="rope-choices">
+      for rope in ropes if @route.has(rope.id) { <RopeChoice rope={rope} plan={edit @plan}/> }
+    </div>
+    <Verdict
+      party_id={party_id}
+      destination={@destination}
+      to_remove={@plan.to_remove.value() else []}
+      to_rig={@plan.to_rig.value() else []}
+    />
+  }
+  <div class="row">children()</div>
+}
+
+fn route_to(places: [SurveyedPlace], id: Str) -> List<Text> {
+  places.first_where(place => place.id == id)?.route else []
+}
+
+view CompanionsField(edit companions: Draft<Companions>) {
+  // Each name goes in as it was typed, so that the form reports one that doesn't fit.
+  fn choose(chosen: [combobox.Option]) {
+    @companions.clear()
+    for option in chosen { editing.enter(edit @companions.add(), option.value) }
+  }
+
+  <div class="stack companions" form-part={edit @companions}>
+    <label for="companions">"Who is going with you"</label>
+    <combobox.MultiSelect
+      id="companions"
+      placeholder="Names, with commas between"
+      allows_custom={true}
+      options={[]}
+      no_options=""
+      chosen={@companions.map(name => combobox.Option { value: name.text(), label: name.text() })}
+      on.change={choose(value)}
+    />
+  </div>
+}
+
+view RopeChoice(rope: Rope, edit plan: Draft<Plan>) {
+  live is_carried = @plan.to_rig.any(it => it.text() == rope.id)
+
+  <div class="card">
+    <span class="rope-name">{rope.name} <small>" {rope.meters} m"</small></span>
+    if rope.unroped_since is not none {
+      <small class="danger">"There's no rope here."</small>
+    } else if rope.needed_by.is_empty() {
+      <small class="muted">"Nobody below needs it."</small>
+    } else {
+      <small>"Needed by {locale.list(rope.needed_by.map(party => copy party.name))}."</small>
+    }
+    if rope.unroped_since is not none or @is_carried {
+      <label>
+        <input
+          type="checkbox"
+          aria-label="We'll rig it: {rope.name}"
+          value={rope.id}
+          checked={edit @plan.to_rig}
+        />
+        "We'll rig it"
+      </label>
+    }
+    <label>
+      <input
+        type="checkbox"
+        aria-label="Ask to bring it out: {rope.name}"
+        value={rope.id}
+        checked={edit @plan.to_remove}
+      />
+      "Ask to bring it out"
+    </label>
+  </div>
+}
+
+view Verdict(party_id: Str, destination: Str, to_remove: List<Text>, to_rig: List<Text>) {
+  live latest = Server.plans.clashes(party_id, destination, to_remove, to_rig)
+  live kept = calls.keep_previous(@latest)
+
+  <div class="stack verdict" role="status" aria-busy={@kept.is_stale}>
+    if @kept.value is some(clashes) {
+      for reason in clashes.entry {
+        <p class="alert danger">"You'd be held on the surface. {reason}"</p>
+      }
+      for reason in clashes.removal { <p class="alert warning">"Leave the rope in. {reason}"</p> }
+      if clashes.entry.is_empty() and clashes.removal.is_empty() {
+        <p class="alert success">"As the board stands, these ropes clash with no other party."</p>
+      }
+    }
+  </div>
+}
