@@ -48,6 +48,10 @@ fieldset[name=code] { display: contents }
 .briefing { padding: .75rem 1rem .75rem 2rem; border-radius: var(--radius); background: var(--muted); font-weight: 550 }
 .rope-questions { --gap: .5rem }
 
+/* Tables */
+.below { display: block; color: var(--muted-foreground) }
+.badge.needed { background: light-dark(#dcf1fc, #12384b); color: light-dark(#075985, #9adfff) }
+
 /* Planning a trip */
 form:has(.planner) { max-width: none }
 .planner { display: grid; grid-template-columns: 20rem minmax(0, 1fr); gap: 1.5rem; align-items: start }

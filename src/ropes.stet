@@ -1,5 +1,6 @@
 // Which drops have a rope on them, and who depends on each.
 import calls { Seen }
+import fields
 import server/backend { Tx, User }
 import ../share/party { Party }
 import ./access
@@ -18,6 +19,9 @@ pub data Rope {
   awaited_by: List<PartyName>,  // These are on the surface, and plan to pass it.
   approved_for: PartyName?,
 }
+
+pub PartyName is fields.Fields
+pub Rope is fields.Fields
 
 export query list(_user: User, db: State) -> List<Rope> {
   survey.in_order(db).filter_map(place => {

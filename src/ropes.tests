@@ -1,3 +1,4 @@
+import test_tabs { css }
 import server/scenarios { TestClient, kill, start, wait }
 import ../share/cave { Details, Drop }
 import ./account { joined }
@@ -5,7 +6,7 @@ import ./club {
   approving, listed, marking_out, place, plan_trip, refusal, reporting, signing_in, with_cave,
 }
 import ./main { play }
-import ./board
+import ./board { busy_day }
 
 fn bare_drops(member: TestClient) -> List<Text> {
   member.send(Server.ropes.list())
@@ -104,5 +105,34 @@ test "a party leaves the board together with its rope, whatever crashes" with sc
     expect is_out == (bare_drops(con) == ["Wet Pitch"])
     same_call.send(call)
     expect bare_drops(con) == ["Wet Pitch"]
+  })
+}
+
+// ## Through the page
+
+test "the table shows who depends on each rope" with scenarios, test_tabs {
+  play(() => {
+    (_, tab) = (busy_day(), joined("Gil").open_tab("/ropes"))
+    expect tab.is_visible("4 of 5 drops rigged") and tab.count(css("td button")) == 0
+    expect tab.texts(css("tbody td")).chunks(5).map(row => row.join(" | ")) == [
+      "Entrance Shaft to Crossroads | 18 m | Needed by a party below | Divers, Diggers, Photographers | Late Shift, Surveyors",
+      "Crystal Pot to The Grotto | 12 m | No rope since Mar 1, 9:00 AM | Nobody | Surveyors",
+      "Big Pitch to Great Hall | 42 m | Needed by a party below | Divers, Diggers | Late Shift",
+      "Wet Pitch to The Sump | 15 m | Approved to come out Divers may bring it out | Divers | Late Shift",
+      "Blind Pot to The Dig | 25 m | Needed by a party below | Diggers | Nobody",
+    ]
+  })
+}
+
+test "a controller reports one rope rigged and another missing" with scenarios, test_tabs {
+  play(() => {
+    con = busy_day()
+    tab = con.open_tab("/ropes")
+    tab.click("Report rigged: Crystal Pot")
+    tab.click("It's in place")
+    tab.click("Report missing: Blind Pot")
+    expect tab.has_text(css("dialog"), "The board will show Diggers as cut off.")
+    tab.click("There's no rope")
+    expect bare_drops(con) == ["Blind Pot"]
   })
 }

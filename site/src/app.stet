@@ -8,6 +8,7 @@ import ./board_screen
 import ./people_screen
 import ./plan_screens
 import ./reset_screens
+import ./ropes_screen
 import ./sign_in { SignInForm }
 import ./survey_screen
 

@@ -34,6 +34,7 @@ pub view Shell(children: view()) in Layout {
       <a class="brand" href="/"><Icon name={icons.lasso}/>"Leave the Rope In"</a>
       <nav>
         <NavLink section="" href="/"><Icon name={icons.clipboard_list}/>"Board"</NavLink>
+        <NavLink section="ropes" href="/ropes"><Icon name={icons.cable}/>"Ropes"</NavLink>
         <NavLink section="survey" href="/survey"><Icon name={icons.map}/>"Survey"</NavLink>
         if @is_controller {
           <NavLink section="people" href="/people"><Icon name={icons.users}/>"People"</NavLink>

@@ -63,6 +63,9 @@ view PlaceFields(edit details: Draft<Details>) {
   if @details.drop.is_on() {
     <Field label="Name of the drop" value={edit @details.drop.name} required/>
     <Field label="Depth in meters" inputmode="numeric" value={edit @details.drop.meters} required/>
+    <small class="muted">
+      "A new drop has no rope until a party rigs it, or you report one under Ropes."
+    </small>
   }
   <label>"Hazards and notes" <textarea value={edit @details.notes}></textarea></label>
 }
