@@ -17,6 +17,7 @@ test "each route keeps users apart" with scenarios {
     :shared("/_calls/survey/places"),
     :shared("/_calls/board/*"),
     :shared("/_calls/ropes/list"),
+    :shared("/_calls/logbook/search"),
     :shared("/_calls/plans/clashes"),
   ])
 }

@@ -5,6 +5,7 @@ import ./access
 import ./account
 import ./clearance
 import ./control { Terms }
+import ./plans
 import ./state { State }
 
 pub type Status = waiting | underground | overdue
@@ -55,7 +56,7 @@ fn listed_party(db: State, user: User, id: Str, party: Party, now: Moment) -> Li
     status: status_of(party, now),
     minutes_left: (party.plan.due_out - now).ms() / 60_000,
     leader: account.name_of(db, party.leader_id),
-    destination: db.places.get(party.plan.destination)?.details.name else panic("a rule keeps it"),
+    destination: plans.destination_name(db, party.plan),
     route: party.route,
     ropes: party.route.filter_map(step => party_rope(db, id, party, step)),
     holdups: clearance.explain(obstacles),

@@ -4,7 +4,9 @@ import calls { Seen }
 import server/backend { Tx }
 import ../share/party { Party, Plan }
 import ./access
+import ./account
 import ./clearance { Obstacle }
+import ./logbook
 import ./plans
 import ./ropes
 import ./state { State }
@@ -28,6 +30,8 @@ export mutation approve(edit db: State, edit tx: Tx, seen: Seen<Terms>, rope: Te
 
   check_clear("Not approved.", clearance.removal_obstacles(db, id, rope))
   db.parties.put(id, Party { ..party, approved: party.approved + [rope] })
+  detail = "May bring out {clearance.rope_name(db, rope)}."
+  logbook.write(edit db, edit tx, :approved, party.plan.name, detail)
 }
 
 export mutation withdraw(edit db: State, edit tx: Tx, seen: Seen<Terms>, rope: Text) {
@@ -41,6 +45,8 @@ export mutation withdraw(edit db: State, edit tx: Tx, seen: Seen<Terms>, rope: T
   }
 
   db.parties.put(id, Party { ..party, approved: party.approved.filter(other => other != rope) })
+  detail = "Must leave in {clearance.rope_name(db, rope)}."
+  logbook.write(edit db, edit tx, :withdrawn, party.plan.name, detail)
 }
 
 export mutation sign_in(edit db: State, edit tx: Tx, seen: Seen<Terms>) {
@@ -52,6 +58,7 @@ export mutation sign_in(edit db: State, edit tx: Tx, seen: Seen<Terms>) {
 
   check_clear("Not signed in.", clearance.entry_obstacles(db, id, party, tx.now))
   db.parties.put(id, Party { ..party, went_in: tx.now })
+  logbook.write(edit db, edit tx, :signed_in, party.plan.name, departure(db, party))
 }
 
 // `removed` and `rigged` are what the party says it did, which may not be what it planned. Even a
@@ -85,6 +92,8 @@ export mutation mark_out(
   }
 
   db.parties.remove(id)
+  detail = homecoming(db, party, removed, rigged, tx.now)
+  logbook.write(edit db, edit tx, :marked_out, party.plan.name, detail)
 }
 
 fn party_as_seen(db: State, seen: Seen<Terms>) -> Party {
@@ -96,4 +105,23 @@ fn party_as_seen(db: State, seen: Seen<Terms>) -> Party {
 fn check_clear(verdict: Str, obstacles: [Obstacle]) {
   if obstacles.is_empty() { return }
   fail calls.invalid("{verdict} {clearance.explain(obstacles).join(" ")}")
+}
+
+// ## For the logbook
+
+fn departure(db: State, party: Party) -> Text {
+  var people = account.name_of(db, party.leader_id)
+  for name in party.plan.companions { people += ", {name}" }
+  "{people} went to {plans.destination_name(db, party.plan)}."
+    + logbook.sentence(db, "May bring out", party.approved)
+}
+
+fn homecoming(db: State, party: Party, removed: [Text], rigged: [Text], now: Moment) -> Text {
+  allowed = removed.filter(rope => party.approved.has(rope))
+  unapproved = removed.filter(rope => not party.approved.has(rope))
+  timing = if now > party.plan.due_out { "Overdue." } else { "On time." }
+  timing
+    + logbook.sentence(db, "Brought out", allowed)
+    + logbook.sentence(db, "Without approval, brought out", unapproved)
+    + logbook.sentence(db, "Rigged", rigged)
 }

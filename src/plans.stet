@@ -4,6 +4,7 @@ import server/backend { Tx, User }
 import ../share/party { Party, Plan }
 import ./access
 import ./clearance
+import ./logbook
 import ./state { State }
 import ./survey
 
@@ -47,6 +48,7 @@ export mutation add(edit db: State, edit tx: Tx, plan: Plan) -> Text {
   route = checked_route(db, plan, tx.now)
   id = tx.new_id()
   db.parties.insert(id, Party { leader_id: tx.user_id, plan, route })
+  logbook.write(edit db, edit tx, :planned, plan.name, summary(db, plan))
   id
 }
 
@@ -55,12 +57,15 @@ export mutation revise(edit db: State, edit tx: Tx, id: Text, change: Edit<Plan>
   access.check_plan(tx.user_id, tx.role, party, :revise)
   plan = change.over(party.plan)
   route = checked_route(db, plan, tx.now)
+  var detail = summary(db, plan)
   if has_same_ropework(plan, party.plan) {
     db.parties.put(id, Party { ..party, plan })
   } else {
     db.parties.put(id, Party { ..party, plan, route, approved: [] })
+    detail += logbook.sentence(db, "No longer approved for", party.approved)
   }
 
+  logbook.write(edit db, edit tx, :revised, plan.name, detail)
   plan
 }
 
@@ -69,6 +74,23 @@ export mutation cancel(edit db: State, edit tx: Tx, id: Text, seen: Seen<Plan>) 
   access.check_plan(tx.user_id, tx.role, party, :cancel)
   seen.check_unchanged(party.plan)
   db.parties.remove(id)
+  logbook.write(
+    edit db,
+    edit tx,
+    :canceled,
+    party.plan.name,
+    "Was going to {destination_name(db, party.plan)}.",
+  )
+}
+
+pub fn destination_name(db: State, plan: Plan) -> Text {
+  db.places.get(plan.destination)?.details.name else panic("a destination stays on the survey")
+}
+
+fn summary(db: State, plan: Plan) -> Text {
+  "To {destination_name(db, plan)}."
+    + logbook.sentence(db, "Will rig", plan.to_rig)
+    + logbook.sentence(db, "Asks to bring out", plan.to_remove)
 }
 
 // These are the parts of a plan that a controller's approval rests on.

@@ -4,6 +4,7 @@ import fields
 import server/backend { Tx, User }
 import ../share/party { Party }
 import ./access
+import ./logbook
 import ./state { State }
 import ./survey
 
@@ -55,9 +56,11 @@ export mutation report(
 ) {
   access.check_controller(tx, "record whether a rope is in place")
   place = survey.find(db, id)
-  if place.details.drop is none { fail calls.invalid("There's no drop there.") }
+  drop = place.details.drop else fail calls.invalid("There's no drop there.")
   seen.check_unchanged(place.unroped_since)
   record(edit db, id, is_in_place, tx.now)
+  detail = if is_in_place { "The rope is in place." } else { "There's no rope." }
+  logbook.write(edit db, edit tx, :reported, drop.name, detail)
 }
 
 pub fn record(edit db: State, id: Str, is_in_place: Bool, now: Moment) {

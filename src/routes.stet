@@ -5,6 +5,7 @@ import ./account
 import ./account_mail
 import ./board
 import ./control
+import ./logbook
 import ./people
 import ./plans
 import ./reset
@@ -24,6 +25,7 @@ pub fn add(edit router: backend.Router) {
   account.add_routes(edit router)
   board.add_routes(edit router)
   control.add_routes(edit router)
+  logbook.add_routes(edit router)
   people.add_routes(edit router)
   plans.add_routes(edit router)
   reset.add_routes(edit router)

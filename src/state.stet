@@ -4,6 +4,7 @@ import server/members
 import server/saved_state
 import server/store
 import ../share/cave { Place }
+import ../share/entry { Entry }
 import ../share/party { Party }
 import ./roles
 import ./roles { Role }
@@ -20,6 +21,7 @@ pub type State {
 
   // By id. It has only the parties that are waiting or underground, so it stays small.
   pub parties: store.Table<Text, Party> = store.Table(),
+  pub logbook: store.Table<Text, Entry> = store.Table(),  // by id, so the oldest is first
 }
 
 pub State is store.Tables
@@ -44,7 +46,7 @@ pub State is saved_state.Stored {
 
   // These run after every change, whichever mutation made it. If one is broken, nothing is saved.
   fn rules(before: State, after: State, edit tx: saved_state.Tx) {
-    State { names, places, parties: _ } = after
+    State { names, places, parties: _, logbook } = after
     is_controller = roles.is_controller(tx.role)
 
     only_own_name = names.all_changes(before.names, (member_id, _, _) => member_id == tx.user_id)
@@ -55,6 +57,12 @@ pub State is saved_state.Stored {
       is_controller or places.all_changes(before.places, (_, _, _) => false),
     )
     proved require kept_survey
+
+    kept_logbook = tx.keeps_rule(
+      "the logbook is never rewritten",
+      logbook.all_old_rows(before.logbook, _ => false),
+    )
+    proved require kept_logbook
 
     kept_routes = tx.keeps_rule(
       "the way to a party's destination doesn't change",

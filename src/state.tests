@@ -145,3 +145,20 @@ test "nobody underground depends on a rope that another party may remove" {
   sign_in(edit unsafe, "b")
   expect broken_rule("ann", unsafe, db => db.names.put("ann", "Ann")).contains("nobody underground")
 }
+
+test "the logbook is never rewritten" {
+  entry = Entry {
+    at: Moment.epoch(),
+    author: "Con",
+    event: :signed_in,
+    subject: "Cavers",
+    detail: "",
+  }
+
+  var written = sample_state()
+  written.logbook.insert("1", entry)
+  expect broken_rule("con", db => db.logbook.put("1", entry)) == ""
+  expect broken_rule("con", written, db => db.logbook.remove("1")).contains("never rewritten")
+  altered = Entry { ..entry, author: "Ann" }
+  expect broken_rule("con", written, db => db.logbook.put("1", altered)).contains("never rewritten")
+}

@@ -5,6 +5,7 @@ import site
 import ./layout { Doorway }
 import ./account_screen
 import ./board_screen
+import ./logbook_screen
 import ./people_screen
 import ./plan_screens
 import ./reset_screens

@@ -36,6 +36,7 @@ pub view Shell(children: view()) in Layout {
         <NavLink section="" href="/"><Icon name={icons.clipboard_list}/>"Board"</NavLink>
         <NavLink section="ropes" href="/ropes"><Icon name={icons.cable}/>"Ropes"</NavLink>
         <NavLink section="survey" href="/survey"><Icon name={icons.map}/>"Survey"</NavLink>
+        <NavLink section="logbook" href="/logbook"><Icon name={icons.book_open}/>"Logbook"</NavLink>
         if @is_controller {
           <NavLink section="people" href="/people"><Icon name={icons.users}/>"People"</NavLink>
         }

@@ -1,0 +1,56 @@
+import calls { Edit, Seen }
+import test_tabs { css }
+import server/scenarios
+import ./account { joined }
+import ./board { busy_day }
+import ./club {
+  approving, listed, marking_out, plan_for, plan_trip, signing_in, with_cave, withdrawing,
+}
+import ./main { play }
+import ./plans
+
+test "the logbook tells a trip from its plan to its return" with scenarios {
+  play(() => {
+    (con, ann) = (with_cave(), joined("Ann"))
+    plan_trip(ann, "Divers", "The Dig", remove: ["Blind Pot"])
+    con.send(approving(con, "Divers", "Blind Pot"))
+    first = listed(ann, "Divers").terms
+    second = plan_for(ann, "Divers", "The Sump", remove: ["Wet Pitch"], rig: ["Entrance Shaft"])
+    _ = ann.send(Server.plans.revise(first.id, Edit.of(first.plan, second)))
+    con.send(approving(con, "Divers", "Wet Pitch"))
+    con.send(withdrawing(con, "Divers", "Wet Pitch"))
+    con.send(approving(con, "Divers", "Wet Pitch"))
+    con.send(signing_in(con, "Divers"))
+    con.send(marking_out(con, "Divers", removed: ["Big Pitch", "Wet Pitch"], rigged: [
+      "Entrance Shaft",
+    ]))
+
+    entries = ann.send(Server.logbook.search(Query {})).rows.reversed()
+    expect entries.map(it => "{it.author}, {it.event.label}: {it.detail}") == [
+      "Ann, Planned: To The Dig. Asks to bring out Blind Pot.",
+      "Admin, Removal approved: May bring out Blind Pot.",
+      "Ann, Plan changed: To The Sump. Will rig Entrance Shaft. Asks to bring out Wet Pitch. No longer approved for Blind Pot.",
+      "Admin, Removal approved: May bring out Wet Pitch.",
+      "Admin, Approval withdrawn: Must leave in Wet Pitch.",
+      "Admin, Removal approved: May bring out Wet Pitch.",
+      "Admin, Signed in: Ann went to The Sump. May bring out Wet Pitch.",
+      "Admin, Marked out: On time. Brought out Wet Pitch. Without approval, brought out Big Pitch. Rigged Entrance Shaft.",
+    ]
+  })
+}
+
+test "the page shows the newest entries first, and can search and filter them"
+    with scenarios, test_tabs {
+  play(() => {
+    con = busy_day()
+    late = listed(con, "Late Shift").terms
+    con.send(Server.plans.cancel(late.id, Seen.of(late.plan)))
+    tab = con.open_tab("/logbook?search=sump")
+    expect tab.texts(css("td strong")) == ["Late Shift", "Divers", "Late Shift", "Divers"]
+    expect tab.texts(css("td .badge")) == ["Canceled", "Signed in", "Planned", "Planned"]
+    expect tab.is_visible("Ann, Eve Marsh, Femi Oke went to The Sump. May bring out Wet Pitch.")
+
+    reports = con.send(Server.logbook.search(Query {}.with_filter_value("event", "reported"))).rows
+    expect reports.map(it => "{it.subject}: {it.detail}") == ["Crystal Pot: There's no rope."]
+  })
+}
