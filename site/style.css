@@ -16,11 +16,13 @@ fieldset[name=code] { display: contents }
 /* The drawing of the cave, with a narrower column beside it. */
 .beside-map { display: grid; grid-template-columns: minmax(0, 1fr) var(--side, 12rem); gap: 1.5rem; align-items: start }
 .survey { --side: 20rem }
+.trip-sheet { --side: 23rem }
 
 /* The board */
 .alarms { --gap: .5rem }
-.alarms .alert { max-width: none; background: #b42318; color: #fff; font-size: 1rem }
-.alarms svg, .alarms a { color: inherit }
+.alarm { display: flex; align-items: center; gap: .75rem; padding: .75rem 1rem; border-radius: var(--radius); background: #b42318; color: #fff }
+.alarm p { flex: 1; max-width: none; margin: 0 }
+.alarm svg, .alarm a { flex: none; color: inherit }
 .alarms:empty { display: none }
 .tally { display: grid; gap: 1rem; margin: 0; align-self: stretch; align-content: space-between }
 .tally > div { padding-inline-start: 1rem; border-inline-start: 3px solid var(--border) }
@@ -34,6 +36,7 @@ fieldset[name=code] { display: contents }
 .party.is-underground { border-top-color: #2ea3dd }
 .party.in-trouble { border-color: #d92d20 }
 .party > * { margin: 0 }
+.party h3 a { color: inherit; text-decoration-color: var(--border) }
 .party h3 { margin: 0; font-size: 1.15rem }
 .facts, .rope-list { margin: 0; padding: 0; list-style: none }
 .facts li { display: flex; gap: .5rem; margin: 0; padding-block: .1rem }
@@ -47,6 +50,12 @@ fieldset[name=code] { display: contents }
 .remark:empty, .actions:empty { display: none }
 .briefing { padding: .75rem 1rem .75rem 2rem; border-radius: var(--radius); background: var(--muted); font-weight: 550 }
 .rope-questions { --gap: .5rem }
+
+/* A trip sheet */
+.directions { margin: 0 }
+.directions li { margin-block: 0 .5rem }
+.callout dl { display: grid; grid-template-columns: auto 1fr; gap: .25rem 1rem; margin: 0; overflow-wrap: anywhere }
+.callout dd { margin: 0 }
 
 /* Tables */
 .below { display: block; color: var(--muted-foreground) }
@@ -66,4 +75,8 @@ form:has(.planner) { max-width: none }
   .planner, .beside-map { grid-template-columns: minmax(0, 1fr) }
   .tally { grid-template-columns: 1fr 1fr }
   .tally dd { font-size: 1.5rem }
+}
+
+@media print {
+  .screen-only, .party button, .party .actions { display: none }
 }

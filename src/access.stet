@@ -1,9 +1,12 @@
 // Who may do what. Queries and mutations ask these functions, and don't test the user themselves.
 // Every member may read the survey, the board and the logbook.
 import calls
-import server/backend { Tx }
+import server/backend { Tx, User }
+import server/private_rows
+import ../share/contact { Contact }
 import ../share/party { Party }
 import ./roles
+import ./state { State }
 
 // `job` finishes the sentence "Only a controller can…".
 pub fn check_controller(tx: Tx, job: Str) {
@@ -36,4 +39,21 @@ table plan_rules(
 
 pub fn check_plan(user_id: Str, rank: Int, party: Party, action: PlanAction) {
   if plan_refusal(user_id, rank, party, action) is some(reason) { fail calls.forbidden(reason) }
+}
+
+// Its owner may read an emergency contact, and so may a controller while the owner leads a party
+// that's on the board.
+pub fn contact(db: State, user: User, owner_id: Str) -> Contact {
+  claim if succeeds {
+    user.id == owner_id or user.role >= roles.Role.controller.rank()
+  }
+
+  is_leading = db.parties.all().values().any(party => party.leader_id == owner_id)
+  if user.id != owner_id and not (roles.is_controller(user.role) and is_leading) {
+    fail calls.forbidden("That emergency contact is private.")
+  }
+
+  stored = db.contacts.get(owner_id) else return Contact {}
+  stored.read(private_rows.read_as(owner_id))?.contact
+    else panic("a contact is saved under its owner's id")
 }

@@ -1,11 +1,16 @@
+import calls { Edit }
 import server/access_test { Customer }
 import server/scenarios { anonymous }
 import server/two_worlds
+import ../share/cave { Details }
+import ../share/contact { Contact }
 import ./account { joined, signed_in }
 import ./club { plan_for, with_cave }
 import ./main { play }
 import ./people { invited }
 import ./plans
+import ./contacts
+import ./survey
 
 // This fails if a user can see or change what's another's, or use what's only for controllers. It
 // finds each export by itself. What the whole club is meant to share is listed here.
@@ -38,6 +43,19 @@ test "only controllers can tell what a member's email address is" with scenarios
   })
 }
 
+test "another member can't tell what a leader's emergency contact is" with scenarios {
+  set_time_limit(5m)
+  two_worlds.run(play, worlds => {
+    // Every query is tried with every id in the scene, so one place keeps this quick.
+    _ = signed_in("admin").send(Server.survey.add(none, Details { name: "Adit" }))
+    (ann, bo) = (joined("ann"), joined("bo"))
+    id = ann.send(Server.plans.add(plan_for(ann, "Divers", "Adit")))
+    saving = Server.contacts.save(Edit.of(Contact {}, Contact { phone: "555 0142" }))
+    _ = worlds.secretly(owner: ann, outsiders: [copy bo, anonymous()], () => ann.post_call(saving))
+    _ = bo.post_call(Server.contacts.of_leader(id))
+  })
+}
+
 fn play_in_cave(scene: fn()) {
   play(() => {
     _ = with_cave()
@@ -58,6 +76,7 @@ fn set_up_users(name: Str) -> Customer {
   expect signed_out.post("/_calls/sign_out", "").status() == 204
   ((clerk, _), (leaver, leaver_id)) =
     (invited("clerk-{name}", :controller), invited("left-{name}", :controller))
+  ropes: [Str] = ["Big Pitch", "Wet Pitch"]
   _ = user.send(
     Server.plans.add(plan_for(user, "{name} trip", "The Sump", remove: ["Wet Pitch"], rig: [
       "Wet Pitch",

@@ -4,6 +4,7 @@ import server/http
 import ./account
 import ./account_mail
 import ./board
+import ./contacts
 import ./control
 import ./logbook
 import ./people
@@ -24,6 +25,7 @@ pub fn config() -> http.Config {
 pub fn add(edit router: backend.Router) {
   account.add_routes(edit router)
   board.add_routes(edit router)
+  contacts.add_routes(edit router)
   control.add_routes(edit router)
   logbook.add_routes(edit router)
   people.add_routes(edit router)

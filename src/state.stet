@@ -1,9 +1,11 @@
 // What the server saves, and the rules that it follows. Rows are held in memory, and each change is
 // synced to a log on disk before the reply is sent.
 import server/members
+import server/private_rows { Private }
 import server/saved_state
 import server/store
 import ../share/cave { Place }
+import ../share/contact { Contact }
 import ../share/entry { Entry }
 import ../share/party { Party }
 import ./roles
@@ -14,6 +16,8 @@ import ./rules
 pub type UserName = Text
   where not it.is_blank() and it.char_count() <= 100, "Enter a name of up to 100 characters."
 
+pub data SavedContact { contact: Contact }
+
 pub type State {
   // By user id. Show these to others, and not email addresses.
   pub names: store.Table<Text, UserName> = store.Table(),
@@ -22,6 +26,7 @@ pub type State {
   // By id. It has only the parties that are waiting or underground, so it stays small.
   pub parties: store.Table<Text, Party> = store.Table(),
   pub logbook: store.Table<Text, Entry> = store.Table(),  // by id, so the oldest is first
+  pub contacts: store.Table<Text, Private<SavedContact>> = store.Table(),  // by user id
 }
 
 pub State is store.Tables
@@ -46,11 +51,17 @@ pub State is saved_state.Stored {
 
   // These run after every change, whichever mutation made it. If one is broken, nothing is saved.
   fn rules(before: State, after: State, edit tx: saved_state.Tx) {
-    State { names, places, parties: _, logbook } = after
+    State { names, places, parties: _, logbook, contacts } = after
     is_controller = roles.is_controller(tx.role)
 
     only_own_name = names.all_changes(before.names, (member_id, _, _) => member_id == tx.user_id)
     tx.guard_rule("only a controller sets someone else's name", only_own_name or is_controller)
+
+    kept_contacts = tx.keeps_rule(
+      "only its owner changes an emergency contact",
+      contacts.all_changes(before.contacts, (owner_id, _, _) => owner_id == tx.user_id),
+    )
+    proved require kept_contacts
 
     kept_survey = tx.keeps_rule(
       "only a controller changes the survey",

@@ -162,3 +162,9 @@ test "the logbook is never rewritten" {
   altered = Entry { ..entry, author: "Ann" }
   expect broken_rule("con", written, db => db.logbook.put("1", altered)).contains("never rewritten")
 }
+
+test "only its owner changes an emergency contact" {
+  anns = Private("ann", SavedContact { contact: Contact {} })
+  expect broken_rule("ann", db => db.contacts.put("ann", anns)) == ""
+  expect broken_rule(each("bo", "con"), db => db.contacts.put("ann", anns)).contains("its owner")
+}

@@ -6,6 +6,7 @@ import ./layout { Doorway }
 import ./account_screen
 import ./board_screen
 import ./logbook_screen
+import ./party_screen
 import ./people_screen
 import ./plan_screens
 import ./reset_screens

@@ -69,26 +69,27 @@ view BoardScreen() at "/" in Shell {
 }
 
 view Alarms(party: ListedParty) {
-  name = party.terms.plan.name
   missing = ropes_cutting_off(party)
 
   if not missing.is_empty() {
-    <p class="alert danger">
-      <Icon name={icons.siren}/>
-      <span>
-        <strong>"{name} is cut off."</strong>" There's no rope on {locale.list(missing)}."
-      </span>
-    </p>
+    <Alarm party={party} trouble="cut off" detail="There's no rope on {locale.list(missing)}."/>
   }
   if party.status is :overdue {
-    <p class="alert danger">
-      <Icon name={icons.siren}/>
-      <span>
-        <strong>"{name} is overdue."</strong>
-        " They went to {party.destination}, and were due out {words.day_and_time(party.terms.plan.due_out)}."
-      </span>
-    </p>
+    due = words.day_and_time(party.terms.plan.due_out)
+    <Alarm
+      party={party}
+      trouble="overdue"
+      detail="They went to {party.destination}, and were due out {due}."
+    />
   }
+}
+
+view Alarm(party: ListedParty, trouble: Str, detail: Str) {
+  <div class="alarm">
+    <Icon name={icons.siren}/>
+    <p><strong>"{party.terms.plan.name} is {trouble}."</strong>" {detail}"</p>
+    <a href="/parties/{party.id}">"Trip sheet"</a>
+  </div>
 }
 
 view Tally(below: [ListedParty], waiting: Int) {

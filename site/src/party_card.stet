@@ -24,7 +24,7 @@ pub view PartyCard(party: ListedParty, is_controller: Bool) {
     aria-label={@plan.name}
   >
     <div class="row">
-      <h3>{@plan.name}</h3>
+      <h3><a href="/parties/{party.id}">{@plan.name}</a></h3>
       <StatusBadge party={party}/>
     </div>
     <ul class="facts">

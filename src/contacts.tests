@@ -1,0 +1,40 @@
+import test_tabs { css }
+import server/scenarios
+import ./account { joined, signed_in }
+import ./board { busy_day }
+import ./club { listed, marking_out, refusal }
+import ./main { play }
+
+test "a controller reads a leader's contact on the trip sheet, until they're out"
+    with scenarios, test_tabs {
+  play(() => {
+    (con, phone) = (busy_day(), signed_in("bo").open_tab("/account"))
+    phone.type("Next of kin", "Mo")
+    phone.type("Next of kin's phone", "555 0142")
+    phone.click("Save contact")
+
+    desk = con.open_tab("/")
+    desk.click(css("h3 a", text: "Diggers"))
+    expect desk.texts(css(".callout dd")) == ["Not given", "Mo", "555 0142"]
+    asking = Server.contacts.of_leader(listed(con, "Diggers").id)
+    expect refusal(signed_in("ann"), asking) == "That emergency contact is private."
+    con.send(marking_out(con, "Diggers"))
+    expect refusal(con, asking) == "That party is no longer on the board."
+  })
+}
+
+test "any member can read a trip sheet's directions, but not its contact"
+    with scenarios, test_tabs {
+  play(() => {
+    divers = listed(busy_day(), "Divers")
+    tab = joined("Gil").open_tab("/parties/{divers.id}")
+    expect tab.texts(css(".directions li")) == [
+      "Rowan Sink. The gate key hangs in the hut.",
+      "Down 18 m to Crossroads. Leave the rope in on Entrance Shaft.",
+      "Down 42 m to Great Hall. Leave the rope in on Big Pitch. There's a rebelay 15 m down.",
+      "Streamway. Floods within an hour of heavy rain.",
+      "Down 15 m to The Sump. Bring out the rope on Wet Pitch.",
+    ]
+    expect tab.count(css(".callout")) == 0
+  })
+}
