@@ -78,9 +78,7 @@ fn set_up_users(name: Str) -> Customer {
     (invited("clerk-{name}", :controller), invited("left-{name}", :controller))
   ropes: [Str] = ["Big Pitch", "Wet Pitch"]
   _ = user.send(
-    Server.plans.add(plan_for(user, "{name} trip", "The Sump", remove: ["Wet Pitch"], rig: [
-      "Wet Pitch",
-    ]))
+    Server.plans.add(plan_for(user, "{name} trip", "The Sump", remove: ropes, rig: ropes))
   )
   Customer {
     people: [user],

@@ -47,6 +47,7 @@ export query clashes(
 export mutation add(edit db: State, edit tx: Tx, plan: Plan) -> Text {
   route = checked_route(db, plan, tx.now)
   id = tx.new_id()
+  check_name_is_free(db, id, plan.name)
   db.parties.insert(id, Party { leader_id: tx.user_id, plan, route })
   logbook.write(edit db, edit tx, :planned, plan.name, summary(db, plan))
   id
@@ -57,6 +58,7 @@ export mutation revise(edit db: State, edit tx: Tx, id: Text, change: Edit<Plan>
   access.check_plan(tx.user_id, tx.role, party, :revise)
   plan = change.over(party.plan)
   route = checked_route(db, plan, tx.now)
+  check_name_is_free(db, id, plan.name)
   var detail = summary(db, plan)
   if has_same_ropework(plan, party.plan) {
     db.parties.put(id, Party { ..party, plan })
@@ -91,6 +93,14 @@ fn summary(db: State, plan: Plan) -> Text {
   "To {destination_name(db, plan)}."
     + logbook.sentence(db, "Will rig", plan.to_rig)
     + logbook.sentence(db, "Asks to bring out", plan.to_remove)
+}
+
+// With two of one name on the board, a controller could mark out the wrong party.
+fn check_name_is_free(db: State, id: Str, name: Str) {
+  namesakes = clearance.others(db, id, other => survey.is_same_name(other.plan.name, name))
+  if not namesakes.is_empty() {
+    fail calls.invalid("Another party on the board has that name.", field: "name")
+  }
 }
 
 // These are the parts of a plan that a controller's approval rests on.

@@ -60,6 +60,38 @@ test "a place on a party's way can be renamed, but keeps its drop and can't be r
   })
 }
 
+test "no two parties on the board share a name" with scenarios {
+  play(() => {
+    con = with_cave()
+    _ = con.send(Server.plans.add(plan_for(con, "Divers", "The Sump")))
+    (diggers, namesake) = (plan_for(con, "Diggers", "The Dig"), plan_for(con, "DIVERS", "The Dig"))
+    id = con.send(Server.plans.add(diggers))
+    taken = "Another party on the board has that name."
+    expect refusal(con, Server.plans.add(namesake)) == taken
+    expect refusal(con, Server.plans.revise(id, Edit.of(diggers, namesake))) == taken
+  })
+}
+
+test "each destination depends on just the ropes between it and the surface" with scenarios {
+  play(() => {
+    con = with_cave()
+    for (destination, expected) in [
+      ("Rowan Sink", ""),
+      ("Crossroads", "Entrance Shaft"),
+      ("Sandy Crawl", "Entrance Shaft"),
+      ("Straw Gallery", "Entrance Shaft"),
+      ("The Grotto", "Entrance Shaft, Crystal Pot"),
+      ("Great Hall", "Entrance Shaft, Big Pitch"),
+      ("Streamway", "Entrance Shaft, Big Pitch"),
+      ("The Sump", "Entrance Shaft, Big Pitch, Wet Pitch"),
+      ("The Dig", "Entrance Shaft, Big Pitch, Blind Pot"),
+    ] {
+      club.plan_trip(con, destination, destination)
+      expect club.listed(con, destination).ropes.map(rope => copy rope.name).join(", ") == expected
+    }
+  })
+}
+
 // ## Through the page
 
 test "a new plan is checked against the parties below as it's written" with scenarios, test_tabs {
