@@ -2,7 +2,7 @@ import test_tabs { css }
 import server/scenarios
 import ./account { joined, signed_in }
 import ./board { busy_day }
-import ./club { listed, marking_out, refusal }
+import ./club { listed, refusal }
 import ./main { play }
 
 test "a controller reads a leader's contact on the trip sheet, until they're out"
@@ -18,7 +18,9 @@ test "a controller reads a leader's contact on the trip sheet, until they're out
     expect desk.texts(css(".callout dd")) == ["Not given", "Mo", "555 0142"]
     asking = Server.contacts.of_leader(listed(con, "Diggers").id)
     expect refusal(signed_in("ann"), asking) == "That emergency contact is private."
-    con.send(marking_out(con, "Diggers"))
+    desk.click("Mark out Diggers")
+    desk.click("They're all out")
+    expect desk.texts(css("h1")) == ["That party is no longer on the board."]
     expect refusal(con, asking) == "That party is no longer on the board."
   })
 }

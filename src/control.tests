@@ -154,6 +154,8 @@ test "a controller approves, briefs and signs in a party, and later marks it out
     tab.click("They're all out")
     expect tab.is_visible("Surveyors is out.")
     expect (tab.count(css(".rope.is-missing")) == 0) == is_left
+    tab.click("Logbook")
+    expect tab.is_visible("On time. {if is_left { "Rigged" } else { "Brought out" }} Crystal Pot.")
   })
 }
 
