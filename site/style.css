@@ -3,6 +3,15 @@
 /* The build works out the page's colors from this one. `stet doc PAGE-PARTS.look` has the other settings, and the classes. */
 @palette { color: #c2570c; gray: warm; buttons: ink }
 
+/* The sign-in form sits in the beam of a lamp. */
+.doorway {
+  display: grid;
+  align-items: center;
+  min-height: 100dvh;
+  padding: 1rem;
+  background: radial-gradient(circle at 50% 45%, #8d6a3f, #3a2f27 24rem, #191513 48rem);
+}
+.refusal { max-width: 36rem; margin: 4rem auto; padding-inline: 1rem }
 .sign-in { width: 100%; max-width: 24rem; margin-inline: auto }
 .sign-in hgroup svg { width: 2.5rem; height: 2.5rem; color: var(--primary-text) }
 .signed-out { visibility: hidden }
@@ -11,28 +20,60 @@
 .sign-in-again > .row { order: -1 }
 .sign-in-again::backdrop { background: var(--background) }
 fieldset[name=code] { display: contents }
-.short-form { max-width: 32rem }
+.shell .brand svg { background: #c2570c; color: #fff }
+.account, .people { align-items: start }
+.place-card > *, .callout > *, .people > *, dialog form > :is(p, ul) { margin-block: 0 }
 
 /* The drawing of the cave, with a narrower column beside it. */
-.beside-map { display: grid; grid-template-columns: minmax(0, 1fr) var(--side, 12rem); gap: 1.5rem; align-items: start }
+.beside-map {
+  display: grid;
+  grid-template-columns: minmax(0, 1fr) var(--side, 12rem);
+  gap: 1.5rem;
+  align-items: start;
+}
 .survey { --side: 20rem }
 .trip-sheet { --side: 23rem }
 
 /* The board */
 .alarms { --gap: .5rem }
-.alarm { display: flex; align-items: center; gap: .75rem; padding: .75rem 1rem; border-radius: var(--radius); background: #b42318; color: #fff }
+.alarm {
+  display: flex;
+  align-items: center;
+  gap: .75rem;
+  padding: .75rem 1rem;
+  border-radius: var(--radius);
+  background: #b42318;
+  color: #fff;
+}
 .alarm p { flex: 1; max-width: none; margin: 0 }
 .alarm svg, .alarm a { flex: none; color: inherit }
 .alarms:empty { display: none }
 .tally { display: grid; gap: 1rem; margin: 0; align-self: stretch; align-content: space-between }
 .tally > div { padding-inline-start: 1rem; border-inline-start: 3px solid var(--border) }
 .tally dt { color: var(--muted-foreground); font-size: .875rem }
-.tally dd { margin: 0; font-size: 2rem; font-weight: 650; line-height: 1.25; overflow-wrap: anywhere }
+.tally dd {
+  margin: 0;
+  font-size: 2rem;
+  font-weight: 650;
+  line-height: 1.25;
+  overflow-wrap: anywhere;
+}
+.tally dd span { white-space: nowrap }
 .tally dd.muted { font-size: .875rem; font-weight: 400 }
 
 /* A party's card */
-.parties { display: grid; grid-template-columns: repeat(auto-fill, minmax(min(100%, 21rem), 1fr)); gap: 1rem }
-.party { display: flex; flex-direction: column; gap: .75rem; border-top: 4px solid var(--border); overflow-wrap: anywhere }
+.parties {
+  display: grid;
+  grid-template-columns: repeat(auto-fill, minmax(min(100%, 21rem), 1fr));
+  gap: 1rem;
+}
+.party {
+  display: flex;
+  flex-direction: column;
+  gap: .75rem;
+  border-top: 4px solid var(--border);
+  overflow-wrap: anywhere;
+}
 .party.is-underground { border-top-color: #2ea3dd }
 .party.in-trouble { border-color: #d92d20 }
 .party > * { margin: 0 }
@@ -41,20 +82,46 @@ fieldset[name=code] { display: contents }
 .facts, .rope-list { margin: 0; padding: 0; list-style: none }
 .facts li { display: flex; gap: .5rem; margin: 0; padding-block: .1rem }
 .facts svg { flex: none; margin-top: .2em; color: var(--muted-foreground) }
-.rope-list li { display: flex; flex-wrap: wrap; align-items: center; gap: .25rem .5rem; margin: 0; padding-block: .5rem; border-top: 1px solid var(--border) }
+.rope-list li {
+  display: flex;
+  flex-wrap: wrap;
+  align-items: center;
+  gap: .25rem .5rem;
+  margin: 0;
+  padding-block: .5rem;
+  border-top: 1px solid var(--border);
+}
 .rope-name { flex: 1; font-weight: 550 }
 .rope-name small, .remark small { color: var(--muted-foreground); font-weight: 400 }
-.remark { display: flex; flex-basis: 100%; align-items: center; justify-content: space-between; gap: .5rem }
+.remark {
+  display: flex;
+  flex-basis: 100%;
+  align-items: center;
+  justify-content: space-between;
+  gap: .5rem;
+}
 .remark button { flex: none }
 .party .actions { margin-top: auto }
 .remark:empty, .actions:empty { display: none }
-.briefing { padding: .75rem 1rem .75rem 2rem; border-radius: var(--radius); background: var(--muted); font-weight: 550 }
+.briefing {
+  padding: .75rem 1rem .75rem 2rem;
+  border-radius: var(--radius);
+  background: var(--muted);
+  font-weight: 550;
+}
 .rope-questions { --gap: .5rem }
 
 /* A trip sheet */
 .directions { margin: 0 }
 .directions li { margin-block: 0 .5rem }
-.callout dl { display: grid; grid-template-columns: auto 1fr; gap: .25rem 1rem; margin: 0; overflow-wrap: anywhere }
+.callout dl {
+  display: grid;
+  align-items: baseline;
+  grid-template-columns: auto 1fr;
+  gap: .25rem 1rem;
+  margin: 0;
+  overflow-wrap: anywhere;
+}
 .callout dd { margin: 0 }
 
 /* Tables */
@@ -63,9 +130,18 @@ fieldset[name=code] { display: contents }
 
 /* Planning a trip */
 form:has(.planner) { max-width: none }
-.planner { display: grid; grid-template-columns: 20rem minmax(0, 1fr); gap: 1.5rem; align-items: start }
+.planner {
+  display: grid;
+  grid-template-columns: 20rem minmax(0, 1fr);
+  gap: 1.5rem;
+  align-items: start;
+}
 .companions { --gap: .375rem }
-.rope-choices { display: grid; grid-template-columns: repeat(auto-fill, minmax(16rem, 1fr)); gap: 1rem }
+.rope-choices {
+  display: grid;
+  grid-template-columns: repeat(auto-fill, minmax(16rem, 1fr));
+  gap: 1rem;
+}
 .rope-choices .card { display: flex; flex-direction: column; gap: .375rem; padding: 1rem }
 .rope-choices .card > * { flex: none; margin: 0 }
 .verdict { --gap: .5rem }

@@ -106,7 +106,9 @@ view Tally(below: [ListedParty], waiting: Int) {
       <dt>"Next due out"</dt>
       if below.first_where(party => party.status is :underground) is some(next) {
         <dd>{locale.moment_time(next.terms.plan.due_out)}</dd>
-        <dd class="muted">"{next.terms.plan.name}, in {words.time_from_due(next)}"</dd>
+        <dd class="muted">
+          "{next.terms.plan.name}, " <span>"in {words.time_from_due(next)}"</span>
+        </dd>
       } else {
         <dd>"–"</dd>
       }

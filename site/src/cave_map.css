@@ -1,13 +1,31 @@
 /* A cave is dark whatever the page's theme, so the drawing has colors of its own. */
-figure { margin: 0; overflow: hidden; border-radius: var(--radius); background: #231e1b }
-.cave { display: block; width: 100%; height: auto; background: #231e1b; font-size: 16px }
+figure {
+  margin: 0;
+  overflow: hidden;
+  border-radius: var(--radius);
+  background: #231e1b;
+  print-color-adjust: exact;
+}
+.cave {
+  display: block;
+  width: 100%;
+  height: auto;
+  min-height: 13rem;
+  background: #231e1b;
+  font-size: 16px;
+}
+
+/* The cave runs down to the right, so the buttons go in the corner that's usually solid rock. */
+figure :global(.zoomable-buttons) { right: auto; left: .5rem }
+@media print { figure :global(.zoomable-buttons) { display: none } }
+
 .sky { fill: light-dark(#d7e6ee, #2b3a47) }
 .turf { fill: #6b8a45 }
 
 .passage { fill: none; stroke: #4b423b; stroke-width: 16; stroke-linejoin: round }
-.passage.lit { stroke: #8d7350 }
+.passage.lit { stroke: #73593a }
 .place ellipse { fill: #4b423b }
-.place.lit ellipse { fill: #8d7350 }
+.place.lit ellipse { fill: #73593a }
 .place text { fill: #e9e0d6; text-anchor: middle }
 .place.lit text { fill: #fff; font-weight: 600 }
 

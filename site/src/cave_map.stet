@@ -26,8 +26,8 @@ pub view CaveMap(
   live drawn = section.lay_out(places, pins.map(pin => copy pin.place_id))
 
   <figure>
-    <Zoomable label="Side view of the cave">
-      <svg class="cave" viewBox="0 0 {@drawn.width} {@drawn.height}">
+    <Zoomable label="Side view of the cave" most={F64(@drawn.width) / 200.0}>
+      <svg class="cave" viewBox="0 0 {@drawn.width} {@drawn.height}" preserveAspectRatio="xMidYMin">
         <rect class="sky" width={@drawn.width} height={section.surface_y}/>
         <rect class="turf" y={section.surface_y - 4} width={@drawn.width} height="6"/>
         for spot in @drawn.spots { <path class="passage" d={spot.passage()}/> }

@@ -8,7 +8,7 @@ import ../../src/account
 import ./sign_in { SignInAgain }
 
 // Goes around every screen.
-view Layout(children: view()) {
+pub view Layout(children: view()) {
   <title>"Leave the Rope In"</title>
   if Server.session_ended { <SignInAgain/> }
 

@@ -41,18 +41,13 @@ view LogbookScreen(
 
   <title>"Logbook"</title>
   <h1>"Logbook"</h1>
-  <data_table.DataTable
-    table={@table}
-    label="Logbook"
-    empty="Nothing has happened yet."
-    class="logbook"
-  >
+  <data_table.DataTable table={@table} label="Logbook" empty="Nothing has happened yet.">
     view cell(entry, field) {
       match field {
         "at" => "{locale.date_time(entry.at)}"
         "event" => <span class="badge {tone(entry.event)}">{entry.event.label}</span>
         "subject" => <strong>{entry.subject}</strong>
-        "detail" => <span class="wraps">{entry.detail}</span>
+        "detail" => "{entry.detail}"
         else => "{entry.author}"
       }
     }

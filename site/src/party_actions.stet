@@ -25,6 +25,7 @@ pub view GateButton(party: ListedParty) {
     carried_back = party.ropes.filter(rope => {
       rope.rigging is :carried and rope.removal is :approved and not report.rigged.has(rope.id)
     })
+
     removed = report.removed + carried_back.map(rope => copy rope.id)
     await Server.control.mark_out(@decision.seen, removed, report.rigged)
     toasts.show("{@name} is out.", kind: :success)

@@ -77,7 +77,7 @@ view CompanionsField(edit companions: Draft<Companions>) {
     <label for="companions">"Who is going with you"</label>
     <combobox.MultiSelect
       id="companions"
-      placeholder="Names, with commas between"
+      placeholder="Add a name"
       allows_custom={true}
       options={[]}
       no_options=""

@@ -5,7 +5,7 @@ import ../../src/survey { SurveyedPlace }
 pub const surface_y = 44
 pub const pin_height = 24
 const column_width = 210
-const first_column_x = 150
+const entrance_gap = 30
 const lane_height = 62
 const rope_offset = 130  // How far before its place a rope hangs.
 
@@ -20,9 +20,14 @@ pub data Section { spots: List<Spot>, width: Int, height: Int }
 pub fn lay_out(places: [SurveyedPlace], pinned: [Text]) -> Section {
   var spots = List<Spot>()
   var floors = Map<Int, Int>()  // The lowest point that's taken in each column, by its x.
+
+  // Each entrance opens to the left of the one before, so that it can pass under it.
+  var entrance_x = places.count(place => place.parent_id is none) * entrance_gap
+  first_column_x = entrance_x + entrance_gap + rope_offset
   for place in places {
     parent = spots.first_where(spot => spot.id == place.parent_id).map(spot => (spot.x, spot.y))
-    from = parent else (first_column_x - rope_offset, surface_y)
+    from = parent else (entrance_x, surface_y)
+    if parent is none { entrance_x -= entrance_gap }
     x = if parent is none { first_column_x } else { from.0 + column_width }
     level = max(from.1, (floors.get(x) else surface_y - 14) + lane_height)
     y = level + drop_height(place)
@@ -47,7 +52,7 @@ pub fn Spot.rope_x(self) -> Int { @x - rope_offset }
 // The passage that leads here, as an SVG path.
 pub fn Spot.passage(self) -> Text {
   (x, y) = @from
-  if @place.parent_id is none { return "M{x} {y} V{@y} H{@x}" }
-  slope = "M{x} {y} C{x + 40} {y} {x + 15} {@level} {x + 55} {@level}"
-  if @level == @y { "{slope} H{@x}" } else { "{slope} H{@rope_x()} V{@y} H{@x}" }
+  curve = "C{x + 40} {y} {x + 15} {@level} {x + 55} {@level}"
+  slope = if @place.parent_id is none { "V{@level}" } else { curve }
+  "M{x} {y} {slope} H{@rope_x()} V{@y} H{@x}"
 }

@@ -29,7 +29,11 @@ test "in any cave, every place is inside the drawing, and no two passages cross"
     expect (spot.y > spot.level) == (spot.place.details.drop is not none)
     for above in drawn.spots[..i].filter(other => other.x == spot.x) {
       expect above.y + pinned.count(id => id == above.id) * pin_height < spot.level
-      expect above.from == spot.from or above.level < spot.from.1
+      if spot.place.parent_id is none {
+        expect 0 < spot.from.0 < above.from.0
+      } else {
+        expect above.from == spot.from or above.level < spot.from.1
+      }
     }
   }
 }

@@ -30,22 +30,27 @@ view SurveyScreen(edit place: Text = "") at "/survey" in Shell {
   </header>
   if @chosen is some(chosen) {
     <div class="beside-map survey">
-      <BoardMap places={@places} ropes={@all_ropes} route={chosen.route} on.pick={@place = value}/>
       <div class="stack">
+        <BoardMap
+          places={@places}
+          ropes={@all_ropes}
+          route={chosen.route}
+          on.pick={@place = value}
+        />
         <PlaceCard
           key={chosen.id}
           place={chosen}
           may_edit={@is_controller}
           on.add={@place = value}
         />
-        <tree_view.Tree
-          items={branches(@places, none)}
-          label="Places"
-          selected={chosen.id}
-          selects_branches={true}
-          on.select={@place = value}
-        />
       </div>
+      <tree_view.Tree
+        items={branches(@places, none)}
+        label="Places"
+        selected={chosen.id}
+        selects_branches={true}
+        on.select={@place = value}
+      />
     </div>
   } else {
     <div class="empty">
