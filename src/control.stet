@@ -57,6 +57,12 @@ export mutation sign_in(edit db: State, edit tx: Tx, seen: Seen<Terms>) {
   }
 
   check_clear("Not signed in.", clearance.entry_obstacles(db, id, party, tx.now))
+  prove every other_id: Text {
+    if other_id != id and db.parties.row(other_id) is some(other) {
+      other.approved.all(rope => not party.route.has(rope))
+    }
+  }
+
   db.parties.put(id, Party { ..party, went_in: tx.now })
   logbook.write(edit db, edit tx, :signed_in, party.plan.name, departure(db, party))
 }

@@ -34,6 +34,7 @@ pub data Report { removed: List<Text>, rigged: List<Text> }
 
 pub view MarkOutDialog(party: ListedParty, on.confirm: Report, on.close) {
   <dialog.Dialog aria-label="Marking out" on.close={on.close()}>
+    // allow(unchecked-edit): only ticked boxes change a rope, and the approvals go along as seen.
     <form on.submit={await on.confirm(form)}>
       <hgroup>
         <h2>"Mark out {party.terms.plan.name}"</h2>

@@ -1,7 +1,7 @@
 // One party's sheet. A leader prints it to take below, and a controller reads it in a callout.
 import icons { Icon }
 import ../../src/account
-import ../../src/board { ListedParty }
+import ../../src/board { ListedParty, PartyRope }
 import ../../src/contacts
 import ../../src/ropes
 import ../../src/survey { SurveyedPlace }
@@ -51,7 +51,7 @@ view Directions(party: ListedParty, places: [SurveyedPlace]) {
   <h2>"The way in"</h2>
   <ol class="directions">
     for place in places if party.route.has(place.id) {
-      rope = party.ropes.first_where(it => it.id == place.id)
+      rope: read PartyRope? = party.ropes.first_where(it => it.id == place.id)
       <li>
         <strong>
           if rope is some(it) {
