@@ -88,6 +88,7 @@ test "a party goes overdue with nobody touching the board, even in a hidden tab"
     expect tab.texts(css(".tally dd"))
       == ["5", "1", "2", "11:30 AM", "Photographers, in 2 h 27 min"]
     expect on_card(tab, "Diggers", ".badge") == ["1 min overdue"]
+    expect on_card(tab, "Photographers", ".badge") == ["2 h 27 min left"]
     expect tab.texts(css(".pin.is-alarm")) == ["Diggers"]
   })
 }
@@ -99,5 +100,17 @@ test "a rope that goes missing raises an alarm for just those beyond it" with sc
     con.send(marking_out(con, "Divers", removed: ["Big Pitch", "Wet Pitch"]))
     alarm = "Diggers is cut off. There's no rope on Big Pitch."
     expect becomes_true(5s, () => tab.texts(css(".alarms p")) == [alarm])
+  })
+}
+
+test "a missing rope holds a party on the surface, and raises no alarm for it"
+    with scenarios, test_tabs {
+  play(() => {
+    con = with_cave()
+    plan_trip(con, "Diggers", "The Dig")
+    con.send(reporting(con, "Blind Pot", is_in_place: false))
+    tab = con.open_tab("/")
+    expect on_card(tab, "Diggers", ".badge") == ["Held", "No rope"]
+    expect tab.title() == "Surface board"
   })
 }

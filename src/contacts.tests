@@ -37,6 +37,8 @@ test "any member can read a trip sheet's directions, but not its contact"
       "Streamway. Floods within an hour of heavy rain.",
       "Down 15 m to The Sump. Bring out the rope on Wet Pitch.",
     ]
+    expect tab.texts(css(".place.lit"))
+      == ["Rowan Sink", "Crossroads", "Great Hall", "Streamway", "The Sump"]
     expect tab.count(css(".callout")) == 0
   })
 }

@@ -94,6 +94,24 @@ test "a new destination drops a plan's approvals, and a new time doesn't" with s
   })
 }
 
+test "changing which ropes a party handles drops its approvals" with scenarios {
+  play(() => {
+    con = with_cave()
+    plan_trip(con, "Divers", "The Sump", remove: ["Big Pitch"])
+    con.send(approving(con, "Divers", "Big Pitch"))
+    Terms { id, plan, .. } = listed(con, "Divers").terms
+    both = club.ids(con, ["Big Pitch", "Wet Pitch"])
+    changed = if each(true, false) {
+      Plan { ..plan, to_rig: both }
+    } else {
+      Plan { ..plan, to_remove: both }
+    }
+
+    _ = con.send(Server.plans.revise(id, Edit.of(plan, changed)))
+    expect listed(con, "Divers").terms.approved.is_empty()
+  })
+}
+
 test "a party isn't signed in with a doubtful time out, or while its leader is below"
     with scenarios {
   play(() => {

@@ -39,6 +39,15 @@ test "the logbook tells a trip from its plan to its return" with scenarios {
   })
 }
 
+test "a late return is logged as overdue" with scenarios {
+  play(() => {
+    con = busy_day()
+    scenarios.wait(2m)
+    con.send(marking_out(con, "Diggers"))
+    expect con.send(Server.logbook.search(Query {})).rows[0].detail == "Overdue."
+  })
+}
+
 test "the page shows the newest entries first, and can search and filter them"
     with scenarios, test_tabs {
   play(() => {

@@ -92,6 +92,20 @@ test "a new drop has no rope until one is reported, and a stale report is refuse
   })
 }
 
+test "a walk that's corrected to a drop has no rope, and needs none once it's changed back"
+    with scenarios {
+  play(() => {
+    con = with_cave()
+    crawl = place(con, "Sandy Crawl")
+    steep = Details { ..crawl.details, drop: Drop { name: "Sandy Pot", meters: 5 } }
+    _ = con.send(Server.survey.correct(crawl.id, calls.Edit.of(crawl.details, steep)))
+    expect bare_drops(con) == ["Sandy Pot"]
+    _ = con.send(Server.survey.correct(crawl.id, calls.Edit.of(steep, crawl.details)))
+    plan_trip(con, "Tourists", "Straw Gallery")
+    expect refusal(con, signing_in(con, "Tourists")) == ""
+  })
+}
+
 test "a party leaves the board together with its rope, whatever crashes" with scenarios {
   play(() => {
     con = with_cave()
