@@ -8,7 +8,7 @@ NOTES.md has the rules, and the questions that the brief left open.
 
     ADMIN_EMAIL=you@example.com ADMIN_PASSWORD=choose-one stet run --watch
 
-Open http://127.0.0.1:8081 and sign in. Under Survey, enter your cave or load the sample. Under People, invite the club. With no mail settings, the server prints each invitation. It also starts with no settings at all, but nobody can sign in until there's an admin. An admin counts as a controller, and can demote or disable any other admin.
+Open http://127.0.0.1:8081 and sign in. Under Survey, enter your cave or load the sample. Under People, invite the club. `stet run` prints each invitation in place of mailing it, and so does a built server that has SMTP=log. The server also starts with no settings at all, but nobody can sign in until there's an admin. An admin counts as a controller, and can demote or disable any other admin.
 
 `stet test` runs the tests, and `stet prove` the proofs. The tests and `--watch` need Node 22.15 or later, and some tests need Chromium. Run `stet accept` after changing a saved type.
 
