@@ -1,17 +1,7 @@
 # Notes
 
 ## Open questions
-- **May a party pass a rope that it is to bring out itself?** We say yes, or no plan that was
-  approved on the surface could ever start. Only another party's approval closes a rope.
-- **Can a removal be approved once its party is underground?** We say yes, under the same rules,
-  since a returning party may be within earshot of the entrance. The controller is first reminded
-  that the party may never hear of it.
-- **What about a rescue?** There's no override. If an overdue party may bring a rope out, the board
-  won't sign rescuers in past it, so a rescue has to be run off the board.
-- **Is there just one controller?** Several people may hold the role, and any of them can act at any
-  time, even for a party that they lead. An admin counts as a controller.
-- **Does the cave have loops?** We take "branching" to mean that there's one way to each place. It
-  may have several entrances, but a party comes out the way that it went in.
+There are none.
 
 ## Rules that always hold
 ### Ropes
@@ -60,3 +50,14 @@
 - No two places share a name, and nor do two drops. A place can't be moved, and can only be removed
   if nothing lies beyond it and no party is going there.
 - The sample cave can only be loaded into an empty survey.
+
+### Settled by the owner
+- A party may pass a rope that it is to bring out itself. Only another party's approval closes one.
+- A removal can be approved once its party is underground, under the same rules. The controller is
+  first reminded that the party may never hear of it.
+- There's no override for a rescue. If an overdue party may bring a rope out, the board won't sign
+  rescuers in past it, so that rescue has to be run off the board.
+- Several people may be controllers, and any of them can act at any time, even for a party that they
+  lead. An admin counts as a controller.
+- The cave has no loops, so there's one way to each place. It may have several entrances, but a
+  party comes out the way that it went in.
