@@ -22,6 +22,17 @@ pub fn busy_day() -> TestClient {
   con
 }
 
+// Returns the controller. Three parties are below, and two of them each went in to rig Big Pitch.
+pub fn rigging_day() -> TestClient {
+  con = with_cave()
+  con.send(reporting(con, "Big Pitch", is_in_place: false))
+  plan_trip(joined("Ann"), "Diggers", "The Dig", rig: ["Big Pitch"])
+  plan_trip(joined("Bo"), "Tourists", "Great Hall", rig: ["Big Pitch"])
+  plan_trip(joined("Cy"), "Photographers", "Straw Gallery")
+  for party in ["Diggers", "Tourists", "Photographers"] { con.send(signing_in(con, party)) }
+  con
+}
+
 // Reads part of a party's card.
 pub fn on_card(tab: BrowserTab, party: Str, selector: Str) -> List<Text> {
   tab.texts(css("article[aria-label='{party}'] {selector}"))
@@ -100,6 +111,19 @@ test "a rope that goes missing raises an alarm for just those beyond it" with sc
     con.send(marking_out(con, "Divers", removed: ["Big Pitch", "Wet Pitch"]))
     alarm = "Diggers is cut off. There's no rope on Big Pitch."
     expect becomes_true(5s, () => tab.texts(css(".alarms p")) == [alarm])
+  })
+}
+
+test "a party is cut off when another brings out the rope that it rigged"
+    with scenarios, test_tabs {
+  play(() => {
+    con = rigging_day()
+    tab = con.open_tab("/")
+    expect tab.count(css(".alarms p")) == 0
+    con.send(marking_out(con, "Tourists", removed: ["Big Pitch"]))
+    alarm = "Diggers is cut off. There's no rope on Big Pitch."
+    expect becomes_true(5s, () => tab.texts(css(".alarms p")) == [alarm])
+    expect on_card(tab, "Diggers", ".rope-list .badge") == ["No rope"]
   })
 }
 
