@@ -100,3 +100,12 @@ fn rigging_of(party: Party, rope: Str, unroped_since: Moment?) -> Rigging {
   is_newly_gone = party.went_in is some(went_in) and since > went_in
   if party.plan.to_rig.has(rope) and not is_newly_gone { :carried } else { :missing }
 }
+
+// Whether the board shows that party as cut off at that drop.
+pub spec fn is_cut_off(db: State, party_id: Str, rope: Str) -> Bool {
+  db.parties.row(party_id) is some(party)
+    and party.went_in is not none
+    and party.route.has(rope)
+    and db.places.row(rope) is some(place)
+    and rigging_of(party, rope, place.unroped_since) is :missing
+}

@@ -4,6 +4,7 @@ import fields
 import server/backend { Tx, User }
 import ../share/party { Party }
 import ./access
+import ./board { is_cut_off }
 import ./logbook
 import ./state { State }
 import ./survey
@@ -64,6 +65,25 @@ export mutation report(
 }
 
 pub fn record(edit db: State, id: Str, is_in_place: Bool, now: Moment) {
+  // A rope that has gone cuts off everyone who is underground beyond it, whatever was known of it
+  // before, and one that's in place cuts off nobody.
+  claim if succeeds {
+    every party_id: Text {
+      is_cut_off(db, party_id, id)
+        == (not is_in_place
+          and db.parties.row(party_id) is some(party)
+          and party.went_in is not none
+          and party.route.has(id))
+    }
+  }
+
+  // News of one rope neither raises nor ends an alarm about another.
+  claim every party_id: Text {
+    every rope: Text {
+      rope == id or is_cut_off(db, party_id, rope) == is_cut_off(old db, party_id, rope)
+    }
+  }
+
   var place = survey.find(db, id)
   place.unroped_since = if is_in_place { none } else { place.unroped_since else now }
   db.places.put(id, place)

@@ -1,0 +1,145 @@
+// Plays generated days at the cave, and compares who the board shows as cut off with a slow model
+// that rereads everything that has been recorded.
+import calls { Seen }
+import server/backend
+import server/saved_state
+import ../share/cave { Details, Drop }
+import ../share/party { Plan }
+import ./board
+import ./control
+import ./plans
+import ./roles { Role }
+import ./ropes
+import ./state { State }
+import ./survey
+
+// The upper pitch leads to the other two. Each place has its pitch's name.
+type Pitch = upper | left | right
+type Team = red | green | blue
+type Deed = neither | left_rigged | brought_out
+
+type Step =
+  | plan(team: Team, destination: Pitch, carries_rope: [Bool; 2])
+  | sign_in(team: Team)
+  | mark_out(team: Team, deeds: [Deed; 2])
+  | report(pitch: Pitch, is_in_place: Bool)
+
+// Two changes can fall in one millisecond, and a clock can be set back.
+table Tick | change: Duration {
+  forward  | 2m
+  still    | 0m
+  back     | -2m
+}
+
+// ## The model
+
+type News = went_in(team: Text) | gone(pitch: Text) | in_place(pitch: Text)
+
+fn has_lost(history: [News], team: Str, pitch: Str) -> Bool {
+  went_in = history.find_last_where(it => it == :went_in(team)) else panic("never went in")
+  since = history[went_in..]
+  gone = since.find_last_where(it => it == :gone(pitch)) else return false
+  not since[gone..].has(:in_place(pitch))
+}
+
+// ## The real mutations
+
+data Day {
+  db: State = State {},
+  now: Moment = Moment.epoch(),
+  changes: Int = 0,
+  history: List<News> = [],
+}
+
+// Two fakes with the same time give the same ids, so this skips two for each earlier change.
+fn Day.tx(edit self, user_id: Str = "con") -> saved_state.Tx {
+  var tx = saved_state.fake_tx(user_id, @now, Role.controller.rank())
+  for _ in 0..2 * @changes { _ = tx.new_id() }
+  @changes += 1
+  tx
+}
+
+fn Day.board(self) -> List<board.ListedParty> { board.parties(backend.fake_user("con"), @db, @now) }
+
+fn Day.party(self, team: Team) -> board.ListedParty? {
+  copy @board().first_where(it => it.terms.plan.name == team.name)
+}
+
+fn Day.rope(self, pitch: Pitch) -> ropes.Rope {
+  all = ropes.list(backend.fake_user("con"), @db)
+  copy (all.first_where(it => it.name == pitch.name) else panic("not on the survey"))
+}
+
+fn Day.survey(edit self, parent_id: Text?, pitch: Pitch) -> Text {
+  var tx = @tx()
+  details = Details { name: pitch.name, drop: Drop { name: pitch.name, meters: 9 } }
+  survey.add(edit @db, edit tx, parent_id, details)
+}
+
+// A step that the board wouldn't offer does nothing.
+fn Day.play(edit self, step: Step) {
+  var tx = @tx()
+  match step {
+    :plan(team, pitch, carries_rope) => {
+      if @party(team) is not none { return }
+      destination = @rope(pitch).id
+      var plan = Plan { name: team.name, destination, due_out: @now + 24h }
+      for i, rope in survey.find(@db, destination).route {
+        if carries_rope[i] { plan.to_rig.push(rope) }
+      }
+
+      tx = @tx(team.name)
+      _ = plans.add(edit @db, edit tx, plan)
+    }
+    :sign_in(team) => {
+      party = @party(team) else return
+      if party.status is not :waiting or not party.holdups.is_empty() { return }
+      control.sign_in(edit @db, edit tx, Seen.of(party.terms))
+      @history.push(:went_in(team.name))
+    }
+    :mark_out(team, deeds) => {
+      party = @party(team) else return
+      if party.status is :waiting { return }
+      var removed = List<Text>(), rigged = List<Text>()
+      for i, rope in party.ropes {
+        if deeds[i] is :brought_out {
+          removed.push(rope.id)
+          @history.push(:gone(rope.name))
+        } else if deeds[i] is :left_rigged and party.terms.plan.to_rig.has(rope.id) {
+          rigged.push(rope.id)
+          @history.push(:in_place(rope.name))
+        }
+      }
+
+      control.mark_out(edit @db, edit tx, Seen.of(party.terms), removed, rigged)
+    }
+    :report(pitch, is_in_place) => {
+      rope = @rope(pitch)
+      ropes.report(edit @db, edit tx, rope.id, Seen.of(rope.unroped_since), is_in_place)
+      @history.push(if is_in_place { :in_place(rope.name) } else { :gone(rope.name) })
+    }
+  }
+}
+
+test "a party is cut off exactly when a rope has gone since it went in, and isn't back" (
+  steps: List<(Tick, Step)>,
+) {
+  var day = Day {}
+  upper = day.survey(none, :upper)
+  for pitch in [Pitch.left, Pitch.right] { _ = day.survey(upper, pitch) }
+
+  // Few generated days would get a party underground by themselves.
+  day.play(:plan(:red, :left, [true, true]))
+  day.play(:plan(:green, :right, [true, true]))
+  day.play(:sign_in(:red))
+  for (tick, step) in steps {
+    day.now += tick.change
+    day.play(step)
+    for party in day.board() {
+      if party.status is :waiting { continue }
+      for rope in party.ropes {
+        expect (rope.rigging is :missing) == has_lost(day.history, party.terms.plan.name, rope.name)
+      }
+    }
+  }
+}
