@@ -11,6 +11,8 @@ There are none.
 - So nobody underground ever depends on a rope that someone else has been told they may take.
 - A rope is approved for one party at a time, and only if that party asked for it and passes it.
 - No party is signed in past a drop with no rope, unless it carries one to rig there.
+- A party underground is shown as cut off exactly when a rope on its way has been recorded as gone
+  since it went in, and hasn't since been recorded in place.
 
 ### Parties
 - Only a controller approves a removal, signs a party in or marks it out.
@@ -19,7 +21,7 @@ There are none.
 - Only its leader writes or changes a party's plan.
 
 ### The cave and the records
-- Only a controller changes the survey, or records whether a rope is in place.
+- Only a controller changes the survey, or records what happened to a rope.
 - The way to a party's destination never changes while that party is on the board.
 - Nothing in the logbook is ever changed or removed.
 - Only its owner changes an emergency contact.
@@ -45,7 +47,10 @@ There are none.
 - Marking a party out records what really happened. An approved rope that was left is open again,
   and a rope that was carried in only counts once the controller confirms that it was left rigged.
 - A rope that came out without approval, or is reported missing, is recorded as out even if a party
-  is beyond it. The board then raises an alarm that the party is cut off.
+  is beyond it. That cuts off every party then underground beyond it, even if the drop was already
+  listed as bare. The alarm lasts until a rope is recorded in place there, or the party is out.
+- A party that's signed in later to rig that drop isn't cut off by the earlier news, and its sign-in
+  ends nobody's alarm. What's earlier goes by the order of recording, and not by the clock.
 - A newly surveyed drop has no rope until someone records one.
 - No two places share a name, and nor do two drops. A place can't be moved, and can only be removed
   if nothing lies beyond it and no party is going there.

@@ -22,6 +22,11 @@ pub data Place {
 
   // This is none while the drop's rope is in place, and if there's no drop.
   unroped_since: Moment? = none,
+
+  // While there's no rope, these are the ids of the parties that were underground beyond the drop
+  // when it was last recorded as gone. Whatever makes a drop bare has to set this, since none
+  // stands for a drop that has been bare since before the list was kept.
+  cut_off: List<Text>? = none,
 }
 
 // This is none for an entrance.

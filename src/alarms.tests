@@ -143,3 +143,37 @@ test "a party is cut off exactly when a rope has gone since it went in, and isn'
     }
   }
 }
+
+test "a drop that was saved with no list of who is cut off goes by the time, until more news" {
+  var day = Day {}
+  upper = day.survey(none, :upper)
+  is_lost = each(true, false)
+  day.play(:report(:upper, is_lost))
+  day.play(:plan(:red, :upper, [true, true]))
+  day.now += 1m
+  day.play(:sign_in(:red))
+  day.now += 1m
+  if is_lost { day.play(:report(:upper, false)) }
+  _ = day.db.places.update(upper, place => { place.cut_off = none })
+  expect (day.board()[0].ropes[0].rigging is :missing) == is_lost
+  day.play(:report(:upper, false))
+  expect day.board()[0].ropes[0].rigging is :missing
+}
+
+test "a new drop doesn't cut off the party that goes to rig it, even if the clock is set back" {
+  var day = Day {}, tx = day.tx()
+  if each(true, false) {
+    _ = day.survey(none, :upper)
+  } else {
+    walk = Details { name: "upper" }
+    id = survey.add(edit day.db, edit tx, none, walk)
+    _ = day.db.places.update(id, place => { place.cut_off = none })
+    steep = Details { ..walk, drop: Drop { name: "upper", meters: 9 } }
+    _ = survey.correct(edit day.db, edit tx, id, calls.Edit.of(walk, steep))
+  }
+
+  day.now -= 1h
+  day.play(:plan(:red, :upper, [true, true]))
+  day.play(:sign_in(:red))
+  expect day.board()[0].status is :underground and day.board()[0].ropes[0].rigging is :carried
+}

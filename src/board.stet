@@ -1,5 +1,6 @@
 // The surface board, as every member sees it.
 import server/backend { Now, User }
+import ../share/cave { Place }
 import ../share/party { Party }
 import ./access
 import ./account
@@ -81,7 +82,7 @@ fn party_rope(db: State, party_id: Str, party: Party, step: Str) -> PartyRope? {
     name: drop.name,
     meters: drop.meters,
     removal: removal_of(db, party_id, party, step),
-    rigging: rigging_of(party, step, place.unroped_since),
+    rigging: rigging_of(party_id, party, step, place),
   }
 }
 
@@ -93,11 +94,15 @@ fn removal_of(db: State, party_id: Str, party: Party, rope: Str) -> Removal {
   :approvable(clearance.others(db, party_id, other => other.route.has(rope)))
 }
 
-fn rigging_of(party: Party, rope: Str, unroped_since: Moment?) -> Rigging {
-  since = unroped_since else return :in_place
+fn rigging_of(party_id: Str, party: Party, rope: Str, place: Place) -> Rigging {
+  since = place.unroped_since else return :in_place
 
   // A rope that has gone since the party went in may be the very one that it rigged.
-  is_newly_gone = party.went_in is some(went_in) and since > went_in
+  is_newly_gone = match place.cut_off {
+    some(ids) => ids.has(party_id)
+    none => party.went_in is some(went_in) and since > went_in
+  }
+
   if party.plan.to_rig.has(rope) and not is_newly_gone { :carried } else { :missing }
 }
 
@@ -107,5 +112,5 @@ pub spec fn is_cut_off(db: State, party_id: Str, rope: Str) -> Bool {
     and party.went_in is not none
     and party.route.has(rope)
     and db.places.row(rope) is some(place)
-    and rigging_of(party, rope, place.unroped_since) is :missing
+    and rigging_of(party_id, party, rope, place) is :missing
 }

@@ -6,6 +6,7 @@
 //         ├─ Streamway ─[Wet Pitch]─ The Sump
 //         └─[Blind Pot]─ The Dig
 import calls { ExportCall, Seen }
+import extra/data_table { Query }
 import server/scenarios { TestClient }
 import ../share/party { Plan }
 import ./account { signed_in }
@@ -14,6 +15,7 @@ import ./survey { SurveyedPlace }
 import ./plans
 import ./control
 import ./ropes
+import ./logbook
 
 // Returns a controller, who has loaded the sample cave.
 pub fn with_cave() -> TestClient {
@@ -64,6 +66,17 @@ pub fn plan_trip(
 pub fn listed(member: TestClient, party: Str) -> ListedParty {
   parties = member.send(Server.board.parties())
   copy (parties.first_where(it => it.terms.plan.name == party) else panic("not on the board"))
+}
+
+// Returns the names of the parties that are underground with a rope missing.
+pub fn cut_off(member: TestClient) -> List<Text> {
+  member.send(Server.board.parties())
+    .filter(it => it.status is not :waiting and it.ropes.any(rope => rope.rigging is :missing))
+    .map(it => Text(it.terms.plan.name))
+}
+
+pub fn last_logged(member: TestClient) -> Text {
+  copy member.send(Server.logbook.search(Query {})).rows[0].detail
 }
 
 // These make a call from the board as it is now, which a test may then send at any time.

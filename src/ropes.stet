@@ -34,11 +34,15 @@ export query list(_user: User, db: State) -> List<Rope> {
       meters: drop.meters,
       leads_to: place.details.name,
       unroped_since: db.places.get(id)?.unroped_since,
-      needed_by: parties_where(db, party => party.is_underground() and party.route.has(id)),
+      needed_by: parties_beyond(db, id),
       awaited_by: parties_where(db, party => not party.is_underground() and party.route.has(id)),
       approved_for: parties_where(db, party => party.approved.has(id)).first(),
     }
   })
+}
+
+fn parties_beyond(db: State, rope: Str) -> List<PartyName> {
+  parties_where(db, party => party.is_underground() and party.route.has(rope))
 }
 
 fn parties_where(db: State, is_wanted: fn(Party) -> Bool) -> List<PartyName> {
@@ -86,5 +90,6 @@ pub fn record(edit db: State, id: Str, is_in_place: Bool, now: Moment) {
 
   var place = survey.find(db, id)
   place.unroped_since = if is_in_place { none } else { place.unroped_since else now }
+  place.cut_off = if is_in_place { [] } else { parties_beyond(db, id).map(party => copy party.id) }
   db.places.put(id, place)
 }

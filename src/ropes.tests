@@ -1,12 +1,14 @@
+import tasks
 import test_tabs { css }
 import server/scenarios { TestClient, kill, start, wait }
 import ../share/cave { Details, Drop }
 import ./account { joined }
 import ./club {
-  approving, listed, marking_out, place, plan_trip, refusal, reporting, signing_in, with_cave,
+  approving, cut_off, last_logged, listed, marking_out, place, plan_trip, refusal, reporting,
+  signing_in, with_cave,
 }
 import ./main { play }
-import ./board { busy_day }
+import ./board { busy_day, rigging_day }
 
 fn bare_drops(member: TestClient) -> List<Text> {
   member.send(Server.ropes.list())
@@ -75,6 +77,49 @@ test "a removal that wasn't approved cuts off those beyond, even if they rigged 
     for party in ["Diggers", "Tourists"] { con.send(signing_in(con, party)) }
     con.send(marking_out(con, "Tourists", removed: ["Big Pitch"]))
     expect listed(con, "Diggers").ropes.map(it => it.rigging) == [:in_place, :missing, :in_place]
+  })
+}
+
+test "a party that goes in to rig a lost rope isn't cut off, and ends the alarm once it's out"
+    with scenarios {
+  play(() => {
+    con = rigging_day()
+    con.send(marking_out(con, "Tourists", removed: ["Big Pitch"]))
+    plan_trip(con, "Relief", "The Dig", rig: ["Big Pitch"])
+    con.send(signing_in(con, "Relief"))
+    expect cut_off(con) == ["Diggers"]
+    kill()
+    start([])
+    expect cut_off(con) == ["Diggers"]
+    con.send(marking_out(con, "Relief", rigged: ["Big Pitch"]))
+    expect cut_off(con).is_empty()
+  })
+}
+
+test "a rope that's lost again cuts off those who went in since, until it's reported rigged"
+    with scenarios {
+  play(() => {
+    con = rigging_day()
+    con.send(marking_out(con, "Tourists", removed: ["Big Pitch"]))
+    plan_trip(con, "Relief", "The Dig", rig: ["Big Pitch"])
+    con.send(signing_in(con, "Relief"))
+    con.send(reporting(con, "Big Pitch", is_in_place: false))
+    expect cut_off(con) == ["Diggers", "Relief"]
+    con.send(reporting(con, "Big Pitch", is_in_place: true))
+    expect cut_off(con).is_empty()
+  })
+}
+
+test "a report that races a sign-in cuts the party off only if it's logged second" with scenarios {
+  play(() => {
+    con = with_cave()
+    con.send(reporting(con, "Big Pitch", is_in_place: false))
+    plan_trip(con, "Diggers", "The Dig", rig: ["Big Pitch"])
+    requests = [reporting(con, "Big Pitch", is_in_place: false), signing_in(con, "Diggers")]
+    first = each(0, 1)
+    _ = simulate(only: [], () => tasks.map_index(2, i => con.post_call(requests[(first + i) % 2])))
+    expect listed(con, "Diggers").status is :underground
+    expect (cut_off(con) == ["Diggers"]) == (last_logged(con) == "There's no rope.")
   })
 }
 

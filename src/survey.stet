@@ -48,7 +48,7 @@ export mutation add(edit db: State, edit tx: Tx, parent_id: Text?, details: Deta
 
   // Nobody should count on a rope until someone has said that it's there.
   unroped_since: Moment? = if details.drop is none { none } else { tx.now }
-  db.places.insert(id, Place { details, route, unroped_since })
+  db.places.insert(id, Place { details, route, unroped_since, cut_off: [] })
   id
 }
 
@@ -60,6 +60,7 @@ export mutation correct(edit db: State, edit tx: Tx, id: Text, change: Edit<Deta
   if (details.drop is none) != (place.details.drop is none) {
     check_not_in_use(db, id, place)
     place.unroped_since = if details.drop is none { none } else { tx.now }
+    place.cut_off = []
   }
 
   place.details = details
