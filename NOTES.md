@@ -51,6 +51,8 @@ There are none.
   listed as bare. The alarm lasts until a rope is recorded in place there, or the party is out.
 - A party that's signed in later to rig that drop isn't cut off by the earlier news, and its sign-in
   ends nobody's alarm. What's earlier goes by the order of recording, and not by the clock.
+- A report under Ropes is refused if, since the controller's screen showed that rope, it has been
+  rigged or lost, or has cut off someone else.
 - A newly surveyed drop has no rope until someone records one.
 - No two places share a name, and nor do two drops. A place can't be moved, and can only be removed
   if nothing lies beyond it and no party is going there.

@@ -115,7 +115,7 @@ fn Day.play(edit self, step: Step) {
     }
     :report(pitch, is_in_place) => {
       rope = @rope(pitch)
-      ropes.report(edit @db, edit tx, rope.id, Seen.of(rope.unroped_since), is_in_place)
+      ropes.report(edit @db, edit tx, rope.id, Seen.of(rope.standing), is_in_place)
       @history.push(if is_in_place { :in_place(rope.name) } else { :gone(rope.name) })
     }
   }

@@ -109,7 +109,7 @@ pub fn marking_out(
 pub fn reporting(member: TestClient, name: Str, is_in_place: Bool) -> ExportCall<()> {
   ropes_now = member.send(Server.ropes.list())
   rope = ropes_now.first_where(it => it.name == name) else panic("no such rope")
-  Server.ropes.report(rope.id, Seen.of(rope.unroped_since), is_in_place)
+  Server.ropes.report(rope.id, Seen.of(rope.standing), is_in_place)
 }
 
 // Returns what the person is told, or "" if the call works.

@@ -2,6 +2,7 @@
 import calls { Seen }
 import fields
 import server/backend { Tx, User }
+import ../share/cave { Place }
 import ../share/party { Party }
 import ./access
 import ./board { is_cut_off }
@@ -11,18 +12,27 @@ import ./survey
 
 pub data PartyName { key id: Text, name: Text }
 
+// What has been recorded of a rope. A report is refused if this has changed since the controller
+// saw it. When a drop that's listed as bare loses a rope, only `cut_off` changes.
+pub data Standing { unroped_since: Moment?, cut_off: List<Text>? }
+
+fn Standing.new(place: Place) -> Standing {
+  Standing { unroped_since: place.unroped_since, cut_off: place.cut_off }
+}
+
 pub data Rope {
   key id: Text,
   name: Text,
   meters: Int,
   leads_to: Text,
-  unroped_since: Moment?,
+  standing: Standing,
   needed_by: List<PartyName>,   // These are underground beyond it.
   awaited_by: List<PartyName>,  // These are on the surface, and plan to pass it.
   approved_for: PartyName?,
 }
 
 pub PartyName is fields.Fields
+pub Standing is fields.Fields
 pub Rope is fields.Fields
 
 export query list(_user: User, db: State) -> List<Rope> {
@@ -33,7 +43,7 @@ export query list(_user: User, db: State) -> List<Rope> {
       name: drop.name,
       meters: drop.meters,
       leads_to: place.details.name,
-      unroped_since: db.places.get(id)?.unroped_since,
+      standing: Standing(survey.find(db, id)),
       needed_by: parties_beyond(db, id),
       awaited_by: parties_where(db, party => not party.is_underground() and party.route.has(id)),
       approved_for: parties_where(db, party => party.approved.has(id)).first(),
@@ -51,18 +61,18 @@ fn parties_where(db: State, is_wanted: fn(Party) -> Bool) -> List<PartyName> {
 }
 
 // Records what someone has found at a drop. That's news and not permission, so it's accepted even
-// if a party is beyond the rope. `seen` is the drop's `unroped_since`.
+// if a party is beyond the rope.
 export mutation report(
   edit db: State,
   edit tx: Tx,
   id: Text,
-  seen: Seen<Moment?>,
+  seen: Seen<Standing>,
   is_in_place: Bool,
 ) {
   access.check_controller(tx, "record whether a rope is in place")
   place = survey.find(db, id)
   drop = place.details.drop else fail calls.invalid("There's no drop there.")
-  seen.check_unchanged(place.unroped_since)
+  seen.check_unchanged(Standing(place))
   record(edit db, id, is_in_place, tx.now)
   detail = if is_in_place { "The rope is in place." } else { "There's no rope." }
   logbook.write(edit db, edit tx, :reported, drop.name, detail)

@@ -12,7 +12,7 @@ import ./board { busy_day, rigging_day }
 
 fn bare_drops(member: TestClient) -> List<Text> {
   member.send(Server.ropes.list())
-    .filter(it => it.unroped_since is not none)
+    .filter(it => it.standing.unroped_since is not none)
     .map(it => copy it.name)
 }
 
@@ -134,6 +134,17 @@ test "a new drop has no rope until one is reported, and a stale report is refuse
     expect bare_drops(con).is_empty()
     con.send(reporting(con, "New Pot", is_in_place: false))
     expect refusal(con, rigged).contains("changed since you saw it")
+  })
+}
+
+test "a late report that a bare drop is rigged doesn't end an alarm that its sender hadn't seen"
+    with scenarios {
+  play(() => {
+    con = rigging_day()
+    rigged = reporting(con, "Big Pitch", is_in_place: true)
+    con.send(marking_out(con, "Tourists", removed: ["Big Pitch"]))
+    expect refusal(con, rigged).contains("changed since you saw it")
+    expect cut_off(con) == ["Diggers"]
   })
 }
 

@@ -22,7 +22,7 @@ pub view BoardMap(
 }
 
 pub fn look_of(rope: Rope) -> RopeLook {
-  if rope.unroped_since is not none { return :missing }
+  if rope.standing.unroped_since is not none { return :missing }
   if rope.approved_for is not none { return :leaving }
   if rope.needed_by.is_empty() { :rigged } else { :needed }
 }

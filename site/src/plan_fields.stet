@@ -92,14 +92,14 @@ view RopeChoice(rope: Rope, edit plan: Draft<Plan>) {
 
   <div class="card">
     <span class="rope-name">{rope.name} <small>" {rope.meters} m"</small></span>
-    if rope.unroped_since is not none {
+    if rope.standing.unroped_since is not none {
       <small class="danger">"There's no rope here."</small>
     } else if rope.needed_by.is_empty() {
       <small class="muted">"Nobody below needs it."</small>
     } else {
       <small>"Needed by {locale.list(rope.needed_by.map(party => copy party.name))}."</small>
     }
-    if rope.unroped_since is not none or @is_carried {
+    if rope.standing.unroped_since is not none or @is_carried {
       <label>
         <input
           type="checkbox"

@@ -15,7 +15,7 @@ view RopesScreen() at "/ropes" in Shell {
   live is_controller = await Server.account.is_controller()
   live columns = columns_for(@is_controller)
   live table = data_table.table(@all_ropes, rope => rope.id, @columns)
-  live rigged = @all_ropes.filter(rope => rope.unroped_since is none)
+  live rigged = @all_ropes.filter(rope => rope.standing.unroped_since is none)
 
   <title>"Ropes"</title>
   <hgroup>
@@ -66,7 +66,7 @@ view RopeState(rope: Rope) {
 
   <div>
     <span class="badge {tone(look)}">{look.label}</span>
-    if rope.unroped_since is some(since) {
+    if rope.standing.unroped_since is some(since) {
       <small class="below">" since {words.day_and_time(since)}"</small>
     }
     if rope.approved_for is some(party) {
@@ -84,7 +84,7 @@ view Parties(parties: [PartyName]) {
 }
 
 view ReportButton(rope: Rope) {
-  live decision = calls.deciding_on(rope.unroped_since)
+  live decision = calls.deciding_on(rope.standing)
 
   fn report_rigged() {
     detail = "Parties will be signed in past it without a rope of their own."
@@ -110,7 +110,7 @@ view ReportButton(rope: Rope) {
     }
   }
 
-  if rope.unroped_since is none {
+  if rope.standing.unroped_since is none {
     <button
       class="small ghost"
       aria-label="Report missing: {rope.name}"
