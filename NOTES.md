@@ -46,6 +46,9 @@ There are none.
 - A request that hasn't been approved means "leave the rope in", and doesn't hold up a sign-in.
 - Marking a party out records what really happened. An approved rope that was left is open again,
   and a rope that was carried in only counts once the controller confirms that it was left rigged.
+- For each drop that a party was to rig, whatever it's now listed as, marking out offers three
+  answers: left rigged, brought out, or neither, which changes nothing. It starts at "brought out"
+  if that was approved, and otherwise at "neither". An unapproved removal is labeled and logged so.
 - A rope that came out without approval, or is reported missing, is recorded as out even if a party
   is beyond it. That cuts off every party then underground beyond it, even if the drop was already
   listed as bare. The alarm lasts until a rope is recorded in place there, or the party is out.

@@ -110,6 +110,11 @@ fieldset[name=code] { display: contents }
   font-weight: 550;
 }
 .rope-questions { --gap: .5rem }
+.rope-questions fieldset {
+  margin-block: .25rem;
+  padding-inline-start: .75rem;
+  border-inline-start: 3px solid var(--border);
+}
 
 /* A trip sheet */
 .directions { margin: 0 }

@@ -4,10 +4,11 @@ import test_tabs { css }
 import server/scenarios { anonymous, becomes_true, wait }
 import ./account { joined }
 import ./club {
-  approving, listed, marking_out, plan_trip, refusal, signing_in, with_cave, withdrawing,
+  approving, cut_off, last_logged, listed, marking_out, plan_trip, refusal, reporting, signing_in,
+  with_cave, withdrawing,
 }
 import ./main { play }
-import ./board { busy_day, on_card }
+import ./board { busy_day, on_card, rigging_day }
 import ./people
 
 test "a rope can't be approved with another party beyond it, but others can" with scenarios {
@@ -137,7 +138,7 @@ test "neither a leader nor a stranger can make a controller's decisions" with sc
       withdrawing(ann, "Divers", "Wet Pitch"),
       signing_in(ann, "Divers"),
       marking_out(ann, "Divers"),
-      club.reporting(ann, "Wet Pitch", is_in_place: false),
+      reporting(ann, "Wet Pitch", is_in_place: false),
     ] {
       expect refusal(ann, call).starts_with("Only a controller can")
       expect anonymous().send(call) fails e and e.kind is :signed_out
@@ -167,6 +168,7 @@ test "a controller approves, briefs and signs in a party, and later marks it out
     expect tab.is_visible("Surveyors is signed in.")
 
     tab.click("Mark out Surveyors")
+    expect tab.is_checked("Brought out Crystal Pot")
     is_left = each(true, false)
     if is_left { tab.click("Left Crystal Pot rigged") }
     tab.click("They're all out")
@@ -174,6 +176,74 @@ test "a controller approves, briefs and signs in a party, and later marks it out
     expect (tab.count(css(".rope.is-missing")) == 0) == is_left
     tab.click("Logbook")
     expect tab.is_visible("On time. {if is_left { "Rigged" } else { "Brought out" }} Crystal Pot.")
+  })
+}
+
+test "a party that was to rig a drop is marked out as having brought its rope out"
+    with scenarios, test_tabs {
+  play(() => {
+    con = rigging_day()
+    tab = con.open_tab("/")
+    tab.click("Mark out Tourists")
+    tab.click("Brought out Big Pitch, without approval")
+    tab.click("They're all out")
+    expect tab.texts(css(".alarms p")) == ["Diggers is cut off. There's no rope on Big Pitch."]
+    expect tab.title() == "⚠ 1 overdue or cut off"
+    expect last_logged(con) == "On time. Without approval, brought out Big Pitch."
+  })
+}
+
+test "a party is marked out as having left a drop rigged, even one that had cut it off"
+    with scenarios, test_tabs {
+  play(() => {
+    con = rigging_day()
+    if each(false, true) { con.send(reporting(con, "Big Pitch", is_in_place: false)) }
+    tab = con.open_tab("/")
+    tab.click("Mark out Tourists")
+    tab.click("Left Big Pitch rigged")
+    tab.click("They're all out")
+    expect tab.count(css(".rope.is-missing")) == 0 and tab.count(css(".alarms p")) == 0
+    expect last_logged(con) == "On time. Rigged Big Pitch."
+  })
+}
+
+test "with no approval the answer starts at neither, which changes nothing"
+    with scenarios, test_tabs {
+  play(() => {
+    con = rigging_day()
+    tab = con.open_tab("/")
+
+    // An answer about another party mustn't carry over.
+    tab.click("Mark out Diggers")
+    tab.click("Left Big Pitch rigged")
+    tab.click("Not yet")
+
+    tab.click("Mark out Tourists")
+    expect tab.is_checked("Neither, so record nothing for Big Pitch")
+    tab.click("They're all out")
+    expect tab.texts(css(".rope.is-missing .name")) == ["Big Pitch"]
+    expect on_card(tab, "Diggers", ".rope-list .badge") == ["Rig it"]
+    expect tab.count(css(".alarms p")) == 0
+    expect last_logged(con) == "On time."
+  })
+}
+
+test "each drop that a party was to rig has its own answer, even if it's listed as rigged"
+    with scenarios, test_tabs {
+  play(() => {
+    con = with_cave()
+    drops: [Str] = ["Entrance Shaft", "Big Pitch", "Wet Pitch"]
+    con.send(reporting(con, "Big Pitch", is_in_place: false))
+    plan_trip(con, "Divers", "The Sump", remove: ["Wet Pitch"], rig: drops)
+    con.send(approving(con, "Divers", "Wet Pitch"))
+    con.send(signing_in(con, "Divers"))
+    tab = con.open_tab("/")
+    tab.click("Mark out Divers")
+    expect tab.count(css("dialog [type=radio]")) == 9
+    tab.click("Left Big Pitch rigged")
+    tab.click("They're all out")
+    expect tab.texts(css(".rope.is-missing .name")) == ["Wet Pitch"]
+    expect last_logged(con) == "On time. Brought out Wet Pitch. Rigged Big Pitch."
   })
 }
 

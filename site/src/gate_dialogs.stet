@@ -29,23 +29,39 @@ pub view SignInDialog(party: ListedParty, on.confirm, on.close) {
   </dialog.Dialog>
 }
 
-// What a party says that it did with the ropes.
-pub data Report { removed: List<Text>, rigged: List<Text> }
+pub type Outcome = left_rigged | brought_out | neither
+pub data Answer { rope: Text, outcome: Outcome }
+
+// What a party says that it did with the ropes. It has an answer for each drop that it was to rig,
+// and `removed` has any other ropes that it brought out.
+pub data Report { removed: List<Text>, answers: List<Answer> }
+
+pub fn Report.answered(self, outcome: Outcome) -> List<Text> {
+  @answers.filter(answer => answer.outcome == outcome).map(answer => copy answer.rope)
+}
 
 pub view MarkOutDialog(party: ListedParty, on.confirm: Report, on.close) {
+  live to_rig = party.terms.plan.to_rig
+
   <dialog.Dialog aria-label="Marking out" on.close={on.close()}>
-    // allow(unchecked-edit): only ticked boxes change a rope, and the approvals go along as seen.
+    // allow(unchecked-edit): the answers start from the approvals, which go along as seen.
     <form on.submit={await on.confirm(form)}>
       <hgroup>
         <h2>"Mark out {party.terms.plan.name}"</h2>
         <p>"This frees their ropes for others to remove, so count heads first."</p>
       </hgroup>
       <p>"On the surface: " <strong>{words.everyone_in(party)}</strong></p>
-      if party.ropes.any(rope => rope.rigging is not :missing) {
+      if party.ropes.any(rope => rope.rigging is :in_place or @to_rig.has(rope.id)) {
         <fieldset>
           <legend>"What did they do with the ropes?"</legend>
           <div class="stack rope-questions">
-            for rope in party.ropes { <RopeQuestion rope={rope}/> }
+            for row, rope in party.ropes {
+              if @to_rig.has(rope.id) {
+                <RiggingQuestion rope={rope} row={row}/>
+              } else if rope.rigging is :in_place {
+                <RemovalQuestion rope={rope}/>
+              }
+            }
           </div>
         </fieldset>
       }
@@ -57,23 +73,42 @@ pub view MarkOutDialog(party: ListedParty, on.confirm: Report, on.close) {
   </dialog.Dialog>
 }
 
-// Each box starts on the safe side: a rope that they could take is gone, and one that they carried
-// in wasn't left.
-view RopeQuestion(rope: PartyRope) {
-  is_approved = rope.removal is :approved
+// Each question starts on the safe side: a rope that they could take is gone, and one that they
+// carried in wasn't left.
+view RiggingQuestion(rope: PartyRope, row: Int) {
+  expected: Outcome = if rope.removal is :approved { :brought_out } else { :neither }
 
-  match rope.rigging {
-    :in_place => <label>
-      <input type="checkbox" name="removed" value={rope.id} checked={is_approved}/>
-      if is_approved {
-        "Brought out {rope.name}"
-      } else {
-        "Brought out {rope.name}, without approval"
+  <fieldset>
+    <legend>"They were to rig {rope.name}"</legend>
+    <input type="hidden" name="answers[{row}].rope" value={rope.id}/>
+    <div class="stack rope-questions">
+      for outcome in Outcome.all {
+        <label>
+          <input
+            type="radio"
+            name="answers[{row}].outcome"
+            value={outcome.name}
+            checked={outcome == expected}
+          />
+          {wording(rope, outcome)}
+        </label>
       }
-    </label>
-    :carried => <label>
-      <input type="checkbox" name="rigged" value={rope.id}/>"Left {rope.name} rigged"
-    </label>
-    :missing => {}
+    </div>
+  </fieldset>
+}
+
+view RemovalQuestion(rope: PartyRope) {
+  <label>
+    <input type="checkbox" name="removed" value={rope.id} checked={rope.removal is :approved}/>
+    {wording(rope, :brought_out)}
+  </label>
+}
+
+fn wording(rope: PartyRope, outcome: Outcome) -> Text {
+  match outcome {
+    :left_rigged => "Left {rope.name} rigged"
+    :brought_out if rope.removal is :approved => "Brought out {rope.name}"
+    :brought_out => "Brought out {rope.name}, without approval"
+    :neither => "Neither, so record nothing for {rope.name}"
   }
 }

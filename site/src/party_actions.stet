@@ -21,13 +21,8 @@ pub view GateButton(party: ListedParty) {
   }
 
   fn mark_out(report: Report) {
-    // A rope that they carried in, were allowed to take and didn't leave has come out too.
-    carried_back = party.ropes.filter(rope => {
-      rope.rigging is :carried and rope.removal is :approved and not report.rigged.has(rope.id)
-    })
-
-    removed = report.removed + carried_back.map(rope => copy rope.id)
-    await Server.control.mark_out(@decision.seen, removed, report.rigged)
+    removed = report.removed + report.answered(:brought_out)
+    await Server.control.mark_out(@decision.seen, removed, report.answered(:left_rigged))
     toasts.show("{@name} is out.", kind: :success)
   }
 
