@@ -54,6 +54,8 @@ There are none.
   listed as bare. The alarm lasts until a rope is recorded in place there, or the party is out.
 - A party that's signed in later to rig that drop isn't cut off by the earlier news, and its sign-in
   ends nobody's alarm. What's earlier goes by the order of recording, and not by the clock.
+- Under Ropes, a bare drop also offers "Report missing" while a party is underground beyond it. The
+  table goes on showing when that drop first became bare.
 - A report under Ropes is refused if, since the controller's screen showed that rope, it has been
   rigged or lost, or has cut off someone else.
 - A newly surveyed drop has no rope until someone records one.

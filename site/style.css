@@ -131,6 +131,7 @@ fieldset[name=code] { display: contents }
 
 /* Tables */
 .below { display: block; color: var(--muted-foreground) }
+.reports { --gap: .25rem; justify-content: end; padding-block: .25rem }
 .badge.needed { background: light-dark(#dcf1fc, #12384b); color: light-dark(#075985, #9adfff) }
 
 /* Planning a trip */

@@ -206,3 +206,41 @@ test "a controller reports one rope rigged and another missing" with scenarios, 
     expect bare_drops(con) == ["Blind Pot"]
   })
 }
+
+test "a controller can report a bare drop missing while a party is beyond it"
+    with scenarios, test_tabs {
+  play(() => {
+    con = rigging_day()
+    con.send(reporting(con, "Crystal Pot", is_in_place: false))
+    plan_trip(con, "Surveyors", "The Grotto", rig: ["Crystal Pot"])
+    wait(10m)
+    tab = con.open_tab("/ropes")
+    expect not tab.is_visible("Report missing: Crystal Pot")
+    expect tab.is_visible("Report rigged: Big Pitch")
+    tab.click("Report missing: Big Pitch")
+    expect tab.has_text(css("dialog"), "The board will show Diggers and Tourists as cut off.")
+    tab.click("There's no rope")
+    expect cut_off(con) == ["Diggers", "Tourists"]
+    expect tab.texts(css("tbody td")).chunks(6).list()[2][..3]
+      == ["Big Pitch to Great Hall", "42 m", "No rope since Mar 1, 9:00 AM"]
+
+    tab.click("Report rigged: Big Pitch")
+    tab.click("It's in place")
+    expect cut_off(con).is_empty()
+  })
+}
+
+test "a member is offered neither report for a bare drop, and is refused both"
+    with scenarios, test_tabs {
+  play(() => {
+    (con, gil) = (rigging_day(), joined("Gil"))
+    tab = gil.open_tab("/ropes")
+    expect tab.is_visible("4 of 5 drops rigged") and tab.count(css("td button")) == 0
+    for is_in_place in [true, false] {
+      expect refusal(gil, reporting(gil, "Big Pitch", is_in_place))
+        == "Only a controller can record whether a rope is in place."
+    }
+
+    expect bare_drops(con) == ["Big Pitch"] and cut_off(con).is_empty()
+  })
+}

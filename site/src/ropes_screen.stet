@@ -32,7 +32,7 @@ view RopesScreen() at "/ropes" in Shell {
         "state" => <RopeState rope={rope}/>
         "needed_by" => <Parties parties={rope.needed_by}/>
         "awaited_by" => <Parties parties={rope.awaited_by}/>
-        else => <ReportButton rope={rope}/>
+        else => <ReportButtons rope={rope}/>
       }
     }
   </data_table.Table>
@@ -83,8 +83,9 @@ view Parties(parties: [PartyName]) {
   }
 }
 
-view ReportButton(rope: Rope) {
+view ReportButtons(rope: Rope) {
   live decision = calls.deciding_on(rope.standing)
+  live is_bare = rope.standing.unroped_since is not none
 
   fn report_rigged() {
     detail = "Parties will be signed in past it without a rope of their own."
@@ -110,17 +111,26 @@ view ReportButton(rope: Rope) {
     }
   }
 
-  if rope.standing.unroped_since is none {
-    <button
-      class="small ghost"
-      aria-label="Report missing: {rope.name}"
-      on.click={await report_missing()}
-    >
-      "Report missing"
-    </button>
-  } else {
-    <button class="small" aria-label="Report rigged: {rope.name}" on.click={await report_rigged()}>
-      "Report rigged"
-    </button>
-  }
+  <div class="row reports">
+    if @is_bare {
+      <button
+        class="small"
+        aria-label="Report rigged: {rope.name}"
+        on.click={await report_rigged()}
+      >
+        "Report rigged"
+      </button>
+    }
+
+    // A party beyond a bare drop may have rigged it, so there may be a rope to lose.
+    if not @is_bare or not rope.needed_by.is_empty() {
+      <button
+        class="small ghost"
+        aria-label="Report missing: {rope.name}"
+        on.click={await report_missing()}
+      >
+        "Report missing"
+      </button>
+    }
+  </div>
 }
