@@ -247,6 +247,23 @@ test "each drop that a party was to rig has its own answer, even if it's listed 
   })
 }
 
+test "a rope can be marked as brought out, whatever it's listed as and whoever was to rig it"
+    with scenarios, test_tabs {
+  play(() => {
+    con = with_cave()
+    plan_trip(joined("ann"), "Tourists", "Great Hall", rig: ["Big Pitch"][..each(0, 1)])
+    plan_trip(con, "Relief", "The Dig", rig: ["Big Pitch"])
+    con.send(signing_in(con, "Tourists"))
+    con.send(reporting(con, "Big Pitch", is_in_place: each(true, false)))
+    con.send(signing_in(con, "Relief"))
+    tab = con.open_tab("/")
+    tab.click("Mark out Tourists")
+    tab.click("Brought out Big Pitch, without approval")
+    tab.click("They're all out")
+    expect tab.texts(css(".alarms p")) == ["Relief is cut off. There's no rope on Big Pitch."]
+  })
+}
+
 test "an approved rope is recorded as out, once, whatever the network does"
     with scenarios, test_tabs {
   play(() => {
