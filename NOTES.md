@@ -49,6 +49,8 @@ There are none.
 - For each drop that a party was to rig, whatever it's now listed as, marking out offers three
   answers: left rigged, brought out, or neither, which changes nothing. It starts at "brought out"
   if that was approved, and otherwise at "neither". An unapproved removal is labeled and logged so.
+- For every other drop on its way, marking out asks whether the party brought the rope out. It asks
+  even if the drop is listed as bare, since another party may have rigged it.
 - A rope that came out without approval, or is reported missing, is recorded as out even if a party
   is beyond it. That cuts off every party then underground beyond it, even if the drop was already
   listed as bare. The alarm lasts until a rope is recorded in place there, or the party is out.

@@ -264,6 +264,18 @@ test "a rope can be marked as brought out, whatever it's listed as and whoever w
   })
 }
 
+test "an approved rope that went missing isn't taken to have been brought out"
+    with scenarios, test_tabs {
+  play(() => {
+    con = busy_day()
+    con.send(reporting(con, "Wet Pitch", is_in_place: false))
+    tab = con.open_tab("/")
+    tab.click("Mark out Divers")
+    tab.click("They're all out")
+    expect last_logged(con) == "On time."
+  })
+}
+
 test "an approved rope is recorded as out, once, whatever the network does"
     with scenarios, test_tabs {
   play(() => {

@@ -41,8 +41,6 @@ pub fn Report.answered(self, outcome: Outcome) -> List<Text> {
 }
 
 pub view MarkOutDialog(party: ListedParty, on.confirm: Report, on.close) {
-  live to_rig = party.terms.plan.to_rig
-
   <dialog.Dialog aria-label="Marking out" on.close={on.close()}>
     // allow(unchecked-edit): the answers start from the approvals, which go along as seen.
     <form on.submit={await on.confirm(form)}>
@@ -51,14 +49,14 @@ pub view MarkOutDialog(party: ListedParty, on.confirm: Report, on.close) {
         <p>"This frees their ropes for others to remove, so count heads first."</p>
       </hgroup>
       <p>"On the surface: " <strong>{words.everyone_in(party)}</strong></p>
-      if party.ropes.any(rope => rope.rigging is :in_place or @to_rig.has(rope.id)) {
+      if not party.ropes.is_empty() {
         <fieldset>
           <legend>"What did they do with the ropes?"</legend>
           <div class="stack rope-questions">
             for row, rope in party.ropes {
-              if @to_rig.has(rope.id) {
+              if party.terms.plan.to_rig.has(rope.id) {
                 <RiggingQuestion rope={rope} row={row}/>
-              } else if rope.rigging is :in_place {
+              } else {
                 <RemovalQuestion rope={rope}/>
               }
             }
@@ -97,9 +95,12 @@ view RiggingQuestion(rope: PartyRope, row: Int) {
   </fieldset>
 }
 
+// This is asked even of a drop that's listed as bare, since another party may have rigged it.
 view RemovalQuestion(rope: PartyRope) {
+  is_expected = rope.removal is :approved and rope.rigging is :in_place
+
   <label>
-    <input type="checkbox" name="removed" value={rope.id} checked={rope.removal is :approved}/>
+    <input type="checkbox" name="removed" value={rope.id} checked={is_expected}/>
     {wording(rope, :brought_out)}
   </label>
 }
