@@ -30,15 +30,16 @@ These are proved of the functions that decide. That their answers are then saved
 
 - Nothing is held up needlessly: src/clearance.stet finds an obstacle to a removal or a sign-in exactly when NOTES.md gives one.
 - A party is overdue exactly when it's underground after its time out.
+- Recording a rope as gone cuts off exactly the parties then underground beyond it, even if the drop was already listed as bare. Recording it in place ends every alarm for that drop. Neither changes who is cut off at another drop.
 - Just one function can open an emergency contact, and it refuses anyone but the owner or a controller.
 
 Two rules are checked on every change, and not proved: that each place's route follows on from the place before it, and that an approved rope is one that the party asked for and passes.
 
-The rest is only tested. That covers all that the page shows, the alarm for a party that's cut off, what marking out does to the ropes, what the logbook says, keeping visitors out, and that a controller sees a contact only while its owner leads a party. The tests include racing requests, stale screens, lost replies and crashes.
+The rest is only tested. That covers all that the page shows, which ropes a report or a marking out records, that nothing else raises or ends a cut-off alarm (such as a later sign-in), what the logbook says, keeping visitors out, and that a controller sees a contact only while its owner leads a party. The tests include racing requests, stale screens, lost replies and crashes. src/alarms.tests plays generated days, and checks who is cut off against a slow model after each step.
 
 ## Reading the code
 
-Start with the data in share/cave.stet and share/party.stet. src/state.stet names the rules, and src/rules.stet spells them out. src/clearance.stet decides what may happen, src/control.stet acts on it, and src/access.stet says who may ask. The screens are in site/src/.
+Start with the data in share/cave.stet and share/party.stet. src/state.stet names the rules, and src/rules.stet spells them out. src/clearance.stet decides what may happen, src/control.stet acts on it, src/ropes.stet records each rope and who its loss cuts off, and src/access.stet says who may ask. The screens are in site/src/.
 
 The page uses Stet's look, data_table, tree_view, zoomable, dialog, toasts, MultiSelect and icons. It leaves out relative_time, which goes by the device's clock where a countdown here has to use the server's. The destination is a plain select and not a combobox, since it can also be picked on the drawing. The tree isn't `movable`, since places can't be moved.
 
