@@ -5,6 +5,7 @@ import server/backend { Tx, User }
 import server/private_rows
 import ../share/contact { Contact }
 import ../share/party { Party }
+import ./privacy
 import ./roles
 import ./state { State }
 
@@ -44,9 +45,7 @@ pub fn check_plan(user_id: Str, rank: Int, party: Party, action: PlanAction) {
 // Its owner may read an emergency contact, and so may a controller while the owner leads a party
 // that's on the board.
 pub fn contact(db: State, user: User, owner_id: Str) -> Contact {
-  claim if succeeds {
-    user.id == owner_id or user.role >= roles.Role.controller.rank()
-  }
+  claim succeeds == privacy.may_read_contact(db, user, owner_id)
 
   is_leading = db.parties.all().values().any(party => party.leader_id == owner_id)
   if user.id != owner_id and not (roles.is_controller(user.role) and is_leading) {

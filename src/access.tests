@@ -1,4 +1,4 @@
-import calls { Edit }
+import calls { Edit, Seen }
 import server/access_test { Customer }
 import server/scenarios { anonymous }
 import server/two_worlds
@@ -53,6 +53,21 @@ test "another member can't tell what a leader's emergency contact is" with scena
     saving = Server.contacts.save(Edit.of(Contact {}, Contact { phone: "555 0142" }))
     _ = worlds.secretly(owner: ann, outsiders: [copy bo, anonymous()], () => ann.post_call(saving))
     _ = bo.post_call(Server.contacts.of_leader(id))
+  })
+}
+
+test "a controller can't tell what a contact is once its owner's party is off the board"
+    with scenarios {
+  set_time_limit(5m)
+  two_worlds.run(play, worlds => {
+    (con, ann) = (signed_in("admin"), joined("ann"))
+    _ = con.send(Server.survey.add(none, Details { name: "Adit" }))
+    plan = plan_for(ann, "Divers", "Adit")
+    id = ann.send(Server.plans.add(plan))
+    ann.send(Server.plans.cancel(id, Seen.of(plan)))
+    saving = Server.contacts.save(Edit.of(Contact {}, Contact { phone: "555 0142" }))
+    _ = worlds.secretly(owner: ann, outsiders: [copy con], () => ann.post_call(saving))
+    _ = con.post_call(Server.contacts.of_leader(id))
   })
 }
 
