@@ -92,6 +92,10 @@ export mutation mark_out(
   }
 
   for rope in drops {
+    invariant every step: Text {
+      db.places.row(step)?.route == (old db).places.row(step)?.route
+    }
+
     if removed.has(rope) or rigged.has(rope) {
       ropes.record(edit db, rope, rigged.has(rope), tx.now)
     }

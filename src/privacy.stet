@@ -20,8 +20,9 @@ import ./survey
 // This doesn't call access.stet, or a slip there would change the rule along with the code.
 pub spec fn may_read_contact(db: State, user: User, owner_id: Str) -> Bool {
   user.id == owner_id
-    or (user.role >= Role.controller.rank()
-      and any id: Text { db.parties.row(id) is some(party) and party.leader_id == owner_id })
+    or (user.role >= Role.controller.rank() and any id: Text {
+      db.parties.row(id) is some(party) and party.leader_id == owner_id
+    })
 }
 
 // Each query that's given the State, with its arguments. Add a case for each new one.

@@ -98,6 +98,12 @@ pub fn record(edit db: State, id: Str, is_in_place: Bool, now: Moment) {
     }
   }
 
+  // Nothing else is changed, even at that place.
+  claim identical(db, State { ..old db, places: db.places })
+  claim db.places.differs_only_at(old db.places, id)
+  claim db.places.row(id)?.route == (old db).places.row(id)?.route
+  claim db.places.row(id)?.details == (old db).places.row(id)?.details
+
   var place = survey.find(db, id)
   place.unroped_since = if is_in_place { none } else { place.unroped_since else now }
   place.cut_off = if is_in_place { [] } else { parties_beyond(db, id).map(party => copy party.id) }

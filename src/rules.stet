@@ -33,6 +33,52 @@ pub fn routes_in_use_are_fixed(before: State, after: State) -> Bool {
   })
 }
 
+// Every place's route is its parent's with itself on the end, and every party's is its
+// destination's.
+pub spec fn is_mapped(db: State) -> Bool {
+  (every id: Text { follows_on(db, id) }) and every id: Text {
+    if db.parties.row(id) is some(party) {
+      db.places.row(party.plan.destination)?.route == party.route
+    }
+  }
+}
+
+spec fn follows_on(db: State, id: Str) -> Bool {
+  place = db.places.row(id) else return true
+  last = place.route.size - 1
+  last >= 0
+    and place.route[last] == id
+    and (last == 0 or db.places.row(place.route[last - 1])?.route == place.route[..last])
+}
+
+pub spec fn no_place_moves(before: State, after: State) -> Bool {
+  every id: Text {
+    if before.places.row(id) is some(previous) and after.places.row(id) is some(place) {
+      place.route == previous.route
+    }
+  }
+}
+
+pub proof fn a_new_cave_is_mapped() { claim is_mapped(State {}) }
+
+// This is what lets a route stand for "beyond a rope". Each step of it is on the survey, and is
+// reached by just the steps before it, so no route can skip a rope or take in one that's elsewhere.
+pub proof fn routes_have_no_short_cuts(db: State, id: Str) {
+  require is_mapped(db)
+
+  claim if db.places.row(id) is some(place) {
+    every i in 0..place.route.size { db.places.row(place.route[i])?.route == place.route[..i + 1] }
+  }
+
+  decreases db.places.row(id)?.route.size else 0
+
+  place = db.places.row(id) else return
+  prove follows_on(db, id)
+  if place.route.size > 1 {
+    routes_have_no_short_cuts(db, place.route[place.route.size - 2])
+  }
+}
+
 // ## Parties
 
 pub fn plans_are_by(before: State, after: State, user_id: Str) -> Bool {

@@ -123,9 +123,13 @@ pub State is saved_state.Stored {
     )
     proved require kept_rigging
 
-    // Whatever the rules above allow, no mutation turns a safe board into an unsafe one.
     if not tx.skips_proof {
+      // Whatever the rules above allow, no mutation turns a safe board into an unsafe one.
       proved require if rules.is_safe(before) { rules.is_safe(after) }
+
+      // Nor does any put a route out of step with the survey, or move a place.
+      proved require if rules.is_mapped(before) { rules.is_mapped(after) }
+      proved require rules.no_place_moves(before, after)
     }
   }
 

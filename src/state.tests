@@ -65,6 +65,13 @@ test "a place's route follows on from its parent's" {
   expect broken_rule("con", db => db.places.put("sump", below_drop(["sump"]))).contains(rule)
 }
 
+test "a place isn't removed from under another, even with nobody on the board" {
+  var quiet = sample_state()
+  for id in ["a", "b"] { quiet.parties.remove(id) }
+  expect broken_rule("con", quiet, db => db.places.remove("sump")) == ""
+  expect broken_rule("con", quiet, db => db.places.remove("hall")).contains("follows on")
+}
+
 test "the way to a party's destination doesn't change" {
   level = Place { details: Details { name: "Hall" }, route: ["hall"] }
   expect broken_rule("con", db => db.places.put("hall", level)).contains("doesn't change")
