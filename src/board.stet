@@ -7,6 +7,7 @@ import ./account
 import ./clearance
 import ./control { Terms }
 import ./plans
+import ./rules
 import ./state { State }
 
 pub type Status = waiting | underground | overdue
@@ -40,11 +41,21 @@ pub data ListedParty {
 
 // Lists the parties in the order that they're due out.
 export query parties(user: User, db: State, now: Now) -> List<ListedParty> {
+  claim succeeds and lists_each_party_once(db, result)
+  claim succeeds and every listed in result { shows_party(db, listed, now) }
+  claim succeeds and every i in 1..result.size {
+    result[i - 1].terms.plan.due_out <= result[i].terms.plan.due_out
+  }
+
   rows = db.parties.all().to_list().sorted_by(((_, party)) => party.plan.due_out)
   rows.map(((id, party)) => listed_party(db, user, id, party, now))
 }
 
 fn listed_party(db: State, user: User, id: Str, party: Party, now: Moment) -> ListedParty {
+  proved require identical(db.parties.row(id), some(party))
+  claim result.id == id and result.terms.plan.due_out == party.plan.due_out
+  claim shows_party(db, result, now)
+
   obstacles = if party.is_underground() {
     List<clearance.Obstacle>()
   } else {
@@ -75,6 +86,10 @@ fn status_of(party: Party, now: Moment) -> Status {
 
 // This is none for a step that has no drop.
 fn party_rope(db: State, party_id: Str, party: Party, step: Str) -> PartyRope? {
+  proved require identical(db.parties.row(party_id), some(party)) and party.route.has(step)
+  claim (result is none) == (db.places.row(step)?.details.drop is none)
+  claim if result is some(rope) { rope.id == step and shows_rope(db, party_id, party, rope) }
+
   place = try db.places.get(step)
   drop = try place.details.drop
   PartyRope {
@@ -106,11 +121,37 @@ fn rigging_of(party_id: Str, party: Party, rope: Str, place: Place) -> Rigging {
   if party.plan.to_rig.has(rope) and not is_newly_gone { :carried } else { :missing }
 }
 
-// Whether the board shows that party as cut off at that drop.
-pub spec fn is_cut_off(db: State, party_id: Str, rope: Str) -> Bool {
-  db.parties.row(party_id) is some(party)
-    and party.went_in is not none
-    and party.route.has(rope)
-    and db.places.row(rope) is some(place)
-    and rigging_of(party_id, party, rope, place) is :missing
+// ## What the board has to show
+
+spec fn lists_each_party_once(db: State, board: [ListedParty]) -> Bool {
+  board.size == db.parties.size() and every id: Text {
+    if db.parties.row(id) is not none { board.any(listed => listed.id == id) }
+  }
+}
+
+spec fn shows_party(db: State, listed: ListedParty, now: Moment) -> Bool {
+  party = db.parties.row(listed.id) else return false
+  is_waiting = party.went_in is none
+  drops = party.route.filter(step => db.places.row(step)?.details.drop is not none)
+  (listed.status is :waiting) == is_waiting
+    and (listed.status is :overdue) == (not is_waiting and party.plan.due_out < now)
+    and listed.holdups.is_empty()
+      == (not is_waiting or clearance.may_go_in(db, listed.id, party, now))
+    and listed.terms.id == listed.id
+    and listed.terms.plan == party.plan
+    and listed.ropes.map(rope => rope.id) == drops
+    and listed.ropes.all(rope => shows_rope(db, listed.id, party, rope))
+}
+
+spec fn shows_rope(db: State, party_id: Str, party: Party, rope: PartyRope) -> Bool {
+  place = db.places.row(rope.id) else return false
+  is_approved = party.approved.has(rope.id)
+  is_wanted = party.plan.to_remove.has(rope.id) and not is_approved
+  place.details.drop?.name == rope.name
+    and (rope.rigging is :in_place) == (place.unroped_since is none)
+    and (rope.rigging is :missing and party.went_in is not none)
+      == rules.is_cut_off(db, party_id, rope.id)
+    and (rope.removal is :approved) == is_approved
+    and (rope.removal is :approvable(_))
+      == (is_wanted and clearance.may_come_out(db, party_id, rope.id))
 }

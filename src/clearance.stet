@@ -32,7 +32,7 @@ fn Obstacle.explained(self) -> Text {
 // Returns why a party may not be approved to bring a rope out. The store's rules would all hold if
 // everything were refused, so this claims exactly when nothing is in the way.
 pub fn removal_obstacles(db: State, party_id: Str, rope: Str) -> List<Obstacle> {
-  claim result.is_empty() == (is_unneeded(db, party_id, rope) and is_open(db, party_id, rope))
+  claim result.is_empty() == may_come_out(db, party_id, rope)
 
   beyond = others(db, party_id, other => other.is_underground() and other.route.has(rope))
   beyond.map(name => Obstacle.party_beyond(rope_name(db, rope), name))
@@ -41,10 +41,7 @@ pub fn removal_obstacles(db: State, party_id: Str, rope: Str) -> List<Obstacle> 
 
 // Returns why a party may not be signed in now.
 pub fn entry_obstacles(db: State, party_id: Str, party: Party, now: Moment) -> List<Obstacle> {
-  claim result.is_empty()
-    == (party.route.all(step => is_passable(db, party_id, party.plan.to_rig, step))
-      and is_on_surface(db, party_id, party.leader_id)
-      and now < party.plan.due_out <= now + 168h)
+  claim result.is_empty() == may_go_in(db, party_id, party, now)
 
   var obstacles = List<Obstacle>()
   for done, step in party.route {
@@ -110,6 +107,16 @@ pub fn rope_name(db: State, rope: Str) -> Text {
 }
 
 // ## The words that the claims use
+
+pub spec fn may_come_out(db: State, party_id: Str, rope: Str) -> Bool {
+  is_unneeded(db, party_id, rope) and is_open(db, party_id, rope)
+}
+
+pub spec fn may_go_in(db: State, party_id: Str, party: Party, now: Moment) -> Bool {
+  party.route.all(step => is_passable(db, party_id, party.plan.to_rig, step))
+    and is_on_surface(db, party_id, party.leader_id)
+    and now < party.plan.due_out <= now + 168h
+}
 
 // No other party is underground beyond this rope.
 spec fn is_unneeded(db: State, party_id: Str, rope: Str) -> Bool {

@@ -5,8 +5,8 @@ import server/backend { Tx, User }
 import ../share/cave { Place }
 import ../share/party { Party }
 import ./access
-import ./board { is_cut_off }
 import ./logbook
+import ./rules { is_cut_off }
 import ./state { State }
 import ./survey
 

@@ -1,6 +1,7 @@
 // The longer rules about saved data, which state.stet names and enforces. Each compares the State
 // before a change with the State after it. They share no code with the mutations' own checks, so
 // that one slip can't get into both.
+import ../share/cave { Place }
 import ../share/party { Party }
 import ./state { State }
 
@@ -201,4 +202,21 @@ fn all_sign_ins(before: State, after: State, is_fine: fn(Str, Party) -> Bool) ->
 
 fn all_others(db: State, id: Str, is_fine: fn(Party) -> Bool) -> Bool {
   db.parties.all().to_list().all(((other_id, other)) => other_id == id or is_fine(other))
+}
+
+// ## Alarms
+
+// Whether the saved rows have that party as cut off at that drop. `board.parties` claims to show
+// just this.
+pub spec fn is_cut_off(db: State, party_id: Str, rope: Str) -> Bool {
+  db.parties.row(party_id) is some(party)
+    and db.places.row(rope) is some(place)
+    and has_alarm(party_id, party, rope, place)
+}
+
+fn has_alarm(party_id: Str, party: Party, rope: Str, place: Place) -> Bool {
+  (some(went_in), some(bare_since)) = (party.went_in, place.unroped_since) else return false
+  if not party.route.has(rope) { return false }
+  if not party.plan.to_rig.has(rope) { return true }
+  if place.cut_off is some(ids) { ids.has(party_id) } else { went_in < bare_since }
 }
