@@ -36,6 +36,16 @@ pub Standing is fields.Fields
 pub Rope is fields.Fields
 
 export query list(_user: User, db: State) -> List<Rope> {
+  claim succeeds and every id: Text {
+    if db.places.row(id)?.details.drop is not none { result.any(rope => rope.id == id) }
+  }
+
+  claim succeeds and every rope in result {
+    db.places.row(rope.id) is some(place)
+      and rope.standing.unroped_since == place.unroped_since
+      and names_those_beyond(db, rope.id, rope.needed_by)
+  }
+
   survey.in_order(db).filter_map(place => {
     (id, drop) = (place.id, try place.details.drop)
     Rope {
@@ -52,10 +62,19 @@ export query list(_user: User, db: State) -> List<Rope> {
 }
 
 fn parties_beyond(db: State, rope: Str) -> List<PartyName> {
+  claim names_those_beyond(db, rope, result)
+
   parties_where(db, party => party.is_underground() and party.route.has(rope))
 }
 
-fn parties_where(db: State, is_wanted: fn(Party) -> Bool) -> List<PartyName> {
+fn parties_where(db: State, is_wanted: readonly fn(Party) -> Bool) -> List<PartyName> {
+  claim every named in result { db.parties.row(named.id) is some(party) and is_wanted(party) }
+  claim every id: Text {
+    if db.parties.row(id) is some(party) and is_wanted(party) {
+      result.any(named => named.id == id)
+    }
+  }
+
   wanted = db.parties.all().to_list().filter(((_, party)) => is_wanted(party))
   wanted.map(((id, party)) => PartyName { id, name: party.plan.name })
 }
@@ -83,11 +102,7 @@ pub fn record(edit db: State, id: Str, is_in_place: Bool, now: Moment) {
   // before, and one that's in place cuts off nobody.
   claim if succeeds {
     every party_id: Text {
-      is_cut_off(db, party_id, id)
-        == (not is_in_place
-          and db.parties.row(party_id) is some(party)
-          and party.went_in is not none
-          and party.route.has(id))
+      is_cut_off(db, party_id, id) == (not is_in_place and is_beyond(db, party_id, id))
     }
   }
 
@@ -108,4 +123,16 @@ pub fn record(edit db: State, id: Str, is_in_place: Bool, now: Moment) {
   place.unroped_since = if is_in_place { none } else { place.unroped_since else now }
   place.cut_off = if is_in_place { [] } else { parties_beyond(db, id).map(party => copy party.id) }
   db.places.put(id, place)
+}
+
+// ## The words that the claims use
+
+pub spec fn is_beyond(db: State, party_id: Str, rope: Str) -> Bool {
+  db.parties.row(party_id) is some(party) and party.went_in is not none and party.route.has(rope)
+}
+
+spec fn names_those_beyond(db: State, rope: Str, names: [PartyName]) -> Bool {
+  (every named in names { is_beyond(db, named.id, rope) }) and every id: Text {
+    if is_beyond(db, id, rope) { names.any(named => named.id == id) }
+  }
 }

@@ -20,6 +20,16 @@ export query places(_user: User, db: State) -> List<SurveyedPlace> { in_order(db
 
 // Lists each place straight before those that lie beyond it.
 pub fn in_order(db: State) -> List<SurveyedPlace> {
+  claim every id: Text {
+    if db.places.row(id) is not none { result.any(listed => listed.id == id) }
+  }
+
+  claim every listed in result {
+    db.places.row(listed.id) is some(place)
+      and identical(listed.details, place.details)
+      and listed.route == place.route
+  }
+
   rows = db.places.all().to_list().sorted_by(((_, place)) => copy place.route)
   rows.map(((id, place)) => SurveyedPlace {
     id,

@@ -3,7 +3,7 @@ import ../../src/board { ListedParty }
 import ../../src/ropes { Rope }
 import ../../src/survey { SurveyedPlace }
 import ./cave_map { CaveMap, Pin, RopeLook }
-import ./party_card { is_in_trouble }
+import ./trouble { is_in_trouble }
 
 pub view BoardMap(
   places: [SurveyedPlace],

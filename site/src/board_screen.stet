@@ -8,7 +8,8 @@ import ../../src/ropes
 import ../../src/survey
 import ./board_map { BoardMap }
 import ./layout { Shell }
-import ./party_card { PartyCard, is_in_trouble, ropes_cutting_off }
+import ./party_card { PartyCard }
+import ./trouble { is_in_trouble, ropes_cutting_off }
 import ./words
 
 view BoardScreen() at "/" in Shell {

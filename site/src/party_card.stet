@@ -3,17 +3,8 @@ import icons { Icon }
 import locale
 import ../../src/board { ListedParty, PartyRope, Removal }
 import ./party_actions { GateButton, PlanButtons, RemovalButton }
+import ./trouble { is_in_trouble }
 import ./words
-
-// Returns the ropes that a party underground needs, and that aren't there.
-pub fn ropes_cutting_off(party: ListedParty) -> List<Text> {
-  if party.status is :waiting { return [] }
-  party.ropes.filter(rope => rope.rigging is :missing).map(rope => copy rope.name)
-}
-
-pub fn is_in_trouble(party: ListedParty) -> Bool {
-  party.status is :overdue or not ropes_cutting_off(party).is_empty()
-}
 
 pub view PartyCard(party: ListedParty, is_controller: Bool) {
   live plan = party.terms.plan
