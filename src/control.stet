@@ -8,6 +8,7 @@ import ./account
 import ./clearance { Obstacle }
 import ./logbook
 import ./plans
+import ./roles { Role }
 import ./ropes
 import ./state { State }
 import ./survey
@@ -76,6 +77,34 @@ export mutation mark_out(
   removed: List<Text>,
   rigged: List<Text>,
 ) {
+  // Any report that could be true is accepted, whoever it cuts off.
+  claim succeeds
+    == (may_decide(old db, tx.role, seen.value)
+      and (old db).parties.row(seen.value.id) is some(saved)
+      and saved.went_in is not none
+      and removed.all(rope => is_drop_on(old db, saved.route, rope))
+      and rigged.all(
+        rope => is_drop_on(old db, saved.route, rope)
+          and saved.plan.to_rig.has(rope)
+          and not removed.has(rope)
+      ))
+
+  claim if succeeds { db.parties.row(seen.value.id) is none }
+  claim db.parties.differs_only_at(old db.parties, seen.value.id)
+  claim if succeeds {
+    every rope in removed { ropes.is_recorded(db, rope, false) }
+  }
+
+  claim if succeeds {
+    every rope in rigged { ropes.is_recorded(db, rope, true) }
+  }
+
+  claim every rope: Text {
+    removed.has(rope)
+      or rigged.has(rope)
+      or identical(db.places.row(rope), (old db).places.row(rope))
+  }
+
   access.check_controller(tx, "mark a party out")
   (id, party) = (seen.value.id, party_as_seen(db, seen))
   if not party.is_underground() {
@@ -87,11 +116,24 @@ export mutation mark_out(
     fail calls.invalid("A party can only have removed ropes that were on its way.")
   }
 
-  if not rigged.all(rope => party.plan.to_rig.has(rope) and not removed.has(rope)) {
+  if not rigged.all(
+    rope => drops.has(rope) and party.plan.to_rig.has(rope) and not removed.has(rope)
+  ) {
     fail calls.invalid("A party can only have rigged ropes that it carried in and left behind.")
   }
 
-  for rope in drops {
+  for done, rope in drops {
+    invariant identical(db, State { ..old db, places: db.places })
+    invariant every step in drops[..done] {
+      if removed.has(step) or rigged.has(step) { ropes.is_recorded(db, step, rigged.has(step)) }
+    }
+
+    invariant every step: Text {
+      removed.has(step)
+        or rigged.has(step)
+        or identical(db.places.row(step), (old db).places.row(step))
+    }
+
     invariant every step: Text {
       db.places.row(step)?.route == (old db).places.row(step)?.route
     }
@@ -134,4 +176,19 @@ fn homecoming(db: State, party: Party, removed: [Text], rigged: [Text], now: Mom
     + logbook.sentence(db, "Brought out", allowed)
     + logbook.sentence(db, "Without approval, brought out", unapproved)
     + logbook.sentence(db, "Rigged", rigged)
+}
+
+// ## The words that the claims use
+
+// The caller is a controller, and the party is still as they saw it.
+spec fn may_decide(db: State, rank: Int, seen: Terms) -> Bool {
+  rank >= Role.controller.rank()
+    and db.parties.row(seen.id) is some(party)
+    and party.plan == seen.plan
+    and party.approved == seen.approved
+    and party.went_in == seen.went_in
+}
+
+spec fn is_drop_on(db: State, route: [Text], rope: Str) -> Bool {
+  route.has(rope) and db.places.row(rope)?.details.drop is not none
 }

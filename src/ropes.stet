@@ -6,6 +6,7 @@ import ../share/cave { Place }
 import ../share/party { Party }
 import ./access
 import ./logbook
+import ./roles { Role }
 import ./rules { is_cut_off }
 import ./state { State }
 import ./survey
@@ -88,6 +89,16 @@ export mutation report(
   seen: Seen<Standing>,
   is_in_place: Bool,
 ) {
+  claim succeeds
+    == (tx.role >= Role.controller.rank()
+      and (old db).places.row(id) is some(saved)
+      and saved.details.drop is not none
+      and seen.value.unroped_since == saved.unroped_since
+      and seen.value.cut_off == saved.cut_off)
+
+  claim if succeeds { is_recorded(db, id, is_in_place) }
+  claim db.places.differs_only_at(old db.places, id) and identical(db.parties, old db.parties)
+
   access.check_controller(tx, "record whether a rope is in place")
   place = survey.find(db, id)
   drop = place.details.drop else fail calls.invalid("There's no drop there.")
@@ -98,13 +109,7 @@ export mutation report(
 }
 
 pub fn record(edit db: State, id: Str, is_in_place: Bool, now: Moment) {
-  // A rope that has gone cuts off everyone who is underground beyond it, whatever was known of it
-  // before, and one that's in place cuts off nobody.
-  claim if succeeds {
-    every party_id: Text {
-      is_cut_off(db, party_id, id) == (not is_in_place and is_beyond(db, party_id, id))
-    }
-  }
+  claim if succeeds { is_recorded(db, id, is_in_place) }
 
   // News of one rope neither raises nor ends an alarm about another.
   claim every party_id: Text {
@@ -127,7 +132,17 @@ pub fn record(edit db: State, id: Str, is_in_place: Bool, now: Moment) {
 
 // ## The words that the claims use
 
-pub spec fn is_beyond(db: State, party_id: Str, rope: Str) -> Bool {
+// A rope that has gone cuts off everyone who is underground beyond it, whatever was known of it
+// before, and one that's in place cuts off nobody.
+pub spec fn is_recorded(db: State, rope: Str, is_in_place: Bool) -> Bool {
+  db.places.row(rope) is some(place)
+    and (place.unroped_since is none) == is_in_place
+    and every party_id: Text {
+      is_cut_off(db, party_id, rope) == (not is_in_place and is_beyond(db, party_id, rope))
+    }
+}
+
+spec fn is_beyond(db: State, party_id: Str, rope: Str) -> Bool {
   db.parties.row(party_id) is some(party) and party.went_in is not none and party.route.has(rope)
 }
 
