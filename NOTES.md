@@ -60,6 +60,8 @@ There are none.
   table goes on showing when that drop first became bare.
 - A report under Ropes is refused if, since the controller's screen showed that rope, it has been
   rigged or lost, or has cut off someone else.
+- A drop that has been bare since before the app kept a list of who is cut off goes by the clock
+  instead, until its next report. A sign-in that the clock would wrongly cut off gives it the list.
 - A newly surveyed drop has no rope until someone records one.
 - No two places share a name, and nor do two drops. A place can't be moved, and can only be removed
   if nothing lies beyond it and no party is going there.

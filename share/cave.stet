@@ -33,3 +33,12 @@ pub data Place {
 pub fn Place.parent_id(self) -> Text? {
   if @route.size < 2 { none } else { @route[@route.size - 2] }
 }
+
+// Whether the drop is bare, and was recorded so while that party was underground.
+pub fn Place.was_lost_behind(self, party_id: Str, went_in: Moment?) -> Bool {
+  (some(since), some(start)) = (@unroped_since, went_in) else return false
+  match @cut_off {
+    some(ids) => ids.has(party_id)
+    none => since > start
+  }
+}

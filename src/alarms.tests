@@ -177,3 +177,21 @@ test "a new drop doesn't cut off the party that goes to rig it, even if the cloc
   day.play(:sign_in(:red))
   expect day.board()[0].status is :underground and day.board()[0].ropes[0].rigging is :carried
 }
+
+test "a sign-in past a drop with no list changes no alarm, even if the clock is set back" {
+  var day = Day {}
+  upper = day.survey(none, :upper)
+  day.play(:report(:upper, true))
+  for team in Team.all { day.play(:plan(team, :upper, [true, true])) }
+  day.play(:sign_in(:red))
+  day.now += 1m
+  day.play(:report(:upper, false))
+  _ = day.db.places.update(upper, place => { place.cut_off = none })
+  day.now += 1m
+  day.play(:sign_in(:green))
+  day.now -= 1h
+  day.play(:sign_in(:blue))
+  expect day.board().all(party => party.status is :underground)
+  expect Team.all.map(team => day.party(team)?.ropes[0].rigging)
+    == [some(board.Rigging.missing), some(:carried), some(:carried)]
+}

@@ -110,14 +110,10 @@ fn removal_of(db: State, party_id: Str, party: Party, rope: Str) -> Removal {
 }
 
 fn rigging_of(party_id: Str, party: Party, rope: Str, place: Place) -> Rigging {
-  since = place.unroped_since else return :in_place
+  if place.unroped_since is none { return :in_place }
 
   // A rope that has gone since the party went in may be the very one that it rigged.
-  is_newly_gone = match place.cut_off {
-    some(ids) => ids.has(party_id)
-    none => party.went_in is some(went_in) and since > went_in
-  }
-
+  is_newly_gone = place.was_lost_behind(party_id, party.went_in)
   if party.plan.to_rig.has(rope) and not is_newly_gone { :carried } else { :missing }
 }
 

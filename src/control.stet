@@ -12,6 +12,7 @@ import ./roles { Role }
 import ./ropes
 import ./state { State }
 import ./survey
+import ./rules
 
 // A party as the controller saw it when they decided. Their screen may be out of date, so each
 // decision is refused if any of this has changed since.
@@ -51,6 +52,8 @@ export mutation withdraw(edit db: State, edit tx: Tx, seen: Seen<Terms>, rope: T
 }
 
 export mutation sign_in(edit db: State, edit tx: Tx, seen: Seen<Terms>) {
+  claim rules.has_same_alarms(old db, db)
+
   access.check_controller(tx, "sign a party in")
   (id, party) = (seen.value.id, party_as_seen(db, seen))
   if party.is_underground() {
@@ -62,6 +65,22 @@ export mutation sign_in(edit db: State, edit tx: Tx, seen: Seen<Terms>) {
     if other_id != id and db.parties.row(other_id) is some(other) {
       other.approved.all(rope => not party.route.has(rope))
     }
+  }
+
+  for done, step in party.route {
+    invariant identical(db, State { ..old db, places: db.places })
+    invariant rules.has_same_alarms(old db, db)
+    invariant every rope in party.route[..done] {
+      db.places.row(rope)?.was_lost_behind(id, tx.now) != true
+    }
+
+    invariant every rope: Text {
+      db.places.row(rope)?.route == (old db).places.row(rope)?.route
+        and db.places.row(rope)?.details == (old db).places.row(rope)?.details
+        and db.places.row(rope)?.unroped_since == (old db).places.row(rope)?.unroped_since
+    }
+
+    ropes.spare_newcomer(edit db, step, id, tx.now)
   }
 
   db.parties.put(id, Party { ..party, went_in: tx.now })

@@ -110,6 +110,7 @@ export mutation report(
 
 pub fn record(edit db: State, id: Str, is_in_place: Bool, now: Moment) {
   claim if succeeds { is_recorded(db, id, is_in_place) }
+  claim changes_only_standing(old db, db, id)
 
   // News of one rope neither raises nor ends an alarm about another.
   claim every party_id: Text {
@@ -118,15 +119,30 @@ pub fn record(edit db: State, id: Str, is_in_place: Bool, now: Moment) {
     }
   }
 
-  // Nothing else is changed, even at that place.
-  claim identical(db, State { ..old db, places: db.places })
-  claim db.places.differs_only_at(old db.places, id)
-  claim db.places.row(id)?.route == (old db).places.row(id)?.route
-  claim db.places.row(id)?.details == (old db).places.row(id)?.details
-
   var place = survey.find(db, id)
   place.unroped_since = if is_in_place { none } else { place.unroped_since else now }
   place.cut_off = if is_in_place { [] } else { parties_beyond(db, id).map(party => copy party.id) }
+  db.places.put(id, place)
+}
+
+// Keeps earlier news of a rope from cutting off a party that's about to go in. That could happen at
+// a drop that still goes by the time, if the clock has been set back, so it then gets its list.
+pub fn spare_newcomer(edit db: State, id: Str, newcomer_id: Str, now: Moment) {
+  proved require db.parties.row(newcomer_id)?.went_in is none
+  claim db.places.row(id)?.was_lost_behind(newcomer_id, now) != true
+  claim every party_id: Text {
+    is_cut_off(db, party_id, id) == is_cut_off(old db, party_id, id)
+  }
+
+  claim db.places.row(id)?.unroped_since == (old db).places.row(id)?.unroped_since
+  claim changes_only_standing(old db, db, id)
+
+  var place = db.places.get(id) else return
+  if not place.was_lost_behind(newcomer_id, now) { return }
+  beyond = parties_beyond(db, id).map(party => copy party.id)
+  cut_off =
+    beyond.filter(party_id => place.was_lost_behind(party_id, db.parties.get(party_id)?.went_in))
+  place.cut_off = cut_off
   db.places.put(id, place)
 }
 
@@ -140,6 +156,13 @@ pub spec fn is_recorded(db: State, rope: Str, is_in_place: Bool) -> Bool {
     and every party_id: Text {
       is_cut_off(db, party_id, rope) == (not is_in_place and is_beyond(db, party_id, rope))
     }
+}
+
+spec fn changes_only_standing(before: State, after: State, rope: Text) -> Bool {
+  identical(after, State { ..before, places: after.places })
+    and after.places.differs_only_at(before.places, rope)
+    and after.places.row(rope)?.route == before.places.row(rope)?.route
+    and after.places.row(rope)?.details == before.places.row(rope)?.details
 }
 
 spec fn is_beyond(db: State, party_id: Str, rope: Str) -> Bool {

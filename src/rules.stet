@@ -214,6 +214,14 @@ pub spec fn is_cut_off(db: State, party_id: Str, rope: Str) -> Bool {
     and has_alarm(party_id, party, rope, place)
 }
 
+pub spec fn has_same_alarms(before: State, after: State) -> Bool {
+  every party_id: Text {
+    every rope: Text {
+      is_cut_off(after, party_id, rope) == is_cut_off(before, party_id, rope)
+    }
+  }
+}
+
 fn has_alarm(party_id: Str, party: Party, rope: Str, place: Place) -> Bool {
   (some(went_in), some(bare_since)) = (party.went_in, place.unroped_since) else return false
   if not party.route.has(rope) { return false }
