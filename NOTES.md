@@ -13,6 +13,8 @@ There are none.
 - No party is signed in past a drop with no rope, unless it carries one to rig there.
 - A party underground is shown as cut off exactly when a rope on its way has been recorded as gone
   since it went in, and hasn't since been recorded in place.
+- So only a report of that rope, or the marking out of a party that was beyond it, raises or ends
+  such an alarm. Both are always logged.
 
 ### Parties
 - Only a controller approves a removal, signs a party in or marks it out.

@@ -13,12 +13,17 @@ import server/http
 import server/private_rows
 import server/saved_state
 import ./access
+import ./control
 import ./people
+import ./ropes
 import ./routes
 import ./state { database }
 
 // Only access.contact can look inside a saved emergency contact.
 claim never uses private_rows.read_as except [access.contact]
+
+// News of a rope comes only from a report or a marking out, which each claim what they record.
+claim never uses ropes.record except [ropes.report, control.mark_out]
 
 fn main() {
   system.private_file_modes()  // so that this machine's other users can't read what it saves

@@ -2,6 +2,7 @@
 // before a change with the State after it. They share no code with the mutations' own checks, so
 // that one slip can't get into both.
 import ../share/cave { Place }
+import ../share/entry { Event }
 import ../share/party { Party }
 import ./state { State }
 
@@ -80,6 +81,17 @@ pub proof fn routes_have_no_short_cuts(db: State, id: Str) {
   }
 }
 
+pub proof fn routes_stay_on_the_survey(db: State, party_id: Str) {
+  require is_mapped(db)
+
+  claim if db.parties.row(party_id) is some(party) {
+    every step in party.route { db.places.row(step) is not none }
+  }
+
+  party = db.parties.row(party_id) else return
+  routes_have_no_short_cuts(db, party.plan.destination)
+}
+
 // ## Parties
 
 pub fn plans_are_by(before: State, after: State, user_id: Str) -> Bool {
@@ -108,6 +120,15 @@ pub fn underground_plans_stand(before: State, after: State) -> Bool {
       or (party.went_in == previous.went_in
         and party.plan == previous.plan
         and previous.approved.all(rope => party.approved.has(rope)))
+  })
+}
+
+pub fn leavers_are_marked_out(before: State, after: State) -> Bool {
+  after.parties.all_changes(before.parties, (_, old_party, new_party) => {
+    party = old_party else return true
+    new_party is not none
+      or party.went_in is none
+      or logs(before, after, :marked_out, party.plan.name)
   })
 }
 
@@ -206,12 +227,82 @@ fn all_others(db: State, id: Str, is_fine: fn(Party) -> Bool) -> Bool {
 
 // ## Alarms
 
+// An alarm rests on a party's row and a place's, so this looks at each pair in which either
+// changed.
+pub fn alarms_follow_the_news(before: State, after: State) -> Bool {
+  parties = after.parties.all()
+    .to_list()
+    .map(((id, party)) => (copy id, before.parties.get(id), copy party))
+  at_changed_places = after.places.all_changes(before.places, (rope, old_place, new_place) => {
+    if old_place is none { return true }  // Nobody was beyond it, by `routes_stay_on_the_survey`.
+    has_news = brings_news(before, after, rope)
+    parties.all(((id, old_party, party)) => {
+      is_fair(
+        footing(id, old_party, rope, old_place),
+        footing(id, party, rope, new_place),
+        has_news,
+      )
+    })
+  })
+
+  at_changed_places and after.parties.all_changes(before.parties, (id, old_party, new_party) => {
+    party = new_party else return true
+    ropes = party.route + (old_party?.route else [])
+    ropes.all(rope => {
+      was = footing(id, old_party, rope, before.places.get(rope))
+      is_fair(
+        was,
+        footing(id, party, rope, after.places.get(rope)),
+        brings_news(before, after, rope),
+      )
+    })
+  })
+}
+
+// How a party stands with one drop. It's `elsewhere` unless it's underground beyond it.
+type Footing = elsewhere | roped | rigging | cut_off
+
+fn footing(party_id: Str, saved_party: Party?, rope: Str, saved_place: Place?) -> Footing {
+  party = saved_party else return :elsewhere
+  place = saved_place else return :elsewhere
+  went_in = party.went_in else return :elsewhere
+  if not party.route.has(rope) { return :elsewhere }
+  bare_since = place.unroped_since else return :roped
+  is_lost = if place.cut_off is some(ids) { ids.has(party_id) } else { went_in < bare_since }
+  if is_lost or not party.plan.to_rig.has(rope) { :cut_off } else { :rigging }
+}
+
+// The first row that matches wins.
+table is_fair(before: Footing, after: Footing, has_news: Bool) -> Bool {
+  :cut_off           | :cut_off | _    => true
+  :cut_off           | :roped   | true => true
+  :cut_off           | _        | _    => false  // Nothing else ends an alarm.
+  :roped or :rigging | :cut_off | true => true
+  _                  | :cut_off | _    => false  // Nothing else raises one.
+  :roped             | :rigging | _    => false  // A lost rope cuts off even those who carry one.
+  _                  | _        | _    => true
+}
+
+// Whether the change logs a report of that rope, or marks out a party that was beyond it.
+fn brings_news(before: State, after: State, rope: Str) -> Bool {
+  drop = after.places.get(rope)?.details.drop else return false
+  logs(before, after, :reported, drop.name)
+    or not after.parties.all_changes(before.parties, (_, old_party, new_party) => {
+      party = old_party else return true
+      new_party is not none or party.went_in is none or not party.route.has(rope)
+    })
+}
+
+fn logs(before: State, after: State, event: Event, subject: Str) -> Bool {
+  not after.logbook.all_changes(before.logbook, (_, _, new_entry) => {
+    new_entry is not some(entry) or entry.event != event or entry.subject != subject
+  })
+}
+
 // Whether the saved rows have that party as cut off at that drop. `board.parties` claims to show
 // just this.
 pub spec fn is_cut_off(db: State, party_id: Str, rope: Str) -> Bool {
-  db.parties.row(party_id) is some(party)
-    and db.places.row(rope) is some(place)
-    and has_alarm(party_id, party, rope, place)
+  footing(party_id, db.parties.row(party_id), rope, db.places.row(rope)) is :cut_off
 }
 
 pub spec fn has_same_alarms(before: State, after: State) -> Bool {
@@ -222,9 +313,14 @@ pub spec fn has_same_alarms(before: State, after: State) -> Bool {
   }
 }
 
-fn has_alarm(party_id: Str, party: Party, rope: Str, place: Place) -> Bool {
-  (some(went_in), some(bare_since)) = (party.went_in, place.unroped_since) else return false
-  if not party.route.has(rope) { return false }
-  if not party.plan.to_rig.has(rope) { return true }
-  if place.cut_off is some(ids) { ids.has(party_id) } else { went_in < bare_since }
+// This is the harm: an alarm that stops while its party is still below and the drop is still bare.
+pub spec fn nobody_is_forgotten(before: State, after: State) -> Bool {
+  every party_id: Text {
+    every rope: Text {
+      if is_cut_off(before, party_id, rope) and not is_cut_off(after, party_id, rope) {
+        after.parties.row(party_id) is none
+          or (after.places.row(rope) is some(place) and place.unroped_since is none)
+      }
+    }
+  }
 }

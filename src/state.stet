@@ -123,9 +123,24 @@ pub State is saved_state.Stored {
     )
     proved require kept_rigging
 
+    kept_leavers = tx.keeps_rule(
+      "a party underground stays on the board until it's marked out",
+      rules.leavers_are_marked_out(before, after),
+    )
+    proved require kept_leavers
+
+    kept_alarms = tx.keeps_rule(
+      "a cut-off alarm follows the news of its rope, and nothing else",
+      rules.alarms_follow_the_news(before, after),
+    )
+    proved require kept_alarms
+
     if not tx.skips_proof {
       // Whatever the rules above allow, no mutation turns a safe board into an unsafe one.
       proved require if rules.is_safe(before) { rules.is_safe(after) }
+
+      // None silences an alarm while the danger lasts, whatever it writes in the logbook.
+      proved require rules.nobody_is_forgotten(before, after)
 
       // Nor does any put a route out of step with the survey, or move a place.
       proved require if rules.is_mapped(before) { rules.is_mapped(after) }

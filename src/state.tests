@@ -1,6 +1,7 @@
 // These tests break each rule on purpose. The mutations never do, so nothing else would notice if a
 // rule were weakened or removed.
 import ../share/cave { Details, Drop }
+import ../share/entry { Event }
 import ../share/party { Plan }
 
 // Two drops lead to the hall and then the sump. Ann plans to go to the hall, and Bo to the sump.
@@ -35,6 +36,16 @@ fn approve(edit db: State, id: Str, rope: Str) {
 
 fn sign_in(edit db: State, id: Str) {
   change(edit db, id, party => { party.went_in = Moment.epoch() })
+}
+
+fn log(edit db: State, event: Event, subject: Str) {
+  entry = Entry { at: Moment.epoch(), author: "Con", event, subject, detail: "" }
+  db.logbook.insert("{db.logbook.size()}", entry)
+}
+
+fn mark_out(edit db: State, id: Str) {
+  db.parties.remove(id)
+  log(edit db, :marked_out, "Cavers")
 }
 
 // Returns the name of the rule that stops this edit, or "" if none does. Con is the controller.
@@ -100,7 +111,7 @@ test "only a controller approves a removal, signs a party in or marks it out" {
   for broken in [
     broken_rule(user, db => approve(edit db, "a", "hall")),
     broken_rule(user, db => sign_in(edit db, "a")),
-    broken_rule(user, below, db => db.parties.remove("a")),
+    broken_rule(user, below, db => mark_out(edit db, "a")),
   ] {
     expect if user == "con" { broken == "" } else { broken.contains("only a controller approves") }
   }
@@ -174,4 +185,108 @@ test "only its owner changes an emergency contact" {
   anns = Private("ann", SavedContact { contact: Contact {} })
   expect broken_rule("ann", db => db.contacts.put("ann", anns)) == ""
   expect broken_rule(each("bo", "con"), db => db.contacts.put("ann", anns)).contains("its owner")
+}
+
+test "a party underground stays on the board until it's marked out" {
+  var below = sample_state()
+  sign_in(edit below, "a")
+  log(edit below, :marked_out, "Cavers")  // An earlier trip's entry doesn't count.
+  rule = "until it's marked out"
+  expect broken_rule("con", below, db => mark_out(edit db, "a")) == ""
+  expect broken_rule("con", below, db => db.parties.remove("b")) == ""
+  expect broken_rule("con", below, db => db.parties.remove("a")).contains(rule)
+  for (event, subject) in [(Event.canceled, "Cavers"), (:marked_out, "Others")] {
+    broken = broken_rule("con", below, db => {
+      db.parties.remove("a")
+      log(edit db, event, subject)
+    })
+
+    expect broken.contains(rule)
+  }
+}
+
+// ## Alarms
+
+const alarm_rule = "follows the news of its rope"
+
+// Both parties are underground, and Bo's carries a rope for each drop.
+fn both_below() -> State {
+  var db = sample_state()
+  change(edit db, "b", party => { party.plan.to_rig = ["hall", "sump"] })
+  for id in ["a", "b"] { sign_in(edit db, id) }
+  db
+}
+
+fn lose(edit db: State, rope: Str, cut_off: List<Text>) {
+  place = db.places.get(rope) else panic("no such place")
+  db.places.put(rope, Place { ..place, unroped_since: Moment.epoch(), cut_off })
+}
+
+fn rig(edit db: State, rope: Str) {
+  _ = db.places.update(rope, place => { place.unroped_since = none })
+}
+
+fn broken_by_report(before: State, drop_name: Str = "Pitch", make_edit: fn(edit State)) -> Text {
+  broken_rule("con", before, db => {
+    make_edit(edit db)
+    log(edit db, :reported, drop_name)
+  })
+}
+
+test "an alarm is raised only by news of its rope" {
+  below = both_below()
+  expect broken_by_report(below, db => lose(edit db, "sump", ["b"])) == ""
+  expect broken_rule("con", below, db => lose(edit db, "sump", ["b"])).contains(alarm_rule)
+  expect broken_by_report(below, "Other Pot", db => lose(edit db, "sump", ["b"]))
+    .contains(alarm_rule)
+
+  var bare = both_below()
+  lose(edit bare, "sump", [])
+  expect broken_by_report(bare, db => lose(edit db, "sump", ["b"])) == ""
+  expect broken_rule("con", bare, db => lose(edit db, "sump", ["b"])).contains(alarm_rule)
+}
+
+test "a rope isn't lost without cutting off everyone beyond it" {
+  expect broken_by_report(both_below(), db => lose(edit db, "hall", ["a", "b"])) == ""
+  expect broken_by_report(both_below(), db => lose(edit db, "hall", ["a"])).contains(alarm_rule)
+}
+
+test "an alarm is ended only by news that its rope is in place" {
+  var lost = both_below()
+  lose(edit lost, "sump", ["b"])
+  expect broken_by_report(lost, db => rig(edit db, "sump")) == ""
+  expect broken_rule("con", lost, db => rig(edit db, "sump")).contains(alarm_rule)
+  expect broken_by_report(lost, db => lose(edit db, "sump", [])).contains(alarm_rule)
+}
+
+test "a party that's marked out brings news only of the ropes on its way" {
+  var lost = both_below()
+  rope = each("hall", "sump")
+  lose(edit lost, rope, ["a", "b"])
+  broken = broken_rule("con", lost, db => {
+    mark_out(edit db, "a")
+    rig(edit db, rope)
+  })
+
+  expect if rope == "hall" { broken == "" } else { broken.contains(alarm_rule) }
+}
+
+test "a canceled plan brings no news" {
+  var lost = sample_state()
+  sign_in(edit lost, "b")
+  lose(edit lost, "hall", ["b"])
+  broken = broken_rule("con", lost, db => {
+    db.parties.remove("a")
+    rig(edit db, "hall")
+  })
+
+  expect broken.contains(alarm_rule)
+}
+
+test "a party isn't cut off by being signed in" {
+  var bare = sample_state()
+  change(edit bare, "b", party => { party.plan.to_rig = ["sump"] })
+  lose(edit bare, "sump", ["b"])
+  expect broken_rule("con", bare, db => sign_in(edit db, "b")).contains(alarm_rule)
+  expect broken_by_report(bare, db => sign_in(edit db, "b")).contains(alarm_rule)
 }
