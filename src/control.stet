@@ -23,6 +23,16 @@ pub fn Terms.new(id: Str, party: Party) -> Terms {
 }
 
 export mutation approve(edit db: State, edit tx: Tx, seen: Seen<Terms>, rope: Text) {
+  claim succeeds
+    == (may_decide(old db, tx.role, seen.value)
+      and (old db).parties.row(seen.value.id) is some(saved)
+      and (saved.approved.has(rope)
+        or (saved.plan.to_remove.has(rope)
+          and saved.route.has(rope)
+          and clearance.may_come_out(old db, seen.value.id, rope))))
+
+  claim if succeeds { sets_approval(old db, db, seen.value.id, rope, true) }
+
   access.check_controller(tx, "approve a removal")
   (id, party) = (seen.value.id, party_as_seen(db, seen))
   if party.approved.has(rope) { return }
@@ -37,6 +47,12 @@ export mutation approve(edit db: State, edit tx: Tx, seen: Seen<Terms>, rope: Te
 }
 
 export mutation withdraw(edit db: State, edit tx: Tx, seen: Seen<Terms>, rope: Text) {
+  claim succeeds
+    == (may_decide(old db, tx.role, seen.value)
+      and (seen.value.went_in is none or not seen.value.approved.has(rope)))
+
+  claim if succeeds { sets_approval(old db, db, seen.value.id, rope, false) }
+
   access.check_controller(tx, "withdraw an approval")
   (id, party) = (seen.value.id, party_as_seen(db, seen))
   if not party.approved.has(rope) { return }
@@ -52,6 +68,14 @@ export mutation withdraw(edit db: State, edit tx: Tx, seen: Seen<Terms>, rope: T
 }
 
 export mutation sign_in(edit db: State, edit tx: Tx, seen: Seen<Terms>) {
+  claim succeeds
+    == (may_decide(old db, tx.role, seen.value)
+      and (old db).parties.row(seen.value.id) is some(saved)
+      and saved.went_in is none
+      and clearance.may_go_in(old db, seen.value.id, saved, tx.now))
+
+  claim if succeeds { db.parties.row(seen.value.id)?.went_in == tx.now }
+  claim db.parties.differs_only_at(old db.parties, seen.value.id)
   claim rules.has_same_alarms(old db, db)
 
   access.check_controller(tx, "sign a party in")
@@ -206,6 +230,20 @@ spec fn may_decide(db: State, rank: Int, seen: Terms) -> Bool {
     and party.plan == seen.plan
     and party.approved == seen.approved
     and party.went_in == seen.went_in
+}
+
+// That party now has that answer for that rope, and every other approval is as it was.
+spec fn sets_approval(before: State, after: State, party_id: Str, rope: Str, answer: Bool) -> Bool {
+  is_approved(after, party_id, rope) == answer and every id: Text {
+    every other: Text {
+      (id == party_id and other == rope)
+        or is_approved(after, id, other) == is_approved(before, id, other)
+    }
+  }
+}
+
+spec fn is_approved(db: State, party_id: Str, rope: Str) -> Bool {
+  db.parties.row(party_id) is some(party) and party.approved.has(rope)
 }
 
 spec fn is_drop_on(db: State, route: [Text], rope: Str) -> Bool {
