@@ -11,6 +11,7 @@ There are none.
 - So nobody underground ever depends on a rope that someone else has been told they may take.
 - A rope is approved for one party at a time, and only if that party asked for it and passes it.
 - No party is signed in past a drop with no rope, unless it carries one to rig there.
+- A drop on the survey only gains or loses its rope by a report or a marking out.
 - A party underground is shown as cut off exactly when a rope on its way has been recorded as gone
   since it went in, and hasn't since been recorded in place.
 - So only a report of that rope, or the marking out of a party that was beyond it, raises or ends

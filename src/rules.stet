@@ -134,6 +134,17 @@ pub fn leavers_are_marked_out(before: State, after: State) -> Bool {
 
 // ## Ropes
 
+// A drop that was wrongly listed as roped would let a party in with no rope for it. This leaves out
+// new places, since the sample cave's come roped.
+pub fn ropes_follow_the_news(before: State, after: State) -> Bool {
+  after.places.all_changes(before.places, (rope, old_place, new_place) => {
+    (some(previous), some(place)) = (old_place, new_place) else return true
+    if place.details.drop is none { return true }
+    was_roped = previous.details.drop is not none and previous.unroped_since is none
+    (place.unroped_since is none) == was_roped or brings_news(before, after, rope)
+  })
+}
+
 pub fn no_approval_strands_anyone(before: State, after: State) -> Bool {
   all_new_approvals(
     before,

@@ -135,6 +135,12 @@ pub State is saved_state.Stored {
     )
     proved require kept_alarms
 
+    kept_ropes = tx.keeps_rule(
+      "a rope only comes or goes by a report or a marking out",
+      rules.ropes_follow_the_news(before, after),
+    )
+    proved require kept_ropes
+
     if not tx.skips_proof {
       // Whatever the rules above allow, no mutation turns a safe board into an unsafe one.
       proved require if rules.is_safe(before) { rules.is_safe(after) }

@@ -205,7 +205,7 @@ test "a party underground stays on the board until it's marked out" {
   }
 }
 
-// ## Alarms
+// ## News of ropes, and alarms
 
 const alarm_rule = "follows the news of its rope"
 
@@ -231,6 +231,19 @@ fn broken_by_report(before: State, drop_name: Str = "Pitch", make_edit: fn(edit 
     make_edit(edit db)
     log(edit db, :reported, drop_name)
   })
+}
+
+test "a rope only comes or goes by a report or a marking out, even with nobody below" {
+  rule = "only comes or goes"
+  expect broken_by_report(sample_state(), db => lose(edit db, "sump", [])) == ""
+  expect broken_rule("con", db => lose(edit db, "sump", [])).contains(rule)
+
+  var bare = sample_state()
+  lose(edit bare, "sump", [])
+  bare.places.insert("adit", Place { details: Details { name: "Adit" }, route: ["adit"] })
+  expect broken_by_report(bare, db => rig(edit db, "sump")) == ""
+  expect broken_rule("con", bare, db => rig(edit db, "sump")).contains(rule)
+  expect broken_rule("con", bare, db => db.places.put("adit", below_drop(["adit"]))).contains(rule)
 }
 
 test "an alarm is raised only by news of its rope" {
