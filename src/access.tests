@@ -84,6 +84,10 @@ const only_for_admins = """
   /_calls/people/set_disabled
   """
 
+const only_for_members = """
+  /_calls/* except /_calls/account/join /_calls/account/sign_in /_calls/reset/* /_calls/sign_out
+  """
+
 // This is called for each of two users, on one server. If the test can't make an export work, it
 // prints a line to add here, and a release waits for that.
 fn set_up_users(name: Str) -> Customer {
@@ -104,7 +108,7 @@ fn set_up_users(name: Str) -> Customer {
       "/_calls/ropes/report",
       "/_calls/survey/* except /_calls/survey/places",
     ],
-    refused: [(signed_out, "/_calls/account/my_name"), (clerk, only_for_admins)],
+    refused: [(signed_out, only_for_members), (clerk, only_for_admins)],
     leavers: [(leaver, admin.new_call(Server.people.set_disabled(leaver_id, true)))],
   }
 }

@@ -127,6 +127,22 @@ test "a party is cut off when another brings out the rope that it rigged"
   })
 }
 
+test "a party that's overdue and has lost two ropes gets both alarms, naming each rope"
+    with scenarios, test_tabs {
+  play(() => {
+    con = busy_day()
+    con.send(marking_out(con, "Divers", removed: ["Big Pitch"]))
+    con.send(reporting(con, "Blind Pot", is_in_place: false))
+    wait(2m)
+    tab = con.open_tab("/")
+    expect tab.texts(css(".alarms p")) == [
+      "Diggers is cut off. There's no rope on Big Pitch and Blind Pot.",
+      "Diggers is overdue. They went to The Dig, and were due out Mar 1, 9:01 AM.",
+    ]
+    expect tab.title() == "⚠ 1 overdue or cut off"
+  })
+}
+
 test "a missing rope holds a party on the surface, and raises no alarm for it"
     with scenarios, test_tabs {
   play(() => {

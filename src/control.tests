@@ -113,6 +113,24 @@ test "changing which ropes a party handles drops its approvals" with scenarios {
   })
 }
 
+test "listing the same ropes in another order keeps a plan's approvals" with scenarios {
+  play(() => {
+    con = with_cave()
+    both: [Str] = ["Big Pitch", "Wet Pitch"]
+    plan_trip(con, "Divers", "The Sump", remove: both, rig: both)
+    con.send(approving(con, "Divers", "Big Pitch"))
+    Terms { id, plan, .. } = listed(con, "Divers").terms
+    reordered = Plan {
+      ..plan,
+      to_remove: plan.to_remove.reversed(),
+      to_rig: plan.to_rig.reversed(),
+    }
+
+    _ = con.send(Server.plans.revise(id, Edit.of(plan, reordered)))
+    expect listed(con, "Divers").terms.approved == club.ids(con, ["Big Pitch"])
+  })
+}
+
 test "a party isn't signed in with a doubtful time out, or while its leader is below"
     with scenarios {
   play(() => {

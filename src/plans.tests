@@ -27,6 +27,27 @@ test "a plan names only ropes on its way, each once, and a time that's still to 
   })
 }
 
+test "a plan isn't changed to a time that has passed" with scenarios {
+  play(() => {
+    con = with_cave()
+    plan = plan_for(con, "Divers", "The Sump")
+    id = con.send(Server.plans.add(plan))
+    backdating = Edit.of(plan, Plan { ..plan, due_out: Clock.now() - 1m })
+    expect refusal(con, Server.plans.revise(id, backdating)) == "That time has already passed."
+  })
+}
+
+test "the board offers a change to a plan's leader, and a cancellation to a controller too"
+    with scenarios {
+  play(() => {
+    (con, ann, bo) = (with_cave(), joined("ann"), joined("bo"))
+    club.plan_trip(ann, "Divers", "The Sump")
+    offers = [ann, con, bo].map(member => club.listed(member, "Divers"))
+    expect offers.map(it => it.may_revise) == [true, false, false]
+    expect offers.map(it => it.may_cancel) == [true, true, false]
+  })
+}
+
 test "only its leader changes a plan, though a controller can cancel it" with scenarios {
   play(() => {
     (con, ann, bo) = (with_cave(), joined("ann"), joined("bo"))

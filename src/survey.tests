@@ -53,6 +53,20 @@ test "a place is only removed once nothing lies beyond it" with scenarios {
   })
 }
 
+test "a place isn't removed or corrected from a screen that's out of date" with scenarios {
+  play(() => {
+    con = with_cave()
+    dig = place(con, "The Dig")
+    noted = Details { ..dig.details, notes: "It goes!" }
+    _ = con.send(Server.survey.correct(dig.id, Edit.of(dig.details, noted)))
+    removing = Server.survey.remove(dig.id, Seen.of(dig.details))
+    expect refusal(con, removing).contains("changed since you saw it")
+    leveling = Edit.of(dig.details, Details { name: "The Dig" })
+    expect refusal(con, Server.survey.correct(dig.id, leveling)).contains("changed")
+    expect place(con, "The Dig").details == noted
+  })
+}
+
 test "the sample cave isn't loaded over a survey" with scenarios {
   play(() => {
     expect refusal(with_cave(), Server.survey.load_sample())
