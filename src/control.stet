@@ -10,9 +10,9 @@ import ./logbook
 import ./plans
 import ./roles { Role }
 import ./ropes
+import ./rules
 import ./state { State }
 import ./survey
-import ./rules
 
 // A party as the controller saw it when they decided. Their screen may be out of date, so each
 // decision is refused if any of this has changed since.
@@ -32,6 +32,7 @@ export mutation approve(edit db: State, edit tx: Tx, seen: Seen<Terms>, rope: Te
           and clearance.may_come_out(old db, seen.value.id, rope))))
 
   claim if succeeds { sets_approval(old db, db, seen.value.id, rope, true) }
+  claim db.parties.differs_only_at(old db.parties, seen.value.id)
 
   access.check_controller(tx, "approve a removal")
   (id, party) = (seen.value.id, party_as_seen(db, seen))
@@ -91,6 +92,7 @@ export mutation sign_in(edit db: State, edit tx: Tx, seen: Seen<Terms>) {
     }
   }
 
+  // No rope that was lost before now cuts this party off.
   for done, step in party.route {
     invariant identical(db, State { ..old db, places: db.places })
     invariant rules.has_same_alarms(old db, db)

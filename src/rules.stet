@@ -216,7 +216,11 @@ pub proof fn a_new_board_is_safe() { claim is_safe(State {}) }
 fn may_remove(party: Party?, rope: Str) -> Bool { party is some(it) and it.approved.has(rope) }
 
 // Tests each rope that has just been approved against every other party on the board.
-fn all_new_approvals(before: State, after: State, is_fine: fn(Str, Party) -> Bool) -> Bool {
+fn all_new_approvals(
+  before: State,
+  after: State,
+  is_fine: readonly fn(Str, Party) -> Bool,
+) -> Bool {
   after.parties.all_changes(before.parties, (id, old_party, new_party) => {
     party = new_party else return true
     party.approved.all(rope => {
@@ -225,15 +229,25 @@ fn all_new_approvals(before: State, after: State, is_fine: fn(Str, Party) -> Boo
   })
 }
 
-fn all_sign_ins(before: State, after: State, is_fine: fn(Str, Party) -> Bool) -> Bool {
+fn all_sign_ins(before: State, after: State, is_fine: readonly fn(Str, Party) -> Bool) -> Bool {
   after.parties.all_changes(before.parties, (id, old_party, new_party) => {
     party = new_party else return true
     party.went_in is none or old_party?.went_in is not none or is_fine(id, party)
   })
 }
 
-fn all_others(db: State, id: Str, is_fine: fn(Party) -> Bool) -> Bool {
-  db.parties.all().to_list().all(((other_id, other)) => other_id == id or is_fine(other))
+fn all_others(db: State, id: Str, is_fine: readonly fn(Party) -> Bool) -> Bool {
+  claim result == every other_id: Text {
+    other_id == id or db.parties.row(other_id) is not some(other) or is_fine(other)
+  }
+
+  rows = db.parties.all().to_list()
+  prove every row in rows { identical(db.parties.row(row.0), some(row.1)) }
+  prove every other_id: Text {
+    if db.parties.row(other_id) is not none { rows.any(row => row.0 == other_id) }
+  }
+
+  rows.all(((other_id, other)) => other_id == id or is_fine(other))
 }
 
 // ## Alarms
