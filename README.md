@@ -16,30 +16,54 @@ The alarms show only on the board and in its tab's title. Nothing is sent to any
 
 ## What's proved, and what's tested
 
-These are proved for every mutation, and the store checks them again before it saves. The proofs trust Stet's store, which makes one change at a time.
+The proofs trust Stet's store, which makes one change at a time, and its sign-in, which says who is calling. They cover calls that return, and not ones that panic.
+
+### Proved for every mutation, including any that's added later
+The store also checks these before it saves.
 
 - A removal is never approved while another party underground has that rope on its route, or has approval for it already.
 - No party is signed in past a rope that another may remove, or past a bare drop that it doesn't plan to rig.
 - Starting from an empty board, nobody underground ever has a rope on their route that another party may remove.
-- A party's route is the one that the survey has for its destination. While the party is on the board, no place on that route is removed, or gains or loses its drop.
+- Starting from an empty cave, each place's route is its parent's with itself on the end, and each party's is its destination's. So no route skips a rope, or has one that's elsewhere.
+- No place is moved. While a party is on the board, no place on its route is removed, or gains or loses its drop.
+- A cut-off alarm never stops while its party is on the board and its drop is still bare.
+- A party's alarm is only raised or ended by news of that rope: a logged report of it, or the marking out of a party that was beyond it. No party is cut off as it's signed in. When a roped drop becomes bare, everyone underground beyond it is cut off.
+- Once a place is on the survey, its drop only gains or loses a rope by such news.
+- A party underground stays on the board until it's logged as marked out.
 - Only a controller approves a removal, signs a party in, marks it out, or changes the survey or a rope's state.
 - Only its leader writes a plan. Once the party is underground, its plan can't change and it loses no approval.
 - The logbook is never rewritten, and only its owner changes an emergency contact.
 
-These are proved of the functions that decide. That their answers are then saved or shown is only tested.
+### Proved of today's mutations and queries
+- Nothing is held up needlessly. An approval, a withdrawal, a sign-in, a marking out or a rope report succeeds exactly when a controller sends it from an up-to-date screen and NOTES.md allows it, and it then takes effect.
+- A report or a marking out records just the ropes that it names, and leaves every other place alone. A rope that has gone cuts off exactly the parties then underground beyond it, even if the drop was already listed as bare. One that's in place ends every alarm for that drop. A sign-in changes no alarm.
+- The board that the page is sent lists every party once, in the order that they're due out. A party is overdue exactly when it's underground after its time out, and held exactly when it's waiting and can't be signed in.
+- That board gives each party every rope on its way, in order. It says rightly whether each is in place, cuts the party off, is approved to come out, or could be.
+- The ropes list has every drop, whether it's bare, and exactly the parties that are underground beyond it.
+- The page's test of who needs an alarm picks exactly the parties that are overdue, or underground with a rope missing. Drawing the alarm is only tested.
+- Just one function can open an emergency contact. It answers exactly its owner, and a controller while the owner leads a party on the board.
+- For anyone else, a contact makes no difference to a query's answer or refusal. That covers the queries listed in src/privacy.stet, which today is all but the list of people. It doesn't cover timing.
 
-- Nothing is held up needlessly: src/clearance.stet finds an obstacle to a removal or a sign-in exactly when NOTES.md gives one.
-- A party is overdue exactly when it's underground after its time out.
-- Recording a rope as gone cuts off exactly the parties then underground beyond it, even if the drop was already listed as bare. Recording it in place ends every alarm for that drop. Neither changes who is cut off at another drop.
-- Just one function can open an emergency contact, and it refuses anyone but the owner or a controller.
+### Checked on every change, and not proved
+- An approved rope is one that the party asked for and passes. That's proved only of the mutation that approves.
+- Only a controller sets someone else's name.
 
-Two rules are checked on every change, and not proved: that each place's route follows on from the place before it, and that an approved rope is one that the party asked for and passes.
+The two proofs that start from empty don't cover data that another build saved, so the store checks those rules on such data when it starts.
 
-The rest is only tested. That covers all that the page shows, which ropes a report or a marking out records, that nothing else raises or ends a cut-off alarm (such as a later sign-in), what the logbook says, keeping visitors out, and that a controller sees a contact only while its owner leads a party. The tests include racing requests, stale screens, lost replies and crashes. src/alarms.tests plays generated days, and checks who is cut off against a slow model after each step.
+### Only tested
+That's the rest, including:
+
+- All that the page draws, and that the marking-out form sends what was ticked.
+- The names, depths, countdowns and reasons on the board, and the ropes list's other columns.
+- Which plans and survey changes are accepted, that names are unique, that a change of plan drops its approvals, and that a new place's drop starts bare.
+- What the logbook says, and keeping visitors out.
+- That a reader gets the right contact, and that no mutation and no list of people gives one away.
+
+The tests include racing requests, stale screens, lost replies and crashes. src/state.tests breaks each of the store's rules on purpose. src/alarms.tests plays generated days, and checks who is cut off against a slow model after each step.
 
 ## Reading the code
 
-Start with the data in share/cave.stet and share/party.stet. src/state.stet names the rules, and src/rules.stet spells them out. src/clearance.stet decides what may happen, src/control.stet acts on it, src/ropes.stet records each rope and who its loss cuts off, and src/access.stet says who may ask. The screens are in site/src/.
+Start with the data in share/cave.stet and share/party.stet. src/state.stet names the rules, and src/rules.stet spells them out. src/clearance.stet decides what may happen, src/control.stet acts on it, src/ropes.stet records each rope and who its loss cuts off, and src/access.stet says who may ask. src/privacy.stet is the proof about contacts. The screens are in site/src/.
 
 The page uses Stet's look, data_table, tree_view, zoomable, dialog, toasts, MultiSelect and icons. It leaves out relative_time, which goes by the device's clock where a countdown here has to use the server's. The destination is a plain select and not a combobox, since it can also be picked on the drawing. The tree isn't `movable`, since places can't be moved.
 
