@@ -225,6 +225,20 @@ test "a party is marked out as having left a drop rigged, even one that had cut 
   })
 }
 
+test "a marking out doesn't end an alarm that was raised while its dialog was open"
+    with scenarios, test_tabs {
+  play(() => {
+    con = rigging_day()
+    tab = con.open_tab("/")
+    tab.click("Mark out Tourists")
+    tab.click("Left Big Pitch rigged")
+    con.send(reporting(con, "Big Pitch", is_in_place: false))
+    wait(5s)
+    tab.click("They're all out")
+    expect cut_off(con) == ["Diggers", "Tourists"]
+  })
+}
+
 test "with no approval the answer starts at neither, which changes nothing"
     with scenarios, test_tabs {
   play(() => {

@@ -148,6 +148,18 @@ test "a late report that a bare drop is rigged doesn't end an alarm that its sen
   })
 }
 
+test "a late report is refused even if the news since has left the rope as it looked"
+    with scenarios {
+  play(() => {
+    con = rigging_day()
+    con.send(reporting(con, "Big Pitch", is_in_place: false))
+    rigged = reporting(con, "Big Pitch", is_in_place: true)
+    con.send(reporting(con, "Big Pitch", is_in_place: false))
+    expect refusal(con, rigged).contains("changed since you saw it")
+    expect cut_off(con) == ["Diggers", "Tourists"]
+  })
+}
+
 test "a walk that's corrected to a drop has no rope, and needs none once it's changed back"
     with scenarios {
   play(() => {
