@@ -42,6 +42,10 @@ fn has_lost(history: [News], team: Str, pitch: Str) -> Bool {
   not since[gone..].has(:in_place(pitch))
 }
 
+fn has_news(history: [News], pitch: Str) -> Bool {
+  history.has(:gone(pitch)) or history.has(:in_place(pitch))
+}
+
 // ## The real mutations
 
 data Day {
@@ -76,8 +80,10 @@ fn Day.survey(edit self, parent_id: Text?, pitch: Pitch) -> Text {
   survey.add(edit @db, edit tx, parent_id, details)
 }
 
-// A step that the board wouldn't offer does nothing.
-fn Day.play(edit self, step: Step) {
+fn Day.play(edit self, step: Step) { @play_from(copy self, step) }
+
+// `screen` is the day as the controller last saw it. A step that it wouldn't offer does nothing.
+fn Day.play_from(edit self, screen: Day, step: Step) {
   var tx = @tx()
   match step {
     :plan(team, pitch, carries_rope) => {
@@ -92,13 +98,13 @@ fn Day.play(edit self, step: Step) {
       _ = plans.add(edit @db, edit tx, plan)
     }
     :sign_in(team) => {
-      party = @party(team) else return
+      party = screen.party(team) else return
       if party.status is not :waiting or not party.holdups.is_empty() { return }
       control.sign_in(edit @db, edit tx, Seen.of(party.terms))
       @history.push(:went_in(team.name))
     }
     :mark_out(team, deeds) => {
-      party = @party(team) else return
+      party = screen.party(team) else return
       if party.status is :waiting { return }
       var removed = List<Text>(), rigged = List<Text>()
       for i, rope in party.ropes {
@@ -114,24 +120,28 @@ fn Day.play(edit self, step: Step) {
       control.mark_out(edit @db, edit tx, Seen.of(party.terms), removed, rigged)
     }
     :report(pitch, is_in_place) => {
-      rope = @rope(pitch)
+      rope = screen.rope(pitch)
       ropes.report(edit @db, edit tx, rope.id, Seen.of(rope.standing), is_in_place)
       @history.push(if is_in_place { :in_place(rope.name) } else { :gone(rope.name) })
     }
   }
 }
 
-test "a party is cut off exactly when a rope has gone since it went in, and isn't back" (
-  steps: List<(Tick, Step)>,
-) {
+// Few generated days would get a party underground by themselves.
+fn morning() -> Day {
   var day = Day {}
   upper = day.survey(none, :upper)
   for pitch in [Pitch.left, Pitch.right] { _ = day.survey(upper, pitch) }
-
-  // Few generated days would get a party underground by themselves.
   day.play(:plan(:red, :left, [true, true]))
   day.play(:plan(:green, :right, [true, true]))
   day.play(:sign_in(:red))
+  day
+}
+
+test "a party is cut off exactly when a rope has gone since it went in, and isn't back" (
+  steps: List<(Tick, Step)>,
+) {
+  var day = morning()
   for (tick, step) in steps {
     day.now += tick.change
     day.play(step)
@@ -140,6 +150,50 @@ test "a party is cut off exactly when a rope has gone since it went in, and isn'
       for rope in party.ropes {
         expect (rope.rigging is :missing) == has_lost(day.history, party.terms.plan.name, rope.name)
       }
+    }
+  }
+}
+
+fn Day.refuses(self, screen: Day, step: Step) -> Bool {
+  var trial = copy self
+  trial.play_from(screen, step) catch _ { return true }
+  false
+}
+
+test "a late report is refused exactly when its rope has had news since it was shown" (
+  earlier: [Step; 3],
+  meanwhile: [Step; 3],
+  is_in_place: Bool,
+) {
+  var day = morning()
+  for step in earlier { day.play(step) }
+  screen = copy day
+  for step in meanwhile {
+    day.play(step)
+    for pitch in Pitch.all {
+      expect day.refuses(screen, :report(pitch, is_in_place))
+        == has_news(day.history[screen.history.size..], pitch.name)
+    }
+  }
+}
+
+test "a late marking out is refused exactly when a rope on its way has had news since" (
+  earlier: [Step; 3],
+  meanwhile: [Step; 3],
+  deeds: [Deed; 2],
+) {
+  var day = morning()
+  for step in earlier { day.play(step) }
+  screen = copy day
+  for step in meanwhile {
+    day.play(step)
+    for team in Team.all {
+      party = screen.party(team) else continue
+      if party.status is :waiting { continue }
+      is_already_out = day.party(team)?.id != party.id
+      expect day.refuses(screen, :mark_out(team, deeds))
+        == (is_already_out
+          or party.ropes.any(rope => has_news(day.history[screen.history.size..], rope.name)))
     }
   }
 }
