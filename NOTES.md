@@ -61,8 +61,8 @@ There are none.
   ends nobody's alarm. What's earlier goes by the order of recording, and not by the clock.
 - Under Ropes, a bare drop also offers "Report missing" while a party is underground beyond it. The
   table goes on showing when that drop first became bare.
-- A report under Ropes is refused if, since the controller's screen showed that rope, it has been
-  rigged or lost, or has cut off someone else.
+- A report under Ropes is refused if anything has been recorded of that rope since the controller's
+  screen showed it, even if it looks the same.
 - A drop that has been bare since before the app kept a list of who is cut off goes by the clock
   instead, until its next report. A sign-in that the clock would wrongly cut off gives it the list.
 - A newly surveyed drop has no rope until someone records one.

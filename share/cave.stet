@@ -27,6 +27,9 @@ pub data Place {
   // when it was last recorded as gone. Whatever makes a drop bare has to set this, since none
   // stands for a drop that has been bare since before the list was kept.
   cut_off: List<Text>? = none,
+
+  // This goes up with each piece of news of the rope, even one that changes nothing else here.
+  times_recorded: Int = 0,
 }
 
 // This is none for an entrance.

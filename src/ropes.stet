@@ -14,11 +14,11 @@ import ./survey
 pub data PartyName { key id: Text, name: Text }
 
 // What has been recorded of a rope. A report is refused if this has changed since the controller
-// saw it. When a drop that's listed as bare loses a rope, only `cut_off` changes.
-pub data Standing { unroped_since: Moment?, cut_off: List<Text>? }
+// saw it.
+pub data Standing { unroped_since: Moment?, times_recorded: Int }
 
 fn Standing.new(place: Place) -> Standing {
-  Standing { unroped_since: place.unroped_since, cut_off: place.cut_off }
+  Standing { unroped_since: place.unroped_since, times_recorded: place.times_recorded }
 }
 
 pub data Rope {
@@ -94,7 +94,7 @@ export mutation report(
       and (old db).places.row(id) is some(saved)
       and saved.details.drop is not none
       and seen.value.unroped_since == saved.unroped_since
-      and seen.value.cut_off == saved.cut_off)
+      and seen.value.times_recorded == saved.times_recorded)
 
   claim if succeeds { is_recorded(db, id, is_in_place) }
   claim db.places.differs_only_at(old db.places, id) and identical(db.parties, old db.parties)
@@ -112,6 +112,11 @@ pub fn record(edit db: State, id: Str, is_in_place: Bool, now: Moment) {
   claim if succeeds { is_recorded(db, id, is_in_place) }
   claim changes_only_standing(old db, db, id)
 
+  // No screen that was drawn before this news is up to date after it.
+  claim if succeeds {
+    db.places.row(id)?.times_recorded == ((old db).places.row(id)?.times_recorded else 0) + 1
+  }
+
   // News of one rope neither raises nor ends an alarm about another.
   claim every party_id: Text {
     every rope: Text {
@@ -122,6 +127,7 @@ pub fn record(edit db: State, id: Str, is_in_place: Bool, now: Moment) {
   var place = survey.find(db, id)
   place.unroped_since = if is_in_place { none } else { place.unroped_since else now }
   place.cut_off = if is_in_place { [] } else { parties_beyond(db, id).map(party => copy party.id) }
+  place.times_recorded += 1
   db.places.put(id, place)
 }
 
