@@ -62,7 +62,10 @@ There are none.
 - Under Ropes, a bare drop also offers "Report missing" while a party is underground beyond it. The
   table goes on showing when that drop first became bare.
 - A report under Ropes is refused if anything has been recorded of that rope since the controller's
-  screen showed it, even if it looks the same.
+  screen showed it, even if it looks the same. So is a marking out, if that's true of any rope on the
+  party's way. The controller can then press again.
+- Marking out warns of a rope that the party was to rig, if it has been recorded as gone since they
+  went in. "Left rigged" is still accepted, and ends that alarm.
 - A drop that has been bare since before the app kept a list of who is cut off goes by the clock
   instead, until its next report. A sign-in that the clock would wrongly cut off gives it the list.
 - A newly surveyed drop has no rope until someone records one.

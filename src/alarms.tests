@@ -117,7 +117,8 @@ fn Day.play_from(edit self, screen: Day, step: Step) {
         }
       }
 
-      control.mark_out(edit @db, edit tx, Seen.of(party.terms), removed, rigged)
+      (seen, seen_ropes) = (Seen.of(party.terms), Seen.of(party.standings))
+      control.mark_out(edit @db, edit tx, seen, seen_ropes, removed, rigged)
     }
     :report(pitch, is_in_place) => {
       rope = screen.rope(pitch)

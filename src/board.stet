@@ -7,6 +7,7 @@ import ./account
 import ./clearance
 import ./control { Terms }
 import ./plans
+import ./ropes { Standing, standings_on }
 import ./rules
 import ./state { State }
 
@@ -33,8 +34,9 @@ pub data ListedParty {
   leader: Text,
   destination: Text,
   route: List<Text>,
-  ropes: List<PartyRope>,  // The ropes that it depends on, from the top.
-  holdups: List<Text>,     // Why it can't be signed in yet, if it's waiting.
+  ropes: List<PartyRope>,     // The ropes that it depends on, from the top.
+  standings: List<Standing>,  // What has been recorded on its way, for a marking out to send back.
+  holdups: List<Text>,        // Why it can't be signed in yet, if it's waiting.
   may_revise: Bool,
   may_cancel: Bool,
 }
@@ -71,6 +73,7 @@ fn listed_party(db: State, user: User, id: Str, party: Party, now: Moment) -> Li
     destination: plans.destination_name(db, party.plan),
     route: party.route,
     ropes: party.route.filter_map(step => party_rope(db, id, party, step)),
+    standings: standings_on(db, party.route),
     holdups: clearance.explain(obstacles),
     may_revise: access.plan_refusal(user.id, user.role, party, :revise) is none,
     may_cancel: access.plan_refusal(user.id, user.role, party, :cancel) is none,

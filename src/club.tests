@@ -99,8 +99,10 @@ pub fn marking_out(
   removed: [Str] = [],
   rigged: [Str] = [],
 ) -> ExportCall<()> {
+  shown = listed(member, party)
   Server.control.mark_out(
-    Seen.of(listed(member, party).terms),
+    Seen.of(shown.terms),
+    Seen.of(shown.standings),
     ids(member, removed),
     ids(member, rigged),
   )

@@ -9,7 +9,7 @@ import ./clearance { Obstacle }
 import ./logbook
 import ./plans
 import ./roles { Role }
-import ./ropes
+import ./ropes { Standing }
 import ./rules
 import ./state { State }
 import ./survey
@@ -119,6 +119,7 @@ export mutation mark_out(
   edit db: State,
   edit tx: Tx,
   seen: Seen<Terms>,
+  seen_ropes: Seen<List<Standing>>,
   removed: List<Text>,
   rigged: List<Text>,
 ) {
@@ -127,6 +128,7 @@ export mutation mark_out(
     == (may_decide(old db, tx.role, seen.value)
       and (old db).parties.row(seen.value.id) is some(saved)
       and saved.went_in is not none
+      and seen_ropes.value == ropes.standings_on(old db, saved.route)
       and removed.all(rope => is_drop_on(old db, saved.route, rope))
       and rigged.all(
         rope => is_drop_on(old db, saved.route, rope)
@@ -156,6 +158,7 @@ export mutation mark_out(
     fail calls.invalid("{party.plan.name} hasn't been signed in.")
   }
 
+  seen_ropes.check_unchanged(ropes.standings_on(db, party.route))
   drops = survey.drops_on(db, party.route)
   if not removed.all(rope => drops.has(rope)) {
     fail calls.invalid("A party can only have removed ropes that were on its way.")

@@ -232,10 +232,44 @@ test "a marking out doesn't end an alarm that was raised while its dialog was op
     tab = con.open_tab("/")
     tab.click("Mark out Tourists")
     tab.click("Left Big Pitch rigged")
+    expect tab.count(css("dialog .alert")) == 0
+
+    // The news may reach the page before the press, or be ahead of it only at the server.
+    if each(true, false) {
+      con.send(reporting(con, "Big Pitch", is_in_place: false))
+      wait(5s)
+      tab.click("They're all out")
+    } else {
+      tab.set_network(:late_request(2s), only: "/_calls/control/mark_out")
+      tab.click("They're all out")
+      con.send(reporting(con, "Big Pitch", is_in_place: false))
+      wait(5s)
+      tab.set_network(:ok)
+    }
+
+    expect cut_off(con) == ["Diggers", "Tourists"]
+    expect tab.has_text(css("dialog"), "changed since you")
+    expect tab.has_text(css("dialog .alert"), "recorded as gone since they went in")
+    expect tab.is_checked("Left Big Pitch rigged")
+    tab.click("Neither, so record nothing for Big Pitch")
+    tab.click("They're all out")
+    expect tab.is_visible("Tourists is out.") and cut_off(con) == ["Diggers"]
+  })
+}
+
+test "news of a rope from before the dialog opened doesn't hold up a marking out"
+    with scenarios, test_tabs {
+  play(() => {
+    con = rigging_day()
+    tab = con.open_tab("/")
     con.send(reporting(con, "Big Pitch", is_in_place: false))
     wait(5s)
-    tab.click("They're all out")
-    expect cut_off(con) == ["Diggers", "Tourists"]
+    for party in ["Tourists", "Diggers"] {
+      tab.click("Mark out {party}")
+      tab.click("Left Big Pitch rigged")
+      tab.click("They're all out")
+      expect tab.is_visible("{party} is out.")
+    }
   })
 }
 

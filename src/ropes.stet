@@ -13,12 +13,16 @@ import ./survey
 
 pub data PartyName { key id: Text, name: Text }
 
-// What has been recorded of a rope. A report is refused if this has changed since the controller
-// saw it.
+// What has been recorded of a rope. A report or a marking out is refused if this has changed since
+// the controller saw it, or it could end an alarm that they knew nothing of.
 pub data Standing { unroped_since: Moment?, times_recorded: Int }
 
 fn Standing.new(place: Place) -> Standing {
   Standing { unroped_since: place.unroped_since, times_recorded: place.times_recorded }
+}
+
+pub fn standings_on(db: State, route: [Text]) -> List<Standing> {
+  route.filter_map(step => Standing(try db.places.get(step)))
 }
 
 pub data Rope {

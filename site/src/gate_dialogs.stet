@@ -1,6 +1,8 @@
 // What a controller goes through with a party on its way in, and on its way out.
+import calls { Seen }
 import widgets/dialog
 import ../../src/board { ListedParty, PartyRope }
+import ../../src/ropes { Standing }
 import ./words
 
 // This is the last chance to tell the party anything, so it spells out every rope.
@@ -40,10 +42,15 @@ pub fn Report.answered(self, outcome: Outcome) -> List<Text> {
   @answers.filter(answer => answer.outcome == outcome).map(answer => copy answer.rope)
 }
 
-pub view MarkOutDialog(party: ListedParty, on.confirm: Report, on.close) {
+pub view MarkOutDialog(party: ListedParty, on.confirm: (Report, Seen<List<Standing>>), on.close) {
+  // Only news from after this opens stops a press, since the questions show any from before.
+  live news = calls.deciding_on(party.standings)
+
+  fn confirm(report: Report) { await on.confirm((report, @news.seen)) }
+
   <dialog.Dialog aria-label="Marking out" on.close={on.close()}>
     // allow(unchecked-edit): the answers start from the approvals, which go along as seen.
-    <form on.submit={await on.confirm(form)}>
+    <form on.submit={await confirm(form)}>
       <hgroup>
         <h2>"Mark out {party.terms.plan.name}"</h2>
         <p>"This frees their ropes for others to remove, so count heads first."</p>
@@ -80,6 +87,11 @@ view RiggingQuestion(rope: PartyRope, row: Int) {
     <legend>"They were to rig {rope.name}"</legend>
     <input type="hidden" name="answers[{row}].rope" value={rope.id}/>
     <div class="stack rope-questions">
+      if rope.rigging is :missing {
+        <p class="alert warning">
+          "That rope has been recorded as gone since they went in. Only say that they left it rigged if they did so after that, since it ends the alarm for everyone beyond."
+        </p>
+      }
       for outcome in Outcome.all {
         <label>
           <input

@@ -1,11 +1,12 @@
 // The buttons on a party's card. Each decision sends the party as it was shown, so the server
 // refuses one that was made from a screen that's out of date.
-import calls
+import calls { Seen }
 import widgets/dialog
 import widgets/toasts
 import ../../src/board { ListedParty, PartyRope }
 import ../../src/control
 import ../../src/plans
+import ../../src/ropes { Standing }
 import ./gate_dialogs { MarkOutDialog, Report, SignInDialog }
 
 pub view GateButton(party: ListedParty) {
@@ -20,9 +21,10 @@ pub view GateButton(party: ListedParty) {
     toasts.show("{@name} is signed in.", kind: :success)
   }
 
-  fn mark_out(report: Report) {
+  fn mark_out(report: Report, seen_ropes: Seen<List<Standing>>) {
     removed = report.removed + report.answered(:brought_out)
-    await Server.control.mark_out(@decision.seen, removed, report.answered(:left_rigged))
+    rigged = report.answered(:left_rigged)
+    await Server.control.mark_out(@decision.seen, seen_ropes, removed, rigged)
     toasts.show("{@name} is out.", kind: :success)
   }
 
@@ -46,7 +48,7 @@ pub view GateButton(party: ListedParty) {
   if @is_marking_out {
     <MarkOutDialog
       party={party}
-      on.confirm={await mark_out(value)}
+      on.confirm={await mark_out(value.0, value.1)}
       on.close={@is_marking_out = false}
     />
   }
