@@ -147,6 +147,18 @@ test "a new plan is checked against the parties below as it's written" with scen
   })
 }
 
+test "two companions of one name are both on the board" with scenarios, test_tabs {
+  play(() => {
+    tab = with_cave().open_tab("/plan")
+    tab.type("Name of the party", "Sherpas")
+    tab.type("Destination", "Crossroads")
+    tab.type("Due out", "2027-03-01T18:30")
+    tab.paste("Who is going with you", "Sam, Ida, Sam")
+    tab.click("Put it on the board")
+    expect on_card(tab, "Sherpas", ".facts li")[1] == "Admin (leader), Sam, Ida, and Sam"
+  })
+}
+
 test "a companion whose name is too long stops the form, and isn't dropped"
     with scenarios, test_tabs {
   play(() => {
