@@ -159,6 +159,25 @@ test "two companions of one name are both on the board" with scenarios, test_tab
   })
 }
 
+test "every companion who is entered is saved, in order, and counted underground"
+    with scenarios, test_tabs {
+  play(() => {
+    con = with_cave()
+    names: List<Text> = [each("Sam", "Ida Lee"), each("Sam", "sam"), each("Sam", "Admin")]
+    separator = each(", ", ";", "\n")
+    tab = con.open_tab("/plan")
+    tab.type("Name of the party", "Sherpas")
+    tab.type("Destination", "Crossroads")
+    tab.type("Due out", "2027-03-01T18:30")
+    tab.paste("Who is going with you", names.join(separator) + separator)
+    tab.click("Put it on the board")
+    expect club.listed(con, "Sherpas").terms.plan.companions.map(name => Text(name)) == names
+    tab.click("Sign in Sherpas")
+    tab.click("Sign them in")
+    expect tab.texts(css(".tally dd"))[0] == "4"
+  })
+}
+
 test "a companion whose name is too long stops the form, and isn't dropped"
     with scenarios, test_tabs {
   play(() => {
