@@ -65,7 +65,7 @@ The tests include racing requests, stale screens, lost replies and crashes. src/
 
 Start with the data in share/cave.stet and share/party.stet. src/state.stet names the rules, and src/rules.stet spells them out. src/clearance.stet decides what may happen, src/control.stet acts on it, src/ropes.stet records each rope and who its loss cuts off, and src/access.stet says who may ask. src/privacy.stet is the proof about contacts. The screens are in site/src/.
 
-The page uses Stet's look, data_table, tree_view, zoomable, dialog, toasts, MultiSelect and icons. It leaves out relative_time, which goes by the device's clock where a countdown here has to use the server's. The destination is a plain select and not a combobox, since it can also be picked on the drawing. The tree isn't `movable`, since places can't be moved.
+The page uses Stet's look, data_table, tree_view, zoomable, dialog, toasts and icons. It leaves out relative_time, which goes by the device's clock where a countdown here has to use the server's. The destination is a plain select and not a combobox, since it can also be picked on the drawing. Companions are typed as text, since a MultiSelect would drop the second of two people with one name. The tree isn't `movable`, since places can't be moved.
 
 ## Putting it online
 Stet's pages are experimental, and `stet doc KNOWN.pages` lists their known bugs.

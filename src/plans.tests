@@ -178,6 +178,21 @@ test "every companion who is entered is saved, in order, and counted underground
   })
 }
 
+test "a change of plan starts from the saved companions, and counts them as they're typed"
+    with scenarios, test_tabs {
+  play(() => {
+    con = with_cave()
+    plan = Plan { ..plan_for(con, "Sherpas", "Crossroads"), companions: ["Sam", "Sam"] }
+    tab = con.open_tab("/plan/{con.send(Server.plans.add(plan))}")
+    expect tab.value("Who is going with you") == "Sam, Sam"
+    tab.type("Who is going with you", "Sam, Sam,Ida, ")
+    expect tab.value("Who is going with you") == "Sam, Sam,Ida, "
+    expect tab.has_text(css(".companions"), "With you, that's 4 people.")
+    tab.click("Save the plan")
+    expect on_card(tab, "Sherpas", ".facts li")[1] == "Admin (leader), Sam, Sam, and Ida"
+  })
+}
+
 test "a companion whose name is too long stops the form, and isn't dropped"
     with scenarios, test_tabs {
   play(() => {

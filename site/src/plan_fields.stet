@@ -2,7 +2,6 @@
 import calls
 import editing { Draft }
 import locale
-import widgets/combobox
 import ../../share/party { Companions, Plan }
 import ../../src/plans
 import ../../src/ropes { Rope }
@@ -67,24 +66,34 @@ fn route_to(places: [SurveyedPlace], id: Str) -> List<Text> {
 }
 
 view CompanionsField(edit companions: Draft<Companions>) {
-  // Each name goes in as it was typed, so that the form reports one that doesn't fit.
-  fn choose(chosen: [combobox.Option]) {
+  var typed = ""
+  live names = @companions.map(name => Text(name.text()))
+
+  // What was typed stays as it is, unless the draft has changed in some other way.
+  live shown = if names_in(@typed) == @names { @typed } else { @names.join(", ") }
+
+  // Each name goes in even if it doesn't fit, so that the form reports it.
+  fn enter(text: Str) {
+    @typed = text
     @companions.clear()
-    for option in chosen { editing.enter(edit @companions.add(), option.value) }
+    for name in names_in(text) { editing.enter(edit @companions.add(), name) }
   }
 
   <div class="stack companions" form-part={edit @companions}>
-    <label for="companions">"Who is going with you"</label>
-    <combobox.MultiSelect
-      id="companions"
-      placeholder="Add a name"
-      allows_custom={true}
-      options={[]}
-      no_options=""
-      chosen={@companions.map(name => combobox.Option { value: name.text(), label: name.text() })}
-      on.change={choose(value)}
-    />
+    <label>
+      "Who is going with you"
+      <textarea aria-describedby="head-count" value={@shown} on.input={enter(value)}></textarea>
+    </label>
+    <small id="head-count" class="muted">
+      "Put commas between the names. With you, that's {(@names.size + 1).with_noun("person", "people")}."
+    </small>
   </div>
+}
+
+// Two people may have one name, so this keeps repeats.
+fn names_in(text: Str) -> List<Text> {
+  parts = text.replace(";", ",").replace("\t", ",").replace("\n", ",")
+  parts.split(',').list().filter(part => not part.is_blank()).map(part => Text(part.trim()))
 }
 
 view RopeChoice(rope: Rope, edit plan: Draft<Plan>) {
