@@ -104,6 +104,16 @@ test "a party goes overdue with nobody touching the board, even in a hidden tab"
   })
 }
 
+test "a hidden board that can't reach the server says so in its title" with scenarios, test_tabs {
+  play(() => {
+    tab = busy_day().open_tab("/")
+    tab.hide()
+    tab.set_network(:offline)
+    wait(150s)
+    expect tab.title() == "⚠ Board out of date"
+  })
+}
+
 test "a rope that goes missing raises an alarm for just those beyond it" with scenarios, test_tabs {
   play(() => {
     con = busy_day()
