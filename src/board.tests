@@ -1,6 +1,6 @@
 // These read the board back from the page, and compare it with answers worked out by hand.
 import test_tabs { BrowserTab, css }
-import server/scenarios { TestClient, becomes_true, wait }
+import server/scenarios { TestClient, becomes_true, kill, start, wait }
 import ../share/party { Plan }
 import ./account { joined }
 import ./club { approving, marking_out, plan_for, plan_trip, reporting, signing_in, with_cave }
@@ -111,6 +111,34 @@ test "a hidden board that can't reach the server says so in its title" with scen
     tab.set_network(:offline)
     wait(150s)
     expect tab.title() == "⚠ Board out of date"
+  })
+}
+
+type Outage = offline | server_down | no_replies
+
+test "however it loses the server, the board warns until it's back, and then raises the alarm"
+    with scenarios, test_tabs {
+  play(() => {
+    tab = busy_day().open_tab("/")
+    (outage, is_hidden) = (each(Outage.all), each(false, true))
+    if is_hidden { tab.hide() }
+    match outage {
+      :offline => tab.set_network(:offline)
+      :server_down => kill()
+      :no_replies => tab.set_network(:lost_reply(1000))
+    }
+
+    wait(2m)
+    expect tab.title() == "⚠ Board out of date"
+    if is_hidden { tab.show() }
+    if tab.is_visible("Dismiss") { tab.click("Dismiss") }
+    wait(1m)
+    expect tab.has_text(css("main"), "Check the times out by your own watch.")
+    expect tab.title() == "⚠ Board out of date"
+
+    if outage is :server_down { start([]) } else { tab.set_network(:ok) }
+    expect becomes_true(1m, () => tab.title() == "⚠ 1 overdue or cut off")
+    expect becomes_true(1m, () => not tab.has_text(css("main"), "by your own watch"))
   })
 }
 
