@@ -12,7 +12,7 @@ Open http://127.0.0.1:8081 and sign in. Under Survey, enter your cave or load th
 
 `stet test` runs the tests, and `stet prove` the proofs. The tests and `--watch` need Node 22.15 or later, and some tests need Chromium. Run `stet accept` after changing a saved type.
 
-The alarms show only on the board and in its tab's title. Nothing is sent to anyone, so keep it open while a party is below.
+The alarms show only on the board and in its tab's title. Nothing is sent to anyone, so keep it open while a party is below. A board that can't reach the server raises no new alarm, and says so in both places. A sign-in lasts 30 days, after which both say "Sign in again" instead.
 
 ## What's proved, and what's tested
 

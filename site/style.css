@@ -48,6 +48,8 @@ fieldset[name=code] { display: contents }
 .alarm p { flex: 1; max-width: none; margin: 0 }
 .alarm svg, .alarm a { flex: none; color: inherit }
 .alarms:empty { display: none }
+.outage { position: sticky; top: 4rem; z-index: 1 }
+.outage .alert { max-width: none }
 .tally { display: grid; gap: 1rem; margin: 0; align-self: stretch; align-content: space-between }
 .tally > div { padding-inline-start: 1rem; border-inline-start: 3px solid var(--border) }
 .tally dt { color: var(--muted-foreground); font-size: .875rem }

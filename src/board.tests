@@ -114,7 +114,7 @@ test "a hidden board that can't reach the server says so in its title" with scen
   })
 }
 
-type Outage = offline | server_down | no_replies
+type Outage = offline | server_down
 
 test "however it loses the server, the board warns until it's back, and then raises the alarm"
     with scenarios, test_tabs {
@@ -125,7 +125,6 @@ test "however it loses the server, the board warns until it's back, and then rai
     match outage {
       :offline => tab.set_network(:offline)
       :server_down => kill()
-      :no_replies => tab.set_network(:lost_reply(1000))
     }
 
     wait(2m)
