@@ -1,6 +1,6 @@
 import test_tabs { css }
 import server/scenarios { becomes_true, wait }
-import ../share/cave { Details }
+import ../share/cave { Details, Drop }
 import ./account { joined, signed_in }
 import ./board { busy_day, on_card }
 import ./club { place, plan_for, refusal, signing_in, with_cave }
@@ -90,6 +90,17 @@ test "no two parties on the board share a name" with scenarios {
     taken = "Another party on the board has that name."
     expect refusal(con, Server.plans.add(namesake)) == taken
     expect refusal(con, Server.plans.revise(id, Edit.of(diggers, namesake))) == taken
+  })
+}
+
+test "a stray space doesn't let a second party or drop take a name" with scenarios {
+  play(() => {
+    con = with_cave()
+    club.plan_trip(con, "Red Team", "The Sump")
+    expect refusal(con, Server.plans.add(plan_for(con, "Red  Team", "The Dig")))
+      == "Another party on the board has that name."
+    twin = Details { name: "Aven", drop: Drop { name: "Big  Pitch", meters: 9 } }
+    expect refusal(con, Server.survey.add(none, twin)) == "There's already a drop called Big Pitch."
   })
 }
 
