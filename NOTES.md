@@ -42,7 +42,8 @@ There are none.
   each device's own zone.
 - A plan can't be saved or signed in once its time out has passed. Nor is it signed in while that's
   over a week away, since a mistyped date would silence the overdue alarm.
-- No two parties on the board share a name.
+- No two parties on the board share a name. Here and on the survey, names that differ only in case,
+  in extra spaces or in invisible characters count as the same.
 - Two companions may share a name. Commas, semicolons, tabs and new lines separate them in the form.
 - A leader can't be signed in with a second party while their first is underground.
 - A plan that clashes with others can still be saved, since the clash may be over before it starts.

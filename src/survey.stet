@@ -124,4 +124,10 @@ fn check_names_are_free(db: State, id: Str, details: Details) {
   }
 }
 
-pub fn is_same_name(a: Str, b: Str) -> Bool { unicode.name_key(a) == unicode.name_key(b) }
+pub fn is_same_name(a: Str, b: Str) -> Bool { as_read(a) == as_read(b) }
+
+// A page draws any gap as one space, and some characters as nothing at all.
+fn as_read(name: Str) -> Text {
+  drawn = unicode.split_where(name, unicode.is_default_ignorable).join("")
+  unicode.name_key(unicode.words(drawn).join(" "))
+}
