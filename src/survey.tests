@@ -127,6 +127,17 @@ test "the drawing has every place, and each rope with its length" with scenarios
   })
 }
 
+test "the drawing keeps as much of a long name in any alphabet" with scenarios, test_tabs {
+  play(() => {
+    con = signed_in("admin")
+    _ = con.send(Server.survey.add(none, pitch("West", "Great Western Shaft", 9)))
+    _ = con.send(Server.survey.add(none, pitch("North", "Колодец Северной Ветви", 9)))
+    _ = con.send(Server.survey.add(none, pitch("South", "Колодец Средней Ветви", 9)))
+    expect con.open_tab("/survey").texts(css(".rope .name"))
+      == ["Great Western Sha…", "Колодец Северной …", "Колодец Средней В…"]
+  })
+}
+
 test "a controller surveys an entrance and a drop, corrects it, and removes it"
     with scenarios, test_tabs {
   play(() => {
