@@ -1,4 +1,5 @@
 // Draws the cave from the side, with its ropes and the parties' destinations.
+import unicode
 import extra/zoomable { Zoomable }
 import ../../src/survey { SurveyedPlace }
 import ./section { Spot }
@@ -72,7 +73,7 @@ view Rope(spot: Spot, look: RopeLook) {
 
 view PinLabel(pin: Pin, right: Int, top: Int) {
   label = shortened(pin.label)
-  width = label.char_count() * 8 + 16
+  width = unicode.display_width(label) * 8 + 16
 
   <g class="pin is-{pin.look.name}">
     <rect x={right - width} y={top} width={width} height="20" rx="10"/>
@@ -81,6 +82,4 @@ view PinLabel(pin: Pin, right: Int, top: Int) {
 }
 
 // A longer name would run into the next column.
-fn shortened(name: Str) -> Text {
-  if name.char_count() <= 18 { name } else { "{name.first_bytes(17)}…" }
-}
+fn shortened(name: Str) -> Text { unicode.truncate(name, 18) }
