@@ -1,7 +1,16 @@
 # Notes
 
 ## Open questions
-There are none.
+1. **Should a drop be renamed while a party is beyond it?** Today a controller may, and no change to
+   the survey is logged. The party was briefed by name, so if two names are swapped, the board and
+   the party mean different ropes by "Bring out Wet Pitch". It could be refused until they're out.
+2. **Should an alarm reach anyone who isn't looking at the board?** Today it doesn't, even on this
+   app's other screens. It could show on every screen, or be mailed to the controllers.
+3. **Should a member's waiting plans be limited?** Today they aren't, and the board's work grows with
+   the square of their number. On a route of 40 places it took 0.3 s with 100 plans and 2.5 s with
+   300, and with 1,000 it timed out. So one member's script could take the board from everyone.
+4. **Should two members be allowed one name?** Today anyone can take another's, even "Admin", and
+   the board and the logbook show only names. They could be unique, or be set by controllers alone.
 
 ## Rules that always hold
 ### Ropes

@@ -36,6 +36,7 @@ The store also checks these before it saves.
 
 ### Proved of today's mutations and queries
 - Nothing is held up needlessly. An approval, a withdrawal, a sign-in, a marking out or a rope report succeeds exactly when a controller sends it from an up-to-date screen and NOTES.md allows it, and it then takes effect.
+- Each piece of news of a rope puts earlier screens out of date for reporting it, even if it changes nothing that they show. That it does so for marking out the parties beyond it is only tested.
 - A report or a marking out records just the ropes that it names, and leaves every other place alone. A rope that has gone cuts off exactly the parties then underground beyond it, even if the drop was already listed as bare. One that's in place ends every alarm for that drop. A sign-in changes no alarm.
 - The board that the page is sent lists every party once, in the order that they're due out. A party is overdue exactly when it's underground after its time out, and held exactly when it's waiting and can't be signed in.
 - That board gives each party every rope on its way, in order. It says rightly whether each is in place, cuts the party off, is approved to come out, or could be.
@@ -53,13 +54,13 @@ The two proofs that start from empty don't cover data that another build saved, 
 ### Only tested
 That's the rest, including:
 
-- All that the page draws, and that the marking-out form sends what was ticked.
+- All that the page draws, including its warning when it loses the server, and that its forms send what was entered.
 - The names, depths, countdowns and reasons on the board, and the ropes list's other columns.
-- Which plans and survey changes are accepted, that names are unique, that a change of plan drops its approvals, and that a new place's drop starts bare.
+- Which plans and survey changes are accepted, who may cancel a plan, that names are unique, that a change of plan drops its approvals, and that a new place's drop starts bare.
 - What the logbook says, and keeping visitors out.
 - That a reader gets the right contact, and that no mutation and no list of people gives one away.
 
-The tests include racing requests, stale screens, lost replies and crashes. src/state.tests breaks each of the store's rules on purpose. src/alarms.tests plays generated days, and checks who is cut off against a slow model after each step.
+The tests include racing requests, stale screens, lost replies and crashes. src/state.tests breaks each of the store's rules on purpose. src/alarms.tests plays generated days, and checks who is cut off against a slow model after each step. It also sends reports and markings out from screens that are some steps old.
 
 ## Reading the code
 
