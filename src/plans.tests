@@ -172,6 +172,7 @@ test "two companions of one name are both on the board" with scenarios, test_tab
 
 test "every companion who is entered is saved, in order, and counted underground"
     with scenarios, test_tabs {
+  set_time_limit(2m)
   play(() => {
     con = with_cave()
     names: List<Text> = [each("Sam", "Ida Lee"), each("Sam", "sam"), each("Sam", "Admin")]
