@@ -50,7 +50,13 @@ export query parties(user: User, db: State, now: Now) -> List<ListedParty> {
   }
 
   rows = db.parties.all().to_list().sorted_by(((_, party)) => party.plan.due_out)
-  rows.map(((id, party)) => listed_party(db, user, id, party, now))
+  board = rows.map(((id, party)) => listed_party(db, user, id, party, now))
+  prove every id: Text {
+    if db.parties.row(id) is not none { rows.any(row => row.0 == id) }
+  }
+
+  prove every i in 0..rows.size { board[i].id == rows[i].0 }
+  board
 }
 
 fn listed_party(db: State, user: User, id: Str, party: Party, now: Moment) -> ListedParty {
