@@ -1,8 +1,9 @@
+import calls { ExportCall }
 import test_tabs { css }
-import server/scenarios { anonymous }
+import server/scenarios { TestClient, anonymous }
 import ./account { joined, signed_in }
 import ../share/cave { Drop }
-import ./club { place, refusal, with_cave }
+import ./club { marking_out, place, plan_trip, refusal, signing_in, with_cave }
 import ./main { play }
 
 test "a new server has an empty survey, which only members see" with scenarios, test_tabs {
@@ -115,6 +116,43 @@ test "a member can't change the survey" with scenarios {
   })
 }
 
+// ## Renaming
+
+// `known_as` is the name that the place or its drop has now.
+fn correcting(con: TestClient, known_as: Str, make_edit: fn(edit Details)) -> ExportCall<Details> {
+  saved = place(con, known_as)
+  var details = copy saved.details
+  make_edit(edit details)
+  Server.survey.correct(saved.id, Edit.of(saved.details, details))
+}
+
+fn renaming_drop(con: TestClient, old_name: Str, new_name: Str) -> ExportCall<Details> {
+  correcting(con, old_name, details => {
+    if edit details.drop is some(drop) { drop.name = new_name }
+  })
+}
+
+fn held(name: Str, party: Str) -> Text {
+  "{name} is on the route of {party}, so that has to wait until they're off the board."
+}
+
+test "the names on a party's way stand until it's marked out" with scenarios {
+  play(() => {
+    con = with_cave()
+    plan_trip(joined("Ann"), "Divers", "The Sump")
+    for is_underground in [false, true] {
+      if is_underground { con.send(signing_in(con, "Divers")) }
+      expect refusal(con, renaming_drop(con, "Big Pitch", "Main Shaft"))
+        == held("Big Pitch", "Divers")
+      expect refusal(con, correcting(con, "Streamway", it => { it.name = "Canal" }))
+        == held("Streamway", "Divers")
+    }
+
+    con.send(marking_out(con, "Divers"))
+    expect refusal(con, renaming_drop(con, "Big Pitch", "Main Shaft")) == ""
+  })
+}
+
 // ## Through the page
 
 test "the drawing has every place, and each rope with its length" with scenarios, test_tabs {
@@ -174,5 +212,19 @@ test "a member picks a place, and sees the way there but no way to change it"
     expect tab.is_visible("85 m down, at the foot of Blind Pot")
     expect tab.texts(css(".place.lit")) == ["Rowan Sink", "Crossroads", "Great Hall", "The Dig"]
     expect not tab.is_visible("Edit") and not tab.is_visible("Add an entrance")
+  })
+}
+
+test "a new name isn't saved if a plan has come to pass that drop since the form was opened"
+    with scenarios, test_tabs {
+  play(() => {
+    (con, ann) = (with_cave(), joined("Ann"))
+    tab = con.open_tab("/survey?place={place(con, "Big Pitch").id}")
+    tab.click("Edit")
+    tab.type("Name of the drop", "Main Shaft")
+    plan_trip(ann, "Diggers", "The Dig")
+    tab.click("Save")
+    expect tab.is_visible(held("Big Pitch", "Diggers"))
+    expect place(con, "Great Hall").details.drop?.name == "Big Pitch"
   })
 }
