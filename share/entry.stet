@@ -10,6 +10,7 @@ pub table Event | label: Str {
   signed_in     | "Signed in"
   marked_out    | "Marked out"
   reported      | "Rope reported"
+  renamed       | "Renamed"
 }
 
 // It has names and not ids, so that it still reads as it did after a place is renamed or removed.

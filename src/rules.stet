@@ -1,7 +1,7 @@
 // The longer rules about saved data, which state.stet names and enforces. Each compares the State
 // before a change with the State after it. They share no code with the mutations' own checks, so
 // that one slip can't get into both.
-import ../share/cave { Place }
+import ../share/cave { Details, Place }
 import ../share/entry { Event }
 import ../share/party { Party }
 import ./state { State }
@@ -33,6 +33,30 @@ pub fn routes_in_use_are_fixed(before: State, after: State) -> Bool {
     (new_place is some(place) and (place.details.drop is none) == (previous.details.drop is none))
       or after.parties.all().values().all(party => not party.route.has(id))
   })
+}
+
+// A party is told of its ropes by name, and can't be told of a new one.
+pub fn names_in_use_are_fixed(before: State, after: State) -> Bool {
+  after.places.all_changes(before.places, (id, old_place, new_place) => {
+    (some(previous), some(place)) = (old_place, new_place) else return true
+    keeps_its_names(previous.details, place.details)
+      or after.parties.all().values().all(party => not party.route.has(id))
+  })
+}
+
+pub fn renames_are_logged(before: State, after: State) -> Bool {
+  after.places.all_changes(before.places, (_, old_place, new_place) => {
+    (some(previous), some(place)) = (old_place, new_place) else return true
+    keeps_its_names(previous.details, place.details)
+      or logs(before, after, :renamed, place.details.name)
+      or (place.details.drop is some(drop) and logs(before, after, :renamed, drop.name))
+  })
+}
+
+// Gaining or losing a drop isn't a change of name.
+fn keeps_its_names(before: Details, after: Details) -> Bool {
+  after.name == before.name
+    and (before.drop is none or after.drop is none or after.drop?.name == before.drop?.name)
 }
 
 // Every place's route is its parent's with itself on the end, and every party's is its

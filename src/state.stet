@@ -81,6 +81,18 @@ pub State is saved_state.Stored {
     )
     proved require kept_routes
 
+    kept_way_names = tx.keeps_rule(
+      "the places and drops on a party's way keep their names",
+      rules.names_in_use_are_fixed(before, after),
+    )
+    proved require kept_way_names
+
+    kept_renames = tx.keeps_rule(
+      "a new name for a place or a drop is logged",
+      rules.renames_are_logged(before, after),
+    )
+    proved require kept_renames
+
     kept_plans = tx.keeps_rule(
       "only its leader writes a party's plan",
       rules.plans_are_by(before, after, tx.user_id),

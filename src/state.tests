@@ -89,6 +89,37 @@ test "the way to a party's destination doesn't change" {
   expect broken_rule("con", db => db.places.remove("sump")).contains("doesn't change")
 }
 
+// Each differs from a sample place in one name, if only by its case.
+const new_names: List<Details> = [
+  Details { name: "SOMEWHERE", drop: Drop { name: "Pitch", meters: 9 } },
+  Details { name: "Somewhere", drop: Drop { name: "PITCH", meters: 9 } },
+]
+
+fn correct(edit db: State, id: Str, details: Details) {
+  _ = db.places.update(id, place => { place.details = details })
+}
+
+test "the places and drops on a party's way keep their names" {
+  var db = sample_state()
+  db.parties.remove("b")
+  if each(true, false) { sign_in(edit db, "a") }
+  (id, details) = (each("hall", "sump"), each(new_names))
+  broken = broken_rule("con", db, after => {
+    correct(edit after, id, details)
+    log(edit after, :renamed, details.name)
+  })
+
+  expect if id == "hall" { broken.contains("keep their names") } else { broken == "" }
+  deeper = Details { name: "Somewhere", drop: Drop { name: "Pitch", meters: 12 }, notes: "Wet." }
+  expect broken_rule("con", db, after => correct(edit after, id, deeper)) == ""
+}
+
+test "a new name for a place or a drop is logged" {
+  quiet = State { ..sample_state(), parties: store.Table() }
+  details = each(new_names)
+  expect broken_rule("con", quiet, db => correct(edit db, "hall", details)).contains("is logged")
+}
+
 test "a party's route is the way to its destination" {
   expect broken_rule("cy", db => db.parties.put("c", party_of("cy", ["hall", "sump"]))) == ""
   expect broken_rule("cy", db => db.parties.put("c", party_of("cy", ["sump"])))
@@ -240,7 +271,7 @@ test "a rope only comes or goes by a report or a marking out, even with nobody b
 
   var bare = sample_state()
   lose(edit bare, "sump", [])
-  bare.places.insert("adit", Place { details: Details { name: "Adit" }, route: ["adit"] })
+  bare.places.insert("adit", Place { details: Details { name: "Somewhere" }, route: ["adit"] })
   expect broken_by_report(bare, db => rig(edit db, "sump")) == ""
   expect broken_rule("con", bare, db => rig(edit db, "sump")).contains(rule)
   expect broken_rule("con", bare, db => db.places.put("adit", below_drop(["adit"]))).contains(rule)
