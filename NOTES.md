@@ -1,15 +1,12 @@
 # Notes
 
 ## Open questions
-1. **Should a drop be renamed while a party is beyond it?** Today a controller may, and no change to
-   the survey is logged. The party was briefed by name, so if two names are swapped, the board and
-   the party mean different ropes by "Bring out Wet Pitch". It could be refused until they're out.
-2. **Should an alarm reach anyone who isn't looking at the board?** Today it doesn't, even on this
+1. **Should an alarm reach anyone who isn't looking at the board?** Today it doesn't, even on this
    app's other screens. It could show on every screen, or be mailed to the controllers.
-3. **Should a member's waiting plans be limited?** Today they aren't, and the board's work grows with
+2. **Should a member's waiting plans be limited?** Today they aren't, and the board's work grows with
    the square of their number. On a route of 40 places it took 0.3 s with 100 plans and 2.5 s with
    300, and with 1,000 it timed out. So one member's script could take the board from everyone.
-4. **Should two members be allowed one name?** Today anyone can take another's, even "Admin", and
+3. **Should two members be allowed one name?** Today anyone can take another's, even "Admin", and
    the board and the logbook show only names. They could be unique, or be set by controllers alone.
 
 ## Rules that always hold
@@ -35,6 +32,8 @@
 ### The cave and the records
 - Only a controller changes the survey, or records what happened to a rope.
 - The way to a party's destination never changes while that party is on the board.
+- While a party is on the board, every place and drop on its way keeps its name.
+- Each save that renames a place, its drop or both is logged.
 - Nothing in the logbook is ever changed or removed.
 - Only its owner changes an emergency contact.
 
@@ -82,6 +81,9 @@
 - A newly surveyed drop has no rope until someone records one.
 - No two places share a name, and nor do two drops. A place can't be moved, and can only be removed
   if nothing lies beyond it and no party is going there.
+- Any change to a place's or a drop's name is a rename, even one of case. Adding or removing a drop
+  isn't. A refusal names one of the parties whose way it's on, and depths and notes can still be
+  corrected. A save gets one "Renamed" entry, with the old and new names.
 - The sample cave can only be loaded into an empty survey.
 
 ### Settled by the owner

@@ -25,7 +25,8 @@ The store also checks these before it saves.
 - No party is signed in past a rope that another may remove, or past a bare drop that it doesn't plan to rig.
 - Starting from an empty board, nobody underground ever has a rope on their route that another party may remove.
 - Starting from an empty cave, each place's route is its parent's with itself on the end, and each party's is its destination's. So no route skips a rope, or has one that's elsewhere.
-- No place is moved. While a party is on the board, no place on its route is removed, or gains or loses its drop.
+- No place is moved. While a party is on the board, no place on its route is removed, or gains or loses its drop, and no place or drop on it is renamed.
+- A change that renames a place or a drop logs a "Renamed" entry.
 - A cut-off alarm never stops while its party is on the board and its drop is still bare.
 - A party's alarm is only raised or ended by news of that rope: a logged report of it, or the marking out of a party that was beyond it. No party is cut off as it's signed in. When a roped drop becomes bare, everyone underground beyond it is cut off.
 - Once a place is on the survey, its drop only gains or loses a rope by such news.

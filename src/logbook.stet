@@ -30,7 +30,7 @@ export query search(_user: User, db: State, query: Query) -> ServerPage<Line> {
   query.page_of(found)
 }
 
-// `subject` is the name of a party or a drop.
+// `subject` is the name of a party, a place or a drop.
 pub fn write(edit db: State, edit tx: Tx, event: Event, subject: Str, detail: Str) {
   author = account.name_of(db, tx.user_id)
   db.logbook.insert(tx.new_id(), Entry { at: tx.now, author, event, subject, detail })

@@ -66,8 +66,7 @@ test "only its leader changes a plan, though a controller can cancel it" with sc
   })
 }
 
-test "a place on a party's way can be renamed, but keeps its drop and can't be removed"
-    with scenarios {
+test "a place on a party's way keeps its name and its drop, and can't be removed" with scenarios {
   play(() => {
     con = with_cave()
     _ = con.send(Server.plans.add(plan_for(con, "Divers", "The Sump")))
@@ -77,7 +76,7 @@ test "a place on a party's way can be renamed, but keeps its drop and can't be r
     leveling = Edit.of(sump.details, Details { name: "The Sump" })
     expect refusal(con, Server.survey.correct(sump.id, leveling)) == refused
     renaming = Edit.of(sump.details, Details { ..sump.details, name: "Sump One" })
-    expect refusal(con, Server.survey.correct(sump.id, renaming)) == ""
+    expect refusal(con, Server.survey.correct(sump.id, renaming)) == refused
   })
 }
 

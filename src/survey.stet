@@ -4,6 +4,7 @@ import unicode
 import server/backend { Tx, User }
 import ./access
 import ../share/cave { Details, Place }
+import ./logbook
 import ./sample_cave
 import ./state { State }
 
@@ -66,16 +67,40 @@ export mutation correct(edit db: State, edit tx: Tx, id: Text, change: Edit<Deta
   access.check_controller(tx, "change the survey")
   var place = find(db, id)
   details = change.over(place.details)
-  check_names_are_free(db, id, details)
+  renames = renames_between(place.details, details)
+  if renames.first() is some(first) {
+    check_not_in_use(db, id, first.was)
+    detail = renames.map(it => "The {it.kind} {it.was} is now {it.now}.").join(" ")
+    logbook.write(edit db, edit tx, :renamed, first.now, detail)
+  }
+
   if (details.drop is none) != (place.details.drop is none) {
-    check_not_in_use(db, id, place)
+    check_not_in_use(db, id, place.details.name)
     place.unroped_since = if details.drop is none { none } else { tx.now }
     place.cut_off = []
   }
 
+  // An older survey may have two names that match, which can't be mended while they're in use.
+  if party_using(db, id) is none { check_names_are_free(db, id, details) }
   place.details = details
   db.places.put(id, place)
   details
+}
+
+data Rename { kind: Text, was: Text, now: Text }
+
+// Any change to a name counts, even of its case.
+fn renames_between(before: Details, after: Details) -> List<Rename> {
+  var renames = List<Rename>()
+  if after.name != before.name {
+    renames.push(Rename { kind: "place", was: before.name, now: after.name })
+  }
+
+  if before.drop is some(was) and after.drop is some(now) and now.name != was.name {
+    renames.push(Rename { kind: "drop", was: was.name, now: now.name })
+  }
+
+  renames
 }
 
 export mutation remove(edit db: State, edit tx: Tx, id: Text, seen: Seen<Details>) {
@@ -86,7 +111,7 @@ export mutation remove(edit db: State, edit tx: Tx, id: Text, seen: Seen<Details
     fail calls.invalid("Remove the places beyond {place.details.name} first.")
   }
 
-  check_not_in_use(db, id, place)
+  check_not_in_use(db, id, place.details.name)
   db.places.remove(id)
 }
 
@@ -99,10 +124,16 @@ export mutation load_sample(edit db: State, edit tx: Tx) {
   sample_cave.add_to(edit db, edit tx)
 }
 
-fn check_not_in_use(db: State, id: Str, place: Place) {
-  if db.parties.all().values().first_where(party => party.route.has(id)) is some(party) {
+// Returns the name of a party on the board whose way goes through that place.
+fn party_using(db: State, id: Str) -> Text? {
+  db.parties.all().values().first_where(party => party.route.has(id))?.plan.name
+}
+
+// `name` is the place's or its drop's.
+fn check_not_in_use(db: State, id: Str, name: Str) {
+  if party_using(db, id) is some(party) {
     fail calls.invalid(
-      "{place.details.name} is on the route of {party.plan.name}, so that has to wait until they're off the board."
+      "{name} is on the route of {party}, so that has to wait until they're off the board."
     )
   }
 }

@@ -1,10 +1,15 @@
 import calls { ExportCall }
 import test_tabs { css }
+import extra/data_table { Query }
+import server/saved_state
 import server/scenarios { TestClient, anonymous }
 import ./account { joined, signed_in }
 import ../share/cave { Drop }
 import ./club { marking_out, place, plan_trip, refusal, signing_in, with_cave }
 import ./main { play }
+import ./plans
+import ./roles { Role }
+import ../share/party { Plan }
 
 test "a new server has an empty survey, which only members see" with scenarios, test_tabs {
   play(() => {
@@ -151,6 +156,62 @@ test "the names on a party's way stand until it's marked out" with scenarios {
     con.send(marking_out(con, "Divers"))
     expect refusal(con, renaming_drop(con, "Big Pitch", "Main Shaft")) == ""
   })
+}
+
+fn renames_logged(member: TestClient) -> List<Text> {
+  found = member.send(Server.logbook.search(Query {}.with_filter_value("event", "renamed")))
+  found.rows.map(it => "{it.author}, {it.event.label} {it.subject}: {it.detail}")
+}
+
+test "depths and notes on a party's way can be corrected, and other drops renamed" with scenarios {
+  play(() => {
+    con = with_cave()
+    plan_trip(joined("Ann"), "Divers", "The Sump")
+    if each(false, true) { con.send(signing_in(con, "Divers")) }
+    _ = con.send(correcting(con, "Big Pitch", it => {
+      it.drop = Drop { name: "Big Pitch", meters: 44 }
+    }))
+
+    _ = con.send(correcting(con, "Streamway", it => { it.notes = "Dry in summer." }))
+    expect place(con, "Streamway").depth == 62
+    expect place(con, "Streamway").details.notes == "Dry in summer."
+    expect renames_logged(con).is_empty()
+
+    _ = con.send(renaming_drop(con, "Blind Pot", "Boulder Pot"))
+    expect renames_logged(con)
+      == ["Admin, Renamed Boulder Pot: The drop Blind Pot is now Boulder Pot."]
+  })
+}
+
+test "a save gets one entry for all that it renames, and a refused one gets none" with scenarios {
+  play(() => {
+    con = with_cave()
+    _ = con.send(correcting(con, "The Dig", it => { it = pitch("The Face", "Boulder Pot", 25) }))
+    _ = con.send(correcting(con, "The Sump", it => { it = Details { name: "THE SUMP" } }))
+    _ = con.send(correcting(con, "Streamway", it => { it = pitch("Streamway", "Cascade", 4) }))
+    expect refusal(con, renaming_drop(con, "Cascade", "Big Pitch")).contains("already a drop")
+    expect renames_logged(con) == [
+      "Admin, Renamed THE SUMP: The place The Sump is now THE SUMP.",
+      "Admin, Renamed The Face: The place The Dig is now The Face. The drop Blind Pot is now Boulder Pot.",
+    ]
+  })
+}
+
+test "two saved names that match don't stop a correction while a party holds one" {
+  var db = State {}, tx = saved_state.fake_tx("con", Moment.epoch(), Role.controller.rank())
+  lake = pitch("Lake", "Big  Pitch", 9)
+  db.places.insert("hall", Place { details: pitch("Hall", "Big Pitch", 9), route: ["hall"] })
+  db.places.insert("lake", Place { details: lake, route: ["lake"] })
+  noting = Edit.of(lake, Details { ..lake, notes: "Flooded." })
+  expect correct(edit db, edit tx, "lake", noting) fails calls.CallError(e)
+    and e.message.contains("already a drop")
+  _ = plans.add(edit db, edit tx, Plan {
+    name: "Divers",
+    destination: "lake",
+    due_out: tx.now + 1h,
+  })
+
+  expect correct(edit db, edit tx, "lake", noting).notes == "Flooded."
 }
 
 // ## Through the page

@@ -59,7 +59,7 @@ fn logbook_columns() -> List<data_table.Column> {
   [
     data_table.column("at", "When", sortable: false),
     data_table.column("event", "What", sortable: false, filter: true, options: events),
-    data_table.column("subject", "Party or drop", sortable: false),
+    data_table.column("subject", "Party, place or drop", sortable: false),
     data_table.column("detail", "Details", sortable: false),
     data_table.column("author", "By", sortable: false),
   ]
