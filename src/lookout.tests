@@ -2,7 +2,7 @@
 import test_tabs { BrowserTab, css, open_tab }
 import server/scenarios { TestClient, becomes_true, wait }
 import ./account { joined, signed_in }
-import ./club { listed, plan_trip, reporting, signing_in, with_cave }
+import ./club { listed, marking_out, plan_trip, reporting, signing_in, with_cave }
 import ./main { play }
 
 // Returns the controller. Three parties are below, and Diggers are due out in a minute.
@@ -43,7 +43,7 @@ test "a party goes overdue while a plan is being written, and the typing goes on
     expect strip(tab) == ["Diggers is overdue."]
     tab.press("l")
 
-    con.send(club.marking_out(con, "Diggers"))
+    con.send(marking_out(con, "Diggers"))
     expect becomes_true(5s, () => strip(tab).is_empty())
     tab.press("a")
     expect tab.value("Name of the party") == "Sherpas"
@@ -60,5 +60,57 @@ test "a hidden logbook's title says that a party is overdue, or that it can't te
     if is_offline { tab.set_network(:offline) }
     wait(150s)
     expect tab.title() == if is_offline { "⚠ Board out of date" } else { "⚠ 1 overdue or cut off" }
+  })
+}
+
+// Every address that the page has, with the title that Ann sees there on a calm day. The last four
+// aren't in the usual frame, or are refused.
+const screens: List<(Text, Text)> = [
+  ("/", "Surface board"),
+  ("/ropes", "Ropes"),
+  ("/survey", "Survey"),
+  ("/logbook", "Logbook"),
+  ("/account", "Your account"),
+  ("/plan", "Plan a trip"),
+  ("/plan/ID", "Change a plan"),
+  ("/parties/ID", "Sherpas"),
+  ("/parties/gone", "Leave the Rope In"),
+  ("/people", "People"),
+  ("/forgot-password", "Forgot your password?"),
+  ("/reset", "Choose a password"),
+  ("/plan/gone", "Leave the Rope In"),
+  ("/nowhere", "Leave the Rope In"),
+]
+
+test "no screen is calm while the board would warn, and each is as it was afterwards"
+    with scenarios, test_tabs {
+  set_time_limit(5m)
+  play(() => {
+    (con, (address, calm_title)) = (three_below(), each(screens))
+    user = if address == "/people" { copy con } else { signed_in("ann") }
+    plan_trip(user, "Sherpas", "Crossroads")
+    tab = user.open_tab(address.replace("ID", listed(con, "Sherpas").id))
+    expect tab.title() == calm_title and strip(tab).is_empty()
+
+    tab.set_network(:offline)
+    wait(70s)
+    expect tab.title() == "⚠ Board out of date" and not tab.is_visible("Dismiss")
+    expect tab.has_text(css(".outage"), "Check the times out by your own watch.")
+    tab.set_network(:ok)
+    expect becomes_true(1m, () => strip(tab) == ["Diggers is overdue."])
+    expect tab.title() == "⚠ 1 overdue or cut off"
+
+    tab.hide()
+    con.send(reporting(con, "Big Pitch", is_in_place: false))
+    wait(35s)
+    expect tab.title() == "⚠ 2 overdue or cut off"
+    tab.show()
+    expect strip(tab) == ["Diggers and Tourists are cut off.", "Diggers is overdue."]
+    expect tab.count(css(".strip button")) == 0 and tab.attribute(css(".strip a"), "href") == "/"
+
+    con.send(reporting(con, "Big Pitch", is_in_place: true))
+    con.send(marking_out(con, "Diggers"))
+    expect becomes_true(5s, () => tab.title() == calm_title)
+    expect not tab.is_visible(css(".strip")) and not tab.is_visible(css(".outage"))
   })
 }
