@@ -1,12 +1,10 @@
 # Notes
 
 ## Open questions
-1. **Should an alarm reach anyone who isn't looking at the board?** Today it doesn't, even on this
-   app's other screens. It could show on every screen, or be mailed to the controllers.
-2. **Should a member's waiting plans be limited?** Today they aren't, and the board's work grows with
+1. **Should a member's waiting plans be limited?** Today they aren't, and the board's work grows with
    the square of their number. On a route of 40 places it took 0.3 s with 100 plans and 2.5 s with
    300, and with 1,000 it timed out. So one member's script could take the board from everyone.
-3. **Should two members be allowed one name?** Today anyone can take another's, even "Admin", and
+2. **Should two members be allowed one name?** Today anyone can take another's, even "Admin", and
    the board and the logbook show only names. They could be unique, or be set by controllers alone.
 
 ## Rules that always hold
@@ -22,6 +20,7 @@
   since it went in, and hasn't since been recorded in place.
 - So only a report of that rope, or the marking out of a party that was beyond it, raises or ends
   such an alarm. Both are always logged.
+- Nobody who is signed in sees a calm screen while the board would show an alarm.
 
 ### Parties
 - Only a controller approves a removal, signs a party in or marks it out.
@@ -48,6 +47,13 @@
 ## Other rules that you'd notice
 - A party is overdue as soon as its time out has passed, by the server's clock. Times are shown in
   each device's own zone.
+- While a party is overdue or cut off, a strip at the top of every signed-in screen names it and its
+  trouble, and links to the board. That includes the error page and the password screens. It can't
+  be dismissed and isn't printed, and an alarm that comes or goes leaves what's being typed alone.
+- The strip stays in view in place of the header, which then scrolls away. A long list of names
+  scrolls inside it.
+- Every signed-in screen's title counts the parties in trouble, even in a hidden tab. With none, it
+  says "Board out of date" while the server is out of reach. The screen warns of that either way.
 - A plan can't be saved or signed in once its time out has passed. Nor is it signed in while that's
   over a week away, since a mistyped date would silence the overdue alarm.
 - No two parties on the board share a name. Here and on the survey, names that differ only in case,

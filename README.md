@@ -12,7 +12,7 @@ Open http://127.0.0.1:8081 and sign in. Under Survey, enter your cave or load th
 
 `stet test` runs the tests, and `stet prove` the proofs. The tests and `--watch` need Node 22.15 or later, and some tests need Chromium. Run `stet accept` after changing a saved type.
 
-The alarms show only on the board and in its tab's title. Nothing is sent to anyone, so keep it open while a party is below. A board that can't reach the server raises no new alarm, and says so in both places. A sign-in lasts 30 days, after which both say "Sign in again" instead.
+The alarms show on every signed-in screen and in its tab's title. Nothing is sent to anyone, so keep the app open while a party is below. A screen that can't reach the server raises no new alarm, and says so in both places. A sign-in lasts 30 days, after which both say "Sign in again" instead.
 
 ## What's proved, and what's tested
 
@@ -42,7 +42,8 @@ The store also checks these before it saves.
 - The board that the page is sent lists every party once, in the order that they're due out. A party is overdue exactly when it's underground after its time out, and held exactly when it's waiting and can't be signed in.
 - That board gives each party every rope on its way, in order. It says rightly whether each is in place, cuts the party off, is approved to come out, or could be.
 - The ropes list has every drop, whether it's bare, and exactly the parties that are underground beyond it.
-- The page's test of who needs an alarm picks exactly the parties that are overdue, or underground with a rope missing. Drawing the alarm is only tested.
+- The board's test of who needs an alarm picks exactly the parties that are overdue, or underground with a rope missing. Drawing the alarm is only tested.
+- The alarms that every screen is sent have exactly the parties that are overdue or cut off, each with its name and its trouble. That each screen shows them, and counts them in its title, is only tested.
 - Just one function can open an emergency contact. It answers exactly its owner, and a controller while the owner leads a party on the board.
 - For anyone else, a contact makes no difference to a query's answer or refusal. That covers the queries listed in src/privacy.stet, which today is all but the list of people. It doesn't cover timing.
 
@@ -65,7 +66,7 @@ The tests include racing requests, stale screens, lost replies and crashes. src/
 
 ## Reading the code
 
-Start with the data in share/cave.stet and share/party.stet. src/state.stet names the rules, and src/rules.stet spells them out. src/clearance.stet decides what may happen, src/control.stet acts on it, src/ropes.stet records each rope and who its loss cuts off, and src/access.stet says who may ask. src/privacy.stet is the proof about contacts. The screens are in site/src/.
+Start with the data in share/cave.stet and share/party.stet. src/state.stet names the rules, and src/rules.stet spells them out. src/clearance.stet decides what may happen, src/control.stet acts on it, src/ropes.stet records each rope and who its loss cuts off, and src/access.stet says who may ask. src/privacy.stet is the proof about contacts. The screens are in site/src/, where lookout.stet puts the alarms on all of them.
 
 The page uses Stet's look, data_table, tree_view, zoomable, dialog, toasts and icons. It leaves out relative_time, which goes by the device's clock where a countdown here has to use the server's. The destination is a plain select and not a combobox, since it can also be picked on the drawing. Companions are typed as text, since a MultiSelect would drop the second of two people with one name. The tree isn't `movable`, since places can't be moved.
 

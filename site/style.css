@@ -48,8 +48,6 @@ fieldset[name=code] { display: contents }
 .alarm p { flex: 1; max-width: none; margin: 0 }
 .alarm svg, .alarm a { flex: none; color: inherit }
 .alarms:empty { display: none }
-.outage { position: sticky; top: 4rem; z-index: 1 }
-.outage .alert { max-width: none }
 .tally { display: grid; gap: 1rem; margin: 0; align-self: stretch; align-content: space-between }
 .tally > div { padding-inline-start: 1rem; border-inline-start: 3px solid var(--border) }
 .tally dt { color: var(--muted-foreground); font-size: .875rem }
@@ -62,6 +60,37 @@ fieldset[name=code] { display: contents }
 }
 .tally dd span { white-space: nowrap }
 .tally dd.muted { font-size: .875rem; font-weight: 400 }
+
+/* The warnings on every screen. While there's one, it stays at the top in place of the header. */
+.lookout {
+  position: sticky;
+  top: 0;
+  z-index: 30;
+  background: var(--background);
+  anchor-name: --lookout;
+}
+.outage .alert { max-width: none; margin: 0; border-radius: 0 }
+.strip { padding-block: .5rem; border-radius: 0; font-weight: 600 }
+.strip > div { flex: 1; min-width: 0 }
+
+/* A long list of names scrolls, and leaves the screen its room. */
+.strip span {
+  display: inline-block;
+  max-height: 8dvh;
+  overflow-y: auto;
+  overflow-wrap: anywhere;
+  vertical-align: bottom;
+}
+
+/* Neither the header, a dialog nor a field that gets the focus goes where the warnings are. */
+@media screen {
+  :root:has(.strip, .outage) { scroll-padding-top: 25dvh }
+  :root:has(.strip, .outage) .shell > header { position: relative }
+  :root:has(.strip, .outage) dialog:modal {
+    top: anchor-size(--lookout height);
+    max-height: calc(100dvh - anchor-size(--lookout height) - 2rem);
+  }
+}
 
 /* A party's card */
 .parties {

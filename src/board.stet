@@ -126,6 +126,35 @@ fn rigging_of(party_id: Str, party: Party, rope: Str, place: Place) -> Rigging {
   if party.plan.to_rig.has(rope) and not is_newly_gone { :carried } else { :missing }
 }
 
+// A party that's overdue, cut off or both.
+pub data Alarm { key id: Text, name: Text, is_overdue: Bool, is_cut_off: Bool }
+
+// Every screen follows this, so it leaves out the costly rest of the board. It's in the same order.
+export query alarms(_user: User, db: State, now: Now) -> List<Alarm> {
+  claim succeeds and every alarm in result { shows_alarm(db, alarm, now) }
+  claim succeeds and every id: Text {
+    if is_overdue(db, id, now) or lacks_a_rope(db, id) { result.any(alarm => alarm.id == id) }
+  }
+
+  rows = db.parties.all().to_list().sorted_by(((_, party)) => party.plan.due_out)
+  rows.filter_map(((id, party)) => alarm_for(db, id, party, now))
+}
+
+fn alarm_for(db: State, id: Str, party: Party, now: Moment) -> Alarm? {
+  proved require identical(db.parties.row(id), some(party))
+  claim (result is none) == not (is_overdue(db, id, now) or lacks_a_rope(db, id))
+  claim if result is some(alarm) { alarm.id == id and shows_alarm(db, alarm, now) }
+
+  if not party.is_underground() { return none }
+  is_late = status_of(party, now) is :overdue
+  is_cut_off = party.route.any(step => {
+    db.places.get(step) is some(place) and rigging_of(id, party, step, place) is :missing
+  })
+
+  if not (is_late or is_cut_off) { return none }
+  Alarm { id, name: party.plan.name, is_overdue: is_late, is_cut_off }
+}
+
 // ## What the board has to show
 
 spec fn lists_each_party_once(db: State, board: [ListedParty]) -> Bool {
@@ -159,4 +188,19 @@ spec fn shows_rope(db: State, party_id: Str, party: Party, rope: PartyRope) -> B
     and (rope.removal is :approved) == is_approved
     and (rope.removal is :approvable(_))
       == (is_wanted and clearance.may_come_out(db, party_id, rope.id))
+}
+
+spec fn shows_alarm(db: State, alarm: Alarm, now: Moment) -> Bool {
+  db.parties.row(alarm.id)?.plan.name == alarm.name
+    and alarm.is_overdue == is_overdue(db, alarm.id, now)
+    and alarm.is_cut_off == lacks_a_rope(db, alarm.id)
+    and (alarm.is_overdue or alarm.is_cut_off)
+}
+
+spec fn is_overdue(db: State, id: Str, now: Moment) -> Bool {
+  db.parties.row(id) is some(party) and party.went_in is not none and party.plan.due_out < now
+}
+
+spec fn lacks_a_rope(db: State, id: Str) -> Bool {
+  any rope: Text { rules.is_cut_off(db, id, rope) }
 }

@@ -132,12 +132,12 @@ test "however it loses the server, the board warns until it's back, and then rai
     if is_hidden { tab.show() }
     if tab.is_visible("Dismiss") { tab.click("Dismiss") }
     wait(1m)
-    expect tab.has_text(css("main"), "Check the times out by your own watch.")
+    expect tab.has_text(css(".outage"), "Check the times out by your own watch.")
     expect tab.title() == "⚠ Board out of date"
 
     if outage is :server_down { start([]) } else { tab.set_network(:ok) }
     expect becomes_true(1m, () => tab.title() == "⚠ 1 overdue or cut off")
-    expect becomes_true(1m, () => not tab.has_text(css("main"), "by your own watch"))
+    expect becomes_true(1m, () => not tab.has_text(css("body"), "by your own watch"))
   })
 }
 

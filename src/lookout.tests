@@ -1,9 +1,11 @@
 // Each screen has to raise the board's alarms, in a strip and in its title.
-import test_tabs { BrowserTab, css, open_tab }
+import test_server { NetworkMode }
+import test_tabs { BrowserTab, css, open_tab, role }
 import server/scenarios { TestClient, becomes_true, wait }
-import ./account { joined, signed_in }
+import ./account { joined, sign_in_by_form, signed_in }
 import ./club { listed, marking_out, plan_trip, reporting, signing_in, with_cave }
 import ./main { play }
+import ./people { invited }
 
 // Returns the controller. Three parties are below, and Diggers are due out in a minute.
 fn three_below() -> TestClient {
@@ -112,5 +114,121 @@ test "no screen is calm while the board would warn, and each is as it was afterw
     con.send(marking_out(con, "Diggers"))
     expect becomes_true(5s, () => tab.title() == calm_title)
     expect not tab.is_visible(css(".strip")) and not tab.is_visible(css(".outage"))
+  })
+}
+
+// Returns the controller. Diggers and Tourists are cut off.
+fn rope_gone() -> TestClient {
+  con = three_below()
+  con.send(reporting(con, "Big Pitch", is_in_place: false))
+  con
+}
+
+test "the alarm follows a member from screen to screen, and leads to the board"
+    with scenarios, test_tabs {
+  play(() => {
+    (_, tab) = (rope_gone(), signed_in("ann").open_tab("/ropes"))
+    for link in ["Survey", "Logbook", "Your account", "See the board", "Photographers"] {
+      tab.click(role(:link, link))
+      expect tab.title() == "⚠ 2 overdue or cut off"
+      expect strip(tab) == ["Diggers and Tourists are cut off."]
+    }
+
+    tab.back()
+    expect tab.is_visible("Surface board") and tab.title() == "⚠ 2 overdue or cut off"
+  })
+}
+
+test "a visitor is told nothing of an alarm or an outage, until they sign in"
+    with scenarios, test_tabs {
+  play(() => {
+    (_, tab) = (rope_gone(), open_tab("/logbook"))
+    for network in [NetworkMode.offline, :ok] {
+      tab.set_network(network)
+      wait(1m)
+      expect tab.title() == "Leave the Rope In" and tab.count(css(".lookout")) == 0
+    }
+
+    expect not tab.received_text().contains("Diggers")
+    sign_in_by_form(tab, "ann", "a-password")
+    expect tab.title() == "⚠ 2 overdue or cut off"
+  })
+}
+
+test "the alarm is hidden when a session ends, and is back after signing in again"
+    with scenarios, test_tabs {
+  play(() => {
+    (con, (di, id)) = (rope_gone(), invited("Di"))
+    tab = di.open_tab("/logbook")
+    con.send(Server.people.set_disabled(id, true))
+    expect becomes_true(10s, () => tab.title() == "Sign in again")
+    expect strip(tab).is_empty()
+    con.send(Server.people.set_disabled(id, false))
+    sign_in_by_form(tab, "di", "a-password")
+    expect becomes_true(10s, () => tab.title() == "⚠ 2 overdue or cut off")
+    wait(70s)
+    expect strip(tab) == ["Diggers and Tourists are cut off.", "Diggers is overdue."]
+  })
+}
+
+test "a screen warns if the alarms alone have never reached it" with scenarios, test_tabs {
+  play(() => {
+    (_, tab) = (rope_gone(), signed_in("ann").open_tab("/logbook"))
+    tab.set_network(:lost_request(test_server.every_time), only: "/_calls/board/alarms")
+    tab.reload()
+    wait(1m)
+    expect tab.title() == "⚠ Board out of date"
+    expect tab.has_text(css(".outage"), "Check the times out by your own watch.")
+    tab.set_network(:ok)
+    expect becomes_true(1m, () => tab.title() == "⚠ 2 overdue or cut off")
+  })
+}
+
+test "the strip isn't on a printed trip sheet" with scenarios, test_tabs {
+  play(() => {
+    con = rope_gone()
+    tab = con.open_tab("/parties/{listed(con, "Diggers").id}")
+    expect tab.is_visible(css(".strip"))
+    tab.set_printing(true)
+    expect tab.is_visible("The way in") and not tab.is_visible(css(".strip"))
+  })
+}
+
+test "the strip stays in view at the foot of the board, and leaves a phone most of its screen"
+    with scenarios, test_tabs {
+  set_time_limit(2m)
+  play(() => {
+    con = rope_gone()
+    for i in 0..each(0, 8) {
+      name = "{i}".repeat(40)
+      plan_trip(joined("Leader{i}"), name, "The Dig", rig: ["Big Pitch"], lasting: 1m)
+      con.send(signing_in(con, name))
+    }
+
+    con.send(reporting(con, "Big Pitch", is_in_place: false))
+    wait(2m)
+    tab = con.open_tab("/")
+    tab.resize(390, 800)
+    tab.scroll_by(css("h1"), 0.0, 99_999.0)
+    expect 0.0 < tab.bounding_box(css("[aria-label^=Waiting]")).y < 800.0
+    box = tab.bounding_box(css(".strip"))
+    expect box.y == 0.0 and box.height <= 200.0 and not tab.overflows_horizontally(css(".strip"))
+    tab.click(role(:link, "Ropes"))
+    tab.click("See the board")
+    expect tab.address() == "/"
+  })
+}
+
+test "on a small phone, a tall dialog leaves the strip in view" with scenarios, test_tabs {
+  play(() => {
+    tab = three_below().open_tab("/survey")
+    tab.resize(375, 560)
+    tab.click("Edit")
+    tab.click("It's reached down a drop")
+    tab.type("Name of the drop", "Gull")
+    wait(70s)
+    (warning, dialog) = (tab.bounding_box(css(".strip")), tab.bounding_box(css("dialog")))
+    expect warning.y == 0.0 and warning.height <= dialog.y and dialog.y + dialog.height <= 560.0
+    expect tab.value("Name of the drop") == "Gull" and tab.is_focused("Name of the drop")
   })
 }

@@ -33,6 +33,7 @@ pub type Question =
   | own_plan(party_id: Text)
   | clashes(party_id: Text, destination: Text, to_remove: List<Text>, to_rig: List<Text>)
   | parties(now: Now)
+  | alarms(now: Now)
   | ropes
   | places
   | logbook(Query)
@@ -44,6 +45,7 @@ type Answer =
   | plan(Plan)
   | clashes(plans.Clashes)
   | parties(List<board.ListedParty>)
+  | alarms(List<board.Alarm>)
   | ropes(List<ropes.Rope>)
   | places(List<survey.SurveyedPlace>)
   | logbook(ServerPage<logbook.Line>)
@@ -59,6 +61,7 @@ fn ask(db: State, user: User, question: Question) -> Answer {
     :clashes(id, destination, to_remove, to_rig) =>
       :clashes(plans.clashes(user, db, id, destination, to_remove, to_rig))
     :parties(now) => :parties(board.parties(user, db, now))
+    :alarms(now) => :alarms(board.alarms(user, db, now))
     :ropes => :ropes(ropes.list(user, db))
     :places => :places(survey.places(user, db))
     :logbook(query) => :logbook(logbook.search(user, db, query))

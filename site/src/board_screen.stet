@@ -1,8 +1,6 @@
 // The first screen: who is underground, who is waiting, and who is in trouble.
 import icons { Icon }
 import locale
-import notices { Notices }
-import tab
 import ../../src/account
 import ../../src/board { ListedParty }
 import ../../src/ropes
@@ -10,7 +8,7 @@ import ../../src/survey
 import ./board_map { BoardMap }
 import ./layout { Shell }
 import ./party_card { PartyCard }
-import ./trouble { is_in_trouble, ropes_cutting_off }
+import ./trouble { ropes_cutting_off }
 import ./words
 
 view BoardScreen() at "/" in Shell {
@@ -20,27 +18,14 @@ view BoardScreen() at "/" in Shell {
   live is_controller = await Server.account.is_controller()
   live below = @parties.filter(party => party.status is not :waiting)
   live waiting = @parties.filter(party => party.status is :waiting)
-  live troubled = @parties.count(is_in_trouble)
-  live is_out_of_date = notices.all.any(notice => notice.kind is :out_of_date)
 
-  // A hidden tab stops following changes, but its title still has to raise the alarm.
-  task keep_watch {
-    run while not tab.visible
-
-    loop {
-      await sleep(30s)
-      Server.refresh()
-    }
-  }
-
-  <title>{tab_title(@troubled, @is_out_of_date)}</title>
+  <title>"Surface board"</title>
   <header>
     <h1>"Surface board"</h1>
     if not @places.is_empty() {
       <a class="button primary" href="/plan"><Icon name={icons.plus}/>"Plan a trip"</a>
     }
   </header>
-  <OutageWarning/>
   if @places.is_empty() {
     <div class="empty">
       <p>"The cave has to be surveyed before anyone can plan a trip."</p>
@@ -68,25 +53,6 @@ view BoardScreen() at "/" in Shell {
     is_controller={@is_controller}
     empty="No trips are planned."
   />
-}
-
-fn tab_title(troubled: Int, is_out_of_date: Bool) -> Text {
-  if troubled > 0 { return "⚠ {troubled} overdue or cut off" }
-  if is_out_of_date { "⚠ Board out of date" } else { "Surface board" }
-}
-
-// Only the server says who is overdue, so the notice that it's out of reach can't be dismissed
-// here. Any other notice is left to be shown in the usual way.
-view OutageWarning() {
-  <Notices status class="outage">
-    view show(notice) {
-      if notice.kind is :out_of_date {
-        <p class="alert danger">
-          "{notice.text} Meanwhile it can't raise an alarm. Check the times out by your own watch."
-        </p>
-      }
-    }
-  </Notices>
 }
 
 view Alarms(party: ListedParty) {

@@ -5,6 +5,7 @@ import router
 import widgets/dialog
 import widgets/toasts
 import ../../src/account
+import ./lookout { Lookout }
 import ./sign_in { SignInAgain }
 
 // Goes around every screen.
@@ -13,7 +14,7 @@ pub view Layout(children: view()) {
   if Server.session_ended { <SignInAgain/> }
 
   // An invisible screen keeps its typing and its scroll position.
-  <div class.signed-out={Server.session_ended}>children()</div>
+  <div class.signed-out={Server.session_ended}><Lookout>children()</Lookout></div>
 
   // The last title wins, and the screen's may be private.
   if Server.session_ended { <title>"Sign in again"</title> }
@@ -26,8 +27,6 @@ pub view Doorway(children: view()) in Layout { <main class="flow narrow">childre
 pub view Shell(children: view()) in Layout {
   live name = await Server.account.my_name()
   live is_controller = await Server.account.is_controller()
-
-  task live { await Server.follow_changes() }
 
   <div class="shell">
     <header>
