@@ -232,3 +232,33 @@ test "on a small phone, a tall dialog leaves the strip in view" with scenarios, 
     expect tab.value("Name of the drop") == "Gull" and tab.is_focused("Name of the drop")
   })
 }
+
+// A screen, and the button that opens one of its dialogs.
+const dialogs: List<(Text, Text)> = [
+  ("/", "Mark out Tourists"),
+  ("/ropes", "Report missing: Big Pitch"),
+  ("/survey", "Edit"),
+]
+
+test "a warning of an outage outlasts any dialog, even if its notice is dismissed there"
+    with scenarios, test_tabs {
+  set_time_limit(2m)
+  play(() => {
+    (address, button) = each(dialogs)
+    tab = three_below().open_tab(address)
+    tab.click(button)
+    tab.set_network(:offline)
+    wait(1m)
+    if tab.is_visible("Dismiss") { tab.click("Dismiss") }
+    for is_open in [true, false] {
+      if not is_open { tab.press("escape") }
+      wait(1m)
+      expect tab.title() == "⚠ Board out of date"
+      expect tab.has_text(css(".outage"), "Check the times out by your own watch.")
+    }
+
+    tab.set_network(:ok)
+    expect becomes_true(1m, () => not tab.is_visible(css(".outage")))
+    expect becomes_true(5s, () => strip(tab) == ["Diggers is overdue."])
+  })
+}
