@@ -13,7 +13,8 @@ pub view Lookout(children: view()) {
   live alarms = @answer else []
   live is_watching = @answer.failure?.kind != :signed_out and not Server.session_ended
   live has_notice = notices.all.any(notice => notice.kind is :out_of_date)
-  live is_out_of_date = @has_notice or @answer.failure is not none
+  var has_lost_server = false
+  live is_out_of_date = @has_notice or @has_lost_server or @answer.failure is not none
 
   task follow {
     run while @answer is not none
@@ -31,6 +32,27 @@ pub view Lookout(children: view()) {
     }
   }
 
+  // Over a dialog, the notice of an outage can be dismissed. So only an answer ends the warning.
+  task await_server {
+    run while @is_watching
+    restart on @has_notice
+
+    if @has_notice {
+      @has_lost_server = true
+      return
+    }
+
+    while @has_lost_server {
+      _ = await Server.board.alarms() catch _ {
+        await sleep(5s)
+        continue
+      }
+
+      Server.refresh()
+      @has_lost_server = false
+    }
+  }
+
   if @is_watching {
     <div class="lookout">
       <div role="alert">
@@ -38,7 +60,7 @@ pub view Lookout(children: view()) {
       </div>
       <OutageWarning/>
 
-      // There's no notice for a query that has never been answered.
+      // The notice has been dismissed, or there's none since the alarms have never come.
       if @is_out_of_date and not @has_notice {
         <div class="outage" role="alert">
           <Outage reason="This page couldn't load the alarms."/>
