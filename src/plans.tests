@@ -1,10 +1,13 @@
+import tasks
 import test_tabs { css }
-import server/scenarios { becomes_true, wait }
+import server/scenarios { TestClient, becomes_true, wait }
 import ../share/cave { Details, Drop }
 import ./account { joined, signed_in }
 import ./board { busy_day, on_card }
-import ./club { place, plan_for, refusal, signing_in, with_cave }
+import ./club { last_logged, listed, place, plan_for, plan_trip, refusal, signing_in, with_cave }
 import ./main { play }
+import ./people { invited }
+import ./roles { Role }
 
 test "a plan names only ropes on its way, each once, and a time that's still to come"
     with scenarios {
@@ -123,6 +126,46 @@ test "each destination depends on just the ropes between it and the surface" wit
   })
 }
 
+// ## The limit on waiting plans
+
+const too_many = "You have 10 plans waiting, and the limit is 10. Cancel one first."
+
+fn plan_ten(leader: TestClient) {
+  for number in 1..=10 { plan_trip(leader, "Trip {number}", "The Sump") }
+}
+
+test "a leader's eleventh waiting plan is refused, whatever their role" with scenarios {
+  play(() => {
+    (_, (ann, _), bo) = (with_cave(), invited("Ann", each(Role.all)), joined("Bo"))
+    plan_ten(ann)
+    eleventh = Server.plans.add(plan_for(ann, "Diggers", "The Dig"))
+    expect refusal(ann, eleventh) == too_many
+    expect last_logged(ann) == "To The Sump."
+
+    for party in ann.send(Server.board.parties()) {
+      change = Edit.of(party.terms.plan, plan_for(ann, party.terms.plan.name, "Streamway"))
+      expect refusal(ann, Server.plans.revise(party.id, change)) == ""
+    }
+
+    plan_trip(bo, "Tourists", "Great Hall")
+    first = listed(ann, "Trip 1").terms
+    ann.send(Server.plans.cancel(first.id, Seen.of(first.plan)))
+    expect refusal(ann, eleventh) == ""
+  })
+}
+
+test "a party underground leaves room for one plan, even if two arrive together" with scenarios {
+  play(() => {
+    (con, ann) = (with_cave(), joined("Ann"))
+    plan_ten(ann)
+    con.send(signing_in(con, "Trip 1"))
+    requests = ["Red", "Blue"].map(name => Server.plans.add(plan_for(ann, name, "The Dig")))
+    told = simulate(only: [], () => tasks.map_index(2, i => refusal(ann, requests[i])))
+    expect told.sorted() == ["", too_many]
+    expect ann.send(Server.board.parties()).size == 11
+  })
+}
+
 // ## Through the page
 
 test "a new plan is checked against the parties below as it's written" with scenarios, test_tabs {
@@ -237,5 +280,18 @@ test "a leader who is still editing is told that the party has gone in" with sce
     tab.click("Change Surveyors")
     con.send(signing_in(con, "Surveyors"))
     expect becomes_true(5s, () => tab.has_text(css("body"), "That party is underground"))
+  })
+}
+
+test "the form says why an eleventh plan is refused, and keeps it" with scenarios, test_tabs {
+  play(() => {
+    con = with_cave()
+    plan_ten(con)
+    tab = con.open_tab("/plan")
+    tab.type("Name of the party", "Sherpas")
+    tab.type("Destination", "Crossroads")
+    tab.type("Due out", "2027-03-01T18:30")
+    tab.click("Put it on the board")
+    expect tab.is_visible(too_many) and tab.value("Name of the party") == "Sherpas"
   })
 }
