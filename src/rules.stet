@@ -127,6 +127,20 @@ pub fn plans_are_by(before: State, after: State, user_id: Str) -> Bool {
   })
 }
 
+// A leader may have had more from before there was a limit, so this only looks at added plans.
+pub fn waiting_plans_are_limited(before: State, after: State) -> Bool {
+  after.parties.all_changes(before.parties, (_, old_party, new_party) => {
+    party = new_party else return true
+    party.went_in is not none
+      or old_party is not none
+      or after.parties.all().values().count(other => waits_for(other, party.leader_id)) <= 10
+  })
+}
+
+fn waits_for(party: Party, leader_id: Str) -> Bool {
+  party.leader_id == leader_id and party.went_in is none
+}
+
 // This is all that someone who isn't a controller may do. A leader does drop approvals, by changing
 // the plan.
 pub fn nothing_is_decided(before: State, after: State) -> Bool {

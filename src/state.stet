@@ -99,6 +99,12 @@ pub State is saved_state.Stored {
     )
     proved require kept_plans
 
+    kept_limit = tx.keeps_rule(
+      "no plan is added that gives its leader more than 10 waiting",
+      rules.waiting_plans_are_limited(before, after),
+    )
+    proved require kept_limit
+
     kept_decisions = tx.keeps_rule(
       "only a controller approves a removal, signs a party in or marks it out",
       is_controller or rules.nothing_is_decided(before, after),

@@ -135,6 +135,17 @@ test "only its leader writes a party's plan" {
     .contains(rule)
 }
 
+test "no plan is added that gives its leader more than 10 waiting" {
+  var db = sample_state()
+  (leader, waiting) = (each("cy", "con"), each(9, 10, 12))
+  for number in 0..=waiting { db.parties.insert("{number}", party_of(leader, ["hall"])) }
+  sign_in(edit db, "0")
+  broken = broken_rule(leader, db, after => after.parties.put("new", party_of(leader, ["hall"])))
+  expect if waiting == 9 { broken == "" } else { broken.contains("more than 10 waiting") }
+  deeper = party_of(leader, ["hall", "sump"])
+  expect broken_rule(leader, db, after => after.parties.put("1", deeper)) == ""
+}
+
 test "only a controller approves a removal, signs a party in or marks it out" {
   var below = sample_state()
   sign_in(edit below, "a")
