@@ -1,10 +1,7 @@
 # Notes
 
 ## Open questions
-1. **Should a member's waiting plans be limited?** Today they aren't, and the board's work grows with
-   the square of their number. On a route of 40 places it took 0.3 s with 100 plans and 2.5 s with
-   300, and with 1,000 it timed out. So one member's script could take the board from everyone.
-2. **Should two members be allowed one name?** Today anyone can take another's, even "Admin", and
+1. **Should two members be allowed one name?** Today anyone can take another's, even "Admin", and
    the board and the logbook show only names. They could be unique, or be set by controllers alone.
 
 ## Rules that always hold
@@ -27,6 +24,9 @@
 - Once a party is underground, its plan can't change and its approvals can't be taken back, since
   nobody could tell it. It holds its ropes until it's marked out, however late it is.
 - Only its leader writes or changes a party's plan.
+- A leader with 10 or more waiting plans can't add one, whatever their role, even when several
+  arrive together. A party underground doesn't count. Those that they have can all still be changed,
+  signed in or canceled.
 
 ### The cave and the records
 - Only a controller changes the survey, or records what happened to a rope.

@@ -33,6 +33,7 @@ The store also checks these before it saves.
 - A party underground stays on the board until it's logged as marked out.
 - Only a controller approves a removal, signs a party in, marks it out, or changes the survey or a rope's state.
 - Only its leader writes a plan. Once the party is underground, its plan can't change and it loses no approval.
+- No plan is added that leaves its leader with more than 10 waiting.
 - The logbook is never rewritten, and only its owner changes an emergency contact.
 
 ### Proved of today's mutations and queries

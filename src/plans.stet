@@ -8,6 +8,9 @@ import ./logbook
 import ./state { State }
 import ./survey
 
+// The board's work grows with the square of its plans, so one leader mustn't be able to fill it.
+const max_waiting = 10
+
 pub fn find(db: State, id: Str) -> Party {
   db.parties.get(id) else fail calls.not_found("That party is no longer on the board.")
 }
@@ -45,6 +48,7 @@ export query clashes(
 
 // Returns the new party's id.
 export mutation add(edit db: State, edit tx: Tx, plan: Plan) -> Text {
+  check_has_room(db, tx.user_id)
   route = checked_route(db, plan, tx.now)
   id = tx.new_id()
   check_name_is_free(db, id, plan.name)
@@ -93,6 +97,15 @@ fn summary(db: State, plan: Plan) -> Text {
   "To {destination_name(db, plan)}."
     + logbook.sentence(db, "Will rig", plan.to_rig)
     + logbook.sentence(db, "Asks to bring out", plan.to_remove)
+}
+
+fn check_has_room(db: State, leader_id: Str) {
+  waiting = db.parties.count_by(it => it.waiting, leader_id)
+  if waiting >= max_waiting {
+    fail calls.invalid(
+      "You have {waiting} plans waiting, and the limit is {max_waiting}. Cancel one first."
+    )
+  }
 }
 
 // With two of one name on the board, a controller could mark out the wrong party.

@@ -133,12 +133,8 @@ pub fn waiting_plans_are_limited(before: State, after: State) -> Bool {
     party = new_party else return true
     party.went_in is not none
       or old_party is not none
-      or after.parties.all().values().count(other => waits_for(other, party.leader_id)) <= 10
+      or after.parties.count_by(it => it.waiting, party.leader_id) <= 10
   })
-}
-
-fn waits_for(party: Party, leader_id: Str) -> Bool {
-  party.leader_id == leader_id and party.went_in is none
 }
 
 // This is all that someone who isn't a controller may do. A leader does drop approvals, by changing

@@ -24,12 +24,20 @@ pub type State {
   pub places: store.Table<Text, Place> = store.Table(),  // by id
 
   // By id. It has only the parties that are waiting or underground, so it stays small.
-  pub parties: store.Table<Text, Party> = store.Table(),
+  pub parties: store.Table<Text, Party, store.InMemory, PartyIndexes> = store.Table(),
   pub logbook: store.Table<Text, Entry> = store.Table(),  // by id, so the oldest is first
   pub contacts: store.Table<Text, Private<SavedContact>> = store.Table(),  // by user id
 }
 
 pub State is store.Tables
+
+pub data PartyIndexes { waiting: store.Index<Text> }  // by the leader's id
+
+pub PartyIndexes is store.Indexes<Text, Party> {
+  fn add_keys(edit self, _id: Text, party: Party) {
+    if party.went_in is none { @waiting.add(party.leader_id) }
+  }
+}
 
 pub const database = saved_state.Database<State>.new()
 
