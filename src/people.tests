@@ -1,6 +1,9 @@
+import calls { Edit, ExportCall }
+import tasks
 import test_tabs { open_tab }
-import server/scenarios { TestClient, anonymous, checkpoint }
-import ./account { mailed_code, signed_in }
+import server/scenarios { TestClient, anonymous, checkpoint, start, wait }
+import ./account { joined, mailed_code, signed_in }
+import ./club { refusal }
 import ./main { play }
 import ./people
 import ./reset
@@ -57,5 +60,96 @@ test "an admin can disable another, even the first, but not themselves" with sce
     ann.send(Server.people.set_disabled(id_of(ann, "admin"), true))
     expect first.send(Server.people.list()) fails e and e.kind is :signed_out
     expect ann.send(Server.people.set_disabled(ann_id, true)) fails e and e.kind is :forbidden
+  })
+}
+
+// ## Names
+
+const taken = "Another account has that name."
+
+fn renaming(member: TestClient, name: Str) -> ExportCall<account.UserName> {
+  Server.account.rename(Edit.of(member.send(Server.account.my_name()), name))
+}
+
+fn all_names(staff: TestClient) -> List<Text> {
+  staff.send(Server.people.list()).map(person => copy person.name).sorted()
+}
+
+// Returns Admin and Ann. Bo is disabled, and Cy hasn't accepted an invitation.
+fn four_accounts() -> (TestClient, TestClient) {
+  (admin, ann, (_, bo_id)) = (signed_in("admin"), joined("Ann"), invited("Bo"))
+  admin.send(Server.people.set_disabled(bo_id, true))
+  since = checkpoint()
+  admin.send(Server.people.invite("Cy", "cy@example.com", :member))
+  _ = mailed_code("cy", since)
+  (admin, ann)
+}
+
+test "a member can respell their own name, but can't take another's" with scenarios {
+  play(() => {
+    (admin, ann) = four_accounts()
+    for name in ["Admin", " admin ", "BO", "Cy", "Ad\u{200b}min"] {
+      expect refusal(ann, renaming(ann, name)) == taken
+    }
+
+    expect refusal(ann, renaming(ann, "ANN")) == ""
+    expect all_names(admin) == ["ANN", "Admin", "Bo", "Cy"]
+  })
+}
+
+test "an invitation can't take a name, but can be sent again under its own" with scenarios {
+  play(() => {
+    ((admin, _), since) = (four_accounts(), checkpoint())
+    for address in ["di@example.com", "cy@example.com"] {
+      expect refusal(admin, Server.people.invite("Ann", address, :member)) == taken
+    }
+
+    wait(1m)
+    expect since.outgoing_calls("MAIL").is_empty()
+    expect refusal(admin, Server.people.invite("Cy", "cy@example.com", :member)) == ""
+    anonymous().send(Server.reset.set_password(mailed_code("cy", since), "a-password"))
+    expect all_names(admin) == ["Admin", "Ann", "Bo", "Cy"]
+  })
+}
+
+test "a withdrawn invitation frees its name, for one of two who ask together" with scenarios {
+  play(() => {
+    (admin, ann) = four_accounts()
+    admin.send(Server.people.withdraw(id_of(admin, "cy")))
+    is_invitation = each(false, true)
+    (anns, admins) = (renaming(ann, "Cy"), renaming(admin, "Cy"))
+    inviting = Server.people.invite("Cy", "cyril@example.com", :member)
+    told = simulate(only: [], () => tasks.map_index(2, i => {
+      if i == 0 { return refusal(ann, anns) }
+      if is_invitation { refusal(admin, inviting) } else { refusal(admin, admins) }
+    }))
+
+    expect told.sorted() == ["", taken] and all_names(admin).count(name => name == "Cy") == 1
+  })
+}
+
+test "an admin who is added at start-up gets the first name that's free" with scenarios {
+  play(() => {
+    (admin, _) = (signed_in("admin"), joined("Ann"))
+    admin.send(Server.people.invite("ADMIN  3", "cy@example.com", :member))
+    for address in ["second", "third", "third"] { start(["ADMIN_EMAIL={address}@example.com"]) }
+    _ = admin.send(renaming(admin, "Con"))
+    start(["ADMIN_EMAIL=fourth@example.com"])
+    names = ["second", "third", "fourth"].map(it => signed_in(it).send(Server.account.my_name()))
+    expect names == ["Admin 2", "Admin 4", "Admin"]
+  })
+}
+
+test "both forms say that a name is taken" with scenarios, test_tabs {
+  play(() => {
+    tab = four_accounts().0.open_tab("/account")
+    tab.type("Your name on the board", "ann")
+    tab.click("Save name")
+    expect tab.is_visible(taken)
+    tab.click("People")
+    tab.type("Their name", "Bo")
+    tab.type("Their email", "di@example.com")
+    tab.click("Invite")
+    expect tab.is_visible(taken) and tab.value("Their email") == "di@example.com"
   })
 }
