@@ -5,6 +5,7 @@ import ../share/party { Party, Plan }
 import ./access
 import ./clearance
 import ./logbook
+import ./spelling { is_same_name }
 import ./state { State }
 import ./survey
 
@@ -110,7 +111,7 @@ fn check_has_room(db: State, leader_id: Str) {
 
 // With two of one name on the board, a controller could mark out the wrong party.
 fn check_name_is_free(db: State, id: Str, name: Str) {
-  namesakes = clearance.others(db, id, other => survey.is_same_name(other.plan.name, name))
+  namesakes = clearance.others(db, id, other => is_same_name(other.plan.name, name))
   if not namesakes.is_empty() {
     fail calls.invalid("Another party on the board has that name.", field: "name")
   }

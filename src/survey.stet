@@ -1,11 +1,11 @@
 // The map of the cave, which every member reads and the controllers keep.
 import calls { Edit, Seen }
-import unicode
 import server/backend { Tx, User }
 import ./access
 import ../share/cave { Details, Place }
 import ./logbook
 import ./sample_cave
+import ./spelling { is_same_name }
 import ./state { State }
 
 // `depth` adds up the drops on the way there, in meters.
@@ -153,12 +153,4 @@ fn check_names_are_free(db: State, id: Str, details: Details) {
       fail calls.invalid("There's already a drop called {taken.name}.")
     }
   }
-}
-
-pub fn is_same_name(a: Str, b: Str) -> Bool { as_read(a) == as_read(b) }
-
-// A page draws any gap as one space, and some characters as nothing at all.
-fn as_read(name: Str) -> Text {
-  drawn = unicode.split_where(name, unicode.is_default_ignorable).join("")
-  unicode.name_key(unicode.words(drawn).join(" "))
 }
