@@ -1,10 +1,24 @@
 // The longer rules about saved data, which state.stet names and enforces. Each compares the State
 // before a change with the State after it. They share no code with the mutations' own checks, so
-// that one slip can't get into both.
+// that one slip can't get into both, apart from `is_same_name` and the index of waiting plans.
 import ../share/cave { Details, Place }
 import ../share/entry { Event }
 import ../share/party { Party }
+import ./spelling { is_same_name }
 import ./state { State }
+
+// ## People
+
+// Two accounts may have shared a name from before this rule, so each can keep or respell its own.
+pub fn no_name_is_borrowed(before: State, after: State) -> Bool {
+  after.names.all_changes(before.names, (id, old_name, new_name) => {
+    name = new_name else return true
+    (old_name is some(previous) and is_same_name(previous, name))
+      or after.names.all().to_list().all(((other_id, other)) => {
+        other_id == id or not is_same_name(other, name)
+      })
+  })
+}
 
 // ## The cave
 

@@ -65,6 +65,12 @@ pub State is saved_state.Stored {
     only_own_name = names.all_changes(before.names, (member_id, _, _) => member_id == tx.user_id)
     tx.guard_rule("only a controller sets someone else's name", only_own_name or is_controller)
 
+    kept_own_names = tx.keeps_rule(
+      "nobody is given a name that another account has",
+      rules.no_name_is_borrowed(before, after),
+    )
+    proved require kept_own_names
+
     kept_contacts = tx.keeps_rule(
       "only its owner changes an emergency contact",
       contacts.all_changes(before.contacts, (owner_id, _, _) => owner_id == tx.user_id),

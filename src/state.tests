@@ -62,6 +62,22 @@ test "only a controller sets someone else's name" {
   expect broken_rule("bo", db => db.names.put("ann", "Ann")).contains("someone else's name")
 }
 
+test "nobody is given a name that another account has" {
+  var db = State {}
+  for (id, name) in [("ann", "Ann"), ("sam", "Sam"), ("sam2", "Sam")] { db.names.put(id, name) }
+  for id in ["ann", "new"] {
+    expect broken_rule("con", db, after => after.names.put(id, " sam")).contains("another account")
+    expect broken_rule("con", db, after => after.names.put(id, "Sammy")) == ""
+  }
+
+  expect broken_rule("con", db, after => after.names.put("sam2", "SAM")) == ""
+  twins = broken_rule("con", db, after => {
+    for id in ["ann", "new"] { after.names.put(id, "Cy") }
+  })
+
+  expect twins.contains("another account")
+}
+
 test "only a controller changes the survey" {
   adit = Place { details: Details { name: "Adit" }, route: ["adit"] }
   expect broken_rule("con", db => db.places.put("adit", adit)) == ""
