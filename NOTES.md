@@ -1,8 +1,7 @@
 # Notes
 
 ## Open questions
-1. **Should two members be allowed one name?** Today anyone can take another's, even "Admin", and
-   the board and the logbook show only names. They could be unique, or be set by controllers alone.
+None.
 
 ## Rules that always hold
 ### Ropes
@@ -35,6 +34,7 @@
 - Each save that renames a place, its drop or both is logged.
 - Nothing in the logbook is ever changed or removed.
 - Only its owner changes an emergency contact.
+- Nobody is given a name that another account has, even when two requests arrive together.
 
 ### Who may see and do what
 | Who | Sees | Does |
@@ -58,6 +58,11 @@
   over a week away, since a mistyped date would silence the overdue alarm.
 - No two parties on the board share a name. Here and on the survey, names that differ only in case,
   in extra spaces or in invisible characters count as the same.
+- Accounts' names are compared in the same way. Invited and disabled accounts count, and a withdrawn
+  invitation frees its name. Anyone can respell their own, even if it's shared from before this rule,
+  and an invitation can be sent again under its own.
+- An admin who is added at start-up is called "Admin", or the first that's free of "Admin 2",
+  "Admin 3" and so on.
 - Two companions may share a name. Commas, semicolons, tabs and new lines separate them in the form.
 - A leader can't be signed in with a second party while their first is underground.
 - A plan that clashes with others can still be saved, since the clash may be over before it starts.

@@ -34,6 +34,7 @@ The store also checks these before it saves.
 - Only a controller approves a removal, signs a party in, marks it out, or changes the survey or a rope's state.
 - Only its leader writes a plan. Once the party is underground, its plan can't change and it loses no approval.
 - No plan is added that leaves its leader with more than 10 waiting.
+- Nobody is given a name that another account has. Which spellings count as one name is only tested.
 - The logbook is never rewritten, and only its owner changes an emergency contact.
 
 ### Proved of today's mutations and queries
@@ -59,7 +60,8 @@ That's the rest, including:
 
 - All that the page draws, including its warning when it loses the server, and that its forms send what was entered.
 - The names, depths, countdowns and reasons on the board, and the ropes list's other columns.
-- Which plans and survey changes are accepted, who may cancel a plan, that names are unique, that a change of plan drops its approvals, and that a new place's drop starts bare.
+- Which plans and survey changes are accepted, who may cancel a plan, that parties, places and drops have unique names, that a change of plan drops its approvals, and that a new place's drop starts bare.
+- That a free name is accepted, that a withdrawn invitation frees its name, and what a new admin is called.
 - What the logbook says, and keeping visitors out.
 - That a reader gets the right contact, and that no mutation and no list of people gives one away.
 

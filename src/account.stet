@@ -1,10 +1,12 @@
 // Joining, signing in, and a user's own account.
 import calls { Edit }
+import error
 import server/backend { Password, Session, User }
 import ../share/joining { anyone_may_join }
 import ./account_mail
 import ./roles
 import ./roles { Role }
+import ./spelling { is_same_name }
 import ./state { database, State }
 
 pub type UserName = state.UserName
@@ -15,11 +17,27 @@ fn own_name(db: State, user: User) -> UserName {
   db.names.get(user.id) else panic("every account is given a name")
 }
 
+const name_taken = "Another account has that name."
+
+// Invited and disabled accounts count too.
+pub fn is_name_taken(db: State, name: Str) -> Bool {
+  db.names.all().to_list().any(((_, other)) => is_same_name(other, name))
+}
+
+// The board and the logbook show only names, so nobody may take another's. Anyone can keep or
+// respell their own, even one that they share from before that rule.
+pub fn set_name(edit db: State, user_id: Str, name: UserName) {
+  is_own = db.names.get(user_id) is some(own) and is_same_name(own, name)
+  if not is_own and is_name_taken(db, name) { fail calls.invalid(name_taken) }
+
+  db.names.put(user_id, name)
+}
+
 export query my_name(user: User, db: State) -> UserName { own_name(db, user) }
 
 export mutation rename(user: User, edit db: State, change: Edit<UserName>) -> UserName {
   name = change.over(own_name(db, user))
-  db.names.put(user.id, name)
+  set_name(edit db, user.id, name)
   name
 }
 
@@ -42,6 +60,7 @@ export mutation join(
   if not anyone_may_join { fail calls.forbidden("You need an invitation to join.") }
   account_mail.check_can_send()
   backend.sign_up_with_code(edit session, email, password, code, database, (draft, user) => {
+    if is_name_taken(draft.state, name) { fail error.bad_request(name_taken) }
     draft.state.names.insert(user.id, name)
   })
 }

@@ -14,9 +14,9 @@ pub fn no_name_is_borrowed(before: State, after: State) -> Bool {
   after.names.all_changes(before.names, (id, old_name, new_name) => {
     name = new_name else return true
     (old_name is some(previous) and is_same_name(previous, name))
-      or after.names.all().to_list().all(((other_id, other)) => {
-        other_id == id or not is_same_name(other, name)
-      })
+      or after.names.all()
+        .to_list()
+        .all(((other_id, other)) => { other_id == id or not is_same_name(other, name) })
   })
 }
 
