@@ -65,13 +65,13 @@ That's the rest, including:
 - What the logbook says, and keeping visitors out.
 - That a reader gets the right contact, and that no mutation and no list of people gives one away.
 
-The tests include racing requests, stale screens, lost replies and crashes. src/state.tests breaks each of the store's rules on purpose. src/alarms.tests plays generated days, and checks who is cut off against a slow model after each step. It also sends reports and markings out from screens that are some steps old.
+The tests include racing requests, stale screens, lost replies and crashes. src/state.tests breaks each of the store's rules on purpose. src/alarms.tests plays generated days, and checks who is cut off against a slow model after each step. It also sends reports and markings out from screens that are some steps old. src/lookout.tests takes every screen through an outage and both kinds of alarm. src/old_data.tests starts on data that an earlier build saved, with a shared name and 12 waiting plans.
 
 ## Reading the code
 
 Start with the data in share/cave.stet and share/party.stet. src/state.stet names the rules, and src/rules.stet spells them out. src/clearance.stet decides what may happen, src/control.stet acts on it, src/ropes.stet records each rope and who its loss cuts off, and src/access.stet says who may ask. src/privacy.stet is the proof about contacts. The screens are in site/src/, where lookout.stet puts the alarms on all of them.
 
-The page uses Stet's look, data_table, tree_view, zoomable, dialog, toasts and icons. It leaves out relative_time, which goes by the device's clock where a countdown here has to use the server's. The destination is a plain select and not a combobox, since it can also be picked on the drawing. Companions are typed as text, since a MultiSelect would drop the second of two people with one name. The tree isn't `movable`, since places can't be moved.
+The page uses Stet's look, data_table, tree_view, zoomable, dialog, toasts and icons. It leaves out relative_time, which goes by the device's clock where a countdown here has to use the server's. The destination is a plain select and not a combobox, since it can also be picked on the drawing. Companions are typed as text, since a MultiSelect would drop the second of two people with one name. The tree isn't `movable`, since places can't be moved. The alarm strip isn't a toast, since those can be dismissed.
 
 ## Putting it online
 Stet's pages are experimental, and `stet doc KNOWN.pages` lists their known bugs.

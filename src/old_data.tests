@@ -1,0 +1,65 @@
+// Starts on the files in old_data/, which were saved before names were unique and plans limited.
+// They have the sample cave, Admin, and two members called Sam. The first has 12 waiting plans.
+import calls { Edit, Seen }
+import server/scenarios { TestClient, anonymous, checkpoint, start }
+import ./account { mailed_code, signed_in }
+import ./club { listed, plan_for, refusal, signing_in }
+import ./main { play }
+import ./plans
+import ./reset
+import ./board
+
+const state_0: [u8] = embed "old_data/state.0"
+const state_1: [u8] = embed "old_data/state.1"
+const state_end: [u8] = embed "old_data/state.end"
+
+fn play_on_old_data(scene: fn()) {
+  play(
+    files: [("data/state.0", state_0), ("data/state.1", state_1), ("data/state.end", state_end)],
+    scene,
+  )
+}
+
+// A test can't check a password that was hashed outside it, so this sets it again.
+fn returning(name: Str) -> TestClient {
+  since = checkpoint()
+  anonymous().send(Server.reset.send_link("{name}@example.com"))
+  anonymous().send(Server.reset.set_password(mailed_code(name, since), "a-password"))
+  signed_in(name)
+}
+
+test "two members who already share a name keep it, and a new admin is numbered" with scenarios {
+  play_on_old_data(() => {
+    for sam in [returning("sam"), returning("samuel")] {
+      expect sam.send(Server.account.my_name()) == "Sam"
+      expect refusal(sam, Server.account.rename(Edit.of("Sam", "SAM"))) == ""
+    }
+
+    start(["ADMIN_EMAIL=second@example.com"])
+    expect signed_in("second").send(Server.account.my_name()) == "Admin 2"
+  })
+}
+
+test "a leader who already has 12 plans keeps them, and adds one only when 9 are waiting"
+    with scenarios {
+  play_on_old_data(() => {
+    (con, sam) = (returning("admin"), returning("sam"))
+    parties = sam.send(Server.board.parties())
+    expect parties.size == 12
+    for party in parties {
+      change = Edit.of(party.terms.plan, plan_for(sam, party.terms.plan.name, "Streamway"))
+      expect refusal(sam, Server.plans.revise(party.id, change)) == ""
+    }
+
+    adding = Server.plans.add(plan_for(sam, "Diggers", "The Dig"))
+    expect refusal(sam, adding).contains("12 plans waiting")
+    con.send(signing_in(con, "Trip 1"))
+    for (name, waiting) in [("Trip 2", 11), ("Trip 3", 10)] {
+      expect refusal(sam, adding).contains("{waiting} plans waiting")
+      terms = listed(sam, name).terms
+      sam.send(Server.plans.cancel(terms.id, Seen.of(terms.plan)))
+    }
+
+    expect refusal(sam, adding) == ""
+  })
+}

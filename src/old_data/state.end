@@ -1,0 +1,2 @@
+
+708013366 22412 29 2 5056
