@@ -159,7 +159,8 @@ test "the alarm is hidden when a session ends, and is back after signing in agai
     with scenarios, test_tabs {
   play(() => {
     (con, (di, id)) = (rope_gone(), invited("Di"))
-    tab = di.open_tab("/logbook")
+    tab = di.open_tab("/plan")
+    tab.type("Name of the party", "Sherpas")  // An untouched page may just reload as a visitor's.
     con.send(Server.people.set_disabled(id, true))
     expect becomes_true(10s, () => tab.title() == "Sign in again")
     expect strip(tab).is_empty()
@@ -173,7 +174,7 @@ test "the alarm is hidden when a session ends, and is back after signing in agai
 
 test "a screen warns if the alarms alone have never reached it" with scenarios, test_tabs {
   play(() => {
-    (_, tab) = (rope_gone(), signed_in("ann").open_tab("/logbook"))
+    tab = rope_gone().open_tab("/people")  // The server draws the other screens, alarms and all.
     tab.set_network(:lost_request(test_server.every_time), only: "/_calls/board/alarms")
     tab.reload()
     wait(1m)
