@@ -1,7 +1,9 @@
 # Notes
 
 ## Open questions
-None.
+1. **Should the board be made quick with hundreds of waiting plans?** The limit stops one leader
+   from adding them, but any that were saved before it stay. With 300 on a route of 40 drops, each
+   asking for every rope, the board takes about 30 s until they're canceled. With 10 it takes 0.03 s.
 
 ## Rules that always hold
 ### Ropes
