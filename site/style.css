@@ -85,8 +85,8 @@ fieldset[name=code] { display: contents }
 /* Neither the header, a dialog nor a field that gets the focus goes where the warnings are. */
 @media screen {
   :root:has(.strip, .outage) { scroll-padding-top: 25dvh }
-  :root:has(.strip, .outage) .shell > header { position: relative }
-  :root:has(.strip, .outage) dialog:modal {
+  .lookout:has(.strip, .outage) ~ .shell > header { position: relative }
+  .lookout:has(.strip, .outage) ~ .shell dialog:modal {
     top: anchor-size(--lookout height);
     max-height: calc(100dvh - anchor-size(--lookout height) - 2rem);
   }
