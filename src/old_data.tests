@@ -4,7 +4,7 @@ import calls { Edit, Seen }
 import server/scenarios { TestClient, anonymous, checkpoint, start }
 import ./account { mailed_code, signed_in }
 import ./club { listed, plan_for, refusal, signing_in }
-import ./main { play }
+import ./main { play_with_files }
 import ./plans
 import ./reset
 import ./board
@@ -14,8 +14,8 @@ const state_1: [u8] = embed "old_data/state.1"
 const state_end: [u8] = embed "old_data/state.end"
 
 fn play_on_old_data(scene: fn()) {
-  play(
-    files: [("data/state.0", state_0), ("data/state.1", state_1), ("data/state.end", state_end)],
+  play_with_files(
+    [("data/state.0", state_0), ("data/state.1", state_1), ("data/state.end", state_end)],
     scene,
   )
 }
