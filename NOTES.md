@@ -1,12 +1,13 @@
 # Notes
 
 ## Open questions
-1. **Should the board be made quick with hundreds of waiting plans?** The limit stops one leader
-   from adding them, but any that were saved before it stay. With 300 on a route of 40 drops, each
-   asking for every rope, the board takes about 30 s until they're canceled. With 10 it takes 0.03 s.
+None.
 
 ## Rules that always hold
 ### Ropes
+- A party's way is every place on the way to any of its destinations, and it's beyond every rope there.
+- A party underground holds every rope on its way until it's marked out, even when requests arrive
+  together. Nobody knows how far it has got, so none is released sooner.
 - Removing a rope is never approved while another party underground has a destination beyond it.
 - No party is signed in past a rope that another party may bring out, even when both requests
   arrive together.
@@ -18,6 +19,8 @@
   since it went in, and hasn't since been recorded in place.
 - So only a report of that rope, or the marking out of a party that was beyond it, raises or ends
   such an alarm. Both are always logged.
+- A trip sheet's steps never have a party cross a drop after bringing its rope out, and say to bring
+  out only approved ropes, each once.
 - Nobody who is signed in sees a calm screen while the board would show an alarm.
 
 ### Parties
@@ -25,13 +28,15 @@
 - Once a party is underground, its plan can't change and its approvals can't be taken back, since
   nobody could tell it. It holds its ropes until it's marked out, however late it is.
 - Only its leader writes or changes a party's plan.
+- A plan has one to six destinations, in the order of visiting. No place is listed twice, and all
+  share one entrance. One may lie on the way to another.
 - A leader with 10 or more waiting plans can't add one, whatever their role, even when several
   arrive together. A party underground doesn't count. Those that they have can all still be changed,
   signed in or canceled.
 
 ### The cave and the records
 - Only a controller changes the survey, or records what happened to a rope.
-- The way to a party's destination never changes while that party is on the board.
+- The way to each of a party's destinations never changes while that party is on the board.
 - While a party is on the board, every place and drop on its way keeps its name.
 - Each save that renames a place, its drop or both is logged.
 - Nothing in the logbook is ever changed or removed.
@@ -68,7 +73,26 @@
 - Two companions may share a name. Commas, semicolons, tabs and new lines separate them in the form.
 - A leader can't be signed in with a second party while their first is underground.
 - A plan that clashes with others can still be saved, since the clash may be over before it starts.
-- Changing a plan's destination or ropes drops its approvals. Changing anything else keeps them.
+- Changing which places are a plan's destinations, or its ropes, drops its approvals. Changing
+  anything else keeps them. That includes reordering the destinations, which still puts a
+  controller's older screen out of date.
+- The form adds a destination at the end of the list, whether it's picked by name or on the drawing,
+  and says why if it can't. Removing one unticks only the ropes that leave the way.
+- The form, the card, the sign-in and the marking out list each rope once, in the order first
+  reached. It has one request and one approval, however often it's passed.
+- Destinations are named in order, as in "The Sump, then The Grotto". The drawing marks a party at
+  each, numbered if it has several. Counts and alarms count a party once.
+- On a phone, the drawing opens at the entrance, large enough to read, and one press shows the whole
+  cave. It's printed whole.
+- A trip sheet has a numbered step for each place arrived at, from the surface to each destination
+  in turn by the shortest way, and back to the surface. A destination is marked only when it's
+  reached in its turn, and a place's notes show only at the first arrival. No step is split between
+  pages.
+- A step over a drop says down or up, with the drop's name and depth. The first descent says to rig
+  it, if it's bare and the party carries its rope. The last ascent says to bring the rope out if
+  that's approved, and otherwise to leave it in. An earlier ascent says to leave it in, since they'll
+  need it again. A rope that the card shows as missing gets a warning at every crossing instead.
+- A plan that was saved with one destination still has just that one, and its approvals.
 - A request that hasn't been approved means "leave the rope in", and doesn't hold up a sign-in.
 - Marking a party out records what really happened. An approved rope that was left is open again,
   and a rope that was carried in only counts once the controller confirms that it was left rigged.
@@ -109,3 +133,4 @@
   lead. An admin counts as a controller.
 - The cave has no loops, so there's one way to each place. It may have several entrances, but a
   party comes out the way that it went in.
+- The board needn't be quick with hundreds of plans from before the limit, since they can be canceled.
