@@ -1,14 +1,18 @@
-// Starts on the files in old_data/, which were saved before names were unique and plans limited.
-// They have the sample cave, Admin, and two members called Sam. The first has 12 waiting plans.
+// Starts on the files in old_data/, which earlier builds saved.
 import calls { Edit, Seen }
+import test_tabs { css }
+import extra/data_table { Query }
 import server/scenarios { TestClient, anonymous, checkpoint, start }
 import ./account { mailed_code, signed_in }
 import ./club { listed, plan_for, refusal, signing_in }
 import ./main { play_with_files }
 import ./plans
 import ./reset
-import ./board
+import ./board { on_card }
+import ./logbook
 
+// These are from before names were unique and plans limited. They have the sample cave, Admin, and
+// two members called Sam. The first has 12 waiting plans.
 const state_0: [u8] = embed "old_data/state.0"
 const state_1: [u8] = embed "old_data/state.1"
 const state_end: [u8] = embed "old_data/state.end"
@@ -61,5 +65,43 @@ test "a leader who already has 12 plans keeps them, and adds one only when 9 are
     }
 
     expect refusal(sam, adding) == ""
+  })
+}
+
+// ## From when a plan had one destination
+
+// Ann's Divers are underground for The Sump, and approved for Wet Pitch. Bo's Diggers are cut off
+// at The Dig by Blind Pot, and Cy's Tourists are waiting for Great Hall.
+const trips_0: [u8] = embed "old_data/one_destination/state.0"
+const trips_1: [u8] = embed "old_data/one_destination/state.1"
+const trips_end: [u8] = embed "old_data/one_destination/state.end"
+
+fn play_on_old_trips(scene: fn()) {
+  play_with_files(
+    [("data/state.0", trips_0), ("data/state.1", trips_1), ("data/state.end", trips_end)],
+    scene,
+  )
+}
+
+test "parties that were saved with one destination keep it, with their approvals and alarms"
+    with scenarios, test_tabs {
+  play_on_old_trips(() => {
+    con = signed_in("admin")
+    tab = con.open_tab("/")
+    expect tab.texts(css("[aria-label=Underground] h3")) == ["Diggers", "Divers"]
+    expect tab.texts(css("[aria-label^=Waiting] h3")) == ["Tourists"]
+    expect tab.texts(css(".facts strong")) == ["The Dig", "The Sump", "Great Hall"]
+    expect on_card(tab, "Divers", ".order") == ["Leave in", "Leave in", "Bring out"]
+    expect tab.texts(css(".alarms p")) == ["Diggers is cut off. There's no rope on Blind Pot."]
+    expect con.send(Server.logbook.search(Query {})).rows.map(it => "{it.subject}: {it.detail}")
+      == [
+        "Blind Pot: There's no rope.",
+        "Diggers: Bo went to The Dig.",
+        "Divers: Ann went to The Sump. May bring out Wet Pitch.",
+        "Divers: May bring out Wet Pitch.",
+        "Tourists: To Great Hall.",
+        "Diggers: To The Dig.",
+        "Divers: To The Sump. Asks to bring out Wet Pitch.",
+      ]
   })
 }
