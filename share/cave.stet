@@ -45,3 +45,10 @@ pub fn Place.was_lost_behind(self, party_id: Str, went_in: Moment?) -> Bool {
     none => since > start
   }
 }
+
+// Lists each place that's on any of the routes once, in the order that it's first reached.
+pub fn merge_routes(routes: [List<Text>]) -> List<Text> {
+  var way = List<Text>()
+  for route in routes { way += route.filter(step => not way.has(step)) }
+  way
+}

@@ -89,7 +89,7 @@ fn Day.play_from(edit self, screen: Day, step: Step) {
     :plan(team, pitch, carries_rope) => {
       if @party(team) is not none { return }
       destination = @rope(pitch).id
-      var plan = Plan { name: team.name, destination, due_out: @now + 24h }
+      var plan = Plan { name: team.name, destinations: [destination], due_out: @now + 24h }
       for i, rope in survey.find(@db, destination).route {
         if carries_rope[i] { plan.to_rig.push(rope) }
       }

@@ -32,9 +32,9 @@ pub data ListedParty {
   status: Status,
   minutes_left: Int,  // Until it's due out, by the server's clock, since a device's may be wrong.
   leader: Text,
-  destination: Text,
+  destination_names: Text,
   route: List<Text>,
-  ropes: List<PartyRope>,     // The ropes that it depends on, from the top.
+  ropes: List<PartyRope>,     // The ropes that it depends on, in the order first reached.
   standings: List<Standing>,  // What has been recorded on its way, for a marking out to send back.
   holdups: List<Text>,        // Why it can't be signed in yet, if it's waiting.
   may_revise: Bool,
@@ -76,7 +76,7 @@ fn listed_party(db: State, user: User, id: Str, party: Party, now: Moment) -> Li
     status: status_of(party, now),
     minutes_left: (party.plan.due_out - now).ms() / 60_000,
     leader: account.name_of(db, party.leader_id),
-    destination: plans.destination_name(db, party.plan),
+    destination_names: plans.destination_names(db, party.plan),
     route: party.route,
     ropes: party.route.filter_map(step => party_rope(db, id, party, step)),
     standings: standings_on(db, party.route),

@@ -45,7 +45,7 @@ pub fn plan_for(
 ) -> Plan {
   Plan {
     name,
-    destination: place(leader, destination).id,
+    destinations: [place(leader, destination).id],
     due_out: Clock.now() + lasting,
     to_remove: ids(leader, remove),
     to_rig: ids(leader, rig),
@@ -61,6 +61,28 @@ pub fn plan_trip(
   lasting: Duration = 4h,
 ) {
   _ = leader.send(Server.plans.add(plan_for(leader, name, destination, remove, rig, lasting)))
+}
+
+// The same, for a trip with any number of destinations.
+pub fn tour_for(
+  leader: TestClient,
+  name: Str,
+  destinations: [Str],
+  remove: [Str] = [],
+  rig: [Str] = [],
+) -> Plan {
+  plan = plan_for(leader, name, destinations[0], remove, rig)
+  Plan { ..plan, destinations: ids(leader, destinations) }
+}
+
+pub fn plan_tour(
+  leader: TestClient,
+  name: Str,
+  destinations: [Str],
+  remove: [Str] = [],
+  rig: [Str] = [],
+) {
+  _ = leader.send(Server.plans.add(tour_for(leader, name, destinations, remove, rig)))
 }
 
 pub fn listed(member: TestClient, party: Str) -> ListedParty {

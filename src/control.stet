@@ -212,7 +212,7 @@ fn check_clear(verdict: Str, obstacles: [Obstacle]) {
 fn departure(db: State, party: Party) -> Text {
   var people = account.name_of(db, party.leader_id)
   for name in party.plan.companions { people += ", {name}" }
-  "{people} went to {plans.destination_name(db, party.plan)}."
+  "{people} went to {plans.destination_names(db, party.plan)}."
     + logbook.sentence(db, "May bring out", party.approved)
 }
 

@@ -89,7 +89,7 @@ test "a new destination drops a plan's approvals, and a new time doesn't" with s
     expect listed(ann, "Divers").terms.approved.size == 1
     expect refusal(con, stale_sign_in).contains("changed since you saw it")
 
-    elsewhere = Plan { ..later, destination: club.place(ann, "The Dig").id }
+    elsewhere = Plan { ..later, destinations: club.ids(ann, ["The Dig"]) }
     _ = ann.send(Server.plans.revise(id, Edit.of(later, elsewhere)))
     expect listed(ann, "Divers").terms.approved.is_empty()
   })

@@ -1,7 +1,8 @@
 // What a leader does before descending.
 import calls { Edit, Seen }
 import server/backend { Tx, User }
-import ../share/party { Party, Plan }
+import ../share/cave
+import ../share/party { Destinations, Party, Plan, one_entrance }
 import ./access
 import ./clearance
 import ./logbook
@@ -31,11 +32,11 @@ export query clashes(
   _user: User,
   db: State,
   party_id: Text,
-  destination: Text,
+  destinations: Destinations,
   to_remove: List<Text>,
   to_rig: List<Text>,
 ) -> Clashes {
-  route = survey.find(db, destination).route
+  route = way_to(db, destinations)
   wanted = route.filter(step => to_remove.has(step))
   Clashes {
     entry: clearance.explain(
@@ -66,7 +67,7 @@ export mutation revise(edit db: State, edit tx: Tx, id: Text, change: Edit<Plan>
   check_name_is_free(db, id, plan.name)
   var detail = summary(db, plan)
   if has_same_ropework(plan, party.plan) {
-    db.parties.put(id, Party { ..party, plan })
+    db.parties.put(id, Party { ..party, plan, route })
   } else {
     db.parties.put(id, Party { ..party, plan, route, approved: [] })
     detail += logbook.sentence(db, "No longer approved for", party.approved)
@@ -86,16 +87,21 @@ export mutation cancel(edit db: State, edit tx: Tx, id: Text, seen: Seen<Plan>) 
     edit tx,
     :canceled,
     party.plan.name,
-    "Was going to {destination_name(db, party.plan)}.",
+    "Was going to {destination_names(db, party.plan)}.",
   )
 }
 
-pub fn destination_name(db: State, plan: Plan) -> Text {
-  db.places.get(plan.destination)?.details.name else panic("a destination stays on the survey")
+// Gives words such as "The Sump, then The Grotto".
+pub fn destination_names(db: State, plan: Plan) -> Text {
+  names = plan.destinations.map(id => {
+    db.places.get(id)?.details.name else panic("a destination stays on the survey")
+  })
+
+  names.join(", then ")
 }
 
 fn summary(db: State, plan: Plan) -> Text {
-  "To {destination_name(db, plan)}."
+  "To {destination_names(db, plan)}."
     + logbook.sentence(db, "Will rig", plan.to_rig)
     + logbook.sentence(db, "Asks to bring out", plan.to_remove)
 }
@@ -119,25 +125,34 @@ fn check_name_is_free(db: State, id: Str, name: Str) {
 
 // These are the parts of a plan that a controller's approval rests on.
 fn has_same_ropework(a: Plan, b: Plan) -> Bool {
-  a.destination == b.destination
+  a.destinations.sorted() == b.destinations.sorted()
     and a.to_remove.sorted() == b.to_remove.sorted()
     and a.to_rig.sorted() == b.to_rig.sorted()
 }
 
-// Returns the way to the plan's destination, or fails if the plan makes no sense. A clash with
+// Returns the way to the plan's destinations, or fails if the plan makes no sense. A clash with
 // another party is no reason to fail, since it may be over by the time that this one sets off.
 fn checked_route(db: State, plan: Plan, now: Moment) -> List<Text> {
   if plan.due_out <= now {
     fail calls.invalid("That time has already passed.", field: "due_out")
   }
 
-  destination = survey.find(db, plan.destination)
-  drops = survey.drops_on(db, destination.route)
+  route = way_to(db, plan.destinations)
+  drops = survey.drops_on(db, route)
   if not (is_choice_of(plan.to_remove, drops) and is_choice_of(plan.to_rig, drops)) {
-    fail calls.invalid("Choose only from the ropes on the way to {destination.details.name}.")
+    fail calls.invalid("Choose only from the ropes on the way to {destination_names(db, plan)}.")
   }
 
-  destination.route
+  route
+}
+
+fn way_to(db: State, destinations: Destinations) -> List<Text> {
+  routes = destinations.map(id => survey.find(db, id).route)
+  if routes.any(route => route.first() != routes[0].first()) {
+    fail calls.invalid(one_entrance, field: "destinations")
+  }
+
+  cave.merge_routes(routes)
 }
 
 fn is_choice_of(chosen: [Text], offered: [Text]) -> Bool {

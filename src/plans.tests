@@ -23,7 +23,7 @@ test "a plan names only ropes on its way, each once, and a time that's still to 
 
     plan = plan_for(ann, "Divers", "Streamway", remove: ["Big Pitch"], lasting: 1m)
     expect refusal(ann, Server.plans.add(plan)) == ""
-    expect refusal(ann, Server.plans.add(Plan { ..plan, destination: "nowhere" }))
+    expect refusal(ann, Server.plans.add(Plan { ..plan, destinations: ["nowhere"] }))
       == "That place is no longer on the survey."
     wait(2m)
     expect refusal(ann, Server.plans.add(plan)) == "That time has already passed."

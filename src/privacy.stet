@@ -6,7 +6,7 @@ import extra/data_table { Query, ServerPage }
 import server/backend { Now, User }
 import server/private_rows { Private }
 import ../share/contact { Contact }
-import ../share/party { Plan }
+import ../share/party { Destinations, Plan }
 import ./account
 import ./board
 import ./contacts
@@ -31,7 +31,7 @@ pub type Question =
   | own_contact
   | leaders_contact(party_id: Text)
   | own_plan(party_id: Text)
-  | clashes(party_id: Text, destination: Text, to_remove: List<Text>, to_rig: List<Text>)
+  | clashes(party_id: Text, destinations: Destinations, to_remove: List<Text>, to_rig: List<Text>)
   | parties(now: Now)
   | alarms(now: Now)
   | ropes
@@ -58,8 +58,8 @@ fn ask(db: State, user: User, question: Question) -> Answer {
     :own_contact => :contact(contacts.mine(user, db))
     :leaders_contact(id) => :contact(contacts.of_leader(user, db, id))
     :own_plan(id) => :plan(plans.own(user, db, id))
-    :clashes(id, destination, to_remove, to_rig) =>
-      :clashes(plans.clashes(user, db, id, destination, to_remove, to_rig))
+    :clashes(id, destinations, to_remove, to_rig) =>
+      :clashes(plans.clashes(user, db, id, destinations, to_remove, to_rig))
     :parties(now) => :parties(board.parties(user, db, now))
     :alarms(now) => :alarms(board.alarms(user, db, now))
     :ropes => :ropes(ropes.list(user, db))

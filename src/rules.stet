@@ -35,9 +35,22 @@ pub fn routes_follow_on(before: State, after: State) -> Bool {
 pub fn parties_follow_the_survey(before: State, after: State) -> Bool {
   after.parties.all_new_values(
     before.parties,
-    party => (copy party.plan.destination, copy party.route),
-    ((destination, route)) => after.places.get(destination)?.route == route,
+    party => (copy party.plan.destinations, copy party.route),
+    ((destinations, route)) => is_way_to(after, destinations, route),
   )
+}
+
+// The destinations share an entrance, and `way` has each place on their routes where it first
+// comes.
+fn is_way_to(db: State, destinations: [Text], way: [Text]) -> Bool {
+  var reached = List<Text>()
+  for id in destinations {
+    place = db.places.get(id) else return false
+    if place.route.first() != way.first() { return false }
+    reached += place.route.filter(step => not reached.has(step))
+  }
+
+  way == reached
 }
 
 // No place on a party's route is removed, and none gains or loses its drop.
@@ -73,14 +86,23 @@ fn keeps_its_names(before: Details, after: Details) -> Bool {
     and (before.drop is none or after.drop is none or after.drop?.name == before.drop?.name)
 }
 
-// Every place's route is its parent's with itself on the end, and every party's is its
-// destination's.
+// Every place's route is its parent's with itself on the end, and every party's has just the
+// places on its destinations' routes.
 pub spec fn is_mapped(db: State) -> Bool {
   (every id: Text { follows_on(db, id) }) and every id: Text {
-    if db.parties.row(id) is some(party) {
-      db.places.row(party.plan.destination)?.route == party.route
-    }
+    if db.parties.row(id) is some(party) { covers_its_destinations(db, party) }
   }
+}
+
+spec fn covers_its_destinations(db: State, party: Party) -> Bool {
+  (every id in party.plan.destinations {
+    db.places.row(id) is some(place) and every step in place.route { party.route.has(step) }
+  })
+    and every step in party.route {
+      any id in party.plan.destinations {
+        db.places.row(id) is some(place) and place.route.has(step)
+      }
+    }
 }
 
 spec fn follows_on(db: State, id: Str) -> Bool {
@@ -127,7 +149,12 @@ pub proof fn routes_stay_on_the_survey(db: State, party_id: Str) {
   }
 
   party = db.parties.row(party_id) else return
-  routes_have_no_short_cuts(db, party.plan.destination)
+  prove every id in party.plan.destinations {
+    db.places.row(id) is some(place)
+      and every step in place.route { db.places.row(step) is not none }
+  } by {
+    routes_have_no_short_cuts(db, id)
+  }
 }
 
 // ## Parties

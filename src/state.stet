@@ -90,7 +90,7 @@ pub State is saved_state.Stored {
     proved require kept_logbook
 
     kept_routes = tx.keeps_rule(
-      "the way to a party's destination doesn't change",
+      "the way to a party's destinations doesn't change",
       rules.routes_in_use_are_fixed(before, after),
     )
     proved require kept_routes
@@ -194,7 +194,7 @@ pub State is saved_state.Stored {
     )
 
     kept_party_routes = checks.keeps_rule(
-      "a party's route is the way to its destination",
+      "a party's route is the way to its destinations",
       rules.parties_follow_the_survey(before, after),
     )
     proved require kept_party_routes

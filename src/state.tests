@@ -2,7 +2,7 @@
 // rule were weakened or removed.
 import ../share/cave { Details, Drop }
 import ../share/entry { Event }
-import ../share/party { Plan }
+import ../share/party { Destinations, Plan }
 
 // Two drops lead to the hall and then the sump. Ann plans to go to the hall, and Bo to the sump.
 fn sample_state() -> State {
@@ -21,7 +21,13 @@ fn below_drop(route: List<Text>) -> Place {
 // The party asks for every rope on its way.
 fn party_of(leader_id: Str, route: List<Text>) -> Party {
   destination = route.last() else ""
-  plan = Plan { name: "Cavers", destination, due_out: Moment.epoch(), to_remove: route }
+  plan = Plan {
+    name: "Cavers",
+    destinations: [destination],
+    due_out: Moment.epoch(),
+    to_remove: route,
+  }
+
   Party { leader_id, plan, route }
 }
 
@@ -140,6 +146,31 @@ test "a party's route is the way to its destination" {
   expect broken_rule("cy", db => db.parties.put("c", party_of("cy", ["hall", "sump"]))) == ""
   expect broken_rule("cy", db => db.parties.put("c", party_of("cy", ["sump"])))
     .contains("a party's route")
+}
+
+test "with several destinations, that's each place on the way to any, in the order first reached" {
+  var db = sample_state()
+  db.places.insert("dig", below_drop(["hall", "dig"]))
+  db.places.insert("adit", below_drop(["adit"]))
+  expect broken_by_way(db, ["sump", "dig"], ["hall", "sump", "dig"]) == ""
+  expect broken_by_way(db, ["sump", "hall"], ["hall", "sump"]) == ""
+  for broken in [
+    broken_by_way(db, ["sump", "dig"], ["hall", "sump"]),
+    broken_by_way(db, ["sump", "dig"], ["hall", "dig"]),
+    broken_by_way(db, ["sump", "dig"], ["hall", "dig", "sump"]),
+    broken_by_way(db, ["sump", "dig"], ["hall", "sump", "hall", "dig"]),
+    broken_by_way(db, ["sump", "hall"], ["hall", "sump", "dig"]),
+    broken_by_way(db, ["sump", "adit"], ["hall", "sump", "adit"]),
+    broken_by_way(db, ["sump", "nowhere"], ["hall", "sump"]),
+  ] {
+    expect broken.contains("a party's route")
+  }
+}
+
+fn broken_by_way(before: State, destinations: Destinations, route: List<Text>) -> Text {
+  var party = party_of("cy", route)
+  party.plan.destinations = destinations
+  broken_rule("cy", before, db => db.parties.put("c", party))
 }
 
 test "only its leader writes a party's plan" {

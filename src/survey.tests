@@ -179,7 +179,7 @@ test "two saved names that match don't stop a correction while a party holds one
     and e.message.contains("already a drop")
   _ = plans.add(edit db, edit tx, Plan {
     name: "Divers",
-    destination: "lake",
+    destinations: ["lake"],
     due_out: tx.now + 1h,
   })
 

@@ -15,7 +15,7 @@ pub view BoardMap(
   <CaveMap
     places={places}
     ropes={Map.of(ropes, rope => (copy rope.id, look_of(rope)))}
-    pins={parties.map(pin_for)}
+    pins={parties.flat_map(pins_for)}
     route={route}
     on.pick={on.pick(value)}
   />
@@ -27,11 +27,12 @@ pub fn look_of(rope: Rope) -> RopeLook {
   if rope.needed_by.is_empty() { :rigged } else { :needed }
 }
 
-fn pin_for(party: ListedParty) -> Pin {
-  Pin {
+fn pins_for(party: ListedParty) -> List<Pin> {
+  plan = party.terms.plan
+  plan.destinations.map(place_id => Pin {
     id: party.id,
-    place_id: party.terms.plan.destination,
-    label: party.terms.plan.name,
+    place_id,
+    label: plan.name,
     look: if party.status is :waiting {
       :waiting
     } else if is_in_trouble(party) {
@@ -39,5 +40,5 @@ fn pin_for(party: ListedParty) -> Pin {
     } else {
       :underground
     },
-  }
+  })
 }

@@ -66,7 +66,7 @@ view Alarms(party: ListedParty) {
     <Alarm
       party={party}
       trouble="overdue"
-      detail="They went to {party.destination}, and were due out {due}."
+      detail="They went to {party.destination_names}, and were due out {due}."
     />
   }
 }

@@ -15,7 +15,7 @@ pub view SignInDialog(party: ListedParty, on.confirm, on.close) {
         <h2>"Sign in {@plan.name}"</h2>
         <p>"Read this to the leader. Once they're underground, it can't be taken back."</p>
       </hgroup>
-      <p>"{words.everyone_in(party)}, to " <strong>{party.destination}</strong> "."</p>
+      <p>"{words.everyone_in(party)}, to " <strong>{party.destination_names}</strong> "."</p>
       <ul class="briefing">
         for rope in party.ropes { <li>{words.instruction(rope)}</li> }
         <li>"Be out by {words.day_and_time(@plan.due_out)}."</li>

@@ -19,7 +19,7 @@ pub view PartyCard(party: ListedParty, is_controller: Bool) {
       <StatusBadge party={party}/>
     </div>
     <ul class="facts">
-      <li><Icon name={icons.map_pin}/><strong>{party.destination}</strong></li>
+      <li><Icon name={icons.map_pin}/><strong>{party.destination_names}</strong></li>
       <li><Icon name={icons.users}/>{words.everyone_in(party)}</li>
       <li><Icon name={icons.clock}/>"Due out {words.day_and_time(@plan.due_out)}"</li>
       if not @plan.notes.is_blank() { <li><Icon name={icons.sticky_note}/>{@plan.notes}</li> }

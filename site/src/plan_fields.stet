@@ -17,12 +17,12 @@ pub view PlanFields(
   ropes: [Rope],
   children: view(),
 ) {
-  live destination = @plan.destination.text()
+  live destination = @plan.destinations.first()?.text() else ""
   live route = route_to(places, @destination)
 
   fn choose_destination(id: Str) {
     way = route_to(places, id)
-    @plan.destination.set(id)
+    @plan.destinations.set([id])
     @plan.to_remove.retain(rope => way.has(rope.text()))
     @plan.to_rig.retain(rope => way.has(rope.text()))
   }
@@ -33,11 +33,7 @@ pub view PlanFields(
       <CompanionsField companions={edit @plan.companions}/>
       <label>
         "Destination"
-        <select
-          value={edit @plan.destination}
-          required
-          on.change={choose_destination(@plan.destination.text())}
-        >
+        <select value={@destination} required on.change={choose_destination(value)}>
           <option value="">"The farthest place you might reach"</option>
           for place in places { <option value={place.id}>{place.details.name}</option> }
         </select>
@@ -132,7 +128,7 @@ view RopeChoice(rope: Rope, edit plan: Draft<Plan>) {
 }
 
 view Verdict(party_id: Str, destination: Str, to_remove: List<Text>, to_rig: List<Text>) {
-  live latest = Server.plans.clashes(party_id, destination, to_remove, to_rig)
+  live latest = Server.plans.clashes(party_id, [destination], to_remove, to_rig)
   live kept = calls.keep_previous(@latest)
 
   <div class="stack verdict" role="status" aria-busy={@kept.is_stale}>

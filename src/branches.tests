@@ -1,0 +1,193 @@
+// Trips with several destinations, and each rule about a party's way.
+import calls { Edit, Seen }
+import tasks
+import test_tabs { css }
+import extra/data_table { Query }
+import server/scenarios { TestClient, wait }
+import ../share/cave { Details, Drop }
+import ../share/party { Plan }
+import ./account { joined }
+import ./board { on_card }
+import ./club {
+  approving, cut_off, ids, last_logged, listed, marking_out, place, plan_for, plan_tour, plan_trip,
+  refusal, reporting, signing_in, tour_for, with_cave,
+}
+import ./logbook
+import ./main { play }
+import ./plans
+import ./ropes
+import ./survey
+
+// Returns the controller. Surveyors are Ann and two others, and wait to visit two branches.
+pub fn with_surveyors() -> TestClient {
+  (con, ann) = (with_cave(), joined("Ann"))
+  plan = tour_for(ann, "Surveyors", ["The Sump", "The Grotto"])
+  _ = ann.send(Server.plans.add(Plan { ..plan, companions: ["Eve", "Femi"] }))
+  con
+}
+
+// Returns the controller, who leads Riggers. They wait, and may bring out two ropes.
+pub fn with_riggers() -> TestClient {
+  con = with_cave()
+  taken: [Str] = ["Big Pitch", "Wet Pitch"]
+  plan_tour(con, "Riggers", ["The Sump", "The Grotto", "The Dig"], remove: taken)
+  for rope in taken { con.send(approving(con, "Riggers", rope)) }
+  con
+}
+
+pub fn add_top_hole(con: TestClient) {
+  details = Details { name: "Top Hole", drop: Drop { name: "Daylight Pot", meters: 9 } }
+  _ = con.send(Server.survey.add(none, details))
+}
+
+pub fn redirect(leader: TestClient, party: Str, destinations: [Str]) {
+  terms = listed(leader, party).terms
+  plan = Plan { ..terms.plan, destinations: ids(leader, destinations) }
+  _ = leader.send(Server.plans.revise(terms.id, Edit.of(terms.plan, plan)))
+}
+
+fn rope_names(member: TestClient, party: Str) -> Text {
+  listed(member, party).ropes.map(rope => copy rope.name).join(", ")
+}
+
+test "a party holds the ropes on every branch until it's marked out" with scenarios {
+  play(() => {
+    con = with_surveyors()
+    expect rope_names(con, "Surveyors") == "Entrance Shaft, Big Pitch, Wet Pitch, Crystal Pot"
+    plan_trip(joined("Bo"), "Photographers", "The Grotto", remove: ["Crystal Pot"])
+    plan_trip(joined("Cy"), "Diggers", "The Dig", remove: ["Blind Pot"])
+    con.send(signing_in(con, "Surveyors"))
+    expect refusal(con, approving(con, "Photographers", "Crystal Pot"))
+      == "Not approved. Surveyors is underground beyond Crystal Pot, and needs its rope to get out."
+    expect refusal(con, approving(con, "Diggers", "Blind Pot")) == ""
+    for rope in con.send(Server.ropes.list()) {
+      expect rope.needed_by.map(it => copy it.name).join(", ")
+        == if rope.name == "Blind Pot" { "" } else { "Surveyors" }
+    }
+
+    con.send(marking_out(con, "Surveyors"))
+    expect refusal(con, approving(con, "Photographers", "Crystal Pot")) == ""
+  })
+}
+
+test "of a sign-in and an approval on its second branch that arrive together, one succeeds"
+    with scenarios {
+  play(() => {
+    con = with_surveyors()
+    plan_trip(con, "Photographers", "The Grotto", remove: ["Crystal Pot"])
+    requests = [approving(con, "Photographers", "Crystal Pot"), signing_in(con, "Surveyors")]
+    first = each(0, 1)
+    _ = simulate(only: [], () => tasks.map_index(2, i => con.post_call(requests[(first + i) % 2])))
+    is_approved = not listed(con, "Photographers").terms.approved.is_empty()
+    expect is_approved != (listed(con, "Surveyors").status is :underground)
+  })
+}
+
+test "reordering keeps the approvals and outdates a screen, and other places drop them"
+    with scenarios {
+  play(() => {
+    con = with_riggers()
+    stale_sign_in = signing_in(con, "Riggers")
+    redirect(con, "Riggers", ["The Sump", "The Dig", "The Grotto"])
+    expect listed(con, "Riggers").terms.approved == ids(con, ["Big Pitch", "Wet Pitch"])
+    expect rope_names(con, "Riggers")
+      == "Entrance Shaft, Big Pitch, Wet Pitch, Blind Pot, Crystal Pot"
+    expect refusal(con, stale_sign_in).contains("changed since you saw it")
+
+    // Great Hall is on the way already, so the ropes are the same.
+    redirect(con, "Riggers", ["The Sump", "The Dig", "The Grotto", "Great Hall"])
+    expect listed(con, "Riggers").terms.approved.is_empty()
+    expect last_logged(con).ends_with("No longer approved for Big Pitch, Wet Pitch.")
+  })
+}
+
+// A Plan can't hold such a list, so this puts it in the request's text.
+fn refusal_of_list(leader: TestClient, destinations: [Str]) -> Text {
+  plan = plan_for(leader, "Cavers", "The Sump")
+  var call = leader.new_call(Server.plans.add(plan))
+  quoted = ids(leader, destinations).map(id => "\"{id}\"")
+  call.body = call.body.replace("\"{plan.destinations[0]}\"", quoted.join(","))
+  reply = call.send()
+  if reply.status() == 200 { "" } else { reply.text_at("message") }
+}
+
+test "a plan has one to six destinations, each once, by one entrance" with scenarios {
+  play(() => {
+    con = with_cave()
+    add_top_hole(con)
+    six: [Str] = ["The Sump", "Great Hall", "The Dig", "Rowan Sink", "Streamway", "The Grotto"]
+    expect refusal_of_list(con, []).contains("Choose from one to six destinations.")
+    expect refusal_of_list(con, six + ["Crossroads"]).contains("Choose from one to six")
+    expect refusal_of_list(con, ["The Sump", "The Dig", "The Sump"])
+      .contains("A place can only be listed once.")
+    expect refusal_of_list(con, ["The Sump", "Top Hole"])
+      == "All of a trip's destinations have to be reached from the same entrance."
+    expect con.send(Server.logbook.search(Query {})).rows.is_empty()
+    expect refusal_of_list(con, six) == ""
+
+    terms = listed(con, "Cavers").terms
+    astray = Plan { ..terms.plan, destinations: ids(con, ["Top Hole", "The Sump"]) }
+    expect refusal(con, Server.plans.revise(terms.id, Edit.of(terms.plan, astray)))
+      .contains("same entrance")
+  })
+}
+
+test "the places on every branch keep their names, and only those" with scenarios {
+  play(() => {
+    con = with_surveyors()
+    con.send(signing_in(con, "Surveyors"))
+    told = ["Straw Gallery", "The Dig"].map(name => {
+      spot = place(con, name)
+      renaming = Edit.of(spot.details, Details { ..spot.details, name: "Elsewhere" })
+      refusal(con, Server.survey.correct(spot.id, renaming))
+    })
+
+    expect told[0].starts_with("Straw Gallery is on the route of Surveyors") and told[1] == ""
+  })
+}
+
+test "a party is cut off until the ropes on all of its branches are back" with scenarios {
+  play(() => {
+    con = with_surveyors()
+    con.send(signing_in(con, "Surveyors"))
+    con.send(reporting(con, "Blind Pot", is_in_place: false))
+    expect cut_off(con).is_empty()
+    lost: [Str] = each(["Wet Pitch", "Crystal Pot"], ["Crystal Pot", "Wet Pitch"])
+    for rope in lost { con.send(reporting(con, rope, is_in_place: false)) }
+    for rope in lost {
+      expect cut_off(con) == ["Surveyors"]
+      con.send(reporting(con, rope, is_in_place: true))
+    }
+
+    expect cut_off(con).is_empty()
+  })
+}
+
+test "the board and the logbook name every destination, in order" with scenarios, test_tabs {
+  play(() => {
+    con = with_surveyors()
+    expect last_logged(con) == "To The Sump, then The Grotto."
+    tab = con.open_tab("/")
+    expect on_card(tab, "Surveyors", ".facts strong") == ["The Sump, then The Grotto"]
+    tab.click("Sign in Surveyors")
+    expect tab.has_text(css("dialog"), "Ann (leader), Eve, and Femi, to The Sump, then The Grotto.")
+    tab.click("Sign them in")
+    expect last_logged(con) == "Ann, Eve, Femi went to The Sump, then The Grotto."
+    tab.close()
+    wait(5h)
+    late = con.open_tab("/")
+    expect late.texts(css(".alarms p")) == [
+      "Surveyors is overdue. They went to The Sump, then The Grotto, and were due out Mar 1, 1:00 PM.",
+    ]
+    late.click("Mark out Surveyors")
+    expect late.texts(css(".rope-questions label"))
+      == ["Entrance Shaft", "Big Pitch", "Wet Pitch", "Crystal Pot"].map(
+        rope => "Brought out {rope}, without approval"
+      )
+
+    plan_tour(con, "Tourists", ["The Dig", "Great Hall", "Sandy Crawl"])
+    terms = listed(con, "Tourists").terms
+    con.send(Server.plans.cancel(terms.id, Seen.of(terms.plan)))
+    expect last_logged(con) == "Was going to The Dig, then Great Hall, then Sandy Crawl."
+  })
+}
