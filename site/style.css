@@ -174,6 +174,9 @@ form:has(.planner) { max-width: none }
   align-items: start;
 }
 .companions { --gap: .375rem }
+.destinations { display: grid; gap: .375rem; min-width: 0 }
+.destinations > * { margin: 0 }
+.destination { flex: 1; overflow-wrap: anywhere }
 .rope-choices {
   display: grid;
   grid-template-columns: repeat(auto-fill, minmax(16rem, 1fr));

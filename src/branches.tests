@@ -14,7 +14,7 @@ import ./club {
 }
 import ./logbook
 import ./main { play }
-import ./plans
+import ./plans { add_destination }
 import ./ropes
 import ./survey
 
@@ -189,5 +189,113 @@ test "the board and the logbook name every destination, in order" with scenarios
     terms = listed(con, "Tourists").terms
     con.send(Server.plans.cancel(terms.id, Seen.of(terms.plan)))
     expect last_logged(con) == "Was going to The Dig, then Great Hall, then Sandy Crawl."
+  })
+}
+
+// ## The form
+
+test "a leader adds destinations by name and on the drawing, and gets each rope once"
+    with scenarios, test_tabs {
+  play(() => {
+    tab = with_cave().open_tab("/plan")
+    tab.type("Name of the party", "Surveyors")
+    tab.type("Due out", "2027-03-01T18:30")
+    tab.click("Put it on the board")
+    expect tab.is_visible("Choose from one to six destinations.")
+    add_destination(tab, "The Sump")
+    tab.click(css(".cave .place", text: "The Grotto"))
+    expect tab.texts(css(".destination")) == ["The Sump", "The Grotto"]
+    expect tab.texts(css(".rope-choices .rope-name"))
+      == ["Entrance Shaft 18 m", "Big Pitch 42 m", "Wet Pitch 15 m", "Crystal Pot 12 m"]
+    expect tab.count(css(".place.lit")) == 8
+    expect not tab.is_visible("Choose from one to six destinations.")
+    tab.click("Put it on the board")
+    expect on_card(tab, "Surveyors", ".facts strong") == ["The Sump, then The Grotto"]
+  })
+}
+
+test "a destination that's typed and not picked stops the form, and isn't dropped"
+    with scenarios, test_tabs {
+  play(() => {
+    con = with_riggers()
+    tab = con.open_tab("/plan/{listed(con, "Riggers").id}")
+    tab.type("Add a destination", "Streamway")
+    tab.press("tab")
+    tab.click("Save the plan")
+    expect tab.has_text(css("form"), "Pick that place from the list, or clear this.")
+    add_destination(tab, "Streamway")
+    tab.click("Save the plan")
+    expect on_card(tab, "Riggers", ".facts strong")[0].ends_with("The Dig, then Streamway")
+  })
+}
+
+test "the form says why it won't add a place twice, a seventh, or one by another entrance"
+    with scenarios, test_tabs {
+  play(() => {
+    con = with_riggers()
+    add_top_hole(con)
+    tab = con.open_tab("/plan/{listed(con, "Riggers").id}")
+    tab.click(css(".cave .place", text: "The Dig"))
+    expect tab.is_visible("That place is already a destination.")
+    add_destination(tab, "Top Hole")
+    expect tab.is_visible("All of a trip's destinations have to be reached from the same entrance.")
+    for name in ["Great Hall", "Crossroads", "Streamway", "Rowan Sink"] {
+      add_destination(tab, name)
+    }
+
+    expect tab.is_visible("A plan can have up to 6 destinations.")
+    expect tab.texts(css(".destination"))
+      == ["The Sump", "The Grotto", "The Dig", "Great Hall", "Crossroads", "Streamway"]
+  })
+}
+
+test "reordering in the form keeps the approvals, and removing unticks only what leaves the way"
+    with scenarios, test_tabs {
+  play(() => {
+    tab = with_riggers().open_tab("/")
+    tab.click("Change Riggers")
+    tab.press_in(css(".destinations li:nth-child(3) button:not(.icon)"), "space")
+    for key in ["up", "space"] { tab.press(key) }
+    tab.click("Save the plan")
+    expect on_card(tab, "Riggers", ".facts strong") == ["The Sump, then The Dig, then The Grotto"]
+    expect on_card(tab, "Riggers", ".order")
+      == ["Leave in", "Bring out", "Bring out", "Leave in", "Leave in"]
+
+    tab.click("Change Riggers")
+    tab.click("Remove The Sump")
+    expect tab.is_checked("Ask to bring it out: Big Pitch")
+    add_destination(tab, "The Sump")
+    expect not tab.is_checked("Ask to bring it out: Wet Pitch")
+    tab.click("Remove The Sump")
+    tab.click("Save the plan")
+    expect on_card(tab, "Riggers", ".facts strong") == ["The Dig, then The Grotto"]
+    expect on_card(tab, "Riggers", ".order") == ["Leave in", "Leave in", "Leave in", "Leave in"]
+  })
+}
+
+test "a bare drop on the second branch holds a party until it plans to rig it"
+    with scenarios, test_tabs {
+  play(() => {
+    con = with_cave()
+    con.send(reporting(con, "Crystal Pot", is_in_place: false))
+    plan_tour(con, "Surveyors", ["The Sump", "The Grotto"])
+    bare = "There's no rope on Crystal Pot, and the plan doesn't include rigging it."
+    expect refusal(con, signing_in(con, "Surveyors")) == "Not signed in. {bare}"
+    tab = con.open_tab("/plan/{listed(con, "Surveyors").id}")
+    expect tab.texts(css(".verdict p")) == ["You'd be held on the surface. {bare}"]
+    tab.click("We'll rig it: Crystal Pot")
+    for button in [
+      "Save the plan",
+      "Sign in Surveyors",
+      "Sign them in",
+      "Mark out Surveyors",
+      "Left Crystal Pot rigged",
+      "Brought out Wet Pitch, without approval",
+      "They're all out",
+    ] {
+      tab.click(button)
+    }
+
+    expect tab.texts(css(".rope.is-missing .name")) == ["Wet Pitch"]
   })
 }

@@ -1,5 +1,5 @@
 import tasks
-import test_tabs { css }
+import test_tabs { BrowserTab, css, role }
 import server/scenarios { TestClient, becomes_true, wait }
 import ../share/cave { Details, Drop }
 import ./account { joined, signed_in }
@@ -168,13 +168,18 @@ test "a party underground leaves room for one plan, even if two arrive together"
 
 // ## Through the page
 
+pub fn add_destination(tab: BrowserTab, name: Str) {
+  tab.type("Add a destination", name)
+  tab.click(role(:option, name))
+}
+
 test "a new plan is checked against the parties below as it's written" with scenarios, test_tabs {
   play(() => {
     (_, tab) = (busy_day(), joined("Gil").open_tab("/"))
     tab.click("Plan a trip")
     tab.type("Name of the party", "Sherpas")
     tab.paste("Who is going with you", "Hal, Ida,")
-    tab.type("Destination", "The Sump")
+    add_destination(tab, "The Sump")
     tab.click("Ask to bring it out: Big Pitch")
     expect tab.texts(css(".verdict p")) == [
       "You'd be held on the surface. Divers has approval to bring out the rope on Wet Pitch.",
@@ -184,6 +189,7 @@ test "a new plan is checked against the parties below as it's written" with scen
 
     // Big Pitch isn't on the way to the new destination, so it drops out of the plan.
     tab.click(css(".cave .place", text: "The Grotto"))
+    tab.click("Remove The Sump")
     expect tab.has_text(css(".verdict"), "There's no rope on Crystal Pot")
     tab.click("We'll rig it: Crystal Pot")
     expect tab.texts(css(".verdict p"))
@@ -204,7 +210,7 @@ test "two companions of one name are both on the board" with scenarios, test_tab
   play(() => {
     tab = with_cave().open_tab("/plan")
     tab.type("Name of the party", "Sherpas")
-    tab.type("Destination", "Crossroads")
+    add_destination(tab, "Crossroads")
     tab.type("Due out", "2027-03-01T18:30")
     tab.paste("Who is going with you", "Sam, Ida, Sam")
     tab.click("Put it on the board")
@@ -221,7 +227,7 @@ test "every companion who is entered is saved, in order, and counted underground
     separator = each(", ", ";", "\n")
     tab = con.open_tab("/plan")
     tab.type("Name of the party", "Sherpas")
-    tab.type("Destination", "Crossroads")
+    add_destination(tab, "Crossroads")
     tab.type("Due out", "2027-03-01T18:30")
     tab.paste("Who is going with you", names.join(separator) + separator)
     tab.click("Put it on the board")
@@ -252,7 +258,7 @@ test "a companion whose name is too long stops the form, and isn't dropped"
   play(() => {
     tab = with_cave().open_tab("/plan")
     tab.type("Name of the party", "Sherpas")
-    tab.type("Destination", "Crossroads")
+    add_destination(tab, "Crossroads")
     tab.type("Due out", "2027-03-01T18:30")
     tab.type("Who is going with you", "x".repeat(41))
     tab.click("Put it on the board")
@@ -264,7 +270,8 @@ test "a leader who is held picks a nearer destination, and then cancels" with sc
   play(() => {
     (_, tab) = (busy_day(), signed_in("di").open_tab("/"))
     tab.click("Change Late Shift")
-    tab.type("Destination", "Streamway")
+    add_destination(tab, "Streamway")
+    tab.click("Remove The Sump")
     tab.click("Save the plan")
     expect on_card(tab, "Late Shift", ".badge") == ["Clear to go"]
     tab.click("Cancel trip for Late Shift")
@@ -289,7 +296,7 @@ test "the form says why an eleventh plan is refused, and keeps it" with scenario
     plan_ten(con)
     tab = con.open_tab("/plan")
     tab.type("Name of the party", "Sherpas")
-    tab.type("Destination", "Crossroads")
+    add_destination(tab, "Crossroads")
     tab.type("Due out", "2027-03-01T18:30")
     tab.click("Put it on the board")
     expect tab.is_visible(too_many) and tab.value("Name of the party") == "Sherpas"

@@ -2,11 +2,14 @@
 import calls
 import editing { Draft }
 import locale
-import ../../share/party { Companions, Plan }
+import widgets/toasts
+import ../../share/cave
+import ../../share/party { Companions, Destinations, Plan, max_destinations, one_entrance }
 import ../../src/plans
 import ../../src/ropes { Rope }
 import ../../src/survey { SurveyedPlace }
 import ./board_map { BoardMap }
+import ./destinations_field { DestinationsField }
 import ./layout { Field }
 
 // `party_id` is "" for a new plan. The children are the form's buttons.
@@ -17,12 +20,20 @@ pub view PlanFields(
   ropes: [Rope],
   children: view(),
 ) {
-  live destination = @plan.destinations.first()?.text() else ""
-  live route = route_to(places, @destination)
+  live destinations = @plan.destinations.map(id => Text(id.text()))
+  live route = way_to(places, @destinations)
 
-  fn choose_destination(id: Str) {
-    way = route_to(places, id)
-    @plan.destinations.set([id])
+  fn add_destination(id: Str) {
+    if refusal_of(places, @destinations, id) is some(reason) {
+      toasts.show(reason, kind: :error)
+    } else {
+      @plan.destinations.add().set(id)
+    }
+  }
+
+  fn remove_destination(id: Str) {
+    @plan.destinations.retain(other => other.text() != id)
+    way = copy @route
     @plan.to_remove.retain(rope => way.has(rope.text()))
     @plan.to_rig.retain(rope => way.has(rope.text()))
   }
@@ -31,25 +42,26 @@ pub view PlanFields(
     <div class="stack">
       <Field label="Name of the party" value={edit @plan.name} required/>
       <CompanionsField companions={edit @plan.companions}/>
-      <label>
-        "Destination"
-        <select value={@destination} required on.change={choose_destination(value)}>
-          <option value="">"The farthest place you might reach"</option>
-          for place in places { <option value={place.id}>{place.details.name}</option> }
-        </select>
-      </label>
+      <DestinationsField
+        destinations={edit @plan.destinations}
+        places={places}
+        on.add={add_destination(value)}
+        on.remove={remove_destination(value)}
+      />
       <Field label="Due out" type="datetime-local" value={edit @plan.due_out} required/>
       <label>"Notes for the surface" <textarea value={edit @plan.notes}></textarea></label>
     </div>
-    <BoardMap places={places} ropes={ropes} route={@route} on.pick={choose_destination(value)}/>
+    <BoardMap places={places} ropes={ropes} route={@route} on.pick={add_destination(value)}/>
   </div>
-  if not @route.is_empty() {
+  if @plan.destinations.value() is some(chosen) {
     <div class="rope-choices">
-      for rope in ropes if @route.has(rope.id) { <RopeChoice rope={rope} plan={edit @plan}/> }
+      for rope in @route.filter_map(step => copy ropes.first_where(it => it.id == step)) {
+        <RopeChoice rope={rope} plan={edit @plan}/>
+      }
     </div>
     <Verdict
       party_id={party_id}
-      destination={@destination}
+      destinations={chosen}
       to_remove={@plan.to_remove.value() else []}
       to_rig={@plan.to_rig.value() else []}
     />
@@ -59,6 +71,21 @@ pub view PlanFields(
 
 fn route_to(places: [SurveyedPlace], id: Str) -> List<Text> {
   places.first_where(place => place.id == id)?.route else []
+}
+
+fn way_to(places: [SurveyedPlace], destinations: [Text]) -> List<Text> {
+  cave.merge_routes(destinations.map(id => route_to(places, id)))
+}
+
+// Returns why that place can't be added to the destinations, or none if it can.
+fn refusal_of(places: [SurveyedPlace], destinations: [Text], id: Str) -> Text? {
+  if destinations.has(id) { return "That place is already a destination." }
+  if destinations.size >= max_destinations {
+    return "A plan can have up to {max_destinations} destinations."
+  }
+
+  way = way_to(places, destinations)
+  if way.is_empty() or way.first() == route_to(places, id).first() { none } else { one_entrance }
 }
 
 view CompanionsField(edit companions: Draft<Companions>) {
@@ -127,8 +154,8 @@ view RopeChoice(rope: Rope, edit plan: Draft<Plan>) {
   </div>
 }
 
-view Verdict(party_id: Str, destination: Str, to_remove: List<Text>, to_rig: List<Text>) {
-  live latest = Server.plans.clashes(party_id, [destination], to_remove, to_rig)
+view Verdict(party_id: Str, destinations: Destinations, to_remove: List<Text>, to_rig: List<Text>) {
+  live latest = Server.plans.clashes(party_id, destinations, to_remove, to_rig)
   live kept = calls.keep_previous(@latest)
 
   <div class="stack verdict" role="status" aria-busy={@kept.is_stale}>
