@@ -46,7 +46,7 @@ test "an empty board says what to do first, and then that everyone is out"
     tab.click("Load a sample cave")
     tab.click("Board")
     expect tab.is_visible("Everyone is out.") and tab.is_visible("No trips are planned.")
-    expect tab.texts(css(".tally dd")) == ["0", "0", "0", "–"]
+    expect tab.texts(css(".tally dd")) == ["0", "0", "0", "0", "–"]
   })
 }
 
@@ -87,7 +87,7 @@ test "a party goes overdue with nobody touching the board, even in a hidden tab"
     with scenarios, test_tabs {
   play(() => {
     tab = busy_day().open_tab("/")
-    expect tab.texts(css(".tally dd"))[..4] == ["5", "0", "2", "9:01 AM"]
+    expect tab.texts(css(".tally dd"))[..5] == ["5", "0", "0", "2", "9:01 AM"]
     expect tab.count(css(".alarms p")) == 0
     is_hidden = each(false, true)
     if is_hidden { tab.hide() }
@@ -97,7 +97,7 @@ test "a party goes overdue with nobody touching the board, even in a hidden tab"
     expect tab.texts(css(".alarms p"))
       == ["Diggers is overdue. They went to The Dig, and were due out Mar 1, 9:01 AM."]
     expect tab.texts(css(".tally dd"))
-      == ["5", "1", "2", "11:30 AM", "Photographers, in 2 h 27 min"]
+      == ["5", "1", "0", "2", "11:30 AM", "Photographers, in 2 h 27 min"]
     expect on_card(tab, "Diggers", ".badge") == ["1 min overdue"]
     expect on_card(tab, "Photographers", ".badge") == ["2 h 27 min left"]
     expect tab.texts(css(".pin.is-alarm")) == ["Diggers"]

@@ -192,6 +192,30 @@ test "the board and the logbook name every destination, in order" with scenarios
   })
 }
 
+test "the drawing numbers a party's destinations, and the counts have it once"
+    with scenarios, test_tabs {
+  play(() => {
+    con = with_surveyors()
+    plan_trip(con, "Tourists", "Streamway")
+    plan_trip(con, "Divers", "The Sump")
+    con.send(signing_in(con, "Surveyors"))
+    for rope in ["Wet Pitch", "Crystal Pot"] { con.send(reporting(con, rope, is_in_place: false)) }
+    tab = con.open_tab("/")
+    expect tab.title() == "⚠ 1 overdue or cut off"
+    expect tab.texts(css(".tally dt"))[..4]
+      == ["People underground", "Parties overdue", "Parties cut off", "Parties waiting"]
+    expect tab.texts(css(".tally dd"))[..4] == ["3", "0", "1", "2"]
+
+    // Each place's pins come straight after its name.
+    expect tab.texts(css(".cave .place, .cave .pin"))[4..] == [
+      "The Grotto", "2. Surveyors", "Great Hall", "Streamway", "Tourists", "The Sump",
+      "1. Surveyors", "Divers", "The Dig",
+    ]
+    tab.visit("/parties/{listed(con, "Surveyors").id}")
+    expect tab.texts(css(".place:not(.lit)")) == ["The Dig"]
+  })
+}
+
 // ## The form
 
 test "a leader adds destinations by name and on the drawing, and gets each rope once"

@@ -27,12 +27,13 @@ pub fn look_of(rope: Rope) -> RopeLook {
   if rope.needed_by.is_empty() { :rigged } else { :needed }
 }
 
+// A party has a pin at each destination, and they're numbered if it has several.
 fn pins_for(party: ListedParty) -> List<Pin> {
-  plan = party.terms.plan
-  plan.destinations.map(place_id => Pin {
+  (name, destinations) = (party.terms.plan.name, party.terms.plan.destinations)
+  List.filled_by(destinations.size, i => Pin {
     id: party.id,
-    place_id,
-    label: plan.name,
+    place_id: destinations[i],
+    label: if destinations.size == 1 { Text(name) } else { "{i + 1}. {name}" },
     look: if party.status is :waiting {
       :waiting
     } else if is_in_trouble(party) {

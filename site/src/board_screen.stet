@@ -81,6 +81,7 @@ view Alarm(party: ListedParty, trouble: Str, detail: Str) {
 
 view Tally(below: [ListedParty], waiting: Int) {
   overdue = below.count(party => party.status is :overdue)
+  cut_off = below.count(party => not ropes_cutting_off(party).is_empty())
 
   <dl class="tally">
     <div>
@@ -88,6 +89,7 @@ view Tally(below: [ListedParty], waiting: Int) {
       <dd>"{below.sum(party => 1 + party.terms.plan.companions.size)}"</dd>
     </div>
     <div><dt>"Parties overdue"</dt><dd class.danger={overdue > 0}>"{overdue}"</dd></div>
+    <div><dt>"Parties cut off"</dt><dd class.danger={cut_off > 0}>"{cut_off}"</dd></div>
     <div><dt>"Parties waiting"</dt><dd>"{waiting}"</dd></div>
     <div>
       <dt>"Next due out"</dt>

@@ -13,7 +13,7 @@ pub table RopeLook | label: Str {
 
 pub type PinLook = waiting | underground | alarm
 
-// A party's name, under its destination.
+// A party's name, under one of its destinations.
 pub data Pin { key id: Text, place_id: Text, label: Text, look: PinLook }
 
 // A rope that isn't in `ropes` is drawn as in place. The passages on `route` are lit.
