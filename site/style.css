@@ -148,8 +148,8 @@ fieldset[name=code] { display: contents }
 }
 
 /* A trip sheet */
-.directions { margin: 0 }
-.directions li { margin-block: 0 .5rem }
+.directions { margin: 0; padding-inline-start: 2.75em; overflow-wrap: anywhere }
+.directions li { margin-block: 0 .5rem; break-inside: avoid }
 .callout dl {
   display: grid;
   align-items: baseline;

@@ -31,11 +31,16 @@ test "any member can read a trip sheet's directions, but not its contact"
     divers = listed(busy_day(), "Divers")
     tab = joined("Gil").open_tab("/parties/{divers.id}")
     expect tab.texts(css(".directions li")) == [
-      "Rowan Sink. The gate key hangs in the hut.",
-      "Down 18 m to Crossroads. Leave the rope in on Entrance Shaft.",
-      "Down 42 m to Great Hall. Leave the rope in on Big Pitch. There's a rebelay 15 m down.",
-      "Streamway. Floods within an hour of heavy rain.",
-      "Down 15 m to The Sump. Bring out the rope on Wet Pitch.",
+      "To Rowan Sink. The gate key hangs in the hut.",
+      "Down Entrance Shaft, 18 m, to Crossroads.",
+      "Down Big Pitch, 42 m, to Great Hall. There's a rebelay 15 m down.",
+      "To Streamway. Floods within an hour of heavy rain.",
+      "Down Wet Pitch, 15 m, to The Sump. Destination",
+      "Up Wet Pitch, 15 m, to Streamway. Bring out the rope on Wet Pitch.",
+      "To Great Hall.",
+      "Up Big Pitch, 42 m, to Crossroads. Leave the rope in on Big Pitch.",
+      "Up Entrance Shaft, 18 m, to Rowan Sink. Leave the rope in on Entrance Shaft.",
+      "To the surface.",
     ]
     expect tab.texts(css(".place.lit"))
       == ["Rowan Sink", "Crossroads", "Great Hall", "Streamway", "The Sump"]

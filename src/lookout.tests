@@ -191,7 +191,7 @@ test "the strip isn't on a printed trip sheet" with scenarios, test_tabs {
     tab = con.open_tab("/parties/{listed(con, "Diggers").id}")
     expect tab.is_visible(css(".strip"))
     tab.set_printing(true)
-    expect tab.is_visible("The way in") and not tab.is_visible(css(".strip"))
+    expect tab.is_visible("The journey") and not tab.is_visible(css(".strip"))
   })
 }
 

@@ -6,7 +6,8 @@ import server/scenarios { TestClient, anonymous, checkpoint, start }
 import ./account { mailed_code, signed_in }
 import ./club { listed, plan_for, refusal, signing_in }
 import ./main { play_with_files }
-import ./plans
+import ./plans { add_destination }
+import ./trip_sheet { numbers_with, steps_of }
 import ./reset
 import ./board { on_card }
 import ./logbook
@@ -103,5 +104,20 @@ test "parties that were saved with one destination keep it, with their approvals
         "Diggers: To The Dig.",
         "Divers: To The Sump. Asks to bring out Wet Pitch.",
       ]
+  })
+}
+
+test "those parties get the whole journey, and one that's waiting can add a destination"
+    with scenarios, test_tabs {
+  play_on_old_trips(() => {
+    cy = signed_in("cy")
+    (divers, diggers) = (steps_of(cy, "Divers"), steps_of(cy, "Diggers"))
+    expect divers.size == 10 and numbers_with(divers, "Bring out the rope on Wet Pitch.") == [6]
+    expect diggers.size == 8 and numbers_with(diggers, "There's no rope on Blind Pot.") == [4, 5]
+    tab = cy.open_tab("/")
+    tab.click("Change Tourists")
+    add_destination(tab, "The Grotto")
+    tab.click("Save the plan")
+    expect on_card(tab, "Tourists", ".facts strong") == ["Great Hall, then The Grotto"]
   })
 }

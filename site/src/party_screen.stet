@@ -1,11 +1,12 @@
 // One party's sheet. A leader prints it to take below, and a controller reads it in a callout.
 import icons { Icon }
 import ../../src/account
-import ../../src/board { ListedParty, PartyRope }
+import ../../src/board { ListedParty }
 import ../../src/contacts
 import ../../src/ropes
 import ../../src/survey { SurveyedPlace }
 import ./board_map { BoardMap }
+import ./journey { Step }
 import ./layout { Shell }
 import ./party_card { PartyCard }
 import ./words
@@ -48,25 +49,42 @@ view PartyScreen(id: Text) at "/parties/{id}" in Shell {
 }
 
 view Directions(party: ListedParty, places: [SurveyedPlace]) {
-  <h2>"The way in"</h2>
+  destinations = party.terms.plan.destinations
+  routes = destinations.filter_map(id => copy places.first_where(it => it.id == id)?.route)
+
+  // The survey may be a moment behind the board, and steps that left a branch out would be wrong.
+  if routes.size < destinations.size { return }
+
+  <h2>"The journey"</h2>
   <ol class="directions">
-    for place in places if party.route.has(place.id) {
-      rope: read PartyRope? = party.ropes.first_where(it => it.id == place.id)
-      <li>
-        <strong>
-          if rope is some(it) {
-            "Down {it.meters} m to {place.details.name}."
-          } else {
-            "{place.details.name}."
-          }
-        </strong>
-        if rope is some(it) { " {words.instruction(it)}" }
-        if not place.details.notes.is_blank() {
-          <small class="below">" {place.details.notes}"</small>
-        }
-      </li>
+    for i, step in journey.steps(routes, party.ropes) key i {
+      <StepRow step={step} places={places} is_numbered={destinations.size > 1}/>
     }
   </ol>
+}
+
+view StepRow(step: Step, places: [SurveyedPlace], is_numbered: Bool) {
+  place: read SurveyedPlace? = places.first_where(it => it.id == step.move.arrival)
+  name = place?.details.name else "the surface"
+
+  <li>
+    if step.crossing is some(crossing) {
+      way = if step.move.is_inward { "Down" } else { "Up" }
+      <strong>"{way} {crossing.rope.name}, {crossing.rope.meters} m, to {name}."</strong>
+      if crossing.order is some(order) { " {words.order(order, crossing.rope.name)}" }
+    } else {
+      <strong>"To {name}."</strong>
+    }
+    if step.move.turn is some(turn) {
+      " "
+      <span class="badge primary">
+        "Destination" if is_numbered { " {turn}" }
+      </span>
+    }
+    if step.is_first_arrival and place?.details.notes is some(notes) and not notes.is_blank() {
+      <small class="below">" {notes}"</small>
+    }
+  </li>
 }
 
 view Callout(party: ListedParty) {

@@ -39,7 +39,9 @@ view PlanEditor(id: Text) at "/plan/{id}" in Shell {
   <title>"Change a plan"</title>
   <hgroup>
     <h1>"Change the plan"</h1>
-    <p>"If you add or remove a destination, or change the ropes, the controller has to approve them again."</p>
+    <p>
+      "If you add or remove a destination, or change the ropes, the controller has to approve them again."
+    </p>
   </hgroup>
   <form
     edits={edit @draft}
