@@ -48,7 +48,14 @@ fieldset[name=code] { display: contents }
 .alarm p { flex: 1; max-width: none; margin: 0 }
 .alarm svg, .alarm a { flex: none; color: inherit }
 .alarms:empty { display: none }
-.tally { display: grid; gap: 1rem; margin: 0; align-self: stretch; align-content: space-between }
+.tally {
+  display: grid;
+  gap: 1rem;
+  max-height: 32rem;
+  margin: 0;
+  align-self: stretch;
+  align-content: space-between;
+}
 .tally > div { padding-inline-start: 1rem; border-inline-start: 3px solid var(--border) }
 .tally dt { color: var(--muted-foreground); font-size: .875rem }
 .tally dd {
@@ -189,7 +196,7 @@ form:has(.planner) { max-width: none }
 
 @media (max-width: 56rem) {
   .planner, .beside-map { grid-template-columns: minmax(0, 1fr) }
-  .tally { grid-template-columns: 1fr 1fr }
+  .tally { grid-template-columns: 1fr 1fr; max-height: none }
   .tally dd { font-size: 1.5rem }
 }
 

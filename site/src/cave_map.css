@@ -15,9 +15,19 @@ figure {
   font-size: 16px;
 }
 
+/* A finger on the drawing pans it, so a tall cave has to leave room for scrolling the page. */
+@media screen and (max-width: 56rem), screen and (max-height: 30rem) {
+  .cave { max-height: 55svh }
+}
+
 /* The cave runs down to the right, so the buttons go in the corner that's usually solid rock. */
 figure :global(.zoomable-buttons) { right: auto; left: .5rem }
-@media print { figure :global(.zoomable-buttons) { display: none } }
+
+/* Paper can't be panned, so it gets the whole cave. */
+@media print {
+  figure :global(.zoomable-buttons) { display: none }
+  figure :global(.zoomable-picture) { scale: none !important; translate: none !important }
+}
 
 .sky { fill: light-dark(#d7e6ee, #2b3a47) }
 .turf { fill: #6b8a45 }

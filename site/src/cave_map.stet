@@ -1,6 +1,8 @@
 // Draws the cave from the side, with its ropes and the parties' destinations.
+import browser
 import unicode
 import extra/zoomable { Zoomable }
+import extra/zoomable/zoom { Zoom }
 import ../../src/survey { SurveyedPlace }
 import ./section { Spot }
 
@@ -10,6 +12,12 @@ pub table RopeLook | label: Str {
   leaving          | "Approved to come out"
   missing          | "No rope"
 }
+
+// A phone, held either way. cave_map.css has this too.
+const small_screen = "(max-width: 56rem), (max-height: 30rem)"
+
+// In pixels for each of the drawing's units, which makes the smallest label over 12 pixels.
+const readable_size = 0.9
 
 pub type PinLook = waiting | underground | alarm
 
@@ -25,10 +33,32 @@ pub view CaveMap(
   on.pick: Text,
 ) {
   live drawn = section.lay_out(places, pins.map(pin => copy pin.place_id))
+  var view_of_cave = Zoom()
+
+  // A phone starts at the entrance, large enough to read. "Show all" gives the whole cave.
+  fn open_readably(picture: Element) {
+    if not Window.matches_media(small_screen) { return }
+    (frame, width) = (picture.get_bounding_client_rect(), F64(@drawn.width))
+    fitted_size = min(frame.width / width, frame.height / F64(@drawn.height))
+    scale = readable_size / fitted_size
+
+    // A tall cave is centered in its frame, and a Zoom goes by the middle of what's in view.
+    left = (1.0 - fitted_size * width / frame.width) / 2.0
+    @view_of_cave = Zoom(scale, x: left + 0.5 / scale, y: 0.5 / scale)
+  }
 
   <figure>
-    <Zoomable label="Side view of the cave" most={F64(@drawn.width) / 200.0}>
-      <svg class="cave" viewBox="0 0 {@drawn.width} {@drawn.height}" preserveAspectRatio="xMidYMin">
+    <Zoomable
+      label="Side view of the cave"
+      zoom={edit @view_of_cave}
+      most={F64(max(@drawn.width, @drawn.height)) / 200.0}
+    >
+      <svg
+        class="cave"
+        viewBox="0 0 {@drawn.width} {@drawn.height}"
+        preserveAspectRatio="xMidYMin"
+        on.mount={open_readably(element)}
+      >
         <rect class="sky" width={@drawn.width} height={section.surface_y}/>
         <rect class="turf" y={section.surface_y - 4} width={@drawn.width} height="6"/>
         for spot in @drawn.spots { <path class="passage" d={spot.passage()}/> }

@@ -57,7 +57,8 @@ fn step_at(moves: [Move], at: Int, ropes: [PartyRope]) -> Step {
   move = moves[at]
   is_first = not moves[..at].any(other => other.passage == move.passage)
   is_last = not moves[at + 1..].any(other => other.passage == move.passage)
-  crossing = ropes.first_where(rope => rope.id == move.passage).map(rope => Crossing {
+  found: read PartyRope? = ropes.first_where(rope => rope.id == move.passage)
+  crossing = found.map(rope => Crossing {
     rope,
     order: order_for(rope.rigging, move.is_inward, is_first, is_last, rope.removal is :approved),
   })
