@@ -129,6 +129,11 @@ fieldset[name=code] { display: contents }
   padding-block: .5rem;
   border-top: 1px solid var(--border);
 }
+
+/* Laying out twenty lists of 60 ropes would be most of the board's time, so each waits to be seen. */
+@media screen {
+  .rope-list.long { content-visibility: auto; contain-intrinsic-height: auto 100rem }
+}
 .rope-name { flex: 1; font-weight: 550 }
 .rope-name small, .remark small { color: var(--muted-foreground); font-weight: 400 }
 .remark {

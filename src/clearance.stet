@@ -94,9 +94,10 @@ pub fn others(db: State, party_id: Str, is_wanted: readonly fn(Party) -> Bool) -
       seen == party_id or db.parties.row(seen) is not some(other) or not is_wanted(other)
     }
 
-    if id != party_id and db.parties.get(id) is some(other) and is_wanted(other) {
-      names.push(other.plan.name)
-    }
+    // The board asks this several times for each rope, so it doesn't copy the rows.
+    _ = db.parties.read(id, other => {
+      if id != party_id and is_wanted(other) { names.push(other.plan.name) }
+    })
   }
 
   names

@@ -24,7 +24,11 @@ pub view PartyCard(party: ListedParty, is_controller: Bool) {
       <li><Icon name={icons.clock}/>"Due out {words.day_and_time(@plan.due_out)}"</li>
       if not @plan.notes.is_blank() { <li><Icon name={icons.sticky_note}/>{@plan.notes}</li> }
     </ul>
-    <ul class="rope-list" aria-label="Ropes that {@plan.name} depends on">
+    <ul
+      class="rope-list"
+      class.long={party.ropes.size > 15}
+      aria-label="Ropes that {@plan.name} depends on"
+    >
       for rope in party.ropes {
         <RopeRow rope={rope}>
           if is_controller { <RemovalButton party={party} rope={rope}/> }
