@@ -48,7 +48,22 @@ pub fn Place.was_lost_behind(self, party_id: Str, went_in: Moment?) -> Bool {
 
 // Lists each place that's on any of the routes once, in the order that it's first reached.
 pub fn merge_routes(routes: [List<Text>]) -> List<Text> {
+  claim result == merged(routes)
+
   var way = List<Text>()
-  for route in routes { way += route.filter(step => not way.has(step)) }
+  for done, route in routes {
+    invariant way == merged(routes[..done])
+
+    way += route.filter(step => not way.has(step))
+  }
+
   way
+}
+
+pub spec fn merged(routes: [List<Text>]) -> [Text] {
+  claim every step: Text { result.has(step) == routes.any(route => route.has(step)) }
+
+  last = routes.last() else return []
+  earlier = merged(routes[..routes.size - 1])
+  earlier + last.filter(step => not earlier.has(step))
 }

@@ -6,6 +6,7 @@ import ../share/party { Destinations, Party, Plan, one_entrance }
 import ./access
 import ./clearance
 import ./logbook
+import ./rules
 import ./spelling { is_same_name }
 import ./state { State }
 import ./survey
@@ -147,6 +148,9 @@ fn checked_route(db: State, plan: Plan, now: Moment) -> List<Text> {
 }
 
 fn way_to(db: State, destinations: Destinations) -> List<Text> {
+  claim if succeeds { rules.is_way_to(db, destinations, result) }
+  claim if succeeds { rules.covers_just(db, destinations, result) }
+
   routes = destinations.map(id => survey.find(db, id).route)
   if routes.any(route => route.first() != routes[0].first()) {
     fail calls.invalid(one_entrance, field: "destinations")

@@ -40,17 +40,22 @@ pub fn parties_follow_the_survey(before: State, after: State) -> Bool {
   )
 }
 
-// The destinations share an entrance, and `way` has each place on their routes where it first
-// comes.
-fn is_way_to(db: State, destinations: [Text], way: [Text]) -> Bool {
-  var reached = List<Text>()
-  for id in destinations {
-    place = db.places.get(id) else return false
-    if place.route.first() != way.first() { return false }
-    reached += place.route.filter(step => not reached.has(step))
-  }
+// The destinations share an entrance, and `way` has each place on their routes, in the order first
+// reached.
+pub fn is_way_to(db: State, destinations: [Text], way: [Text]) -> Bool {
+  routes = destinations.map(id => db.places.get(id)?.route else List<Text>())
+  destinations.all(id => db.places.has(id))
+    and routes.all(route => route.first() == routes[0].first())
+    and way == first_reached(routes)
+}
 
-  way == reached
+// allow(may-not-terminate): each call has one route fewer, and a plan has at most six.
+fn first_reached(routes: [List<Text>]) -> List<Text> {
+  claim result == cave.merged(routes)
+
+  last = routes.last() else return []
+  earlier = first_reached(routes[..routes.size - 1])
+  earlier + last.filter(step => not earlier.has(step))
 }
 
 // No place on a party's route is removed, and none gains or loses its drop.
@@ -90,18 +95,16 @@ fn keeps_its_names(before: Details, after: Details) -> Bool {
 // places on its destinations' routes.
 pub spec fn is_mapped(db: State) -> Bool {
   (every id: Text { follows_on(db, id) }) and every id: Text {
-    if db.parties.row(id) is some(party) { covers_its_destinations(db, party) }
+    if db.parties.row(id) is some(party) { covers_just(db, party.plan.destinations, party.route) }
   }
 }
 
-spec fn covers_its_destinations(db: State, party: Party) -> Bool {
-  (every id in party.plan.destinations {
-    db.places.row(id) is some(place) and every step in place.route { party.route.has(step) }
+pub spec fn covers_just(db: State, destinations: [Text], way: [Text]) -> Bool {
+  (every id in destinations {
+    db.places.row(id) is some(place) and every step in place.route { way.has(step) }
   })
-    and every step in party.route {
-      any id in party.plan.destinations {
-        db.places.row(id) is some(place) and place.route.has(step)
-      }
+    and every step in way {
+      any id in destinations { db.places.row(id) is some(place) and place.route.has(step) }
     }
 }
 
@@ -287,6 +290,18 @@ spec fn has_way_home(db: State, id: Str) -> Bool {
 }
 
 pub proof fn a_new_board_is_safe() { claim is_safe(State {}) }
+
+// This says the same by the survey and the plan, and not by the route that's saved with the party.
+pub proof fn every_branch_is_held(db: State, party_id: Str, other_id: Str) {
+  require is_mapped(db) and is_safe(db) and other_id != party_id
+
+  claim if db.parties.row(party_id) is some(below) and below.went_in is not none {
+    every id in below.plan.destinations {
+      db.places.row(id) is some(destination)
+        and every rope in destination.route { not may_remove(db.parties.row(other_id), rope) }
+    }
+  }
+}
 
 fn may_remove(party: Party?, rope: Str) -> Bool { party is some(it) and it.approved.has(rope) }
 
