@@ -25,6 +25,7 @@ figure :global(.zoomable-buttons) { right: auto; left: .5rem }
 
 /* Paper can't be panned, so it gets the whole cave. */
 @media print {
+  .cave { max-height: 16cm }
   figure :global(.zoomable-buttons) { display: none }
   figure :global(.zoomable-picture) { scale: none !important; translate: none !important }
 }
