@@ -18,10 +18,11 @@ type Pitch = upper | left | right
 type Team = red | green | blue
 type Deed = neither | left_rigged | brought_out
 
+// A plan that names one pitch twice has just that destination.
 type Step =
-  | plan(team: Team, destination: Pitch, carries_rope: [Bool; 2])
+  | plan(team: Team, destinations: [Pitch; 2], carries_rope: [Bool; 3])
   | sign_in(team: Team)
-  | mark_out(team: Team, deeds: [Deed; 2])
+  | mark_out(team: Team, deeds: [Deed; 3])
   | report(pitch: Pitch, is_in_place: Bool)
 
 // Two changes can fall in one millisecond, and a clock can be set back.
@@ -42,6 +43,16 @@ fn has_lost(history: [News], team: Str, pitch: Str) -> Bool {
   not since[gone..].has(:in_place(pitch))
 }
 
+// A party needs the ropes on the way to any of its destinations, each once, as it first meets them.
+fn ropes_for(destinations: [Pitch]) -> List<Text> {
+  var names: List<Text> = ["upper"]
+  for pitch in destinations {
+    if not names.has(pitch.name) { names.push(pitch.name) }
+  }
+
+  names
+}
+
 fn has_news(history: [News], pitch: Str) -> Bool {
   history.has(:gone(pitch)) or history.has(:in_place(pitch))
 }
@@ -53,6 +64,7 @@ data Day {
   now: Moment = Moment.epoch(),
   changes: Int = 0,
   history: List<News> = [],
+  needs: Map<Text, List<Text>> = Map(),  // The names of each team's ropes.
 }
 
 // Two fakes with the same time give the same ids, so this skips two for each earlier change.
@@ -86,12 +98,16 @@ fn Day.play(edit self, step: Step) { @play_from(copy self, step) }
 fn Day.play_from(edit self, screen: Day, step: Step) {
   var tx = @tx()
   match step {
-    :plan(team, pitch, carries_rope) => {
+    :plan(team, pitches, carries_rope) => {
       if @party(team) is not none { return }
-      destination = @rope(pitch).id
-      var plan = Plan { name: team.name, destinations: [destination], due_out: @now + 24h }
-      for i, rope in survey.find(@db, destination).route {
-        if carries_rope[i] { plan.to_rig.push(rope) }
+      visited = pitches[..if pitches[0] == pitches[1] { 1 } else { 2 }]
+      destinations = visited.map(pitch => @rope(pitch).id)
+      @needs[team.name] = ropes_for(visited)
+      var plan = Plan { name: team.name, destinations, due_out: @now + 24h }
+      for i, pitch in Pitch.all {
+        if carries_rope[i] and ropes_for(visited).has(pitch.name) {
+          plan.to_rig.push(@rope(pitch).id)
+        }
       }
 
       tx = @tx(team.name)
@@ -133,8 +149,8 @@ fn morning() -> Day {
   var day = Day {}
   upper = day.survey(none, :upper)
   for pitch in [Pitch.left, Pitch.right] { _ = day.survey(upper, pitch) }
-  day.play(:plan(:red, :left, [true, true]))
-  day.play(:plan(:green, :right, [true, true]))
+  day.play(:plan(:red, [:left, :left], [true; 3]))
+  day.play(:plan(:green, [:right, :left], [true; 3]))
   day.play(:sign_in(:red))
   day
 }
@@ -147,6 +163,7 @@ test "a party is cut off exactly when a rope has gone since it went in, and isn'
     day.now += tick.change
     day.play(step)
     for party in day.board() {
+      expect party.ropes.map(rope => copy rope.name) == day.needs.get(party.terms.plan.name)
       if party.status is :waiting { continue }
       for rope in party.ropes {
         expect (rope.rigging is :missing) == has_lost(day.history, party.terms.plan.name, rope.name)
@@ -181,7 +198,7 @@ test "a late report is refused exactly when its rope has had news since it was s
 test "a late marking out is refused exactly when a rope on its way has had news since" (
   earlier: [Step; 3],
   meanwhile: [Step; 3],
-  deeds: [Deed; 2],
+  deeds: [Deed; 3],
 ) {
   var day = morning()
   for step in earlier { day.play(step) }
@@ -204,7 +221,7 @@ test "a drop that was saved with no list of who is cut off goes by the time, unt
   upper = day.survey(none, :upper)
   is_lost = each(true, false)
   day.play(:report(:upper, is_lost))
-  day.play(:plan(:red, :upper, [true, true]))
+  day.play(:plan(:red, [:upper; 2], [true; 3]))
   day.now += 1m
   day.play(:sign_in(:red))
   day.now += 1m
@@ -228,7 +245,7 @@ test "a new drop doesn't cut off the party that goes to rig it, even if the cloc
   }
 
   day.now -= 1h
-  day.play(:plan(:red, :upper, [true, true]))
+  day.play(:plan(:red, [:upper; 2], [true; 3]))
   day.play(:sign_in(:red))
   expect day.board()[0].status is :underground and day.board()[0].ropes[0].rigging is :carried
 }
@@ -237,7 +254,7 @@ test "a sign-in past a drop with no list changes no alarm, even if the clock is 
   var day = Day {}
   upper = day.survey(none, :upper)
   day.play(:report(:upper, true))
-  for team in Team.all { day.play(:plan(team, :upper, [true, true])) }
+  for team in Team.all { day.play(:plan(team, [:upper; 2], [true; 3])) }
   day.play(:sign_in(:red))
   day.now += 1m
   day.play(:report(:upper, false))
