@@ -1,11 +1,14 @@
 # Notes
 
 ## Open questions
-None.
+1. **Should the sign-in's briefing say when to take a rope that's passed twice?** It has one line
+   for each rope, such as "Bring out the rope on Big Pitch.", and only the trip sheet says on which
+   ascent.
 
 ## Rules that always hold
 ### Ropes
-- A party's way is every place on the way to any of its destinations, and it's beyond every rope there.
+- A party's way is every place on the way to any of its destinations. It counts as beyond every rope
+  there.
 - A party underground holds every rope on its way until it's marked out, even when requests arrive
   together. Nobody knows how far it has got, so none is released sooner.
 - Removing a rope is never approved while another party underground has a destination beyond it.
@@ -77,7 +80,8 @@ None.
   anything else keeps them. That includes reordering the destinations, which still puts a
   controller's older screen out of date.
 - The form adds a destination at the end of the list, whether it's picked by name or on the drawing,
-  and says why if it can't. Removing one unticks only the ropes that leave the way.
+  and says why if it can't. A name that's typed there and not picked stops the form. Removing a
+  destination unticks only the ropes that leave the way.
 - The form, the card, the sign-in and the marking out list each rope once, in the order first
   reached. It has one request and one approval, however often it's passed.
 - Destinations are named in order, as in "The Sump, then The Grotto". The drawing marks a party at

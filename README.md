@@ -1,6 +1,6 @@
 # Leave the Rope In
 
-A cave club's surface board. Leaders record where they're going and which ropes they'd like to bring out. A controller approves those removals, and signs parties in and out. The board draws the cave, and shows which ropes each party depends on and who is overdue or cut off. Each party has a trip sheet to print, and a logbook keeps every decision.
+A cave club's surface board. Leaders record where they're going, which can be up to six places in turn, and which ropes they'd like to bring out. A controller approves those removals, and signs parties in and out. The board draws the cave, and shows which ropes each party depends on and who is overdue or cut off. Each party has a trip sheet to print, with a step for each place on its journey, and a logbook keeps every decision.
 
 NOTES.md has the rules, and the questions that the brief left open.
 
@@ -10,7 +10,7 @@ NOTES.md has the rules, and the questions that the brief left open.
 
 Open http://127.0.0.1:8081 and sign in. Under Survey, enter your cave or load the sample. Under People, invite the club. `stet run` prints each invitation in place of mailing it, and so does a built server that has SMTP=log. The server also starts with no settings at all, but nobody can sign in until there's an admin. An admin counts as a controller, and can demote or disable any other admin.
 
-`stet test` runs the tests, and `stet prove` the proofs. The tests and `--watch` need Node 22.15 or later, and some tests need Chromium. Run `stet accept` after changing a saved type.
+`stet test` runs the tests, and `stet prove` the proofs. The tests and `--watch` need Node 22.15 or later, some tests need Chromium, and test/large_board.py needs Python 3.9. Run `stet accept` after changing a saved type.
 
 The alarms show on every signed-in screen and in its tab's title. Nothing is sent to anyone, so keep the app open while a party is below. A screen that can't reach the server raises no new alarm, and says so in both places. A sign-in lasts 30 days, after which both say "Sign in again" instead.
 
@@ -23,8 +23,9 @@ The store also checks these before it saves.
 
 - A removal is never approved while another party underground has that rope on its route, or has approval for it already.
 - No party is signed in past a rope that another may remove, or past a bare drop that it doesn't plan to rig.
-- Starting from an empty board, nobody underground ever has a rope on their route that another party may remove.
-- Starting from an empty cave, each place's route is its parent's with itself on the end, and each party's is its destination's. So no route skips a rope, or has one that's elsewhere.
+- Starting from an empty board, nobody underground ever has a rope on their route that another party may remove. That covers the way to every one of their destinations.
+- Starting from an empty cave, each place's route is its parent's with itself on the end, and each party's has just the places on its destinations' routes. So no route skips a rope, or has one that's elsewhere.
+- A plan is only saved with destinations that share an entrance, and with its route in the order first reached.
 - No place is moved. While a party is on the board, no place on its route is removed, or gains or loses its drop, and no place or drop on it is renamed.
 - A change that renames a place or a drop logs a "Renamed" entry.
 - A cut-off alarm never stops while its party is on the board and its drop is still bare.
@@ -46,12 +47,14 @@ The store also checks these before it saves.
 - The ropes list has every drop, whether it's bare, and exactly the parties that are underground beyond it.
 - The board's test of who needs an alarm picks exactly the parties that are overdue, or underground with a rope missing. Drawing the alarm is only tested.
 - The alarms that every screen is sent have exactly the parties that are overdue or cut off, each with its name and its trouble. That each screen shows them, and counts them in its title, is only tested.
+- A trip sheet's steps never go over a drop after one that brings its rope out. They say to bring out only ropes that the card has as approved, each at most once, and on the way up. That the steps follow the cave, that each approved rope does get its step, and their wording are only tested.
 - Just one function can open an emergency contact. It answers exactly its owner, and a controller while the owner leads a party on the board.
 - For anyone else, a contact makes no difference to a query's answer or refusal. That covers the queries listed in src/privacy.stet, which today is all but the list of people. It doesn't cover timing.
 
 ### Checked on every change, and not proved
 - An approved rope is one that the party asked for and passes. That's proved only of the mutation that approves.
 - Only a controller sets someone else's name.
+- A plan has one to six destinations, and none twice.
 
 The two proofs that start from empty don't cover data that another build saved, so the store checks those rules on such data when it starts.
 
@@ -60,18 +63,19 @@ That's the rest, including:
 
 - All that the page draws, including its warning when it loses the server, and that its forms send what was entered.
 - The names, depths, countdowns and reasons on the board, and the ropes list's other columns.
-- Which plans and survey changes are accepted, who may cancel a plan, that parties, places and drops have unique names, that a change of plan drops its approvals, and that a new place's drop starts bare.
+- Which plans and survey changes are accepted, who may cancel a plan, that parties, places and drops have unique names, which changes of plan drop its approvals, and that a new place's drop starts bare.
+- That plans saved with one destination keep it, and their approvals and alarms.
 - That a free name is accepted, that a withdrawn invitation frees its name, and what a new admin is called.
 - What the logbook says, and keeping visitors out.
 - That a reader gets the right contact, and that no mutation and no list of people gives one away.
 
-The tests include racing requests, stale screens, lost replies and crashes. src/state.tests breaks each of the store's rules on purpose. src/alarms.tests plays generated days, and checks who is cut off against a slow model after each step. It also sends reports and markings out from screens that are some steps old. src/lookout.tests takes every screen through an outage and both kinds of alarm. src/old_data.tests starts on data that an earlier build saved, with a shared name and 12 waiting plans.
+The tests include racing requests, stale screens, lost replies and crashes. src/state.tests breaks each of the store's rules on purpose. src/alarms.tests plays generated days, and checks who is cut off against a slow model after each step. It also sends reports and markings out from screens that are some steps old. src/lookout.tests takes every screen through an outage and both kinds of alarm. src/old_data.tests starts on data that an earlier build saved, with a shared name and 12 waiting plans, and on parties saved with one destination. site/src/journey.tests checks a trip sheet's steps against a slow model, in generated caves. src/large_cave.tests takes six branches of ten drops through a phone, and test/large_board.py times the server's board for them. No test checks where a printout's pages break, or how long the browser takes to draw the board.
 
 ## Reading the code
 
-Start with the data in share/cave.stet and share/party.stet. src/state.stet names the rules, and src/rules.stet spells them out. src/clearance.stet decides what may happen, src/control.stet acts on it, src/ropes.stet records each rope and who its loss cuts off, and src/access.stet says who may ask. src/privacy.stet is the proof about contacts. The screens are in site/src/, where lookout.stet puts the alarms on all of them.
+Start with the data in share/cave.stet and share/party.stet. src/state.stet names the rules, and src/rules.stet spells them out. src/clearance.stet decides what may happen, src/control.stet acts on it, src/ropes.stet records each rope and who its loss cuts off, and src/access.stet says who may ask. src/privacy.stet is the proof about contacts. The screens are in site/src/, where lookout.stet puts the alarms on all of them, and journey.stet works out a trip sheet's steps.
 
-The page uses Stet's look, data_table, tree_view, zoomable, dialog, toasts and icons. It leaves out relative_time, which goes by the device's clock where a countdown here has to use the server's. The destination is a plain select and not a combobox, since it can also be picked on the drawing. Companions are typed as text, since a MultiSelect would drop the second of two people with one name. The tree isn't `movable`, since places can't be moved. The alarm strip isn't a toast, since those can be dismissed.
+The page uses Stet's look, data_table, tree_view, sortable, zoomable, combobox, dialog, toasts and icons. It leaves out relative_time, which goes by the device's clock where a countdown here has to use the server's. The destinations are a sortable list and not a MultiSelect, whose chips can't be reordered. Companions are typed as text, since a MultiSelect would drop the second of two people with one name. The tree isn't `movable`, since places can't be moved. The alarm strip isn't a toast, since those can be dismissed.
 
 ## Putting it online
 Stet's pages are experimental, and `stet doc KNOWN.pages` lists their known bugs.

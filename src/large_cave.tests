@@ -88,7 +88,8 @@ test "on a phone, a leader writes and reorders a plan for all six branches"
     tab.tap(css(".cave .place text", text: "Entrance"))
     tab.click("Remove Entrance")
     for name in ends { add_destination(tab, name) }
-    tab.drag(css(".destination", text: "Room 2-10"), css(".destination", text: "Room 1-10"))
+    tab.tap(css(".destinations li:nth-child(2) button:not(.icon)"))
+    tab.tap(css(".destination", text: "Room 1-10"))
     tab.click("Ask to bring it out: Pitch 6-10")
     expect tab.count(css(".rope-choices .card")) == 60
     expect is_readable(tab) and not tab.overflows_horizontally(css("html"))
