@@ -1,9 +1,10 @@
 # Notes
 
 ## Open questions
-1. **Should the sign-in's briefing say when to take a rope that's passed twice?** It has one line
-   for each rope, such as "Bring out the rope on Big Pitch.", and only the trip sheet says on which
-   ascent.
+1. **Should a party ever take its own rope home while another party is underground beyond that
+   drop?** It can happen when both went to rig one bare drop. The board can't tell whose rope the
+   other party is on, so the sign-in doesn't approve that one, and says to rig it and leave it in.
+   The box covers their other own ropes, and isn't shown if there are none.
 
 ## Rules that always hold
 ### Ropes
@@ -16,6 +17,8 @@
   arrive together.
 - So nobody underground ever depends on a rope that someone else has been told they may take.
 - A rope is approved for one party at a time, and only if that party asked for it and passes it.
+- A sign-in gives exactly the approvals that its briefing showed, or is refused and changes nothing.
+- A rope that's listed as in place is only ever approved by hand.
 - No party is signed in past a drop with no rope, unless it carries one to rig there.
 - A drop on the survey only gains or loses its rope by a report or a marking out.
 - A party underground is shown as cut off exactly when a rope on its way has been recorded as gone
@@ -96,8 +99,22 @@
   it, if it's bare and the party carries its rope. The last ascent says to bring the rope out if
   that's approved, and otherwise to leave it in. An earlier ascent says to leave it in, since they'll
   need it again. A rope that the card shows as missing gets a warning at every crossing instead.
+- A trip sheet's heading has the party's name and time out.
 - A plan that was saved with one destination still has just that one, and its approvals.
 - A request that hasn't been approved means "leave the rope in", and doesn't hold up a sign-in.
+- A party's own rope is one that it plans to rig, and has asked to bring out, on a drop that's listed
+  as bare. If any could still be approved, the briefing has one box, "Approve their own ropes", which
+  is ticked each time that it opens. Signing in with it ticked approves them all, as ordinary
+  approvals. Each gets a "Removal approved" entry, in the order first reached, before "Signed in".
+- The briefing's lines follow the box. While it's ticked, the briefing names once each waiting party
+  that passes any of those ropes, even one that's already held, and doesn't warn that they could
+  still be approved.
+- A press with the box ticked is refused as out of date if it would now approve more ropes, fewer or
+  others than the briefing showed. If they change while the briefing is open, the next press is
+  stopped too, unless the box was unticked. The controller can then press again. A press with no
+  tick approves nothing, even if a drop has since become bare.
+- Where the briefing says to bring out a rope that the journey climbs more than once, its line adds
+  "Wait until your last climb of it." That includes a rope that the party rigs.
 - Marking a party out records what really happened. An approved rope that was left is open again,
   and a rope that was carried in only counts once the controller confirms that it was left rigged.
 - For each drop that a party was to rig, whatever it's now listed as, marking out offers three
