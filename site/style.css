@@ -160,6 +160,8 @@ fieldset[name=code] { display: contents }
 }
 
 /* A trip sheet */
+.sheet-heading { overflow-wrap: anywhere }
+.sheet-heading small { color: inherit; font-size: 1.15rem }
 .directions { margin: 0; padding-inline-start: 2.75em; overflow-wrap: anywhere }
 .directions li { margin-block: 0 .5rem; break-inside: avoid }
 .callout dl {

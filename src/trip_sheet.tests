@@ -95,3 +95,15 @@ test "an entrance at the foot of a drop is one step down and one up" with scenar
     ]
   })
 }
+
+test "a printed sheet's heading says whose it is, and when they're due out"
+    with scenarios, test_tabs {
+  play(() => {
+    con = with_riggers()
+    if each(false, true) { con.send(signing_in(con, "Riggers")) }
+    tab = con.open_tab("/parties/{listed(con, "Riggers").id}")
+    tab.set_printing(true)
+    expect tab.is_visible(css("h1"))
+    expect tab.texts(css("h1")) == ["Trip sheet for Riggers Due out Mar 1, 1:00 PM"]
+  })
+}

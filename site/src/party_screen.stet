@@ -21,7 +21,10 @@ view PartyScreen(id: Text) at "/parties/{id}" in Shell {
     <title>{party.terms.plan.name}</title>
     <header>
       <hgroup>
-        <h1>"Trip sheet"</h1>
+        <h1 class="sheet-heading">
+          "Trip sheet for {party.terms.plan.name}"
+          <small class="below">" Due out {words.day_and_time(party.terms.plan.due_out)}"</small>
+        </h1>
         if party.terms.went_in is some(went_in) {
           <p>"Signed in {words.day_and_time(went_in)}."</p>
         } else {
