@@ -33,6 +33,7 @@ pub data ListedParty {
   minutes_left: Int,  // Until it's due out, by the server's clock, since a device's may be wrong.
   leader: Text,
   destination_names: Text,
+  destination_routes: List<List<Text>>,  // In the order of visiting.
   route: List<Text>,
   ropes: List<PartyRope>,     // The ropes that it depends on, in the order first reached.
   standings: List<Standing>,  // What has been recorded on its way, for a marking out to send back.
@@ -77,6 +78,9 @@ fn listed_party(db: State, user: User, id: Str, party: Party, now: Moment) -> Li
     minutes_left: (party.plan.due_out - now).ms() / 60_000,
     leader: account.name_of(db, party.leader_id),
     destination_names: plans.destination_names(db, party.plan),
+    destination_routes: party.plan.destinations.map(it => {
+      db.places.get(it)?.route else panic("a destination stays on the survey")
+    }),
     route: party.route,
     ropes: party.route.filter_map(step => party_rope(db, id, party, step)),
     standings: standings_on(db, party.route),

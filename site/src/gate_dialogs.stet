@@ -3,11 +3,13 @@ import calls { Seen }
 import widgets/dialog
 import ../../src/board { ListedParty, PartyRope }
 import ../../src/ropes { Standing }
+import ./journey
 import ./words
 
 // This is the last chance to tell the party anything, so it spells out every rope.
 pub view SignInDialog(party: ListedParty, on.confirm, on.close) {
   live plan = party.terms.plan
+  live climbed_again = journey.climbed_again(party.destination_routes)
 
   <dialog.Dialog aria-label="Signing in" on.close={on.close()}>
     <form on.submit={await on.confirm()}>
@@ -17,7 +19,7 @@ pub view SignInDialog(party: ListedParty, on.confirm, on.close) {
       </hgroup>
       <p>"{words.everyone_in(party)}, to " <strong>{party.destination_names}</strong> "."</p>
       <ul class="briefing">
-        for rope in party.ropes { <li>{words.instruction(rope)}</li> }
+        for rope in party.ropes { <li>{words.instruction(rope, @climbed_again.has(rope.id))}</li> }
         <li>"Be out by {words.day_and_time(@plan.due_out)}."</li>
       </ul>
       if party.ropes.any(rope => rope.removal is :approvable(_)) {

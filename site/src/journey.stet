@@ -27,6 +27,17 @@ pub fn steps(routes: [List<Text>], ropes: [PartyRope]) -> List<Step> {
   List.filled_by(moves.size, at => step_at(moves, at, ropes))
 }
 
+// Returns the passages that the journey comes back along more than once.
+pub fn climbed_again(routes: [List<Text>]) -> Set<Text> {
+  var climbed = Set<Text>(), again = Set<Text>()
+  for move in moves_along(routes) {
+    if move.is_inward { continue }
+    if climbed.has(move.passage) { again.add(move.passage) } else { climbed.add(move.passage) }
+  }
+
+  again
+}
+
 fn moves_along(routes: [List<Text>]) -> List<Move> {
   var moves = List<Move>(), here = List<Text>()
   for i, route in routes {

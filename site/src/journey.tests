@@ -73,7 +73,8 @@ test "in any cave, the steps are those of a party that asks the way" (
     if spot.has_drop { ropes.push(rope_of(cave, place)) }
   }
 
-  listed = steps(destinations.map(place => route_of(cave, place)), ropes)
+  routes = destinations.map(place => route_of(cave, place))
+  listed = steps(routes, ropes)
   arrivals = walk(cave, destinations)
   expect listed.size == arrivals.size
 
@@ -87,6 +88,8 @@ test "in any cave, the steps are those of a party that asks the way" (
     expect (step.move.arrival else "-1") == "{to}" and step.move.turn == arrivals[i].1
     expect step.move.passage == "{inner}" and step.move.is_inward == (to > from)
     expect step.is_first_arrival == (to >= 0 and not arrivals[..i].any(it => it.0 == to))
+    expect climbed_again(routes).has("{inner}")
+      == (pairs.count(it => it == (descent.1, descent.0)) > 1)
     if step.crossing is some(crossing) {
       so_far = pairs[..i + 1].count(it => it == descent)
       expect cave[inner].has_drop and crossing.rope == rope_of(cave, inner)

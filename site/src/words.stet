@@ -22,11 +22,12 @@ pub fn everyone_in(party: ListedParty) -> Text {
 }
 
 // What a party is told to do about one rope, for the trip as a whole.
-pub fn instruction(rope: PartyRope) -> Text {
+pub fn instruction(rope: PartyRope, is_climbed_again: Bool) -> Text {
+  timing = if is_climbed_again { " Wait until your last climb of it." } else { "" }
   match (rope.rigging, rope.removal is :approved) {
-    (:in_place, true) => "Bring out the rope on {rope.name}."
+    (:in_place, true) => "Bring out the rope on {rope.name}.{timing}"
     (:in_place, false) => "Leave the rope in on {rope.name}."
-    (:carried, true) => "Rig {rope.name}, and bring the rope out again."
+    (:carried, true) => "Rig {rope.name}, and bring the rope out again.{timing}"
     (:carried, false) => "Rig {rope.name}, and leave the rope in."
     (:missing, _) => "There's no rope on {rope.name}."
   }
