@@ -36,6 +36,7 @@ pub data ListedParty {
   destination_routes: List<List<Text>>,  // In the order of visiting.
   route: List<Text>,
   ropes: List<PartyRope>,     // The ropes that it depends on, in the order first reached.
+  own_ropes: List<Text>,      // Those that its sign-in can approve, if it's waiting.
   standings: List<Standing>,  // What has been recorded on its way, for a marking out to send back.
   holdups: List<Text>,        // Why it can't be signed in yet, if it's waiting.
   may_revise: Bool,
@@ -71,6 +72,11 @@ fn listed_party(db: State, user: User, id: Str, party: Party, now: Moment) -> Li
     clearance.entry_obstacles(db, id, party, now)
   }
 
+  listed_ropes = party.route.filter_map(step => party_rope(db, id, party, step))
+  own = listed_ropes.filter(rope => {
+    not party.is_underground() and rope.rigging is :carried and rope.removal is :approvable(_)
+  })
+
   ListedParty {
     id,
     terms: Terms(id, party),
@@ -82,7 +88,8 @@ fn listed_party(db: State, user: User, id: Str, party: Party, now: Moment) -> Li
       db.places.get(it)?.route else panic("a destination stays on the survey")
     }),
     route: party.route,
-    ropes: party.route.filter_map(step => party_rope(db, id, party, step)),
+    ropes: listed_ropes,
+    own_ropes: own.map(rope => copy rope.id),
     standings: standings_on(db, party.route),
     holdups: clearance.explain(obstacles),
     may_revise: access.plan_refusal(user.id, user.role, party, :revise) is none,

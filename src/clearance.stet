@@ -39,6 +39,21 @@ pub fn removal_obstacles(db: State, party_id: Str, rope: Str) -> List<Obstacle> 
     + rival_approvals(db, party_id, rope)
 }
 
+// Returns the ropes that a sign-in can approve, in the order first reached. They're the party's own:
+// it will rig each on a bare drop, and has asked to bring it out. That leaves out one with another
+// party beyond it, who may have rigged that drop since it was listed as bare.
+pub fn own_ropes(db: State, party_id: Str, party: Party) -> List<Text> {
+  party.route.filter(rope => {
+    party.plan.to_rig.has(rope)
+      and party.plan.to_remove.has(rope)
+      and not party.approved.has(rope)
+      and db.places.get(rope) is some(place)
+      and place.details.drop is not none
+      and place.unroped_since is not none
+      and removal_obstacles(db, party_id, rope).is_empty()
+  })
+}
+
 // Returns why a party may not be signed in now.
 pub fn entry_obstacles(db: State, party_id: Str, party: Party, now: Moment) -> List<Obstacle> {
   claim result.is_empty() == may_go_in(db, party_id, party, now)

@@ -115,6 +115,12 @@ pub fn signing_in(member: TestClient, party: Str) -> ExportCall<()> {
   Server.control.sign_in(Seen.of(listed(member, party).terms))
 }
 
+// The same, with "Approve their own ropes" ticked.
+pub fn signing_in_ticked(member: TestClient, party: Str) -> ExportCall<()> {
+  shown = listed(member, party)
+  Server.control.sign_in(Seen.of(shown.terms), Seen.of(shown.own_ropes))
+}
+
 pub fn marking_out(
   member: TestClient,
   party: Str,

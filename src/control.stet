@@ -43,8 +43,7 @@ export mutation approve(edit db: State, edit tx: Tx, seen: Seen<Terms>, rope: Te
 
   check_clear("Not approved.", clearance.removal_obstacles(db, id, rope))
   db.parties.put(id, Party { ..party, approved: party.approved + [rope] })
-  detail = "May bring out {clearance.rope_name(db, rope)}."
-  logbook.write(edit db, edit tx, :approved, party.plan.name, detail)
+  log_approval(edit db, edit tx, party, rope)
 }
 
 export mutation withdraw(edit db: State, edit tx: Tx, seen: Seen<Terms>, rope: Text) {
@@ -68,7 +67,14 @@ export mutation withdraw(edit db: State, edit tx: Tx, seen: Seen<Terms>, rope: T
   logbook.write(edit db, edit tx, :withdrawn, party.plan.name, detail)
 }
 
-export mutation sign_in(edit db: State, edit tx: Tx, seen: Seen<Terms>) {
+// `own_ropes` are those that the briefing showed as approved by this press. It has none if the box
+// was unticked or wasn't there.
+export mutation sign_in(
+  edit db: State,
+  edit tx: Tx,
+  seen: Seen<Terms>,
+  own_ropes: Seen<List<Text>> = Seen.of([]),
+) {
   claim succeeds
     == (may_decide(old db, tx.role, seen.value)
       and (old db).parties.row(seen.value.id) is some(saved)
@@ -86,6 +92,10 @@ export mutation sign_in(edit db: State, edit tx: Tx, seen: Seen<Terms>) {
   }
 
   check_clear("Not signed in.", clearance.entry_obstacles(db, id, party, tx.now))
+  if not own_ropes.value.is_empty() {
+    own_ropes.check_unchanged(clearance.own_ropes(db, id, party))
+  }
+
   prove every other_id: Text {
     if other_id != id and db.parties.row(other_id) is some(other) {
       other.approved.all(rope => not party.route.has(rope))
@@ -109,8 +119,10 @@ export mutation sign_in(edit db: State, edit tx: Tx, seen: Seen<Terms>) {
     ropes.spare_newcomer(edit db, step, id, tx.now)
   }
 
-  db.parties.put(id, Party { ..party, went_in: tx.now })
-  logbook.write(edit db, edit tx, :signed_in, party.plan.name, departure(db, party))
+  below = Party { ..party, approved: party.approved + own_ropes.value, went_in: tx.now }
+  db.parties.put(id, below)
+  for rope in own_ropes.value { log_approval(edit db, edit tx, party, rope) }
+  logbook.write(edit db, edit tx, :signed_in, party.plan.name, departure(db, below))
 }
 
 // `removed` and `rigged` are what the party says it did, which may not be what it planned. Even a
@@ -208,6 +220,11 @@ fn check_clear(verdict: Str, obstacles: [Obstacle]) {
 }
 
 // ## For the logbook
+
+fn log_approval(edit db: State, edit tx: Tx, party: Party, rope: Str) {
+  detail = "May bring out {clearance.rope_name(db, rope)}."
+  logbook.write(edit db, edit tx, :approved, party.plan.name, detail)
+}
 
 fn departure(db: State, party: Party) -> Text {
   var people = account.name_of(db, party.leader_id)
