@@ -1,5 +1,6 @@
 // What a controller goes through with a party on its way in, and on its way out.
 import calls { Seen }
+import locale
 import widgets/dialog
 import ../../src/board { ListedParty, PartyRope }
 import ../../src/ropes { Standing }
@@ -7,22 +8,35 @@ import ./journey
 import ./words
 
 // This is the last chance to tell the party anything, so it spells out every rope.
-pub view SignInDialog(party: ListedParty, on.confirm, on.close) {
+pub view SignInDialog(party: ListedParty, on.confirm: Seen<List<Text>>, on.close) {
+  var is_ticked = true
   live plan = party.terms.plan
   live climbed_again = journey.climbed_again(party.destination_routes)
 
+  // Only a change after this opens stops a press, since the briefing shows any from before.
+  live decision = calls.deciding_on(party.own_ropes)
+  live approving = if @is_ticked { @decision.seen } else { Seen.of(List<Text>()) }
+  live briefed = party.ropes.map(rope => as_briefed(rope, @approving.value))
+  live held = held_up(party.ropes, @approving.value)
+
   <dialog.Dialog aria-label="Signing in" on.close={on.close()}>
-    <form on.submit={await on.confirm()}>
+    <form on.submit={await on.confirm(@approving)}>
       <hgroup>
         <h2>"Sign in {@plan.name}"</h2>
         <p>"Read this to the leader. Once they're underground, it can't be taken back."</p>
       </hgroup>
       <p>"{words.everyone_in(party)}, to " <strong>{party.destination_names}</strong> "."</p>
+      if not party.own_ropes.is_empty() {
+        <label><input type="checkbox" checked={edit @is_ticked}/>"Approve their own ropes"</label>
+      }
       <ul class="briefing">
-        for rope in party.ropes { <li>{words.instruction(rope, @climbed_again.has(rope.id))}</li> }
+        for rope in @briefed { <li>{words.instruction(rope, @climbed_again.has(rope.id))}</li> }
         <li>"Be out by {words.day_and_time(@plan.due_out)}."</li>
       </ul>
-      if party.ropes.any(rope => rope.removal is :approvable(_)) {
+      if not @held.is_empty() {
+        <p class="alert warning">"The approval would hold up {locale.list(@held)}."</p>
+      }
+      if @briefed.any(rope => rope.removal is :approvable(_)) {
         <p class="alert warning">"They've asked for a rope that you could still approve."</p>
       }
       <footer>
@@ -31,6 +45,23 @@ pub view SignInDialog(party: ListedParty, on.confirm, on.close) {
       </footer>
     </form>
   </dialog.Dialog>
+}
+
+// A rope as it will stand once the press has given those approvals.
+fn as_briefed(rope: PartyRope, approving: [Text]) -> PartyRope {
+  if approving.has(rope.id) { PartyRope { ..rope, removal: :approved } } else { rope }
+}
+
+// Names each waiting party that those approvals would keep on the surface, once.
+fn held_up(ropes: [PartyRope], approving: [Text]) -> List<Text> {
+  var names = List<Text>()
+  for rope in ropes {
+    if approving.has(rope.id) and rope.removal is :approvable(held) {
+      names += held.filter(name => not names.has(name))
+    }
+  }
+
+  names
 }
 
 pub type Outcome = left_rigged | brought_out | neither

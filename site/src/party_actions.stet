@@ -15,8 +15,8 @@ pub view GateButton(party: ListedParty) {
   var is_signing_in = false
   var is_marking_out = false
 
-  fn sign_in() {
-    await Server.control.sign_in(@decision.seen)
+  fn sign_in(own_ropes: Seen<List<Text>>) {
+    await Server.control.sign_in(@decision.seen, own_ropes)
     @is_signing_in = false
     toasts.show("{@name} is signed in.", kind: :success)
   }
@@ -43,7 +43,7 @@ pub view GateButton(party: ListedParty) {
     </button>
   }
   if @is_signing_in {
-    <SignInDialog party={party} on.confirm={await sign_in()} on.close={@is_signing_in = false}/>
+    <SignInDialog party={party} on.confirm={await sign_in(value)} on.close={@is_signing_in = false}/>
   }
   if @is_marking_out {
     <MarkOutDialog
