@@ -235,6 +235,24 @@ pub fn one_approval_for_each_rope(before: State, after: State) -> Bool {
   all_new_approvals(before, after, (rope, other) => not other.approved.has(rope))
 }
 
+// By hand is one rope at a time, in a change that does nothing else to the party. The only other
+// way is a sign-in, for bare drops that the party will rig.
+pub fn only_own_ropes_come_with_a_sign_in(before: State, after: State) -> Bool {
+  after.parties.all_changes(before.parties, (_, old_party, new_party) => {
+    party = new_party else return true
+    previous = old_party else return party.approved.is_empty()
+    is_sign_in = previous.went_in is none and party.went_in is not none
+    is_by_hand = party.plan == previous.plan and party.went_in == previous.went_in
+    party.approved.all(rope => {
+      previous.approved.has(rope)
+        or (is_by_hand and party.approved == previous.approved + [rope])
+        or (is_sign_in
+          and party.plan.to_rig.has(rope)
+          and before.places.get(rope)?.unroped_since is not none)
+    })
+  })
+}
+
 pub fn nobody_passes_an_approved_rope(before: State, after: State) -> Bool {
   all_sign_ins(before, after, (id, party) => {
     all_others(after, id, other => other.approved.all(rope => not party.route.has(rope)))

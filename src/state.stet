@@ -173,6 +173,12 @@ pub State is saved_state.Stored {
     )
     proved require kept_ropes
 
+    kept_by_hand = tx.keeps_rule(
+      "a rope is approved by hand, unless it's a party's own at its sign-in",
+      rules.only_own_ropes_come_with_a_sign_in(before, after),
+    )
+    proved require kept_by_hand
+
     if not tx.skips_proof {
       // Whatever the rules above allow, no mutation turns a safe board into an unsafe one.
       proved require if rules.is_safe(before) { rules.is_safe(after) }

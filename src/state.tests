@@ -246,6 +246,35 @@ test "no party is signed in past a bare drop that it won't rig" {
   expect broken_rule("con", bare, db => sign_in(edit db, "b")) == ""
 }
 
+test "a rope is approved by hand, unless it's a party's own at its sign-in" {
+  (is_bare, will_rig) = (each(true, false), each(true, false))
+  var before = sample_state()
+  if is_bare {
+    _ = before.places.update("sump", place => {
+      place.unroped_since = Moment.epoch()
+      place.cut_off = []
+    })
+  }
+
+  if will_rig {
+    change(edit before, "b", party => { party.plan.to_rig = ["sump"] })
+  }
+
+  with_sign_in = broken_rule("con", before, db => {
+    approve(edit db, "b", "sump")
+    sign_in(edit db, "b")
+  })
+
+  expect with_sign_in.contains("approved by hand") == not is_bare
+  expect (with_sign_in == "") == (is_bare and will_rig)
+  expect broken_rule("con", before, db => approve(edit db, "b", "sump")) == ""
+
+  both = Party { ..party_of("bo", ["hall", "sump"]), approved: ["hall", "sump"] }
+  ready_made = Party { ..party_of("con", ["hall"]), approved: ["hall"] }
+  expect broken_rule("con", db => db.parties.put("b", both)).contains("approved by hand")
+  expect broken_rule("con", db => db.parties.put("c", ready_made)).contains("approved by hand")
+}
+
 test "nobody underground depends on a rope that another party may remove" {
   var unsafe = sample_state()
   approve(edit unsafe, "a", "hall")
