@@ -100,6 +100,24 @@ test "on a phone, a leader writes and reorders a plan for all six branches"
   })
 }
 
+test "on a phone, one press approves all 60 of a party's own ropes" with scenarios, test_tabs {
+  set_time_limit(2m)
+  play(() => {
+    (con, plan) = with_large_cave()
+    name = "W".repeat(40)
+    id = con.send(Server.plans.add(Plan { ..plan, name }))
+    _ = con.send(Server.plans.add(plan))
+    tab = on_phone(con, "/parties/{id}")
+    expect not tab.overflows_horizontally(css("html"))
+    tab.click("Sign in {name}")
+    expect tab.texts(css(".briefing li")).count(line => line.ends_with("out again.")) == 60
+    expect tab.texts(css("dialog .warning")) == ["The approval would hold up Cavers."]
+    tab.click("Sign them in")
+    expect listed(con, name).terms.approved == plan.to_remove
+    expect tab.texts(css(".directions li")).count(step => step.contains("Bring out")) == 60
+  })
+}
+
 test "with twenty such plans, the drawing leaves a phone room to scroll, and a sheet has 122 steps"
     with scenarios, test_tabs {
   set_time_limit(2m)

@@ -1,5 +1,6 @@
 #!/usr/bin/env python3
-"""Times the built server's board, with twenty plans that each ask for all 60 ropes of six branches."""
+"""Times the built server's board and a sign-in, with twenty plans that each rig and ask for all 60
+ropes of six branches."""
 import contextlib, datetime, json, os, subprocess, tempfile, time, urllib.request, uuid
 
 PASSWORD = "a-long-password"
@@ -66,6 +67,12 @@ with tempfile.TemporaryDirectory() as folder:
         start = time.monotonic()
         board = call("board/parties")
         seconds = time.monotonic() - start
+        start = time.monotonic()
+        call("control/sign_in", seen=board[0]["terms"], own_ropes=board[0]["own_ropes"])
+        sign_in_seconds = time.monotonic() - start
+        approved = [party["terms"]["approved"] for party in call("board/parties")]
 
 assert [[rope["id"] for rope in party["ropes"]] for party in board] == [drops] * 20
 assert seconds < 1, f"The board took {seconds:.2f} s."
+assert approved == [drops] + [[]] * 19
+assert sign_in_seconds < 1, f"The sign-in took {sign_in_seconds:.2f} s."
