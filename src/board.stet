@@ -73,10 +73,6 @@ fn listed_party(db: State, user: User, id: Str, party: Party, now: Moment) -> Li
   }
 
   listed_ropes = party.route.filter_map(step => party_rope(db, id, party, step))
-  own = listed_ropes.filter(rope => {
-    not party.is_underground() and rope.rigging is :carried and rope.removal is :approvable(_)
-  })
-
   ListedParty {
     id,
     terms: Terms(id, party),
@@ -89,12 +85,34 @@ fn listed_party(db: State, user: User, id: Str, party: Party, now: Moment) -> Li
     }),
     route: party.route,
     ropes: listed_ropes,
-    own_ropes: own.map(rope => copy rope.id),
+    own_ropes: own_among(db, id, party, listed_ropes),
     standings: standings_on(db, party.route),
     holdups: clearance.explain(obstacles),
     may_revise: access.plan_refusal(user.id, user.role, party, :revise) is none,
     may_cancel: access.plan_refusal(user.id, user.role, party, :cancel) is none,
   }
+}
+
+// This goes by the listed ropes, since asking `clearance.own_ropes` would repeat the costly part.
+fn own_among(db: State, id: Str, party: Party, ropes: [PartyRope]) -> List<Text> {
+  proved require ropes.all(rope => shows_rope(db, id, party, rope))
+  proved require every step in party.route {
+    db.places.row(step)?.details.drop is none or ropes.any(rope => rope.id == step)
+  }
+
+  claim if party.went_in is none {
+    result == clearance.offered(db, id, party)
+  } else {
+    result.is_empty()
+  }
+
+  if party.is_underground() { return [] }
+  own = ropes.filter(rope => rope.rigging is :carried and rope.removal is :approvable(_))
+  prove every step in party.route {
+    own.any(rope => rope.id == step) == clearance.is_offered(db, id, party, step)
+  }
+
+  party.route.filter(step => own.any(rope => rope.id == step))
 }
 
 fn status_of(party: Party, now: Moment) -> Status {
@@ -184,6 +202,11 @@ spec fn shows_party(db: State, listed: ListedParty, now: Moment) -> Bool {
       == (not is_waiting or clearance.may_go_in(db, listed.id, party, now))
     and listed.terms.id == listed.id
     and listed.terms.plan == party.plan
+    and (if is_waiting {
+      listed.own_ropes == clearance.offered(db, listed.id, party)
+    } else {
+      listed.own_ropes.is_empty()
+    })
     and listed.ropes.map(rope => rope.id) == drops
     and listed.ropes.all(rope => shows_rope(db, listed.id, party, rope))
 }
@@ -196,6 +219,10 @@ spec fn shows_rope(db: State, party_id: Str, party: Party, rope: PartyRope) -> B
     and (rope.rigging is :in_place) == (place.unroped_since is none)
     and (rope.rigging is :missing and party.went_in is not none)
       == rules.is_cut_off(db, party_id, rope.id)
+    and (rope.rigging is :carried and party.went_in is none)
+      == (party.went_in is none
+        and place.unroped_since is not none
+        and party.plan.to_rig.has(rope.id))
     and (rope.removal is :approved) == is_approved
     and (rope.removal is :approvable(_))
       == (is_wanted and clearance.may_come_out(db, party_id, rope.id))

@@ -39,10 +39,12 @@ pub fn removal_obstacles(db: State, party_id: Str, rope: Str) -> List<Obstacle> 
     + rival_approvals(db, party_id, rope)
 }
 
-// Returns the ropes that a sign-in can approve, in the order first reached. They're the party's own:
-// it will rig each on a bare drop, and has asked to bring it out. That leaves out one with another
-// party beyond it, who may have rigged that drop since it was listed as bare.
+// Returns the ropes that a sign-in can approve, in the order first reached. They're the party's
+// own: it will rig each on a bare drop, and has asked to bring it out. That leaves out one with
+// another party beyond it, who may have rigged that drop since it was listed as bare.
 pub fn own_ropes(db: State, party_id: Str, party: Party) -> List<Text> {
+  claim result == offered(db, party_id, party)
+
   party.route.filter(rope => {
     party.plan.to_rig.has(rope)
       and party.plan.to_remove.has(rope)
@@ -132,6 +134,20 @@ pub spec fn may_go_in(db: State, party_id: Str, party: Party, now: Moment) -> Bo
   party.route.all(step => is_passable(db, party_id, party.plan.to_rig, step))
     and is_on_surface(db, party_id, party.leader_id)
     and now < party.plan.due_out <= now + 168h
+}
+
+// What "Approve their own ropes" stands for.
+pub spec fn offered(db: State, party_id: Str, party: Party) -> [Text] {
+  party.route.filter(rope => is_offered(db, party_id, party, rope))
+}
+
+pub spec fn is_offered(db: State, party_id: Str, party: Party, rope: Str) -> Bool {
+  db.places.row(rope)?.details.drop is not none
+    and db.places.row(rope)?.unroped_since is not none
+    and party.plan.to_rig.has(rope)
+    and party.plan.to_remove.has(rope)
+    and not party.approved.has(rope)
+    and may_come_out(db, party_id, rope)
 }
 
 // No other party is underground beyond this rope.

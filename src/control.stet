@@ -73,15 +73,28 @@ export mutation sign_in(
   edit db: State,
   edit tx: Tx,
   seen: Seen<Terms>,
+  // allow(unchecked-edit): a page from before the box sends none, and so approves nothing.
   own_ropes: Seen<List<Text>> = Seen.of([]),
 ) {
   claim succeeds
     == (may_decide(old db, tx.role, seen.value)
       and (old db).parties.row(seen.value.id) is some(saved)
       and saved.went_in is none
-      and clearance.may_go_in(old db, seen.value.id, saved, tx.now))
+      and clearance.may_go_in(old db, seen.value.id, saved, tx.now)
+      and (own_ropes.value.is_empty()
+        or own_ropes.value == clearance.offered(old db, seen.value.id, saved)))
 
   claim if succeeds { db.parties.row(seen.value.id)?.went_in == tx.now }
+
+  // It gives just the approvals that were shown, and none for a rope that's listed as in place.
+  claim if succeeds {
+    db.parties.row(seen.value.id)?.approved == seen.value.approved + own_ropes.value
+  }
+
+  claim if succeeds {
+    every rope in own_ropes.value { (old db).places.row(rope)?.unroped_since is not none }
+  }
+
   claim db.parties.differs_only_at(old db.parties, seen.value.id)
   claim rules.has_same_alarms(old db, db)
 

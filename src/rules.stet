@@ -242,13 +242,13 @@ pub fn only_own_ropes_come_with_a_sign_in(before: State, after: State) -> Bool {
     party = new_party else return true
     previous = old_party else return party.approved.is_empty()
     is_sign_in = previous.went_in is none and party.went_in is not none
-    is_by_hand = party.plan == previous.plan and party.went_in == previous.went_in
-    party.approved.all(rope => {
-      previous.approved.has(rope)
-        or (is_by_hand and party.approved == previous.approved + [rope])
-        or (is_sign_in
-          and party.plan.to_rig.has(rope)
-          and before.places.get(rope)?.unroped_since is not none)
+    added = party.approved.filter(rope => not previous.approved.has(rope))
+    is_by_hand =
+      added.size == 1 and party.plan == previous.plan and party.went_in == previous.went_in
+    is_by_hand or added.all(rope => {
+      is_sign_in
+        and party.plan.to_rig.has(rope)
+        and before.places.get(rope)?.unroped_since is not none
     })
   })
 }

@@ -15,6 +15,8 @@ pub view SignInDialog(party: ListedParty, on.confirm: Seen<List<Text>>, on.close
 
   // Only a change after this opens stops a press, since the briefing shows any from before.
   live decision = calls.deciding_on(party.own_ropes)
+
+  // allow(unchecked-edit): unticked, a press approves nothing, whatever has changed.
   live approving = if @is_ticked { @decision.seen } else { Seen.of(List<Text>()) }
   live briefed = party.ropes.map(rope => as_briefed(rope, @approving.value))
   live held = held_up(party.ropes, @approving.value)
@@ -30,7 +32,9 @@ pub view SignInDialog(party: ListedParty, on.confirm: Seen<List<Text>>, on.close
         <label><input type="checkbox" checked={edit @is_ticked}/>"Approve their own ropes"</label>
       }
       <ul class="briefing">
-        for rope in @briefed { <li>{words.instruction(rope, @climbed_again.has(rope.id))}</li> }
+        for rope in @briefed {
+          <li>{words.instruction(rope, @climbed_again.has(rope.id))}</li>
+        }
         <li>"Be out by {words.day_and_time(@plan.due_out)}."</li>
       </ul>
       if not @held.is_empty() {

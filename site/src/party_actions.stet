@@ -43,7 +43,11 @@ pub view GateButton(party: ListedParty) {
     </button>
   }
   if @is_signing_in {
-    <SignInDialog party={party} on.confirm={await sign_in(value)} on.close={@is_signing_in = false}/>
+    <SignInDialog
+      party={party}
+      on.confirm={await sign_in(value)}
+      on.close={@is_signing_in = false}
+    />
   }
   if @is_marking_out {
     <MarkOutDialog
