@@ -1,6 +1,6 @@
 # Leave the Rope In
 
-A cave club's surface board. Leaders record where they're going, which can be up to six places in turn, and which ropes they'd like to bring out. A controller approves those removals, and signs parties in and out. The board draws the cave, and shows which ropes each party depends on and who is overdue or cut off. Each party has a trip sheet to print, with a step for each place on its journey, and a logbook keeps every decision.
+A cave club's surface board. Leaders record where they're going, which can be up to six places in turn, and which ropes they'd like to bring out. A controller approves those removals, and signs parties in and out. Signing a party in can also approve its own ropes, which are those that it will rig on bare drops and has asked to bring out. The board draws the cave, and shows which ropes each party depends on and who is overdue or cut off. Each party has a trip sheet to print, with a step for each place on its journey, and a logbook keeps every decision.
 
 NOTES.md has the rules, and the questions that the brief left open.
 
@@ -16,12 +16,13 @@ The alarms show on every signed-in screen and in its tab's title. Nothing is sen
 
 ## What's proved, and what's tested
 
-The proofs trust Stet's store, which makes one change at a time, and its sign-in, which says who is calling. They cover calls that return, and not ones that panic.
+The proofs trust Stet's store, which makes one change at a time and saves none of one that's refused, and its sign-in, which says who is calling. They cover calls that return, and not ones that panic.
 
 ### Proved for every mutation, including any that's added later
 The store also checks these before it saves.
 
 - A removal is never approved while another party underground has that rope on its route, or has approval for it already.
+- A sign-in approves no rope that's listed as in place, and none that the party won't rig. Any other approval is of one rope, in a change that neither alters that party's plan nor signs it in.
 - No party is signed in past a rope that another may remove, or past a bare drop that it doesn't plan to rig.
 - Starting from an empty board, nobody underground ever has a rope on their route that another party may remove. That covers the way to every one of their destinations.
 - Starting from an empty cave, each place's route is its parent's with itself on the end, and each party's has just the places on its destinations' routes. So no route skips a rope, or has one that's elsewhere.
@@ -40,6 +41,7 @@ The store also checks these before it saves.
 
 ### Proved of today's mutations and queries
 - Nothing is held up needlessly. An approval, a withdrawal, a sign-in, a marking out or a rope report succeeds exactly when a controller sends it from an up-to-date screen and NOTES.md allows it, and it then takes effect.
+- The board offers each waiting party exactly those of its own ropes that could still be approved. A sign-in adds exactly the approvals that it names, and is refused unless that's none, or just what the board would offer now. That the briefing shows the ropes that its press names is only tested.
 - Each piece of news of a rope puts earlier screens out of date for reporting it, even if it changes nothing that they show. That it does so for marking out the parties beyond it is only tested.
 - A report or a marking out records just the ropes that it names, and leaves every other place alone. A rope that has gone cuts off exactly the parties then underground beyond it, even if the drop was already listed as bare. One that's in place ends every alarm for that drop. A sign-in changes no alarm.
 - The board that the page is sent lists every party once, in the order that they're due out. A party is overdue exactly when it's underground after its time out, and held exactly when it's waiting and can't be signed in.
@@ -52,7 +54,7 @@ The store also checks these before it saves.
 - For anyone else, a contact makes no difference to a query's answer or refusal. That covers the queries listed in src/privacy.stet, which today is all but the list of people. It doesn't cover timing.
 
 ### Checked on every change, and not proved
-- An approved rope is one that the party asked for and passes. That's proved only of the mutation that approves.
+- An approved rope is one that the party asked for and passes. That's proved only of the two mutations that approve.
 - Only a controller sets someone else's name.
 - A plan has one to six destinations, and none twice.
 
@@ -62,6 +64,7 @@ The two proofs that start from empty don't cover data that another build saved, 
 That's the rest, including:
 
 - All that the page draws, including its warning when it loses the server, and that its forms send what was entered.
+- Whom a briefing says that its approvals would hold up, and which of its ropes are climbed more than once.
 - The names, depths, countdowns and reasons on the board, and the ropes list's other columns.
 - Which plans and survey changes are accepted, who may cancel a plan, that parties, places and drops have unique names, which changes of plan drop its approvals, and that a new place's drop starts bare.
 - That plans saved with one destination keep it, and their approvals and alarms.
@@ -69,7 +72,7 @@ That's the rest, including:
 - What the logbook says, and keeping visitors out.
 - That a reader gets the right contact, and that no mutation and no list of people gives one away.
 
-The tests include racing requests, stale screens, lost replies and crashes. src/state.tests breaks each of the store's rules on purpose. src/alarms.tests plays generated days, and checks who is cut off against a slow model after each step. It also sends reports and markings out from screens that are some steps old. src/lookout.tests takes every screen through an outage and both kinds of alarm. src/old_data.tests starts on data that an earlier build saved, with a shared name and 12 waiting plans, and on parties saved with one destination. site/src/journey.tests checks a trip sheet's steps against a slow model, in generated caves. src/large_cave.tests takes six branches of ten drops through a phone, and test/large_board.py times the server's board for them. No test checks where a printout's pages break, or how long the browser takes to draw the board.
+The tests include racing requests, stale screens, lost replies and crashes. src/state.tests breaks each of the store's rules on purpose. src/alarms.tests plays generated days, and checks who is cut off against a slow model after each step. It also sends reports and markings out from screens that are some steps old. src/lookout.tests takes every screen through an outage and both kinds of alarm. src/old_data.tests starts on data that an earlier build saved, with a shared name and 12 waiting plans, and on parties saved with one destination. src/own_ropes.tests races a sign-in against another and against a report, and src/briefing.tests reads each briefing back. site/src/journey.tests checks a trip sheet's steps, and which ropes are climbed again, against a slow model, in generated caves. src/large_cave.tests takes six branches of ten drops through a phone, and test/large_board.py times the server's board and a sign-in for them. No test checks where a printout's pages break, or how long the browser takes to draw the board.
 
 ## Reading the code
 
