@@ -16,41 +16,61 @@ The alarms show on every signed-in screen and in its tab's title. Nothing is sen
 
 ## What's proved, and what's tested
 
-The proofs trust Stet's store, which makes one change at a time and saves none of one that's refused, and its sign-in, which says who is calling. They cover calls that return, and not ones that panic.
+The proofs trust Stet's store, which makes one change at a time and saves none of one that's refused, and its sign-in, which says who is calling. They cover calls that return, and not ones that panic. They also stop short of the screen: what the page draws, and what its forms and buttons send, is only tested.
 
-### Proved for every mutation, including any that's added later
+A party's *way* is every place on the way to any of its destinations. *News* of a rope is a logged report of it, or the marking out of a party that was beyond it.
+
+### Proved of every change to saved data, including any that's added later
 The store also checks these before it saves.
 
-- A removal is never approved while another party underground has that rope on its route, or has approval for it already.
-- A sign-in approves no rope that's listed as in place, and none that the party won't rig. Any other approval is of one rope, in a change that neither alters that party's plan nor signs it in.
+Ropes:
+- A removal is never approved while another party underground has that rope on its way. Nor is one rope approved for two parties.
 - No party is signed in past a rope that another may remove, or past a bare drop that it doesn't plan to rig.
-- Starting from an empty board, nobody underground ever has a rope on their route that another party may remove. That covers the way to every one of their destinations.
-- Starting from an empty cave, each place's route is its parent's with itself on the end, and each party's has just the places on its destinations' routes. So no route skips a rope, or has one that's elsewhere.
-- A plan is only saved with destinations that share an entrance, and with its route in the order first reached.
-- No place is moved. While a party is on the board, no place on its route is removed, or gains or loses its drop, and no place or drop on it is renamed.
-- A change that renames a place or a drop logs a "Renamed" entry.
-- A cut-off alarm never stops while its party is on the board and its drop is still bare.
-- A party's alarm is only raised or ended by news of that rope: a logged report of it, or the marking out of a party that was beyond it. No party is cut off as it's signed in. When a roped drop becomes bare, everyone underground beyond it is cut off.
-- Once a place is on the survey, its drop only gains or loses a rope by such news.
-- A party underground stays on the board until it's logged as marked out.
-- Only a controller approves a removal, signs a party in, marks it out, or changes the survey or a rope's state.
+- Starting from an empty board, nobody underground ever has a rope on their way that another party may remove.
+- As a party is signed in, it's only approved for bare drops that it will rig. At any other time, it's approved for one rope at a time, and never as its plan changes.
+- Once a drop is on the survey, it only gains or loses its rope by news.
+
+Being cut off:
+- When a roped drop becomes bare, everyone underground beyond it is cut off.
+- A party stays cut off for as long as it's on the board and that drop is bare.
+- Only news of a rope raises or ends its cut-off alarm. No party is cut off as it's signed in.
+
+Parties:
 - Only its leader writes a plan. Once the party is underground, its plan can't change and it loses no approval.
-- No plan is added that leaves its leader with more than 10 waiting.
+- A party underground stays on the board until it's logged as marked out.
+- A plan's destinations share an entrance, and its way is in the order first reached.
+- A new plan is refused if its leader is counted as having 10 waiting. The counting is only tested.
+
+The cave:
+- Starting from an empty cave, a party's way has exactly the places between the surface and its destinations. So it never skips a rope, or has one that's elsewhere.
+- No place is moved. While a party is on the board, nothing on its way is removed or renamed, or gains or loses a drop.
+- Renaming a place or a drop logs a "Renamed" entry.
+
+People and records:
+- Only a controller approves a removal, signs a party in, marks it out, or changes the survey or a rope's state. Who can make someone a controller is only tested.
 - Nobody is given a name that another account has. Which spellings count as one name is only tested.
 - The logbook is never rewritten, and only its owner changes an emergency contact.
 
-### Proved of today's mutations and queries
-- Nothing is held up needlessly. An approval, a withdrawal, a sign-in, a marking out or a rope report succeeds exactly when a controller sends it from an up-to-date screen and NOTES.md allows it, and it then takes effect.
-- The board offers each waiting party exactly those of its own ropes that could still be approved. A sign-in adds exactly the approvals that it names, and is refused unless that's none, or just what the board would offer now. That the briefing shows the ropes that its press names is only tested.
-- Each piece of news of a rope puts earlier screens out of date for reporting it, even if it changes nothing that they show. That it does so for marking out the parties beyond it is only tested.
-- A report or a marking out records just the ropes that it names, and leaves every other place alone. A rope that has gone cuts off exactly the parties then underground beyond it, even if the drop was already listed as bare. One that's in place ends every alarm for that drop. A sign-in changes no alarm.
-- The board that the page is sent lists every party once, in the order that they're due out. A party is overdue exactly when it's underground after its time out, and held exactly when it's waiting and can't be signed in.
-- That board gives each party every rope on its way, in order. It says rightly whether each is in place, cuts the party off, is approved to come out, or could be.
+### Proved of the app as it is today
+A controller's decisions:
+- Nothing is held up needlessly. An approval, a withdrawal, a sign-in, a marking out or a rope report succeeds exactly when a controller sends it, NOTES.md allows it and it isn't out of date. It then takes effect.
+- A decision about a party is out of date if its plan or approvals have changed, or it has gone in, since the controller saw it. A sign-in that approves nothing isn't put out of date by news of a rope.
+- A report is out of date if the rope's record has changed since the controller saw it. Two things are only tested: that news which repeats what was known still changes that record, and that a marking out is refused after news of a rope on the party's way.
+- A sign-in gives exactly the approvals that it asks for. It has to ask for none, or for all of the party's own ropes that can be approved at that moment. That these are the ones in its briefing is only tested.
+- A report or a marking out records just the ropes that it names. A rope that has gone cuts off exactly the parties then underground beyond it, even if the drop was already listed as bare. One that's in place ends every cut-off alarm for that drop. A sign-in raises and ends none.
+
+What the screens are sent:
+- The board lists every party once, in the order that they're due out. A party is overdue exactly when it's underground after its time out, and held exactly when it's waiting and can't be signed in.
+- The board gives each party every rope on its way, in order. It says rightly whether each is in place, cuts the party off, is approved to come out, or could be. It offers a waiting party exactly those of its own ropes that could still be approved.
 - The ropes list has every drop, whether it's bare, and exactly the parties that are underground beyond it.
-- The board's test of who needs an alarm picks exactly the parties that are overdue, or underground with a rope missing. Drawing the alarm is only tested.
-- The alarms that every screen is sent have exactly the parties that are overdue or cut off, each with its name and its trouble. That each screen shows them, and counts them in its title, is only tested.
-- A trip sheet's steps never go over a drop after one that brings its rope out. They say to bring out only ropes that the card has as approved, each at most once, and on the way up. That the steps follow the cave, that each approved rope does get its step, and their wording are only tested.
-- Just one function can open an emergency contact. It answers exactly its owner, and a controller while the owner leads a party on the board.
+- The alarms have exactly the parties that are overdue or cut off, each with its name and its trouble. The board picks out the same parties as being in trouble.
+
+Trip sheets:
+- No step goes over a drop after one that brings its rope out. The steps bring out only ropes that the card has as approved, each at most once, and on the way up.
+- The rest is only tested: that the steps follow the cave, that each approved rope does get its step, and that they say where to rig and where a rope is missing.
+
+Emergency contacts:
+- Just one function can open a contact. It answers exactly its owner, and a controller while the owner leads a party on the board.
 - For anyone else, a contact makes no difference to a query's answer or refusal. That covers the queries listed in src/privacy.stet, which today is all but the list of people. It doesn't cover timing.
 
 ### Checked on every change, and not proved
@@ -63,7 +83,7 @@ The two proofs that start from empty don't cover data that another build saved, 
 ### Only tested
 That's the rest, including:
 
-- All that the page draws, including its warning when it loses the server, and that its forms send what was entered.
+- That each screen shows the alarms, counts them in its title, and warns when it loses the server.
 - Whom a briefing says that its approvals would hold up, and which of its ropes are climbed more than once.
 - The names, depths, countdowns and reasons on the board, and the ropes list's other columns.
 - Which plans and survey changes are accepted, who may cancel a plan, that parties, places and drops have unique names, which changes of plan drop its approvals, and that a new place's drop starts bare.
