@@ -118,6 +118,25 @@ test "on a phone, one press approves all 60 of a party's own ropes" with scenari
   })
 }
 
+test "on a phone, a briefing and a marking out of 60 ropes each open at their heading"
+    with scenarios, test_tabs {
+  set_time_limit(2m)
+  play(() => {
+    (con, plan) = with_large_cave()
+    to_remove = if each(true, false) { copy plan.to_remove } else { List<Text>() }
+    _ = con.send(Server.plans.add(Plan { ..plan, to_remove }))
+    tab = on_phone(con, "/")
+    for (opening, confirming) in [("Sign in", "Sign them in"), ("Mark out", "They're all out")] {
+      tab.press_in("{opening} Cavers", "enter")
+      (frame, heading) = (tab.bounding_box(css("dialog")), tab.bounding_box(css("dialog h2")))
+      expect 0.0 <= frame.y < heading.y < frame.y + 50.0
+      tab.press_in(confirming, "enter")
+    }
+
+    expect tab.is_visible("Cavers is out.")
+  })
+}
+
 test "with twenty such plans, the drawing leaves a phone room to scroll, and a sheet has 122 steps"
     with scenarios, test_tabs {
   set_time_limit(2m)
