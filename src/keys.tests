@@ -90,3 +90,50 @@ test "repeating the key that opens any other question doesn't answer yes"
     expect entries(con) == earlier and con.send(Server.survey.places()).size == 9
   })
 }
+
+// ## Any keys
+
+table Key     | chord: Str    | moves_focus: Bool {
+  enter       | "enter"       | false
+  shift_enter | "shift+enter" | false
+  space       | "space"       | false
+  down        | "down"        | false
+  forward     | "tab"         | true
+  back        | "shift+tab"   | true
+}
+
+type Keys = List<Key> where it.size <= 12
+
+fn answers(tab: BrowserTab) -> List<Text> { tab.texts(css("dialog label:has(:checked)")) }
+
+test "only a dialog's confirming button saves it, and no answer changes until the focus is moved" (
+  is_marking_out: Bool,
+  opens_by_space: Bool,
+  keys: Keys,
+) with scenarios, test_tabs {
+  set_time_limit(2m)
+  play(() => {
+    // Their briefing has a box, and their marking out has both a box and radio buttons.
+    con = with_photographers()
+    if is_marking_out { con.send(signing_in(con, "Photographers")) }
+    (tab, earlier) = (con.open_tab("/"), entries(con))
+    (opening, confirming) = if is_marking_out {
+      ("Mark out", "They're all out")
+    } else {
+      ("Sign in", "Sign them in")
+    }
+
+    tab.press_in("{opening} Photographers", if opens_by_space { "space" } else { "enter" })
+    first_answers = answers(tab)
+    var has_moved = false
+    for key in keys {
+      is_confirming =
+        has_moved and tab.is_focused(confirming) and key is :enter | :shift_enter | :space
+      tab.press(key.chord)
+      expect (entries(con) != earlier) == is_confirming
+      if tab.count(css("dialog[open]")) == 0 { return }
+      has_moved = has_moved or key.moves_focus
+      expect has_moved or answers(tab) == first_answers
+    }
+  })
+}
