@@ -31,6 +31,7 @@
 
 ### Parties
 - Only a controller approves a removal, signs a party in or marks it out.
+- A party is only signed in or marked out by pressing that dialog's own confirming button.
 - Once a party is underground, its plan can't change and its approvals can't be taken back, since
   nobody could tell it. It holds its ropes until it's marked out, however late it is.
 - Only its leader writes or changes a party's plan.
@@ -115,6 +116,9 @@
   tick approves nothing, even if a drop has since become bare.
 - Where the briefing says to bring out a rope that the journey climbs more than once, its line adds
   "Wait until your last climb of it." That includes a rope that the party rigs.
+- The briefing and the marking out open at their top, with the focus on the heading. So repeating
+  the key that opened one saves nothing and changes no answer. Enter on a box does nothing, and Tab
+  reaches the answers and the buttons.
 - Marking a party out records what really happened. An approved rope that was left is open again,
   and a rope that was carried in only counts once the controller confirms that it was left rigged.
 - For each drop that a party was to rig, whatever it's now listed as, marking out offers three

@@ -22,7 +22,7 @@
 fieldset[name=code] { display: contents }
 .shell .brand svg { background: #c2570c; color: #fff }
 .account, .people { align-items: start }
-.place-card > *, .callout > *, .people > *, dialog form > :is(p, ul) { margin-block: 0 }
+.place-card > *, .callout > *, .people > *, :is(dialog form, .decision) > :is(p, ul) { margin-block: 0 }
 
 /* The drawing of the cave, with a narrower column beside it. */
 .beside-map {
@@ -146,6 +146,7 @@ fieldset[name=code] { display: contents }
 .remark button { flex: none }
 .party .actions { margin-top: auto }
 .remark:empty, .actions:empty { display: none }
+.decision { display: grid; grid-template-columns: minmax(0, 1fr); gap: inherit }
 .briefing {
   padding: .75rem 1rem .75rem 2rem;
   border-radius: var(--radius);

@@ -7,6 +7,24 @@ import ../../src/ropes { Standing }
 import ./journey
 import ./words
 
+// Fills the form of a dialog that can't be undone, so that only its `accept` button sends it.
+view Decision(title: Str, advice: Str, accept: Str, children: view(), on.close) {
+  // With the focus here, the dialog opens at its top, and a repeated key has no control to press.
+  <hgroup>
+    <h2 tabindex="-1" autofocus>{title}</h2>
+    <p>{advice}</p>
+  </hgroup>
+
+  // Enter on a box would send the form. `on.keydown.enter` would miss it while Shift is held.
+  <div class="decision" on.keydown={if event.key == "Enter" { event.prevent_default() }}>
+    children()
+  </div>
+  <footer>
+    <button type="button" on.click={on.close()}>"Not yet"</button>
+    <button class="primary">{accept}</button>
+  </footer>
+}
+
 // This is the last chance to tell the party anything, so it spells out every rope.
 pub view SignInDialog(party: ListedParty, on.confirm: Seen<List<Text>>, on.close) {
   var is_ticked = true
@@ -23,30 +41,29 @@ pub view SignInDialog(party: ListedParty, on.confirm: Seen<List<Text>>, on.close
 
   <dialog.Dialog aria-label="Signing in" on.close={on.close()}>
     <form on.submit={await on.confirm(@approving)}>
-      <hgroup>
-        <h2>"Sign in {@plan.name}"</h2>
-        <p>"Read this to the leader. Once they're underground, it can't be taken back."</p>
-      </hgroup>
-      <p>"{words.everyone_in(party)}, to " <strong>{party.destination_names}</strong> "."</p>
-      if not party.own_ropes.is_empty() {
-        <label><input type="checkbox" checked={edit @is_ticked}/>"Approve their own ropes"</label>
-      }
-      <ul class="briefing">
-        for rope in @briefed {
-          <li>{words.instruction(rope, @climbed_again.has(rope.id))}</li>
+      <Decision
+        title="Sign in {@plan.name}"
+        advice="Read this to the leader. Once they're underground, it can't be taken back."
+        accept="Sign them in"
+        on.close={on.close()}
+      >
+        <p>"{words.everyone_in(party)}, to " <strong>{party.destination_names}</strong> "."</p>
+        if not party.own_ropes.is_empty() {
+          <label><input type="checkbox" checked={edit @is_ticked}/>"Approve their own ropes"</label>
         }
-        <li>"Be out by {words.day_and_time(@plan.due_out)}."</li>
-      </ul>
-      if not @held.is_empty() {
-        <p class="alert warning">"The approval would hold up {locale.list(@held)}."</p>
-      }
-      if @briefed.any(rope => rope.removal is :approvable(_)) {
-        <p class="alert warning">"They've asked for a rope that you could still approve."</p>
-      }
-      <footer>
-        <button type="button" on.click={on.close()}>"Not yet"</button>
-        <button class="primary">"Sign them in"</button>
-      </footer>
+        <ul class="briefing">
+          for rope in @briefed {
+            <li>{words.instruction(rope, @climbed_again.has(rope.id))}</li>
+          }
+          <li>"Be out by {words.day_and_time(@plan.due_out)}."</li>
+        </ul>
+        if not @held.is_empty() {
+          <p class="alert warning">"The approval would hold up {locale.list(@held)}."</p>
+        }
+        if @briefed.any(rope => rope.removal is :approvable(_)) {
+          <p class="alert warning">"They've asked for a rope that you could still approve."</p>
+        }
+      </Decision>
     </form>
   </dialog.Dialog>
 }
@@ -88,29 +105,28 @@ pub view MarkOutDialog(party: ListedParty, on.confirm: (Report, Seen<List<Standi
   <dialog.Dialog aria-label="Marking out" on.close={on.close()}>
     // allow(unchecked-edit): the answers start from the approvals, which go along as seen.
     <form on.submit={await confirm(form)}>
-      <hgroup>
-        <h2>"Mark out {party.terms.plan.name}"</h2>
-        <p>"This frees their ropes for others to remove, so count heads first."</p>
-      </hgroup>
-      <p>"On the surface: " <strong>{words.everyone_in(party)}</strong></p>
-      if not party.ropes.is_empty() {
-        <fieldset>
-          <legend>"What did they do with the ropes?"</legend>
-          <div class="stack rope-questions">
-            for row, rope in party.ropes {
-              if party.terms.plan.to_rig.has(rope.id) {
-                <RiggingQuestion rope={rope} row={row}/>
-              } else {
-                <RemovalQuestion rope={rope}/>
+      <Decision
+        title="Mark out {party.terms.plan.name}"
+        advice="This frees their ropes for others to remove, so count heads first."
+        accept="They're all out"
+        on.close={on.close()}
+      >
+        <p>"On the surface: " <strong>{words.everyone_in(party)}</strong></p>
+        if not party.ropes.is_empty() {
+          <fieldset>
+            <legend>"What did they do with the ropes?"</legend>
+            <div class="stack rope-questions">
+              for row, rope in party.ropes {
+                if party.terms.plan.to_rig.has(rope.id) {
+                  <RiggingQuestion rope={rope} row={row}/>
+                } else {
+                  <RemovalQuestion rope={rope}/>
+                }
               }
-            }
-          </div>
-        </fieldset>
-      }
-      <footer>
-        <button type="button" on.click={on.close()}>"Not yet"</button>
-        <button class="primary">"They're all out"</button>
-      </footer>
+            </div>
+          </fieldset>
+        }
+      </Decision>
     </form>
   </dialog.Dialog>
 }
