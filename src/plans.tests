@@ -206,6 +206,38 @@ test "a new plan is checked against the parties below as it's written" with scen
   })
 }
 
+// Returns the form for a new plan, in a cave that also has Upper Streamway beyond Sandy Crawl.
+fn form_with_two_streamways() -> BrowserTab {
+  con = with_cave()
+  _ = con.send(Server.survey.add(place(con, "Sandy Crawl").id, Details { name: "Upper Streamway" }))
+  con.open_tab("/plan")
+}
+
+test "a place's whole name is offered first, and part of one in the survey's order"
+    with scenarios, test_tabs {
+  play(() => {
+    tab = form_with_two_streamways()
+    tab.type("Add a destination", "Streamway")
+    expect tab.texts(role(:option)) == ["Streamway", "Upper Streamway"]
+    tab.type("Add a destination", "Stream")
+    expect tab.texts(role(:option)) == ["Upper Streamway", "Streamway"]
+  })
+}
+
+test "a place's whole name and Enter add that place, or say that it's already there"
+    with scenarios, test_tabs {
+  play(() => {
+    (tab, typed) = (form_with_two_streamways(), each("Streamway", " streamway "))
+    for is_repeat in [false, true] {
+      tab.type("Add a destination", typed)
+      tab.press("enter")
+      expect tab.texts(css(".destination")) == ["Streamway"]
+      expect tab.texts(css(".rope-choices .rope-name")) == ["Entrance Shaft 18 m", "Big Pitch 42 m"]
+      expect tab.is_visible("That place is already a destination.") == is_repeat
+    }
+  })
+}
+
 test "two companions of one name are both on the board" with scenarios, test_tabs {
   play(() => {
     tab = with_cave().open_tab("/plan")
