@@ -6,7 +6,7 @@ import ../share/joining { anyone_may_join }
 import ./account_mail
 import ./roles
 import ./roles { Role }
-import ./spelling { is_same_name }
+import ../share/spelling { is_same_name }
 import ./state { database, State }
 
 pub type UserName = state.UserName

@@ -7,7 +7,7 @@ import ./access
 import ./clearance
 import ./logbook
 import ./rules
-import ./spelling { is_same_name }
+import ../share/spelling { is_same_name }
 import ./state { State }
 import ./survey
 

@@ -4,7 +4,7 @@
 import ../share/cave { Details, Place }
 import ../share/entry { Event }
 import ../share/party { Party }
-import ./spelling { is_same_name }
+import ../share/spelling { is_same_name }
 import ./state { State }
 
 // ## People

@@ -5,7 +5,7 @@ import ./access
 import ../share/cave { Details, Place }
 import ./logbook
 import ./sample_cave
-import ./spelling { is_same_name }
+import ../share/spelling { is_same_name }
 import ./state { State }
 
 // `depth` adds up the drops on the way there, in meters.

@@ -6,6 +6,7 @@ import text_search
 import extra/sortable { Sortable }
 import widgets/combobox { Combobox }
 import ../../share/party { Destinations }
+import ../../share/spelling { is_same_name }
 import ../../src/survey { SurveyedPlace }
 
 // Adding or removing one is left to the caller, since it changes the rest of the plan.
@@ -18,7 +19,7 @@ pub view DestinationsField(
   var typed = ""
   var input: HTMLInputElement? = none
   live ids = @destinations.map(id => Text(id.text()))
-  live matches = places.filter(place => text_search.contains(place.details.name, @typed))
+  live matches = offered(places, @typed)
 
   // A name that's typed and not picked stops the form, or that place would be left out unnoticed.
   task guard_typing {
@@ -73,6 +74,20 @@ pub view DestinationsField(
       "List the farthest place that you might reach on each branch. You can also pick them on the drawing."
     </small>
   </fieldset>
+}
+
+// Enter picks the first of these.
+fn offered(places: [SurveyedPlace], typed: Str) -> List<SurveyedPlace> {
+  claim if places.any(place => is_same_name(place.details.name, typed)) {
+    result.first() is some(first) and is_same_name(first.details.name, typed)
+  }
+
+  // An older survey may have two names that count as the same.
+  claim if places.any(place => place.details.name == typed) {
+    result.first()?.details.name == typed
+  }
+
+  places.filter(place => text_search.contains(place.details.name, typed))
 }
 
 fn name_of(places: [SurveyedPlace], id: Str) -> Text {
