@@ -37,6 +37,7 @@
 - Only its leader writes or changes a party's plan.
 - A plan has one to six destinations, in the order of visiting. No place is listed twice, and all
   share one entrance. One may lie on the way to another.
+- Typing a place's whole name and pressing Enter never adds a different place.
 - A leader with 10 or more waiting plans can't add one, whatever their role, even when several
   arrive together. A party underground doesn't count. Those that they have can all still be changed,
   signed in or canceled.
@@ -83,6 +84,9 @@
 - Changing which places are a plan's destinations, or its ropes, drops its approvals. Changing
   anything else keeps them. That includes reordering the destinations, which still puts a
   controller's older screen out of date.
+- A place whose name is what's typed for a destination, compared as the survey compares names, is
+  offered first. Other matches follow in the survey's order. If an older survey has two such places,
+  one that's spelled just as typed comes first.
 - The form adds a destination at the end of the list, whether it's picked by name or on the drawing,
   and says why if it can't. A name that's typed there and not picked stops the form. Removing a
   destination unticks only the ropes that leave the way.

@@ -87,7 +87,12 @@ fn offered(places: [SurveyedPlace], typed: Str) -> List<SurveyedPlace> {
     result.first()?.details.name == typed
   }
 
-  places.filter(place => text_search.contains(place.details.name, typed))
+  named = places.filter(place => is_same_name(place.details.name, typed))
+  others = places.filter(place => {
+    text_search.contains(place.details.name, typed) and not is_same_name(place.details.name, typed)
+  })
+
+  named.sorted_by(place => place.details.name != typed) + others
 }
 
 fn name_of(places: [SurveyedPlace], id: Str) -> Text {
