@@ -67,7 +67,7 @@ test "a hidden logbook's title says that a party is overdue, or that it can't te
 
 // Every address that the page has, with the title that Ann sees there on a calm day. The last four
 // aren't in the usual frame, or are refused.
-const screens: List<(Text, Text)> = [
+pub const screens: List<(Text, Text)> = [
   ("/", "Surface board"),
   ("/ropes", "Ropes"),
   ("/survey", "Survey"),

@@ -4,6 +4,7 @@ import server/scenarios { TestClient }
 import ../share/cave { Details }
 import ../share/party { Plan }
 import ./club { listed, place, plan_for, with_cave }
+import ./lookout { screens }
 import ./main { play }
 import ./plans
 import ./survey
@@ -18,8 +19,9 @@ fn with_notes(of_place: Str, of_party: Str) -> TestClient {
 }
 
 // A line of any note is about 20 pixels high.
-fn line_count(tab: BrowserTab, target: Str) -> Int {
-  (tab.bounding_box(target).height / 20.0).round().to_int() else panic("a height is finite")
+fn line_counts(tab: BrowserTab, target: Str) -> List<Int> {
+  tab.bounding_boxes(target)
+    .map(box => (box.height / 20.0).round().to_int() else panic("not finite"))
 }
 
 const on_place_card = ".place-card > p"
@@ -45,7 +47,28 @@ test "a place's two lines of notes, and a party's, are two lines on the screen a
       ("/", on_party_card, kit),
     ] {
       tab.visit(address)
-      expect tab.texts(css(selector)) == [words] and line_count(tab, css(selector)) == 2
+      expect tab.texts(css(selector)) == [words] and line_counts(tab, css(selector)) == [2]
     }
+  })
+}
+
+// A form sends only the first of these endings, but a caller can save any.
+test "on every screen a note keeps its lines, however they end, and empty ones show as one"
+    with scenarios, test_tabs {
+  set_time_limit(2m)
+  play(() => {
+    (ending, empty_lines) = (each("\n", "\r\n", "\r", "\u{2028}"), each(0, 1, 80))
+    lines = ["", "Wet", "Loose"] + List.filled(empty_lines, Text(" ")) + ["Tight", ""]
+    con = with_notes(lines.join(ending), lines.join(ending))
+    (party_id, place_id) = (listed(con, "Divers").id, place(con, "Ledge").id)
+    (tab, note) = (con.open_tab("/"), css(":is(p, li, small)", text: "Wet Loose Tight"))
+    var shown = List<Int>()
+    for (address, _) in screens {
+      tab.visit("{address.replace("ID", party_id)}?place={place_id}")
+      if tab.count(note) > 0 { shown += line_counts(tab, note) }
+    }
+
+    // That's the board, the survey's card, and a sheet's step and card.
+    expect shown == List.filled(4, 3 + min(empty_lines, 1))
   })
 }
