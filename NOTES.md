@@ -104,6 +104,8 @@
   it, if it's bare and the party carries its rope. The last ascent says to bring the rope out if
   that's approved, and otherwise to leave it in. An earlier ascent says to leave it in, since they'll
   need it again. A rope that the card shows as missing gets a warning at every crossing instead.
+- A place's notes and a party's keep their lines wherever they're shown or printed. A run of empty
+  lines shows as one, and any at the start or the end are left out.
 - A trip sheet's heading has the party's name and time out.
 - A plan that was saved with one destination still has just that one, and its approvals.
 - A request that hasn't been approved means "leave the rope in", and doesn't hold up a sign-in.

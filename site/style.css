@@ -23,6 +23,7 @@ fieldset[name=code] { display: contents }
 .shell .brand svg { background: #c2570c; color: #fff }
 .account, .people { align-items: start }
 .place-card > *, .callout > *, .people > *, :is(dialog form, .decision) > :is(p, ul) { margin-block: 0 }
+.note { white-space: pre-line }
 
 /* The drawing of the cave, with a narrower column beside it. */
 .beside-map {

@@ -52,16 +52,17 @@ test "a place's two lines of notes, and a party's, are two lines on the screen a
   })
 }
 
-// A form sends only the first of these endings, but a caller can save any.
+// A form ends each line with \n, but a caller can save any ending.
 test "on every screen a note keeps its lines, however they end, and empty ones show as one"
     with scenarios, test_tabs {
   set_time_limit(2m)
   play(() => {
-    (ending, empty_lines) = (each("\n", "\r\n", "\r", "\u{2028}"), each(0, 1, 80))
-    lines = ["", "Wet", "Loose"] + List.filled(empty_lines, Text(" ")) + ["Tight", ""]
-    con = with_notes(lines.join(ending), lines.join(ending))
+    empty_lines = each(0, 1, 80)
+    gap = " \r\n".repeat(empty_lines)
+    written = "\nWet\nLoose\r\n{gap}Tight\rCold\u{2028}Low\n"
+    con = with_notes(written, written)
     (party_id, place_id) = (listed(con, "Divers").id, place(con, "Ledge").id)
-    (tab, note) = (con.open_tab("/"), css(":is(p, li, small)", text: "Wet Loose Tight"))
+    (tab, note) = (con.open_tab("/"), css(":is(p, li, small)", text: "Wet Loose Tight Cold Low"))
     var shown = List<Int>()
     for (address, _) in screens {
       tab.visit("{address.replace("ID", party_id)}?place={place_id}")
@@ -69,6 +70,6 @@ test "on every screen a note keeps its lines, however they end, and empty ones s
     }
 
     // That's the board, the survey's card, and a sheet's step and card.
-    expect shown == List.filled(4, 3 + min(empty_lines, 1))
+    expect shown == List.filled(4, 5 + min(empty_lines, 1))
   })
 }

@@ -2,6 +2,7 @@
 import icons { Icon }
 import locale
 import ../../src/board { ListedParty, PartyRope, Removal }
+import ./note { Note }
 import ./party_actions { GateButton, PlanButtons, RemovalButton }
 import ./trouble { is_in_trouble }
 import ./words
@@ -22,7 +23,9 @@ pub view PartyCard(party: ListedParty, is_controller: Bool) {
       <li><Icon name={icons.map_pin}/><strong>{party.destination_names}</strong></li>
       <li><Icon name={icons.users}/>{words.everyone_in(party)}</li>
       <li><Icon name={icons.clock}/>"Due out {words.day_and_time(@plan.due_out)}"</li>
-      if not @plan.notes.is_blank() { <li><Icon name={icons.sticky_note}/>{@plan.notes}</li> }
+      if not @plan.notes.is_blank() {
+        <li><Icon name={icons.sticky_note}/><Note text={@plan.notes}/></li>
+      }
     </ul>
     <ul
       class="rope-list"

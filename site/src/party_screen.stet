@@ -8,6 +8,7 @@ import ../../src/survey { SurveyedPlace }
 import ./board_map { BoardMap }
 import ./journey { Step }
 import ./layout { Shell }
+import ./note { Note }
 import ./party_card { PartyCard }
 import ./words
 
@@ -85,7 +86,7 @@ view StepRow(step: Step, places: [SurveyedPlace], is_numbered: Bool) {
       </span>
     }
     if step.is_first_arrival and place?.details.notes is some(notes) and not notes.is_blank() {
-      <small class="below">" {notes}"</small>
+      <small class="below">" " <Note text={notes}/></small>
     }
   </li>
 }

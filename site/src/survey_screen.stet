@@ -9,6 +9,7 @@ import ../../src/ropes
 import ../../src/survey { SurveyedPlace }
 import ./board_map { BoardMap }
 import ./layout { Shell }
+import ./note { Note }
 import ./place_forms { NewPlaceDialog, PlaceEditor }
 
 view SurveyScreen(edit place: Text = "") at "/survey" in Shell {
@@ -102,7 +103,7 @@ view PlaceCard(place: SurveyedPlace, may_edit: Bool, on.add: Text) {
         if @details.drop is some(drop) { "at the foot of {drop.name}" } else { "reached on foot" }
       </p>
     </hgroup>
-    if not @details.notes.is_blank() { <p>{@details.notes}</p> }
+    if not @details.notes.is_blank() { <p><Note text={@details.notes}/></p> }
     if may_edit {
       <div class="row">
         <button class="small primary" on.click={@is_adding = true}>"Add a place beyond"</button>
