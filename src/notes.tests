@@ -19,7 +19,7 @@ fn with_notes(of_place: Str, of_party: Str) -> TestClient {
 }
 
 // A line of any note is about 20 pixels high.
-fn line_counts(tab: BrowserTab, target: Str) -> List<Int> {
+pub fn line_counts(tab: BrowserTab, target: Str) -> List<Int> {
   tab.bounding_boxes(target)
     .map(box => (box.height / 20.0).round().to_int() else panic("not finite"))
 }

@@ -3,9 +3,12 @@ import calls { Edit, Seen }
 import test_tabs { css }
 import extra/data_table { Query }
 import server/scenarios { TestClient, anonymous, checkpoint, start }
+import ../share/cave { Details }
+import ../share/party { Plan }
 import ./account { mailed_code, signed_in }
-import ./club { listed, plan_for, refusal, signing_in }
+import ./club { listed, marking_out, place, plan_for, refusal, signing_in }
 import ./main { play_with_files }
+import ./notes { line_counts }
 import ./plans { add_destination }
 import ./trip_sheet { numbers_with, steps_of }
 import ./reset
@@ -119,5 +122,58 @@ test "those parties get the whole journey, and one that's waiting can add a dest
     add_destination(tab, "The Grotto")
     tab.click("Save the plan")
     expect on_card(tab, "Tourists", ".facts strong") == ["Great Hall, then The Grotto"]
+  })
+}
+
+// ## From when a name could turn text round
+
+// Ledge lies beyond Adit, down a bare drop, and Still Lake beyond that. Mo's Divers are waiting to
+// go there. Every name but Adit and Admin has U+202E or a line break, and both notes have two
+// lines.
+const turned_0: [u8] = embed "old_data/turned_names/state.0"
+const turned_1: [u8] = embed "old_data/turned_names/state.1"
+const turned_end: [u8] = embed "old_data/turned_names/state.end"
+const turned_divers = "\u{202e}sreviD"
+
+fn play_on_turned_names(scene: fn()) {
+  play_with_files(
+    [("data/state.0", turned_0), ("data/state.1", turned_1), ("data/state.end", turned_end)],
+    scene,
+  )
+}
+
+test "saved names that turn text round or have two lines stay, and stop nothing"
+    with scenarios, test_tabs {
+  set_time_limit(2m)
+  play_on_turned_names(() => {
+    (con, mo) = (returning("admin"), returning("mo"))
+    for name in ["\u{202e}egdeL", "Still\nLake"] {
+      saved = place(con, name)
+      tab = con.open_tab("/survey?place={saved.id}")
+      tab.click("Edit")
+      tab.type("Hazards and notes", "Rebolted.")
+      tab.click("Save")
+      expect place(con, name).details == Details { ..saved.details, notes: "Rebolted." }
+    }
+
+    terms = listed(mo, turned_divers).terms
+    tab = mo.open_tab("/plan/{terms.id}")
+    tab.type("Due out", "2027-03-01T18:00")
+    tab.click("Save the plan")
+    expect listed(mo, turned_divers).terms.plan
+      == Plan { ..terms.plan, due_out: terms.plan.due_out + 5h }
+    expect refusal(mo, Server.account.rename(Edit.of("\u{202e}oM", "\u{202e}oM"))) == ""
+
+    con.send(signing_in(con, turned_divers))
+    con.send(marking_out(con, turned_divers))
+    expect con.send(Server.board.parties()).is_empty()
+  })
+}
+
+test "notes that were saved before they kept their lines have them" with scenarios, test_tabs {
+  play_on_turned_names(() => {
+    mo = returning("mo")
+    expect line_counts(mo.open_tab("/parties/{listed(mo, turned_divers).id}"), css(".note"))
+      == [2, 2]
   })
 }
