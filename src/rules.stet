@@ -1,13 +1,41 @@
 // The longer rules about saved data, which state.stet names and enforces. Each compares the State
 // before a change with the State after it. They share no code with the mutations' own checks, so
-// that one slip can't get into both, apart from `is_same_name` and the index of waiting plans.
+// that one slip can't get into both, apart from spelling.stet and the index of waiting plans.
 import ../share/cave { Details, Place }
 import ../share/entry { Event }
 import ../share/party { Party }
-import ../share/spelling { is_same_name }
+import ../share/spelling { is_plain, is_same_name }
 import ./state { State }
 
-// ## People
+// ## Names
+
+// A name from before this rule may stay where it is, so these only look at names that are new
+// there.
+pub fn new_account_names_are_plain(before: State, after: State) -> Bool {
+  after.names.all_new_values(before.names, name => copy name, name => is_plain(name))
+}
+
+pub fn new_survey_names_are_plain(before: State, after: State) -> Bool {
+  after.places.all_changes(before.places, (_, old_place, new_place) => {
+    details = new_place?.details else return true
+    (is_plain(details.name) or old_place?.details.name == details.name)
+      and (details.drop is not some(drop)
+        or is_plain(drop.name)
+        or old_place?.details.drop?.name == drop.name)
+  })
+}
+
+pub fn new_party_names_are_plain(before: State, after: State) -> Bool {
+  after.parties.all_changes(before.parties, (_, old_party, new_party) => {
+    plan = new_party?.plan else return true
+    (is_plain(plan.name) or old_party?.plan.name == plan.name) and plan.companions.all(name => {
+      is_plain(name)
+        or (old_party is some(previous)
+          and plan.companions.count(it => it == name)
+            <= previous.plan.companions.count(it => it == name))
+    })
+  })
+}
 
 // Two accounts may have shared a name from before this rule, so each can keep or respell its own.
 pub fn no_name_is_borrowed(before: State, after: State) -> Bool {

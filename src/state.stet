@@ -71,6 +71,14 @@ pub State is saved_state.Stored {
     )
     proved require kept_own_names
 
+    kept_plain_names = tx.keeps_rule(
+      "no new name has a line break or turns text round",
+      rules.new_account_names_are_plain(before, after)
+        and rules.new_survey_names_are_plain(before, after)
+        and rules.new_party_names_are_plain(before, after),
+    )
+    proved require kept_plain_names
+
     kept_contacts = tx.keeps_rule(
       "only its owner changes an emergency contact",
       contacts.all_changes(before.contacts, (owner_id, _, _) => owner_id == tx.user_id),

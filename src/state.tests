@@ -84,6 +84,49 @@ test "nobody is given a name that another account has" {
   expect twins.contains("another account")
 }
 
+type Named = account | party | companion | place | drop
+
+// The place is off every party's way, and its renaming is logged, as other rules ask.
+fn give_name(edit db: State, named: Named, name: Str) {
+  var dig = db.places.get("dig") else below_drop(["hall", "dig"])
+  match named {
+    :account => db.names.put("con", name)
+    :party => change(edit db, "c", party => { party.plan.name = name })
+    :companion => change(edit db, "c", party => { party.plan.companions = ["Eve", name] })
+    :place => dig.details.name = name
+    :drop => dig.details.drop = Drop { name, meters: 9 }
+  }
+
+  db.places.put("dig", dig)
+  log(edit db, :renamed, dig.details.name)
+}
+
+test "no new name has a line break or turns text round, though a saved one may stay" {
+  (named, name, rule) = (each(Named.all), each("\u{202e}oM", "Two\nlines"), "turns text round")
+  var db = sample_state()
+  db.parties.insert("c", party_of("con", ["hall"]))
+  expect broken_rule("con", db, after => give_name(edit after, named, "Mo")) == ""
+  expect broken_rule("con", db, after => give_name(edit after, named, name)).contains(rule)
+
+  // Once it's saved, it can't be respelled, or copied to anything else.
+  give_name(edit db, named, name)
+  expect broken_rule("con", db, after => give_name(edit after, named, "{name} ")).contains(rule)
+  for other in Named.all {
+    broken = broken_rule("con", db, after => {
+      give_name(edit after, other, name)
+      change(edit after, "c", party => { party.plan.notes = "Changed." })
+    })
+
+    expect if other == named { broken == "" } else { broken.contains(rule) }
+  }
+
+  twinned = broken_rule("con", db, after => {
+    change(edit after, "c", party => { party.plan.companions = [name, name] })
+  })
+
+  expect twinned.contains(rule)
+}
+
 test "only a controller changes the survey" {
   adit = Place { details: Details { name: "Adit" }, route: ["adit"] }
   expect broken_rule("con", db => db.places.put("adit", adit)) == ""
