@@ -50,6 +50,8 @@
 - Nothing in the logbook is ever changed or removed.
 - Only its owner changes an emergency contact.
 - Nobody is given a name that another account has, even when two requests arrive together.
+- No new or changed name of an account, a party, a companion, a place or a drop has a line break, or
+  a character that turns the text after it round.
 
 ### Who may see and do what
 | Who | Sees | Does |
@@ -76,6 +78,9 @@
 - Accounts' names are compared in the same way. Invited and disabled accounts count, and a withdrawn
   invitation frees its name. Anyone can respell their own, even if it's shared from before this rule,
   and an invitation can be sent again under its own.
+- A name is refused, with a reason, for a line break (U+000A to U+000D, U+0085, U+2028 or U+2029), or
+  for one of U+202A to U+202E or U+2066 to U+2069. One that's already saved may stay just as it is,
+  and stops nothing. Respelling it makes it new, and so does giving it to one more companion.
 - An admin who is added at start-up is called "Admin", or the first that's free of "Admin 2",
   "Admin 3" and so on.
 - Two companions may share a name. Commas, semicolons, tabs and new lines separate them in the form.

@@ -4,9 +4,10 @@ import error
 import server/backend { Password, Session, User }
 import ../share/joining { anyone_may_join }
 import ./account_mail
+import ./names
 import ./roles
 import ./roles { Role }
-import ../share/spelling { is_same_name }
+import ../share/spelling { is_plain, is_same_name }
 import ./state { database, State }
 
 pub type UserName = state.UserName
@@ -27,6 +28,7 @@ pub fn is_name_taken(db: State, name: Str) -> Bool {
 // The board and the logbook show only names, so nobody may take another's. Anyone can keep or
 // respell their own, even one that they share from before that rule.
 pub fn set_name(edit db: State, user_id: Str, name: UserName) {
+  names.check(name, saved: db.names.get(user_id))
   is_own = db.names.get(user_id) is some(own) and is_same_name(own, name)
   if not is_own and is_name_taken(db, name) { fail calls.invalid(name_taken) }
 
@@ -60,6 +62,7 @@ export mutation join(
   if not anyone_may_join { fail calls.forbidden("You need an invitation to join.") }
   account_mail.check_can_send()
   backend.sign_up_with_code(edit session, email, password, code, database, (draft, user) => {
+    if not is_plain(name) { fail error.bad_request(names.not_plain) }
     if is_name_taken(draft.state, name) { fail error.bad_request(name_taken) }
     draft.state.names.insert(user.id, name)
   })

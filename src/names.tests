@@ -13,8 +13,6 @@ import ./plans { add_destination }
 import ./survey
 import ./board
 
-pub const not_plain = "A name can't have a line break, or a hidden character that turns text round. Try typing it afresh."
-
 // Returns the controller, who leads Divers.
 fn with_divers_waiting() -> TestClient {
   con = with_cave()

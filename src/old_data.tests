@@ -8,12 +8,14 @@ import ../share/party { Plan }
 import ./account { mailed_code, signed_in }
 import ./club { listed, marking_out, place, plan_for, refusal, signing_in }
 import ./main { play_with_files }
+import ./names { not_plain }
 import ./notes { line_counts }
 import ./plans { add_destination }
 import ./trip_sheet { numbers_with, steps_of }
 import ./reset
 import ./board { on_card }
 import ./logbook
+import ./survey
 
 // These are from before names were unique and plans limited. They have the sample cave, Admin, and
 // two members called Sam. The first has 12 waiting plans.
@@ -167,6 +169,30 @@ test "saved names that turn text round or have two lines stay, and stop nothing"
     con.send(signing_in(con, turned_divers))
     con.send(marking_out(con, turned_divers))
     expect con.send(Server.board.parties()).is_empty()
+  })
+}
+
+test "such a name can be mended, but not respelled or given to anything else" with scenarios {
+  play_on_turned_names(() => {
+    (con, mo) = (returning("admin"), returning("mo"))
+    expect refusal(mo, Server.account.rename(Edit.of("\u{202e}oM", "\u{202e}OM"))) == not_plain
+    terms = listed(mo, turned_divers).terms
+    (saved, eve) = (terms.plan, "\u{202e}evE")
+    for plan in [
+      Plan { ..saved, name: "\u{202e}SREVID" },
+      Plan { ..saved, name: eve },
+      Plan { ..saved, companions: [eve, eve] },
+    ] {
+      expect refusal(mo, Server.plans.revise(terms.id, Edit.of(saved, plan))) == not_plain
+    }
+
+    mended = Plan { ..saved, name: "Divers", companions: ["Al", eve] }
+    expect refusal(mo, Server.plans.revise(terms.id, Edit.of(saved, mended))) == ""
+    expect refusal(mo, Server.account.rename(Edit.of("\u{202e}oM", "Mo"))) == ""
+    mo.send(Server.plans.cancel(terms.id, Seen.of(mended)))
+    ledge = place(con, "\u{202e}egdeL")
+    renaming = Edit.of(ledge.details, Details { ..ledge.details, name: "Ledge" })
+    expect refusal(con, Server.survey.correct(ledge.id, renaming)) == ""
   })
 }
 

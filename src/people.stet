@@ -7,6 +7,7 @@
 import server/backend { After, Staff, Tx }
 import server/members
 import server/password_reset
+import ../share/spelling { is_plain }
 import ./account
 import ./account { UserName }
 import ./account_mail
@@ -31,6 +32,8 @@ pub fn add_first_admin() {
 fn free_admin_name(db: State) -> UserName {
   var name: UserName = "Admin", number = 1
   while account.is_name_taken(db, name) {
+    invariant is_plain(name)
+
     number += 1
     name = "Admin {number}"
   }

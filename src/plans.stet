@@ -6,6 +6,7 @@ import ../share/party { Destinations, Party, Plan, one_entrance }
 import ./access
 import ./clearance
 import ./logbook
+import ./names
 import ./rules
 import ../share/spelling { is_same_name }
 import ./state { State }
@@ -52,6 +53,7 @@ export query clashes(
 // Returns the new party's id.
 export mutation add(edit db: State, edit tx: Tx, plan: Plan) -> Text {
   check_has_room(db, tx.user_id)
+  names.check_plan(plan)
   route = checked_route(db, plan, tx.now)
   id = tx.new_id()
   check_name_is_free(db, id, plan.name)
@@ -64,6 +66,7 @@ export mutation revise(edit db: State, edit tx: Tx, id: Text, change: Edit<Plan>
   party = find(db, id)
   access.check_plan(tx.user_id, tx.role, party, :revise)
   plan = change.over(party.plan)
+  names.check_plan(plan, saved: party.plan)
   route = checked_route(db, plan, tx.now)
   check_name_is_free(db, id, plan.name)
   var detail = summary(db, plan)

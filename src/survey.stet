@@ -4,6 +4,7 @@ import server/backend { Tx, User }
 import ./access
 import ../share/cave { Details, Place }
 import ./logbook
+import ./names
 import ./sample_cave
 import ../share/spelling { is_same_name }
 import ./state { State }
@@ -52,6 +53,7 @@ pub fn drops_on(db: State, route: [Text]) -> List<Text> {
 // With no `parent_id`, this adds an entrance. It returns the new place's id.
 export mutation add(edit db: State, edit tx: Tx, parent_id: Text?, details: Details) -> Text {
   access.check_controller(tx, "change the survey")
+  names.check_place(details)
   id = tx.new_id()
   check_names_are_free(db, id, details)
   var route = if parent_id is some(parent) { find(db, parent).route } else { List<Text>() }
@@ -67,6 +69,7 @@ export mutation correct(edit db: State, edit tx: Tx, id: Text, change: Edit<Deta
   access.check_controller(tx, "change the survey")
   var place = find(db, id)
   details = change.over(place.details)
+  names.check_place(details, saved: place.details)
   renames = renames_between(place.details, details)
   if renames.first() is some(first) {
     check_not_in_use(db, id, first.was)
