@@ -1,8 +1,9 @@
 // The survey's list, for places that are far in.
 import test_tabs { BrowserTab, css }
 import server/scenarios { TestClient }
-import ../share/cave { Details }
+import ../share/cave { Details, Drop }
 import ./account { signed_in }
+import ./club { place }
 import ./main { play }
 import ./survey
 
@@ -39,6 +40,53 @@ test "each of 101 places in one passage can be read and picked, on a desk and on
       tab.click(label(name))
       expect is_readable(tab, name) and tab.texts(css(".place-card h2")) == [name]
       expect not tab.overflows_horizontally(css("html"))
+    }
+  })
+}
+
+// ## Any cave
+
+type Depth = Int where 1 <= it <= 60
+type Length = Int where 0 <= it <= 38
+
+// A place beyond the one before it in the list, or beside that one.
+data Addition { is_beside: Bool, has_drop: Bool, has_spaces: Bool, length: Length }
+
+type Additions = List<Addition> where 1 <= it.size <= 4
+
+test "the keys bring any name into view in full, indented by how far in its place is" (
+  depth: Depth,
+  additions: Additions,
+  is_phone: Bool,
+) with scenarios, test_tabs {
+  set_time_limit(3m)
+  play(() => {
+    con = with_passage(chambers(depth))
+    start = place(con, "Chamber {depth}")
+    var last = copy start
+    for i, addition in additions {
+      name = "{i}"
+        + (if addition.has_spaces { "W W" } else { "W" }).repeat(38).first_bytes(addition.length)
+        + "m"
+      drop: Drop? = if addition.has_drop { Drop { name, meters: 999 } } else { none }
+      parent = if addition.is_beside { copy last.parent_id } else { some(copy last.id) }
+      _ = con.send(Server.survey.add(parent, Details { name, drop }))
+      last = place(con, name)
+    }
+
+    tab = con.open_tab("/logbook")
+    tab.resize(if is_phone { 390 } else { 1280 }, 800)
+    tab.visit("/survey?place={start.id}")
+    expect is_readable(tab, start.details.name)
+    rows = con.send(Server.survey.places())
+    for i in depth..rows.size {
+      (above, row) = (rows[i - 1], rows[i])
+      tab.press_in(css("[role=tree]"), "down")
+      tab.press("enter")
+      expect is_readable(tab, row.details.name) and not tab.overflows_horizontally(css("html"))
+      step =
+        tab.bounding_box(label(row.details.name)).x - tab.bounding_box(label(above.details.name)).x
+      expect if row.parent_id == above.id { step >= 8.0 } else { step == 0.0 }
     }
   })
 }
