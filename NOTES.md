@@ -151,6 +151,9 @@
   went in. "Left rigged" is still accepted, and ends that alarm.
 - A drop that has been bare since before the app kept a list of who is cut off goes by the clock
   instead, until its next report. A sign-in that the clock would wrongly cut off gives it the list.
+- The survey's list has every place's whole name, indented one step from the place that it lies
+  beyond, however far in. A long name wraps. The list scrolls both ways in a frame of its own, and
+  follows the place that's picked or that the keys are on.
 - A newly surveyed drop has no rope until someone records one.
 - No two places share a name, and nor do two drops. A place can't be moved, and can only be removed
   if nothing lies beyond it and no party is going there.

@@ -22,7 +22,7 @@
 fieldset[name=code] { display: contents }
 .shell .brand svg { background: #c2570c; color: #fff }
 .account, .people { align-items: start }
-.place-card > *, .callout > *, .people > *, :is(dialog form, .decision) > :is(p, ul) { margin-block: 0 }
+.place-card > *, .callout > *, .people > *, dialog form > :is(p, ul) { margin-block: 0 }
 .note { white-space: pre-line }
 
 /* The drawing of the cave, with a narrower column beside it. */
@@ -34,6 +34,32 @@ fieldset[name=code] { display: contents }
 }
 .survey { --side: 20rem }
 .trip-sheet { --side: 23rem }
+
+/* The survey's list indents without end, and scrolls sideways. Each level has a line, so that no row
+   looks blank. A long name wraps, to fit in the list's frame. */
+.survey .tree-row {
+  --indent: calc(var(--depth) * .5rem);
+  width: max-content;
+  min-width: 100%;
+  min-height: min-content;
+  background-image: repeating-linear-gradient(to right, var(--border) 0 1px, transparent 0 .5rem);
+  background-position: .875rem 0;
+  background-size: var(--indent) 100%;
+  background-repeat: no-repeat;
+}
+.survey .tree-arrow {
+  width: 1.625rem;
+  margin-inline-start: var(--indent);
+  padding-inline-start: .375rem;
+}
+.survey .tree-label { max-width: 13rem; white-space: normal; overflow-wrap: anywhere }
+.survey .tree-detail { margin-inline-start: auto }
+.place-card { overflow-wrap: anywhere }
+
+/* This keeps its sideways scroll bar, and the picked place's card, within reach. */
+@media screen {
+  .survey .tree { max-height: 70dvh }
+}
 
 /* The board */
 .alarms { --gap: .5rem }
@@ -148,6 +174,7 @@ fieldset[name=code] { display: contents }
 .party .actions { margin-top: auto }
 .remark:empty, .actions:empty { display: none }
 .decision { display: grid; grid-template-columns: minmax(0, 1fr); gap: inherit }
+.decision > :is(p, ul) { margin-block: 0 }
 .briefing {
   padding: .75rem 1rem .75rem 2rem;
   border-radius: var(--radius);

@@ -1,4 +1,5 @@
 // The survey of the cave, which members browse and controllers change.
+import browser
 import calls
 import icons { Icon }
 import extra/tree_view
@@ -51,7 +52,12 @@ view SurveyScreen(edit place: Text = "") at "/survey" in Shell {
         selected={chosen.id}
         selects_branches={true}
         on.select={@place = value}
-      />
+      >
+        view text(row) {
+          <tree_view.Label row={row}/>
+          if row.is_current { <span hidden on.mount={scroll_across_to(element)}></span> }
+        }
+      </tree_view.Tree>
     </div>
   } else {
     <div class="empty">
@@ -64,6 +70,16 @@ view SurveyScreen(edit place: Text = "") at "/survey" in Shell {
   if @is_adding {
     <NewPlaceDialog parent={none} on.add={@place = value} on.close={@is_adding = false}/>
   }
+}
+
+// The tree only scrolls up and down to its current row, and takes the keys that would scroll
+// across.
+fn scroll_across_to(marker: Element) {
+  (some(list), some(text)) = (marker.closest(".tree"), marker.parent_element) else return
+  (frame, box) = (list.get_bounding_client_rect(), text.get_bounding_client_rect())
+  (arrow_width, end_padding) = (26.0, 8.0)
+  past_right = box.right + end_padding - (frame.left + F64(list.client_width))
+  list.scroll_left += min(box.left - arrow_width - frame.left, max(past_right, 0.0))
 }
 
 fn summary(places: [SurveyedPlace]) -> Text {
