@@ -44,6 +44,16 @@ test "each of 101 places in one passage can be read and picked, on a desk and on
   })
 }
 
+test "the list goes on past 200 places in" with scenarios, test_tabs {
+  set_time_limit(2m)
+  play(() => {
+    tab = with_passage(chambers(250)).open_tab("/survey")
+    tab.press_in(css("[role=tree]"), "end")
+    tab.press("enter")
+    expect tab.texts(css(".place-card h2")) == ["Chamber 250"] and is_readable(tab, "Chamber 250")
+  })
+}
+
 // ## Any cave
 
 type Depth = Int where 1 <= it <= 60
