@@ -46,18 +46,7 @@ view SurveyScreen(edit place: Text = "") at "/survey" in Shell {
           on.add={@place = value}
         />
       </div>
-      <tree_view.Tree
-        items={branches(@places, none)}
-        label="Places"
-        selected={chosen.id}
-        selects_branches={true}
-        on.select={@place = value}
-      >
-        view text(row) {
-          <tree_view.Label row={row}/>
-          if row.is_current { <span hidden on.mount={scroll_across_to(element)}></span> }
-        }
-      </tree_view.Tree>
+      <PlaceList places={@places} selected={chosen.id} on.select={@place = value}/>
     </div>
   } else {
     <div class="empty">
@@ -72,6 +61,41 @@ view SurveyScreen(edit place: Text = "") at "/survey" in Shell {
   }
 }
 
+fn summary(places: [SurveyedPlace]) -> Text {
+  drops = places.count(place => place.details.drop is not none)
+  depth = places.map(place => place.depth).max() else 0
+  "{places.size.with_noun("place", "places")}, {drops.with_noun("drop", "drops")}, {depth} m deep"
+}
+
+view PlaceList(places: [SurveyedPlace], selected: Str, on.select: Text) {
+  // Nested items would stop at 200 levels, and records go to any depth.
+  live outline = trees.from_records(places, item_of, place => copy place.parent_id)
+  live tree = tree_view.tree(
+    @outline,
+    selected: selected,
+    selects_branches: true,
+    on.select: on.select(value),
+  )
+
+  <tree_view.Rows tree={@tree} label="Places">
+    view row(row) {
+      <tree_view.TreeRow tree={@tree} row={row}>
+        <tree_view.Label row={row}/>
+        if row.is_current { <span hidden on.mount={scroll_across_to(element)}></span> }
+      </tree_view.TreeRow>
+    }
+  </tree_view.Rows>
+}
+
+fn item_of(place: SurveyedPlace) -> trees.Item {
+  trees.Item {
+    id: place.id,
+    label: place.details.name,
+    detail: if place.details.drop is some(drop) { "↓ {drop.meters} m" } else { "" },
+    starts_open: true,
+  }
+}
+
 // The tree only scrolls up and down to its current row, and takes the keys that would scroll
 // across.
 fn scroll_across_to(marker: Element) {
@@ -80,22 +104,6 @@ fn scroll_across_to(marker: Element) {
   (arrow_width, end_padding) = (26.0, 8.0)
   past_right = box.right + end_padding - (frame.left + F64(list.client_width))
   list.scroll_left += min(box.left - arrow_width - frame.left, max(past_right, 0.0))
-}
-
-fn summary(places: [SurveyedPlace]) -> Text {
-  drops = places.count(place => place.details.drop is not none)
-  depth = places.map(place => place.depth).max() else 0
-  "{places.size.with_noun("place", "places")}, {drops.with_noun("drop", "drops")}, {depth} m deep"
-}
-
-fn branches(places: [SurveyedPlace], parent_id: Str?) -> List<trees.Item> {
-  places.filter(place => place.parent_id == parent_id).map(place => trees.Item {
-    id: place.id,
-    label: place.details.name,
-    detail: if place.details.drop is some(drop) { "↓ {drop.meters} m" } else { "" },
-    children: branches(places, place.id),
-    starts_open: true,
-  })
 }
 
 view PlaceCard(place: SurveyedPlace, may_edit: Bool, on.add: Text) {
