@@ -1,10 +1,7 @@
 # Notes
 
 ## Open questions
-1. **Should a party ever take its own rope home while another party is underground beyond that
-   drop?** It can happen when both went to rig one bare drop. The board can't tell whose rope the
-   other party is on, so the sign-in doesn't approve that one, and says to rig it and leave it in.
-   The box covers their other own ropes, and isn't shown if there are none.
+None.
 
 ## Rules that always hold
 ### Ropes
@@ -167,7 +164,14 @@
 - A removal can be approved once its party is underground, under the same rules. The controller is
   first reminded that the party may never hear of it.
 - There's no override for a rescue. If an overdue party may bring a rope out, the board won't sign
-  rescuers in past it, so that rescue has to be run off the board.
+  rescuers in past it, so that rescue has to be run off the board. That's so even for its own rope.
+- A party never takes its own rope home while another is underground beyond that drop. Its sign-in
+  says to rig that one and leave it in. The box covers its other own ropes, if it has any.
+- An approval is for the drop, whichever rope hangs there.
+- News of a rope changes an open briefing's lines, and only stops the press as described above.
+- A sheet that a controller prints has the leader's emergency contact, for use in a callout.
+- The logbook doesn't record a time out or a party's old name, and no other commas, such as Chinese
+  or Arabic ones, separate companions.
 - Several people may be controllers, and any of them can act at any time, even for a party that they
   lead. An admin counts as a controller.
 - The cave has no loops, so there's one way to each place. It may have several entrances, but a

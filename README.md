@@ -2,7 +2,9 @@
 
 A cave club's surface board. Leaders record where they're going, which can be up to six places in turn, and which ropes they'd like to bring out. A controller approves those removals, and signs parties in and out. Signing a party in can also approve its own ropes, which are those that it will rig on bare drops and has asked to bring out. The board draws the cave, and shows which ropes each party depends on and who is overdue or cut off. Each party has a trip sheet to print, with a step for each place on its journey, and a logbook keeps every decision.
 
-NOTES.md has the rules, and the questions that the brief left open.
+NOTES.md has the rules, and how the questions that the brief left open were settled.
+
+Names are compared without their case, extra spaces or invisible characters. Letters that only look alike still count as different, so "Admin" with a Cyrillic А, or "Bob's team" with a curly apostrophe, can stand beside the name that it looks like. A new name can't have a line break or a character that turns text round. One that was saved before that rule stays until it's changed, and can still turn the text beside it.
 
 ## Starting it
 
@@ -49,6 +51,7 @@ The cave:
 People and records:
 - Only a controller approves a removal, signs a party in, marks it out, or changes the survey or a rope's state. Who can make someone a controller is only tested.
 - Nobody is given a name that another account has. Which spellings count as one name is only tested.
+- No account, party, companion, place or drop is given a name that has a line break or turns text round, unless it already had just that name. Which characters those are is only tested, by trying every one.
 - The logbook is never rewritten, and only its owner changes an emergency contact.
 
 ### Proved of the app as it is today
@@ -64,6 +67,9 @@ What the screens are sent:
 - The board gives each party every rope on its way, in order. It says rightly whether each is in place, cuts the party off, is approved to come out, or could be. It offers a waiting party exactly those of its own ropes that could still be approved.
 - The ropes list has every drop, whether it's bare, and exactly the parties that are underground beyond it.
 - The alarms have exactly the parties that are overdue or cut off, each with its name and its trouble. The board picks out the same parties as being in trouble.
+
+A plan's form:
+- If what's typed for a destination is a place's name, the first place offered has that name. That Enter adds the first is only tested, and so are the order of the rest and which spellings count as one name.
 
 Trip sheets:
 - No step goes over a drop after one that brings its rope out. The steps bring out only ropes that the card has as approved, each at most once, and on the way up.
@@ -84,19 +90,21 @@ The two proofs that start from empty don't cover data that another build saved, 
 That's the rest, including:
 
 - That each screen shows the alarms, counts them in its title, and warns when it loses the server.
+- That only a dialog's confirming button signs a party in or marks it out, and that both dialogs open at their top.
+- That notes keep their lines, and that the survey's list shows each name in full.
 - Whom a briefing says that its approvals would hold up, and which of its ropes are climbed more than once.
 - The names, depths, countdowns and reasons on the board, and the ropes list's other columns.
 - Which plans and survey changes are accepted, who may cancel a plan, that parties, places and drops have unique names, which changes of plan drop its approvals, and that a new place's drop starts bare.
 - That plans saved with one destination keep it, and their approvals and alarms.
-- That a free name is accepted, that a withdrawn invitation frees its name, and what a new admin is called.
+- That a free name is accepted, that an older name which would now be refused stops nothing, that a withdrawn invitation frees its name, and what a new admin is called.
 - What the logbook says, and keeping visitors out.
 - That a reader gets the right contact, and that no mutation and no list of people gives one away.
 
-The tests include racing requests, stale screens, lost replies and crashes. src/state.tests breaks each of the store's rules on purpose. src/alarms.tests plays generated days, and checks who is cut off against a slow model after each step. It also sends reports and markings out from screens that are some steps old. src/lookout.tests takes every screen through an outage and both kinds of alarm. src/old_data.tests starts on data that an earlier build saved, with a shared name and 12 waiting plans, and on parties saved with one destination. src/own_ropes.tests races a sign-in against another and against a report, and src/briefing.tests reads each briefing back. site/src/journey.tests checks a trip sheet's steps, and which ropes are climbed again, against a slow model, in generated caves. src/large_cave.tests takes six branches of ten drops through a phone, and test/large_board.py times the server's board and a sign-in for them. No test checks where a printout's pages break, or how long the browser takes to draw the board.
+The tests include racing requests, stale screens, lost replies and crashes. src/state.tests breaks each of the store's rules on purpose. src/alarms.tests plays generated days, and checks who is cut off against a slow model after each step. It also sends reports and markings out from screens that are some steps old. src/lookout.tests takes every screen through an outage and both kinds of alarm. src/old_data.tests starts on data that an earlier build saved, with a shared name and 12 waiting plans, on parties saved with one destination, and on names that turn text round. src/keys.tests presses generated keys in both dialogs, src/notes.tests measures a note on every screen, and src/long_passage.tests reads the survey's list up to 250 places in. src/own_ropes.tests races a sign-in against another and against a report, and src/briefing.tests reads each briefing back. site/src/journey.tests checks a trip sheet's steps, and which ropes are climbed again, against a slow model, in generated caves. src/large_cave.tests takes six branches of ten drops through a phone, and test/large_board.py times the server's board and a sign-in for them. No test checks where a printout's pages break, or how long the browser takes to draw the board. The only real browser that they use is Chromium.
 
 ## Reading the code
 
-Start with the data in share/cave.stet and share/party.stet. src/state.stet names the rules, and src/rules.stet spells them out. src/clearance.stet decides what may happen, src/control.stet acts on it, src/ropes.stet records each rope and who its loss cuts off, and src/access.stet says who may ask. src/privacy.stet is the proof about contacts. The screens are in site/src/, where lookout.stet puts the alarms on all of them, and journey.stet works out a trip sheet's steps.
+Start with the data in share/cave.stet and share/party.stet. src/state.stet names the rules, and src/rules.stet spells them out. src/clearance.stet decides what may happen, src/control.stet acts on it, src/ropes.stet records each rope and who its loss cuts off, src/names.stet refuses a name that would garble a screen, and src/access.stet says who may ask. src/privacy.stet is the proof about contacts. The screens are in site/src/, where lookout.stet puts the alarms on all of them, and journey.stet works out a trip sheet's steps.
 
 The page uses Stet's look, data_table, tree_view, sortable, zoomable, combobox, dialog, toasts and icons. It leaves out relative_time, which goes by the device's clock where a countdown here has to use the server's. The destinations are a sortable list and not a MultiSelect, whose chips can't be reordered. Companions are typed as text, since a MultiSelect would drop the second of two people with one name. The tree isn't `movable`, since places can't be moved. The alarm strip isn't a toast, since those can be dismissed.
 
