@@ -6,6 +6,8 @@ NOTES.md has the rules, and how the questions that the brief left open were sett
 
 Names are compared without their case, extra spaces or invisible characters. Letters that only look alike still count as different, so "Admin" with a Cyrillic А, or "Bob's team" with a curly apostrophe, can stand beside the name that it looks like. A new name can't have a line break or a character that turns text round. One that was saved before that rule stays until it's changed, and can still turn the text beside it.
 
+There's one known bug. If a drop leaves the survey while it's ticked in an unsaved plan, that plan is refused until the destination is removed and added again.
+
 ## Starting it
 
     ADMIN_EMAIL=you@example.com ADMIN_PASSWORD=choose-one stet run --watch
