@@ -4,12 +4,11 @@ import server/scenarios { anonymous }
 import server/two_worlds
 import ../share/cave { Details }
 import ../share/contact { Contact }
-import ./account { joined, signed_in }
-import ./club { plan_for, with_cave }
-import ./main { play }
-import ./people { invited }
-import ./plans
+import ./club { invited, joined, plan_for, signed_in, with_cave }
 import ./contacts
+import ./main { play }
+import ./people
+import ./plans
 import ./survey
 
 // This fails if a user can see or change what's another's, or use what's only for controllers. It

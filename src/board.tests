@@ -1,47 +1,15 @@
 // These read the board back from the page, and compare it with answers worked out by hand.
-import test_tabs { BrowserTab, css }
-import server/scenarios { TestClient, becomes_true, kill, start, wait }
-import ../share/party { Plan }
-import ./account { joined }
-import ./club { approving, marking_out, plan_for, plan_trip, reporting, signing_in, with_cave }
+import test_tabs { css }
+import server/scenarios { becomes_true, kill, start, wait }
+import ./club {
+  busy_day, marking_out, on_card, plan_trip, reporting, rigging_day, signed_in, with_cave,
+}
 import ./main { play }
-import ./plans
-
-// Returns the controller. Three parties are below, one of them due out in a minute, and two wait.
-pub fn busy_day() -> TestClient {
-  (con, ann, bo, cy, di) = (with_cave(), joined("Ann"), joined("Bo"), joined("Cy"), joined("Di"))
-  divers = plan_for(ann, "Divers", "The Sump", remove: ["Big Pitch", "Wet Pitch"], lasting: 6h)
-  _ = ann.send(Server.plans.add(Plan { ..divers, companions: ["Eve Marsh", "Femi Oke"] }))
-  plan_trip(bo, "Diggers", "The Dig", lasting: 1m)
-  plan_trip(cy, "Photographers", "Straw Gallery", lasting: 150m)
-  plan_trip(di, "Late Shift", "The Sump", lasting: 8h)
-  con.send(reporting(con, "Crystal Pot", is_in_place: false))
-  plan_trip(con, "Surveyors", "The Grotto", remove: ["Crystal Pot"], rig: ["Crystal Pot"])
-  con.send(approving(con, "Divers", "Wet Pitch"))
-  for party in ["Divers", "Diggers", "Photographers"] { con.send(signing_in(con, party)) }
-  con
-}
-
-// Returns the controller. Three parties are below, and two of them each went in to rig Big Pitch.
-pub fn rigging_day() -> TestClient {
-  con = with_cave()
-  con.send(reporting(con, "Big Pitch", is_in_place: false))
-  plan_trip(joined("Ann"), "Diggers", "The Dig", rig: ["Big Pitch"])
-  plan_trip(joined("Bo"), "Tourists", "Great Hall", rig: ["Big Pitch"])
-  plan_trip(joined("Cy"), "Photographers", "Straw Gallery")
-  for party in ["Diggers", "Tourists", "Photographers"] { con.send(signing_in(con, party)) }
-  con
-}
-
-// Reads part of a party's card.
-pub fn on_card(tab: BrowserTab, party: Str, selector: Str) -> List<Text> {
-  tab.texts(css("article[aria-label='{party}'] {selector}"))
-}
 
 test "an empty board says what to do first, and then that everyone is out"
     with scenarios, test_tabs {
   play(() => {
-    tab = account.signed_in("admin").open_tab("/")
+    tab = signed_in("admin").open_tab("/")
     tab.click("Go to the survey")
     tab.click("Load a sample cave")
     tab.click("Board")

@@ -4,46 +4,25 @@ import tasks
 import test_tabs { css }
 import extra/data_table { Query }
 import server/scenarios { TestClient, wait }
-import ../share/cave { Details, Drop }
+import ../share/cave { Details }
 import ../share/party { Plan }
-import ./account { joined }
-import ./board { on_card }
 import ./club {
-  approving, cut_off, ids, last_logged, listed, marking_out, place, plan_for, plan_tour, plan_trip,
-  refusal, reporting, signing_in, tour_for, with_cave,
+  add_destination, add_top_hole, approving, cut_off, ids, joined, last_logged, listed, marking_out,
+  on_card, place, plan_for, plan_tour, plan_trip, redirect, refusal, reporting, signing_in,
+  tour_for, with_cave, with_riggers,
 }
 import ./logbook
 import ./main { play }
-import ./plans { add_destination }
+import ./plans
 import ./ropes
 import ./survey
 
 // Returns the controller. Surveyors are Ann and two others, and wait to visit two branches.
-pub fn with_surveyors() -> TestClient {
+fn with_surveyors() -> TestClient {
   (con, ann) = (with_cave(), joined("Ann"))
   plan = tour_for(ann, "Surveyors", ["The Sump", "The Grotto"])
   _ = ann.send(Server.plans.add(Plan { ..plan, companions: ["Eve", "Femi"] }))
   con
-}
-
-// Returns the controller, who leads Riggers. They wait, and may bring out two ropes.
-pub fn with_riggers() -> TestClient {
-  con = with_cave()
-  taken: [Str] = ["Big Pitch", "Wet Pitch"]
-  plan_tour(con, "Riggers", ["The Sump", "The Grotto", "The Dig"], remove: taken)
-  for rope in taken { con.send(approving(con, "Riggers", rope)) }
-  con
-}
-
-pub fn add_top_hole(con: TestClient) {
-  details = Details { name: "Top Hole", drop: Drop { name: "Daylight Pot", meters: 9 } }
-  _ = con.send(Server.survey.add(none, details))
-}
-
-pub fn redirect(leader: TestClient, party: Str, destinations: [Str]) {
-  terms = listed(leader, party).terms
-  plan = Plan { ..terms.plan, destinations: ids(leader, destinations) }
-  _ = leader.send(Server.plans.revise(terms.id, Edit.of(terms.plan, plan)))
 }
 
 fn rope_names(member: TestClient, party: Str) -> Text {

@@ -1,14 +1,12 @@
 // These read a sign-in's briefing back from the page, and check what a press then does.
 import test_tabs { BrowserTab, css }
 import server/scenarios { TestClient, becomes_true, wait }
-import ./account { joined }
-import ./board { on_card }
-import ./branches { redirect, with_riggers }
-import ./club { approving, listed, plan_tour, plan_trip, reporting, signing_in, with_cave }
+import ./club {
+  approvals, approving, entries, invited, joined, listed, numbers_with, on_card, plan_tour,
+  plan_trip, redirect, reporting, signing_in, steps_of, with_cave, with_divers, with_photographers,
+  with_riggers,
+}
 import ./main { play }
-import ./own_ropes { approvals, entries, with_divers, with_photographers }
-import ./people { invited }
-import ./trip_sheet { numbers_with, steps_of }
 
 const box = "Approve their own ropes"
 const could_approve = "They've asked for a rope that you could still approve."

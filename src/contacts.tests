@@ -1,8 +1,6 @@
 import test_tabs { css }
 import server/scenarios
-import ./account { joined, signed_in }
-import ./board { busy_day }
-import ./club { listed, refusal }
+import ./club { busy_day, joined, listed, refusal, signed_in }
 import ./main { play }
 
 test "a controller reads a leader's contact on the trip sheet, until they're out"

@@ -2,14 +2,12 @@ import calls { Edit }
 import tasks
 import test_tabs { css }
 import server/scenarios { anonymous, becomes_true, wait }
-import ./account { joined }
+import ./board
 import ./club {
-  approving, cut_off, last_logged, listed, marking_out, plan_trip, refusal, reporting, signing_in,
-  with_cave, withdrawing,
+  approving, busy_day, cut_off, ids, invited, joined, last_logged, listed, marking_out, on_card,
+  plan_trip, refusal, reporting, rigging_day, signed_in, signing_in, with_cave, withdrawing,
 }
 import ./main { play }
-import ./board { busy_day, on_card, rigging_day }
-import ./people
 
 test "a rope can't be approved with another party beyond it, but others can" with scenarios {
   play(() => {
@@ -89,7 +87,7 @@ test "a new destination drops a plan's approvals, and a new time doesn't" with s
     expect listed(ann, "Divers").terms.approved.size == 1
     expect refusal(con, stale_sign_in).contains("changed since you saw it")
 
-    elsewhere = Plan { ..later, destinations: club.ids(ann, ["The Dig"]) }
+    elsewhere = Plan { ..later, destinations: ids(ann, ["The Dig"]) }
     _ = ann.send(Server.plans.revise(id, Edit.of(later, elsewhere)))
     expect listed(ann, "Divers").terms.approved.is_empty()
   })
@@ -101,7 +99,7 @@ test "changing which ropes a party handles drops its approvals" with scenarios {
     plan_trip(con, "Divers", "The Sump", remove: ["Big Pitch"])
     con.send(approving(con, "Divers", "Big Pitch"))
     Terms { id, plan, .. } = listed(con, "Divers").terms
-    both = club.ids(con, ["Big Pitch", "Wet Pitch"])
+    both = ids(con, ["Big Pitch", "Wet Pitch"])
     changed = if each(true, false) {
       Plan { ..plan, to_rig: both }
     } else {
@@ -127,7 +125,7 @@ test "listing the same ropes in another order keeps a plan's approvals" with sce
     }
 
     _ = con.send(Server.plans.revise(id, Edit.of(plan, reordered)))
-    expect listed(con, "Divers").terms.approved == club.ids(con, ["Big Pitch"])
+    expect listed(con, "Divers").terms.approved == ids(con, ["Big Pitch"])
   })
 }
 
@@ -378,7 +376,7 @@ test "a rope can be approved for a returning party once the one beyond is out"
 test "a sign-in that another controller's approval overtakes is refused, with the reason"
     with scenarios, test_tabs {
   play(() => {
-    (con, (second, _)) = (with_cave(), people.invited("flo", :controller))
+    (con, (second, _)) = (with_cave(), invited("flo", :controller))
     plan_trip(con, "Divers", "The Sump", remove: ["Big Pitch"])
     plan_trip(second, "Diggers", "The Dig")
     tab = second.open_tab("/")
@@ -395,6 +393,6 @@ test "a sign-in that another controller's approval overtakes is refused, with th
 test "a leader underground has no buttons on the board" with scenarios, test_tabs {
   play(() => {
     _ = busy_day()
-    expect account.signed_in("ann").open_tab("/").count(css(".party button")) == 0
+    expect signed_in("ann").open_tab("/").count(css(".party button")) == 0
   })
 }

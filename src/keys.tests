@@ -1,11 +1,11 @@
 // These work the dialogs whose decisions can't be undone, by the keyboard.
 import test_tabs { BrowserTab, css }
 import server/scenarios { TestClient, wait }
-import ./account { joined }
-import ./club { listed, plan_trip, signing_in, with_cave }
-import ./main { play }
-import ./own_ropes { approvals, entries, with_photographers }
 import ./board
+import ./club {
+  approvals, entries, joined, listed, place, plan_trip, signing_in, with_cave, with_photographers,
+}
+import ./main { play }
 import ./survey
 
 // Returns the controller. Photographers are underground at The Grotto.
@@ -82,7 +82,7 @@ test "repeating the key that opens any other question doesn't answer yes"
     (address, button) = each(
       ("/", "Approve Crystal Pot for Photographers"),
       ("/", "Cancel trip for Divers"),
-      ("/survey?place={club.place(con, "The Dig").id}", "Remove"),
+      ("/survey?place={place(con, "The Dig").id}", "Remove"),
     )
 
     (tab, earlier) = (con.open_tab(address), entries(con))

@@ -3,11 +3,9 @@ import test_tabs { BrowserTab, css }
 import server/scenarios { TestClient }
 import ../share/cave { Details, Drop }
 import ../share/party { Plan }
-import ./account { joined, signed_in }
-import ./board { on_card }
-import ./club { listed, plan_trip, with_cave }
+import ./club { add_destination, joined, listed, on_card, plan_trip, signed_in, with_cave }
 import ./main { play }
-import ./plans { add_destination }
+import ./plans
 import ./survey
 
 const ends: List<Text> = List.filled_by(6, i => "Room {i + 1}-10")

@@ -1,10 +1,9 @@
 import calls { Edit, Seen }
 import test_tabs { css }
 import server/scenarios
-import ./account { joined }
-import ./board { busy_day }
 import ./club {
-  approving, listed, marking_out, plan_for, plan_trip, signing_in, with_cave, withdrawing,
+  approving, busy_day, joined, listed, marking_out, plan_for, plan_trip, signing_in, with_cave,
+  withdrawing,
 }
 import ./main { play }
 import ./plans

@@ -2,8 +2,7 @@
 import test_tabs { BrowserTab, css }
 import server/scenarios { TestClient }
 import ../share/cave { Details, Drop }
-import ./account { signed_in }
-import ./club { place }
+import ./club { place, signed_in }
 import ./main { play }
 import ./survey
 

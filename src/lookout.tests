@@ -2,10 +2,12 @@
 import test_server { NetworkMode }
 import test_tabs { BrowserTab, css, open_tab, role }
 import server/scenarios { TestClient, becomes_true, wait }
-import ./account { joined, sign_in_by_form, signed_in }
-import ./club { listed, marking_out, plan_trip, reporting, signing_in, with_cave }
+import ./club {
+  invited, joined, listed, marking_out, plan_trip, reporting, screens, sign_in_by_form, signed_in,
+  signing_in, with_cave,
+}
 import ./main { play }
-import ./people { invited }
+import ./people
 
 // Returns the controller. Three parties are below, and Diggers are due out in a minute.
 fn three_below() -> TestClient {
@@ -64,25 +66,6 @@ test "a hidden logbook's title says that a party is overdue, or that it can't te
     expect tab.title() == if is_offline { "⚠ Board out of date" } else { "⚠ 1 overdue or cut off" }
   })
 }
-
-// Every address that the page has, with the title that Ann sees there on a calm day. The last four
-// aren't in the usual frame, or are refused.
-pub const screens: List<(Text, Text)> = [
-  ("/", "Surface board"),
-  ("/ropes", "Ropes"),
-  ("/survey", "Survey"),
-  ("/logbook", "Logbook"),
-  ("/account", "Your account"),
-  ("/plan", "Plan a trip"),
-  ("/plan/ID", "Change a plan"),
-  ("/parties/ID", "Sherpas"),
-  ("/parties/gone", "Leave the Rope In"),
-  ("/people", "People"),
-  ("/forgot-password", "Forgot your password?"),
-  ("/reset", "Choose a password"),
-  ("/plan/gone", "Leave the Rope In"),
-  ("/nowhere", "Leave the Rope In"),
-]
 
 test "no screen is calm while the board would warn, and each is as it was afterwards"
     with scenarios, test_tabs {

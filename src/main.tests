@@ -1,7 +1,6 @@
 // Scenes run the real main on a simulated network, disk and clock.
 import server/scenarios
-import ./account { joined }  // so that stet eval has it
-import ./board { busy_day }  // and this
+import ./club { busy_day, joined }  // so that stet eval has them
 
 // Starts the server and runs a scene. stet eval calls this too, so it takes nothing else.
 pub fn play(scene: fn()) { play_with_files([], scene) }

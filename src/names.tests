@@ -4,14 +4,15 @@ import test_tabs { css }
 import server/scenarios { TestClient, checkpoint, wait }
 import ../share/cave { Details, Drop }
 import ../share/party { Plan }
-import ./account { joined }
-import ./club { listed, place, plan_for, plan_trip, refusal, with_cave }
-import ./main { play }
-import ./own_ropes { entries }
-import ./people
-import ./plans { add_destination }
-import ./survey
+import ./account
 import ./board
+import ./club {
+  add_destination, entries, joined, listed, place, plan_for, plan_trip, refusal, with_cave,
+}
+import ./main { play }
+import ./people
+import ./plans
+import ./survey
 
 // Returns the controller, who leads Divers.
 fn with_divers_waiting() -> TestClient {

@@ -1,10 +1,9 @@
 // These measure notes on each screen that shows them, since a test's text has no line breaks.
-import test_tabs { BrowserTab, css }
+import test_tabs { css }
 import server/scenarios { TestClient }
 import ../share/cave { Details }
 import ../share/party { Plan }
-import ./club { listed, place, plan_for, with_cave }
-import ./lookout { screens }
+import ./club { line_counts, listed, place, plan_for, screens, with_cave }
 import ./main { play }
 import ./plans
 import ./survey
@@ -16,12 +15,6 @@ fn with_notes(of_place: Str, of_party: Str) -> TestClient {
   _ = con.send(Server.survey.add(place(con, "Crossroads").id, ledge))
   _ = con.send(Server.plans.add(Plan { ..plan_for(con, "Divers", "Ledge"), notes: of_party }))
   con
-}
-
-// A line of any note is about 20 pixels high.
-pub fn line_counts(tab: BrowserTab, target: Str) -> List<Int> {
-  tab.bounding_boxes(target)
-    .map(box => (box.height / 20.0).round().to_int() else panic("not finite"))
 }
 
 const on_place_card = ".place-card > p"

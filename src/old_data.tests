@@ -5,16 +5,17 @@ import extra/data_table { Query }
 import server/scenarios { TestClient, anonymous, checkpoint, start }
 import ../share/cave { Details }
 import ../share/party { Plan }
-import ./account { mailed_code, signed_in }
-import ./club { listed, marking_out, place, plan_for, refusal, signing_in }
+import ./account
+import ./board
+import ./club {
+  add_destination, line_counts, listed, mailed_code, marking_out, numbers_with, on_card, place,
+  plan_for, refusal, signed_in, signing_in, steps_of,
+}
+import ./logbook
 import ./main { play_with_files }
 import ./names { not_plain }
-import ./notes { line_counts }
-import ./plans { add_destination }
-import ./trip_sheet { numbers_with, steps_of }
+import ./plans
 import ./reset
-import ./board { on_card }
-import ./logbook
 import ./survey
 
 // These are from before names were unique and plans limited. They have the sample cave, Admin, and

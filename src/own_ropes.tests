@@ -1,46 +1,13 @@
 // Which ropes a sign-in approves. briefing.tests has the same through the page.
 import calls { Seen }
 import tasks
-import extra/data_table { Query }
-import server/scenarios { TestClient, wait }
-import ./account { joined }
+import server/scenarios { wait }
 import ./club {
-  approving, ids, listed, marking_out, plan_tour, plan_trip, refusal, reporting, signing_in,
-  signing_in_ticked, with_cave,
+  approvals, entries, ids, joined, listed, marking_out, plan_trip, refusal, reporting, signed_in,
+  signing_in, signing_in_ticked, with_divers, with_photographers,
 }
 import ./control
-import ./logbook
 import ./main { play }
-
-// Returns the controller. Photographers wait to rig Crystal Pot, and ask to bring it out.
-pub fn with_photographers() -> TestClient {
-  con = with_cave()
-  con.send(reporting(con, "Crystal Pot", is_in_place: false))
-  pot: [Str] = ["Crystal Pot"]
-  plan_trip(joined("Ann"), "Photographers", "The Grotto", remove: pot, rig: pot)
-  con
-}
-
-// Returns the controller. Divers wait to rig three bare drops, and ask for two of those and for
-// Entrance Shaft.
-pub fn with_divers() -> TestClient {
-  con = with_cave()
-  bare: [Str] = ["Big Pitch", "Wet Pitch", "Blind Pot"]
-  for drop in bare { con.send(reporting(con, drop, is_in_place: false)) }
-  asked: [Str] = ["Wet Pitch", "Entrance Shaft", "Big Pitch"]
-  plan_tour(joined("Ann"), "Divers", ["The Sump", "The Dig"], remove: asked, rig: bare)
-  con
-}
-
-pub fn approvals(member: TestClient, party: Str) -> List<Text> {
-  listed(member, party).ropes.filter(rope => rope.removal is :approved).map(rope => copy rope.name)
-}
-
-// The oldest entry comes first.
-pub fn entries(member: TestClient) -> List<Text> {
-  rows = member.send(Server.logbook.search(Query {})).rows
-  rows.reversed().map(it => "{it.event.label}, {it.subject}, by {it.author}: {it.detail}")
-}
 
 const out_of_date = "changed since you saw it"
 
@@ -77,7 +44,7 @@ test "a sign-in that's refused for another reason approves and logs nothing" wit
   play(() => {
     con = with_photographers()
     (press, earlier) = (signing_in_ticked(con, "Photographers"), entries(con))
-    expect refusal(account.signed_in("Ann"), press) == "Only a controller can sign a party in."
+    expect refusal(signed_in("Ann"), press) == "Only a controller can sign a party in."
     wait(5h)
     expect refusal(con, press).starts_with("Not signed in. The time out has already passed")
     expect approvals(con, "Photographers").is_empty() and entries(con) == earlier

@@ -2,11 +2,12 @@ import tasks
 import test_tabs { BrowserTab, css, role }
 import server/scenarios { TestClient, becomes_true, wait }
 import ../share/cave { Details, Drop }
-import ./account { joined, signed_in }
-import ./board { busy_day, on_card }
-import ./club { last_logged, listed, place, plan_for, plan_trip, refusal, signing_in, with_cave }
+import ./board
+import ./club {
+  add_destination, busy_day, invited, joined, last_logged, listed, on_card, place, plan_for,
+  plan_trip, refusal, signed_in, signing_in, with_cave,
+}
 import ./main { play }
-import ./people { invited }
 import ./roles { Role }
 
 test "a plan names only ropes on its way, each once, and a time that's still to come"
@@ -44,8 +45,8 @@ test "the board offers a change to a plan's leader, and a cancellation to a cont
     with scenarios {
   play(() => {
     (con, ann, bo) = (with_cave(), joined("ann"), joined("bo"))
-    club.plan_trip(ann, "Divers", "The Sump")
-    offers = [ann, con, bo].map(member => club.listed(member, "Divers"))
+    plan_trip(ann, "Divers", "The Sump")
+    offers = [ann, con, bo].map(member => listed(member, "Divers"))
     expect offers.map(it => it.may_revise) == [true, false, false]
     expect offers.map(it => it.may_cancel) == [true, true, false]
   })
@@ -98,7 +99,7 @@ test "no two parties on the board share a name" with scenarios {
 test "a stray space doesn't let a second party or drop take a name" with scenarios {
   play(() => {
     con = with_cave()
-    club.plan_trip(con, "Red Team", "The Sump")
+    plan_trip(con, "Red Team", "The Sump")
     expect refusal(con, Server.plans.add(plan_for(con, "Red  Team", "The Dig")))
       == "Another party on the board has that name."
     twin = Details { name: "Aven", drop: Drop { name: "Big  Pitch", meters: 9 } }
@@ -120,8 +121,8 @@ test "each destination depends on just the ropes between it and the surface" wit
       ("The Sump", "Entrance Shaft, Big Pitch, Wet Pitch"),
       ("The Dig", "Entrance Shaft, Big Pitch, Blind Pot"),
     ] {
-      club.plan_trip(con, destination, destination)
-      expect club.listed(con, destination).ropes.map(rope => copy rope.name).join(", ") == expected
+      plan_trip(con, destination, destination)
+      expect listed(con, destination).ropes.map(rope => copy rope.name).join(", ") == expected
     }
   })
 }
@@ -167,11 +168,6 @@ test "a party underground leaves room for one plan, even if two arrive together"
 }
 
 // ## Through the page
-
-pub fn add_destination(tab: BrowserTab, name: Str) {
-  tab.type("Add a destination", name)
-  tab.click(role(:option, name))
-}
 
 test "a new plan is checked against the parties below as it's written" with scenarios, test_tabs {
   play(() => {
@@ -263,7 +259,7 @@ test "every companion who is entered is saved, in order, and counted underground
     tab.type("Due out", "2027-03-01T18:30")
     tab.paste("Who is going with you", names.join(separator) + separator)
     tab.click("Put it on the board")
-    expect club.listed(con, "Sherpas").terms.plan.companions.map(name => Text(name)) == names
+    expect listed(con, "Sherpas").terms.plan.companions.map(name => Text(name)) == names
     tab.click("Sign in Sherpas")
     tab.click("Sign them in")
     expect tab.texts(css(".tally dd"))[0] == "4"

@@ -2,13 +2,12 @@ import tasks
 import test_tabs { css }
 import server/scenarios { TestClient, kill, start, wait }
 import ../share/cave { Details, Drop }
-import ./account { joined }
+import ./board
 import ./club {
-  approving, cut_off, last_logged, listed, marking_out, place, plan_trip, refusal, reporting,
-  signing_in, with_cave,
+  approving, busy_day, cut_off, joined, last_logged, listed, marking_out, place, plan_trip, refusal,
+  reporting, rigging_day, signing_in, with_cave,
 }
 import ./main { play }
-import ./board { busy_day, rigging_day }
 
 fn bare_drops(member: TestClient) -> List<Text> {
   member.send(Server.ropes.list())

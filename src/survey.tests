@@ -3,13 +3,12 @@ import test_tabs { css }
 import extra/data_table { Query }
 import server/saved_state
 import server/scenarios { TestClient, anonymous }
-import ./account { joined, signed_in }
 import ../share/cave { Drop }
-import ./club { marking_out, place, plan_trip, refusal, signing_in, with_cave }
+import ../share/party { Plan }
+import ./club { joined, marking_out, place, plan_trip, refusal, signed_in, signing_in, with_cave }
 import ./main { play }
 import ./plans
 import ./roles { Role }
-import ../share/party { Plan }
 
 test "a new server has an empty survey, which only members see" with scenarios, test_tabs {
   play(() => {

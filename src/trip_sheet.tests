@@ -1,19 +1,12 @@
 // These read a trip sheet's steps back from the page, and compare them with ones worked out by
 // hand.
 import test_tabs { css }
-import server/scenarios { TestClient }
-import ./branches { add_top_hole, redirect, with_riggers }
-import ./club { approving, listed, plan_tour, reporting, signing_in, with_cave }
+import server/scenarios
+import ./club {
+  add_top_hole, approving, listed, numbers_with, plan_tour, redirect, reporting, signing_in,
+  steps_of, with_cave, with_riggers,
+}
 import ./main { play }
-
-pub fn steps_of(member: TestClient, party: Str) -> List<Text> {
-  member.open_tab("/parties/{listed(member, party).id}").texts(css(".directions li"))
-}
-
-// Returns the numbers of the steps that have those words.
-pub fn numbers_with(steps: [Text], words: Str) -> List<Int> {
-  List.filled_by(steps.size, i => i + 1).filter(number => steps[number - 1].contains(words))
-}
 
 test "a party that passes a rope twice leaves it in until its last ascent"
     with scenarios, test_tabs {
