@@ -48,7 +48,7 @@ test "another member can't tell what a leader's emergency contact is" with scena
     // Every query is tried with every id in the scene, so one place keeps this quick.
     _ = signed_in("admin").send(Server.survey.add(none, Details { name: "Adit" }))
     (ann, bo) = (joined("ann"), joined("bo"))
-    id = ann.send(Server.plans.add(plan_for(ann, "Divers", "Adit")))
+    id = ann.send(Server.plans.add(plan_for(ann, "Divers", ["Adit"])))
     saving = Server.contacts.save(Edit.of(Contact {}, Contact { phone: "555 0142" }))
     _ = worlds.secretly(owner: ann, outsiders: [copy bo, anonymous()], () => ann.post_call(saving))
     _ = bo.post_call(Server.contacts.of_leader(id))
@@ -61,7 +61,7 @@ test "a controller can't tell what a contact is once its owner's party is off th
   two_worlds.run(play, worlds => {
     (con, ann) = (signed_in("admin"), joined("ann"))
     _ = con.send(Server.survey.add(none, Details { name: "Adit" }))
-    plan = plan_for(ann, "Divers", "Adit")
+    plan = plan_for(ann, "Divers", ["Adit"])
     id = ann.send(Server.plans.add(plan))
     ann.send(Server.plans.cancel(id, Seen.of(plan)))
     saving = Server.contacts.save(Edit.of(Contact {}, Contact { phone: "555 0142" }))
@@ -96,7 +96,7 @@ fn set_up_users(name: Str) -> Customer {
     (invited("clerk-{name}", :controller), invited("left-{name}", :controller))
   ropes: [Str] = ["Big Pitch", "Wet Pitch"]
   _ = user.send(
-    Server.plans.add(plan_for(user, "{name} trip", "The Sump", remove: ropes, rig: ropes))
+    Server.plans.add(plan_for(user, "{name} trip", ["The Sump"], remove: ropes, rig: ropes))
   )
   Customer {
     people: [user],

@@ -152,7 +152,7 @@ test "a missing rope holds a party on the surface, and raises no alarm for it"
     with scenarios, test_tabs {
   play(() => {
     con = with_cave()
-    plan_trip(con, "Diggers", "The Dig")
+    plan_trip(con, "Diggers", ["The Dig"])
     con.send(reporting(con, "Blind Pot", is_in_place: false))
     tab = con.open_tab("/")
     expect on_card(tab, "Diggers", ".badge") == ["Held", "No rope"]

@@ -8,8 +8,8 @@ import ../share/cave { Details }
 import ../share/party { Plan }
 import ./club {
   add_destination, add_top_hole, approving, cut_off, ids, joined, last_logged, listed, marking_out,
-  on_card, place, plan_for, plan_tour, plan_trip, redirect, refusal, reporting, signing_in,
-  tour_for, with_cave, with_riggers,
+  on_card, place, plan_for, plan_trip, redirect, refusal, reporting, signing_in, with_cave,
+  with_riggers,
 }
 import ./logbook
 import ./main { play }
@@ -20,7 +20,7 @@ import ./survey
 // Returns the controller. Surveyors are Ann and two others, and wait to visit two branches.
 fn with_surveyors() -> TestClient {
   (con, ann) = (with_cave(), joined("Ann"))
-  plan = tour_for(ann, "Surveyors", ["The Sump", "The Grotto"])
+  plan = plan_for(ann, "Surveyors", ["The Sump", "The Grotto"])
   _ = ann.send(Server.plans.add(Plan { ..plan, companions: ["Eve", "Femi"] }))
   con
 }
@@ -33,8 +33,8 @@ test "a party holds the ropes on every branch until it's marked out" with scenar
   play(() => {
     con = with_surveyors()
     expect rope_names(con, "Surveyors") == "Entrance Shaft, Big Pitch, Wet Pitch, Crystal Pot"
-    plan_trip(joined("Bo"), "Photographers", "The Grotto", remove: ["Crystal Pot"])
-    plan_trip(joined("Cy"), "Diggers", "The Dig", remove: ["Blind Pot"])
+    plan_trip(joined("Bo"), "Photographers", ["The Grotto"], remove: ["Crystal Pot"])
+    plan_trip(joined("Cy"), "Diggers", ["The Dig"], remove: ["Blind Pot"])
     con.send(signing_in(con, "Surveyors"))
     expect refusal(con, approving(con, "Photographers", "Crystal Pot"))
       == "Not approved. Surveyors is underground beyond Crystal Pot, and needs its rope to get out."
@@ -53,7 +53,7 @@ test "of a sign-in and an approval on its second branch that arrive together, on
     with scenarios {
   play(() => {
     con = with_surveyors()
-    plan_trip(con, "Photographers", "The Grotto", remove: ["Crystal Pot"])
+    plan_trip(con, "Photographers", ["The Grotto"], remove: ["Crystal Pot"])
     requests = [approving(con, "Photographers", "Crystal Pot"), signing_in(con, "Surveyors")]
     first = each(0, 1)
     _ = simulate(only: [], () => tasks.map_index(2, i => con.post_call(requests[(first + i) % 2])))
@@ -82,7 +82,7 @@ test "reordering keeps the approvals and outdates a screen, and other places dro
 
 // A Plan can't hold such a list, so this puts it in the request's text.
 fn refusal_of_list(leader: TestClient, destinations: [Str]) -> Text {
-  plan = plan_for(leader, "Cavers", "The Sump")
+  plan = plan_for(leader, "Cavers", ["The Sump"])
   var call = leader.new_call(Server.plans.add(plan))
   quoted = ids(leader, destinations).map(id => "\"{id}\"")
   call.body = call.body.replace("\"{plan.destinations[0]}\"", quoted.join(","))
@@ -164,7 +164,7 @@ test "the board and the logbook name every destination, in order" with scenarios
         rope => "Brought out {rope}, without approval"
       )
 
-    plan_tour(con, "Tourists", ["The Dig", "Great Hall", "Sandy Crawl"])
+    plan_trip(con, "Tourists", ["The Dig", "Great Hall", "Sandy Crawl"])
     terms = listed(con, "Tourists").terms
     con.send(Server.plans.cancel(terms.id, Seen.of(terms.plan)))
     expect last_logged(con) == "Was going to The Dig, then Great Hall, then Sandy Crawl."
@@ -175,8 +175,8 @@ test "the drawing numbers a party's destinations, and the counts have it once"
     with scenarios, test_tabs {
   play(() => {
     con = with_surveyors()
-    plan_trip(con, "Tourists", "Streamway")
-    plan_trip(con, "Divers", "The Sump")
+    plan_trip(con, "Tourists", ["Streamway"])
+    plan_trip(con, "Divers", ["The Sump"])
     con.send(signing_in(con, "Surveyors"))
     for rope in ["Wet Pitch", "Crystal Pot"] { con.send(reporting(con, rope, is_in_place: false)) }
     tab = con.open_tab("/")
@@ -281,7 +281,7 @@ test "a bare drop on the second branch holds a party until it plans to rig it"
   play(() => {
     con = with_cave()
     con.send(reporting(con, "Crystal Pot", is_in_place: false))
-    plan_tour(con, "Surveyors", ["The Sump", "The Grotto"])
+    plan_trip(con, "Surveyors", ["The Sump", "The Grotto"])
     bare = "There's no rope on Crystal Pot, and the plan doesn't include rigging it."
     expect refusal(con, signing_in(con, "Surveyors")) == "Not signed in. {bare}"
     tab = con.open_tab("/plan/{listed(con, "Surveyors").id}")

@@ -2,8 +2,8 @@
 import test_tabs { BrowserTab, css }
 import server/scenarios { TestClient, becomes_true, wait }
 import ./club {
-  approvals, approving, entries, invited, joined, listed, numbers_with, on_card, plan_tour,
-  plan_trip, redirect, reporting, signing_in, steps_of, with_cave, with_divers, with_photographers,
+  approvals, approving, entries, invited, joined, listed, numbers_with, on_card, plan_trip,
+  redirect, reporting, signing_in, steps_of, with_cave, with_divers, with_photographers,
   with_riggers,
 }
 import ./main { play }
@@ -46,7 +46,7 @@ test "so is an own rope, while the box is ticked" with scenarios, test_tabs {
     con = with_cave()
     con.send(reporting(con, "Big Pitch", is_in_place: false))
     pitch: [Str] = ["Big Pitch"]
-    plan_tour(con, "Riggers", ["The Sump", "The Grotto", "The Dig"], remove: pitch, rig: pitch)
+    plan_trip(con, "Riggers", ["The Sump", "The Grotto", "The Dig"], remove: pitch, rig: pitch)
     tab = briefing_of(con, "Riggers")
     expect lines(tab)[1]
       == "Rig Big Pitch, and bring the rope out again. Wait until your last climb of it."
@@ -139,7 +139,7 @@ test "the briefing says who the approval would hold up, and they're then held"
     with scenarios, test_tabs {
   play(() => {
     con = with_photographers()
-    plan_trip(joined("Bo"), "Tourists", "The Grotto", rig: ["Crystal Pot"])
+    plan_trip(joined("Bo"), "Tourists", ["The Grotto"], rig: ["Crystal Pot"])
     tab = briefing_of(con, "Photographers")
     expect tab.texts(css(".party .badge.end")) == ["Clear to go", "Clear to go"]
     expect warnings(tab) == ["The approval would hold up Tourists."]
@@ -154,9 +154,9 @@ test "the briefing says who the approval would hold up, and they're then held"
 test "it names each party once, and none that only passes other ropes" with scenarios, test_tabs {
   play(() => {
     con = with_divers()
-    plan_trip(con, "Novices", "Crossroads")
-    plan_trip(con, "Swimmers", "The Sump", rig: ["Big Pitch", "Wet Pitch"])
-    plan_trip(con, "Tourists", "Great Hall", rig: ["Big Pitch"])
+    plan_trip(con, "Novices", ["Crossroads"])
+    plan_trip(con, "Swimmers", ["The Sump"], rig: ["Big Pitch", "Wet Pitch"])
+    plan_trip(con, "Tourists", ["Great Hall"], rig: ["Big Pitch"])
     expect warnings(briefing_of(con, "Divers"))
       == ["The approval would hold up Swimmers and Tourists.", could_approve]
   })
@@ -165,7 +165,7 @@ test "it names each party once, and none that only passes other ropes" with scen
 test "a party is told to leave in an own rope that another is beyond" with scenarios, test_tabs {
   play(() => {
     con = with_photographers()
-    plan_trip(joined("Bo"), "Tourists", "The Grotto", rig: ["Crystal Pot"])
+    plan_trip(joined("Bo"), "Tourists", ["The Grotto"], rig: ["Crystal Pot"])
     con.send(signing_in(con, "Tourists"))
     tab = briefing_of(con, "Photographers")
     expect boxes(tab) == 0 and lines(tab)[1] == "Rig Crystal Pot, and leave the rope in."

@@ -79,14 +79,14 @@ pub fn add_top_hole(con: TestClient) {
 pub fn plan_for(
   leader: TestClient,
   name: Str,
-  destination: Str,
+  destinations: [Str],
   remove: [Str] = [],
   rig: [Str] = [],
   lasting: Duration = 4h,
 ) -> Plan {
   Plan {
     name,
-    destinations: [place(leader, destination).id],
+    destinations: ids(leader, destinations),
     due_out: Clock.now() + lasting,
     to_remove: ids(leader, remove),
     to_rig: ids(leader, rig),
@@ -96,34 +96,12 @@ pub fn plan_for(
 pub fn plan_trip(
   leader: TestClient,
   name: Str,
-  destination: Str,
+  destinations: [Str],
   remove: [Str] = [],
   rig: [Str] = [],
   lasting: Duration = 4h,
 ) {
-  _ = leader.send(Server.plans.add(plan_for(leader, name, destination, remove, rig, lasting)))
-}
-
-// The same, for a trip with any number of destinations.
-pub fn tour_for(
-  leader: TestClient,
-  name: Str,
-  destinations: [Str],
-  remove: [Str] = [],
-  rig: [Str] = [],
-) -> Plan {
-  plan = plan_for(leader, name, destinations[0], remove, rig)
-  Plan { ..plan, destinations: ids(leader, destinations) }
-}
-
-pub fn plan_tour(
-  leader: TestClient,
-  name: Str,
-  destinations: [Str],
-  remove: [Str] = [],
-  rig: [Str] = [],
-) {
-  _ = leader.send(Server.plans.add(tour_for(leader, name, destinations, remove, rig)))
+  _ = leader.send(Server.plans.add(plan_for(leader, name, destinations, remove, rig, lasting)))
 }
 
 pub fn redirect(leader: TestClient, party: Str, destinations: [Str]) {
@@ -223,13 +201,13 @@ pub fn with_cave() -> TestClient {
 // Returns the controller. Three parties are below, one of them due out in a minute, and two wait.
 pub fn busy_day() -> TestClient {
   (con, ann, bo, cy, di) = (with_cave(), joined("Ann"), joined("Bo"), joined("Cy"), joined("Di"))
-  divers = plan_for(ann, "Divers", "The Sump", remove: ["Big Pitch", "Wet Pitch"], lasting: 6h)
+  divers = plan_for(ann, "Divers", ["The Sump"], remove: ["Big Pitch", "Wet Pitch"], lasting: 6h)
   _ = ann.send(Server.plans.add(Plan { ..divers, companions: ["Eve Marsh", "Femi Oke"] }))
-  plan_trip(bo, "Diggers", "The Dig", lasting: 1m)
-  plan_trip(cy, "Photographers", "Straw Gallery", lasting: 150m)
-  plan_trip(di, "Late Shift", "The Sump", lasting: 8h)
+  plan_trip(bo, "Diggers", ["The Dig"], lasting: 1m)
+  plan_trip(cy, "Photographers", ["Straw Gallery"], lasting: 150m)
+  plan_trip(di, "Late Shift", ["The Sump"], lasting: 8h)
   con.send(reporting(con, "Crystal Pot", is_in_place: false))
-  plan_trip(con, "Surveyors", "The Grotto", remove: ["Crystal Pot"], rig: ["Crystal Pot"])
+  plan_trip(con, "Surveyors", ["The Grotto"], remove: ["Crystal Pot"], rig: ["Crystal Pot"])
   con.send(approving(con, "Divers", "Wet Pitch"))
   for party in ["Divers", "Diggers", "Photographers"] { con.send(signing_in(con, party)) }
   con
@@ -239,9 +217,9 @@ pub fn busy_day() -> TestClient {
 pub fn rigging_day() -> TestClient {
   con = with_cave()
   con.send(reporting(con, "Big Pitch", is_in_place: false))
-  plan_trip(joined("Ann"), "Diggers", "The Dig", rig: ["Big Pitch"])
-  plan_trip(joined("Bo"), "Tourists", "Great Hall", rig: ["Big Pitch"])
-  plan_trip(joined("Cy"), "Photographers", "Straw Gallery")
+  plan_trip(joined("Ann"), "Diggers", ["The Dig"], rig: ["Big Pitch"])
+  plan_trip(joined("Bo"), "Tourists", ["Great Hall"], rig: ["Big Pitch"])
+  plan_trip(joined("Cy"), "Photographers", ["Straw Gallery"])
   for party in ["Diggers", "Tourists", "Photographers"] { con.send(signing_in(con, party)) }
   con
 }
@@ -251,7 +229,7 @@ pub fn with_photographers() -> TestClient {
   con = with_cave()
   con.send(reporting(con, "Crystal Pot", is_in_place: false))
   pot: [Str] = ["Crystal Pot"]
-  plan_trip(joined("Ann"), "Photographers", "The Grotto", remove: pot, rig: pot)
+  plan_trip(joined("Ann"), "Photographers", ["The Grotto"], remove: pot, rig: pot)
   con
 }
 
@@ -262,7 +240,7 @@ pub fn with_divers() -> TestClient {
   bare: [Str] = ["Big Pitch", "Wet Pitch", "Blind Pot"]
   for drop in bare { con.send(reporting(con, drop, is_in_place: false)) }
   asked: [Str] = ["Wet Pitch", "Entrance Shaft", "Big Pitch"]
-  plan_tour(joined("Ann"), "Divers", ["The Sump", "The Dig"], remove: asked, rig: bare)
+  plan_trip(joined("Ann"), "Divers", ["The Sump", "The Dig"], remove: asked, rig: bare)
   con
 }
 
@@ -270,7 +248,7 @@ pub fn with_divers() -> TestClient {
 pub fn with_riggers() -> TestClient {
   con = with_cave()
   taken: [Str] = ["Big Pitch", "Wet Pitch"]
-  plan_tour(con, "Riggers", ["The Sump", "The Grotto", "The Dig"], remove: taken)
+  plan_trip(con, "Riggers", ["The Sump", "The Grotto", "The Dig"], remove: taken)
   for rope in taken { con.send(approving(con, "Riggers", rope)) }
   con
 }

@@ -12,8 +12,8 @@ import ./main { play }
 test "a rope can't be approved with another party beyond it, but others can" with scenarios {
   play(() => {
     (con, ann, bo) = (with_cave(), joined("ann"), joined("bo"))
-    plan_trip(ann, "Diggers", "The Dig")
-    plan_trip(bo, "Divers", "The Sump", remove: ["Entrance Shaft", "Big Pitch", "Wet Pitch"])
+    plan_trip(ann, "Diggers", ["The Dig"])
+    plan_trip(bo, "Divers", ["The Sump"], remove: ["Entrance Shaft", "Big Pitch", "Wet Pitch"])
     con.send(signing_in(con, "Diggers"))
     for rope in ["Entrance Shaft", "Big Pitch"] {
       expect refusal(con, approving(con, "Divers", rope))
@@ -29,9 +29,9 @@ test "a rope can't be approved with another party beyond it, but others can" wit
 test "an approval closes a rope to other parties, until it's withdrawn" with scenarios {
   play(() => {
     (con, ann, bo) = (with_cave(), joined("ann"), joined("bo"))
-    plan_trip(ann, "Divers", "The Sump", remove: ["Big Pitch"])
-    plan_trip(bo, "Tourists", "Great Hall", remove: ["Big Pitch"])
-    plan_trip(con, "Novices", "Crossroads")
+    plan_trip(ann, "Divers", ["The Sump"], remove: ["Big Pitch"])
+    plan_trip(bo, "Tourists", ["Great Hall"], remove: ["Big Pitch"])
+    plan_trip(con, "Novices", ["Crossroads"])
     con.send(approving(con, "Divers", "Big Pitch"))
     closed = "Divers has approval to bring out the rope on Big Pitch."
     expect refusal(con, signing_in(con, "Tourists")) == "Not signed in. {closed}"
@@ -45,8 +45,8 @@ test "an approval closes a rope to other parties, until it's withdrawn" with sce
 test "of an approval and a sign-in that arrive together, exactly one succeeds" with scenarios {
   play(() => {
     (con, ann) = (with_cave(), joined("ann"))
-    plan_trip(con, "Divers", "The Sump", remove: ["Big Pitch"])
-    plan_trip(ann, "Diggers", "The Dig")
+    plan_trip(con, "Divers", ["The Sump"], remove: ["Big Pitch"])
+    plan_trip(ann, "Diggers", ["The Dig"])
     requests = [approving(con, "Divers", "Big Pitch"), signing_in(con, "Diggers")]
     first = each(0, 1)
     _ = simulate(only: [], () => tasks.map_index(2, i => con.post_call(requests[(first + i) % 2])))
@@ -58,7 +58,7 @@ test "of an approval and a sign-in that arrive together, exactly one succeeds" w
 test "once a party is underground, its plan and its approvals stand" with scenarios {
   play(() => {
     (con, ann) = (with_cave(), joined("ann"))
-    plan_trip(ann, "Divers", "The Sump", remove: ["Wet Pitch"])
+    plan_trip(ann, "Divers", ["The Sump"], remove: ["Wet Pitch"])
     con.send(approving(con, "Divers", "Wet Pitch"))
     con.send(signing_in(con, "Divers"))
     expect refusal(con, withdrawing(con, "Divers", "Wet Pitch"))
@@ -78,7 +78,7 @@ test "once a party is underground, its plan and its approvals stand" with scenar
 test "a new destination drops a plan's approvals, and a new time doesn't" with scenarios {
   play(() => {
     (con, ann) = (with_cave(), joined("ann"))
-    plan_trip(ann, "Divers", "The Sump", remove: ["Big Pitch"])
+    plan_trip(ann, "Divers", ["The Sump"], remove: ["Big Pitch"])
     con.send(approving(con, "Divers", "Big Pitch"))
     stale_sign_in = signing_in(con, "Divers")
     Terms { id, plan, .. } = listed(ann, "Divers").terms
@@ -96,7 +96,7 @@ test "a new destination drops a plan's approvals, and a new time doesn't" with s
 test "changing which ropes a party handles drops its approvals" with scenarios {
   play(() => {
     con = with_cave()
-    plan_trip(con, "Divers", "The Sump", remove: ["Big Pitch"])
+    plan_trip(con, "Divers", ["The Sump"], remove: ["Big Pitch"])
     con.send(approving(con, "Divers", "Big Pitch"))
     Terms { id, plan, .. } = listed(con, "Divers").terms
     both = ids(con, ["Big Pitch", "Wet Pitch"])
@@ -115,7 +115,7 @@ test "listing the same ropes in another order keeps a plan's approvals" with sce
   play(() => {
     con = with_cave()
     both: [Str] = ["Big Pitch", "Wet Pitch"]
-    plan_trip(con, "Divers", "The Sump", remove: both, rig: both)
+    plan_trip(con, "Divers", ["The Sump"], remove: both, rig: both)
     con.send(approving(con, "Divers", "Big Pitch"))
     Terms { id, plan, .. } = listed(con, "Divers").terms
     reordered = Plan {
@@ -133,10 +133,10 @@ test "a party isn't signed in with a doubtful time out, or while its leader is b
     with scenarios {
   play(() => {
     con = with_cave()
-    plan_trip(con, "Dawdlers", "Crossroads", lasting: 1m)
-    plan_trip(con, "Campers", "Crossroads", lasting: 169h)
-    plan_trip(con, "First", "Crossroads", lasting: 167h)
-    plan_trip(con, "Second", "Crossroads")
+    plan_trip(con, "Dawdlers", ["Crossroads"], lasting: 1m)
+    plan_trip(con, "Campers", ["Crossroads"], lasting: 169h)
+    plan_trip(con, "First", ["Crossroads"], lasting: 167h)
+    plan_trip(con, "Second", ["Crossroads"])
     wait(2m)
     expect refusal(con, signing_in(con, "Dawdlers")).contains("The time out has already passed")
     expect refusal(con, signing_in(con, "Campers")).contains("The time out is over a week away.")
@@ -148,7 +148,7 @@ test "a party isn't signed in with a doubtful time out, or while its leader is b
 test "neither a leader nor a stranger can make a controller's decisions" with scenarios {
   play(() => {
     (_, ann) = (with_cave(), joined("ann"))
-    plan_trip(ann, "Divers", "The Sump", remove: ["Wet Pitch"])
+    plan_trip(ann, "Divers", ["The Sump"], remove: ["Wet Pitch"])
     for call in [
       approving(ann, "Divers", "Wet Pitch"),
       withdrawing(ann, "Divers", "Wet Pitch"),
@@ -298,7 +298,7 @@ test "each drop that a party was to rig has its own answer, even if it's listed 
     con = with_cave()
     drops: [Str] = ["Entrance Shaft", "Big Pitch", "Wet Pitch"]
     con.send(reporting(con, "Big Pitch", is_in_place: false))
-    plan_trip(con, "Divers", "The Sump", remove: ["Wet Pitch"], rig: drops)
+    plan_trip(con, "Divers", ["The Sump"], remove: ["Wet Pitch"], rig: drops)
     con.send(approving(con, "Divers", "Wet Pitch"))
     con.send(signing_in(con, "Divers"))
     tab = con.open_tab("/")
@@ -315,8 +315,8 @@ test "a rope can be marked as brought out, whatever it's listed as and whoever w
     with scenarios, test_tabs {
   play(() => {
     con = with_cave()
-    plan_trip(joined("ann"), "Tourists", "Great Hall", rig: ["Big Pitch"][..each(0, 1)])
-    plan_trip(con, "Relief", "The Dig", rig: ["Big Pitch"])
+    plan_trip(joined("ann"), "Tourists", ["Great Hall"], rig: ["Big Pitch"][..each(0, 1)])
+    plan_trip(con, "Relief", ["The Dig"], rig: ["Big Pitch"])
     con.send(signing_in(con, "Tourists"))
     con.send(reporting(con, "Big Pitch", is_in_place: each(true, false)))
     con.send(signing_in(con, "Relief"))
@@ -377,8 +377,8 @@ test "a sign-in that another controller's approval overtakes is refused, with th
     with scenarios, test_tabs {
   play(() => {
     (con, (second, _)) = (with_cave(), invited("flo", :controller))
-    plan_trip(con, "Divers", "The Sump", remove: ["Big Pitch"])
-    plan_trip(second, "Diggers", "The Dig")
+    plan_trip(con, "Divers", ["The Sump"], remove: ["Big Pitch"])
+    plan_trip(second, "Diggers", ["The Dig"])
     tab = second.open_tab("/")
     tab.click("Sign in Diggers")
     tab.set_network(:late_request(2s), only: "/_calls/control/sign_in")

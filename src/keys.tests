@@ -11,7 +11,7 @@ import ./survey
 // Returns the controller. Photographers are underground at The Grotto.
 fn with_photographers_below(remove: [Str] = []) -> TestClient {
   con = with_cave()
-  plan_trip(joined("Ann"), "Photographers", "The Grotto", remove)
+  plan_trip(joined("Ann"), "Photographers", ["The Grotto"], remove)
   con.send(signing_in(con, "Photographers"))
   con
 }
@@ -78,7 +78,7 @@ test "repeating the key that opens any other question doesn't answer yes"
     with scenarios, test_tabs {
   play(() => {
     con = with_photographers_below(remove: ["Crystal Pot"])
-    plan_trip(con, "Divers", "The Sump")
+    plan_trip(con, "Divers", ["The Sump"])
     (address, button) = each(
       ("/", "Approve Crystal Pot for Photographers"),
       ("/", "Cancel trip for Divers"),

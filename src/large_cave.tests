@@ -61,7 +61,7 @@ test "on a phone every drawing opens large enough to read, with the whole cave o
   set_time_limit(2m)
   play(() => {
     con = with_cave()
-    plan_trip(con, "Divers", "The Sump")
+    plan_trip(con, "Divers", ["The Sump"])
     tab = on_phone(con, each("/", "/plan", "/survey", "/parties/{listed(con, "Divers").id}"))
     expect is_readable(tab) and 0 < places_in_view(tab) < 9
     tab.set_printing(true)

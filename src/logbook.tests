@@ -11,10 +11,10 @@ import ./plans
 test "the logbook tells a trip from its plan to its return" with scenarios {
   play(() => {
     (con, ann) = (with_cave(), joined("Ann"))
-    plan_trip(ann, "Divers", "The Dig", remove: ["Blind Pot"])
+    plan_trip(ann, "Divers", ["The Dig"], remove: ["Blind Pot"])
     con.send(approving(con, "Divers", "Blind Pot"))
     first = listed(ann, "Divers").terms
-    second = plan_for(ann, "Divers", "The Sump", remove: ["Wet Pitch"], rig: ["Entrance Shaft"])
+    second = plan_for(ann, "Divers", ["The Sump"], remove: ["Wet Pitch"], rig: ["Entrance Shaft"])
     _ = ann.send(Server.plans.revise(first.id, Edit.of(first.plan, second)))
     con.send(approving(con, "Divers", "Wet Pitch"))
     con.send(withdrawing(con, "Divers", "Wet Pitch"))

@@ -12,9 +12,9 @@ import ./people
 // Returns the controller. Three parties are below, and Diggers are due out in a minute.
 fn three_below() -> TestClient {
   (con, ann, bo, cy) = (with_cave(), joined("Ann"), joined("Bo"), joined("Cy"))
-  plan_trip(ann, "Photographers", "Straw Gallery")
-  plan_trip(bo, "Tourists", "Great Hall")
-  plan_trip(cy, "Diggers", "The Dig", lasting: 1m)
+  plan_trip(ann, "Photographers", ["Straw Gallery"])
+  plan_trip(bo, "Tourists", ["Great Hall"])
+  plan_trip(cy, "Diggers", ["The Dig"], lasting: 1m)
   for party in ["Diggers", "Tourists", "Photographers"] { con.send(signing_in(con, party)) }
   con
 }
@@ -73,7 +73,7 @@ test "no screen is calm while the board would warn, and each is as it was afterw
   play(() => {
     (con, (address, calm_title)) = (three_below(), each(screens))
     user = if address == "/people" { copy con } else { signed_in("ann") }
-    plan_trip(user, "Sherpas", "Crossroads")
+    plan_trip(user, "Sherpas", ["Crossroads"])
     tab = user.open_tab(address.replace("ID", listed(con, "Sherpas").id))
     expect tab.title() == calm_title and strip(tab).is_empty()
 
@@ -185,7 +185,7 @@ test "the strip stays in view at the foot of the board, and leaves a phone most 
     con = rope_gone()
     for i in 0..each(0, 8) {
       name = "{i}".repeat(40)
-      plan_trip(joined("Leader{i}"), name, "The Dig", rig: ["Big Pitch"], lasting: 1m)
+      plan_trip(joined("Leader{i}"), name, ["The Dig"], rig: ["Big Pitch"], lasting: 1m)
       con.send(signing_in(con, name))
     }
 

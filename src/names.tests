@@ -17,7 +17,7 @@ import ./survey
 // Returns the controller, who leads Divers.
 fn with_divers_waiting() -> TestClient {
   con = with_cave()
-  plan_trip(con, "Divers", "The Sump")
+  plan_trip(con, "Divers", ["The Sump"])
   con
 }
 
@@ -68,7 +68,7 @@ test "names in any alphabet are accepted" with scenarios {
   play(() => {
     con = with_divers_waiting()
     for name in ["מערה", "كهف", "Zoë's team"] {
-      expect refusal(con, Server.plans.add(plan_for(con, name, "The Dig"))) == ""
+      expect refusal(con, Server.plans.add(plan_for(con, name, ["The Dig"]))) == ""
     }
   })
 }

@@ -13,7 +13,7 @@ fn with_notes(of_place: Str, of_party: Str) -> TestClient {
   con = with_cave()
   ledge = Details { name: "Ledge", notes: of_place }
   _ = con.send(Server.survey.add(place(con, "Crossroads").id, ledge))
-  _ = con.send(Server.plans.add(Plan { ..plan_for(con, "Divers", "Ledge"), notes: of_party }))
+  _ = con.send(Server.plans.add(Plan { ..plan_for(con, "Divers", ["Ledge"]), notes: of_party }))
   con
 }
 

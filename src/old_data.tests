@@ -58,11 +58,11 @@ test "a leader who already has 12 plans keeps them, and adds one only when 9 are
     parties = sam.send(Server.board.parties())
     expect parties.size == 12
     for party in parties {
-      change = Edit.of(party.terms.plan, plan_for(sam, party.terms.plan.name, "Streamway"))
+      change = Edit.of(party.terms.plan, plan_for(sam, party.terms.plan.name, ["Streamway"]))
       expect refusal(sam, Server.plans.revise(party.id, change)) == ""
     }
 
-    adding = Server.plans.add(plan_for(sam, "Diggers", "The Dig"))
+    adding = Server.plans.add(plan_for(sam, "Diggers", ["The Dig"]))
     expect refusal(sam, adding).contains("12 plans waiting")
     con.send(signing_in(con, "Trip 1"))
     for (name, waiting) in [("Trip 2", 11), ("Trip 3", 10)] {

@@ -68,7 +68,7 @@ test "an own rope isn't approved while another party is beyond it, but the other
     with scenarios {
   play(() => {
     con = with_divers()
-    plan_trip(joined("Bo"), "Tourists", "Great Hall", rig: ["Big Pitch"])
+    plan_trip(joined("Bo"), "Tourists", ["Great Hall"], rig: ["Big Pitch"])
     for_both = signing_in_ticked(con, "Divers")
     con.send(signing_in(con, "Tourists"))
     expect refusal(con, for_both).contains(out_of_date)
@@ -89,7 +89,7 @@ test "of two sign-ins that arrive together, where one would take a rope, exactly
   play(() => {
     con = with_photographers()
     pot: [Str] = ["Crystal Pot"]
-    plan_trip(joined("Bo"), "Tourists", "The Grotto", remove: pot[..each(0, 1)], rig: pot)
+    plan_trip(joined("Bo"), "Tourists", ["The Grotto"], remove: pot[..each(0, 1)], rig: pot)
     requests = [signing_in_ticked(con, "Photographers"), signing_in_ticked(con, "Tourists")]
     first = each(0, 1)
     _ = simulate(only: [], () => tasks.map_index(2, i => con.post_call(requests[(first + i) % 2])))

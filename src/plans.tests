@@ -16,13 +16,13 @@ test "a plan names only ropes on its way, each once, and a time that's still to 
     (_, ann) = (with_cave(), joined("ann"))
     off_route = "Choose only from the ropes on the way to Streamway."
     for name in ["Crystal Pot", "Wet Pitch", "Streamway", "Big Pitch"] {
-      removing = plan_for(ann, "Divers", "Streamway", remove: ["Big Pitch", name])
-      rigging = plan_for(ann, "Divers", "Streamway", rig: ["Big Pitch", name])
+      removing = plan_for(ann, "Divers", ["Streamway"], remove: ["Big Pitch", name])
+      rigging = plan_for(ann, "Divers", ["Streamway"], rig: ["Big Pitch", name])
       expect refusal(ann, Server.plans.add(removing)) == off_route
       expect refusal(ann, Server.plans.add(rigging)) == off_route
     }
 
-    plan = plan_for(ann, "Divers", "Streamway", remove: ["Big Pitch"], lasting: 1m)
+    plan = plan_for(ann, "Divers", ["Streamway"], remove: ["Big Pitch"], lasting: 1m)
     expect refusal(ann, Server.plans.add(plan)) == ""
     expect refusal(ann, Server.plans.add(Plan { ..plan, destinations: ["nowhere"] }))
       == "That place is no longer on the survey."
@@ -34,7 +34,7 @@ test "a plan names only ropes on its way, each once, and a time that's still to 
 test "a plan isn't changed to a time that has passed" with scenarios {
   play(() => {
     con = with_cave()
-    plan = plan_for(con, "Divers", "The Sump")
+    plan = plan_for(con, "Divers", ["The Sump"])
     id = con.send(Server.plans.add(plan))
     backdating = Edit.of(plan, Plan { ..plan, due_out: Clock.now() - 1m })
     expect refusal(con, Server.plans.revise(id, backdating)) == "That time has already passed."
@@ -45,7 +45,7 @@ test "the board offers a change to a plan's leader, and a cancellation to a cont
     with scenarios {
   play(() => {
     (con, ann, bo) = (with_cave(), joined("ann"), joined("bo"))
-    plan_trip(ann, "Divers", "The Sump")
+    plan_trip(ann, "Divers", ["The Sump"])
     offers = [ann, con, bo].map(member => listed(member, "Divers"))
     expect offers.map(it => it.may_revise) == [true, false, false]
     expect offers.map(it => it.may_cancel) == [true, true, false]
@@ -55,7 +55,7 @@ test "the board offers a change to a plan's leader, and a cancellation to a cont
 test "only its leader changes a plan, though a controller can cancel it" with scenarios {
   play(() => {
     (con, ann, bo) = (with_cave(), joined("ann"), joined("bo"))
-    plan = plan_for(ann, "Divers", "The Sump")
+    plan = plan_for(ann, "Divers", ["The Sump"])
     (id, renamed) = (ann.send(Server.plans.add(plan)), Plan { ..plan, name: "Swimmers" })
     revising = Server.plans.revise(id, Edit.of(plan, renamed))
     expect refusal(bo, revising) == "Only its leader can change a party's plan."
@@ -73,7 +73,7 @@ test "only its leader changes a plan, though a controller can cancel it" with sc
 test "a place on a party's way keeps its name and its drop, and can't be removed" with scenarios {
   play(() => {
     con = with_cave()
-    _ = con.send(Server.plans.add(plan_for(con, "Divers", "The Sump")))
+    _ = con.send(Server.plans.add(plan_for(con, "Divers", ["The Sump"])))
     sump = place(con, "The Sump")
     refused = "The Sump is on the route of Divers, so that has to wait until they're off the board."
     expect refusal(con, Server.survey.remove(sump.id, Seen.of(sump.details))) == refused
@@ -87,8 +87,9 @@ test "a place on a party's way keeps its name and its drop, and can't be removed
 test "no two parties on the board share a name" with scenarios {
   play(() => {
     con = with_cave()
-    _ = con.send(Server.plans.add(plan_for(con, "Divers", "The Sump")))
-    (diggers, namesake) = (plan_for(con, "Diggers", "The Dig"), plan_for(con, "DIVERS", "The Dig"))
+    _ = con.send(Server.plans.add(plan_for(con, "Divers", ["The Sump"])))
+    (diggers, namesake) =
+      (plan_for(con, "Diggers", ["The Dig"]), plan_for(con, "DIVERS", ["The Dig"]))
     id = con.send(Server.plans.add(diggers))
     taken = "Another party on the board has that name."
     expect refusal(con, Server.plans.add(namesake)) == taken
@@ -99,8 +100,8 @@ test "no two parties on the board share a name" with scenarios {
 test "a stray space doesn't let a second party or drop take a name" with scenarios {
   play(() => {
     con = with_cave()
-    plan_trip(con, "Red Team", "The Sump")
-    expect refusal(con, Server.plans.add(plan_for(con, "Red  Team", "The Dig")))
+    plan_trip(con, "Red Team", ["The Sump"])
+    expect refusal(con, Server.plans.add(plan_for(con, "Red  Team", ["The Dig"])))
       == "Another party on the board has that name."
     twin = Details { name: "Aven", drop: Drop { name: "Big  Pitch", meters: 9 } }
     expect refusal(con, Server.survey.add(none, twin)) == "There's already a drop called Big Pitch."
@@ -121,7 +122,7 @@ test "each destination depends on just the ropes between it and the surface" wit
       ("The Sump", "Entrance Shaft, Big Pitch, Wet Pitch"),
       ("The Dig", "Entrance Shaft, Big Pitch, Blind Pot"),
     ] {
-      plan_trip(con, destination, destination)
+      plan_trip(con, destination, [destination])
       expect listed(con, destination).ropes.map(rope => copy rope.name).join(", ") == expected
     }
   })
@@ -132,23 +133,23 @@ test "each destination depends on just the ropes between it and the surface" wit
 const too_many = "You have 10 plans waiting, and the limit is 10. Cancel one first."
 
 fn plan_ten(leader: TestClient) {
-  for number in 1..=10 { plan_trip(leader, "Trip {number}", "The Sump") }
+  for number in 1..=10 { plan_trip(leader, "Trip {number}", ["The Sump"]) }
 }
 
 test "a leader's eleventh waiting plan is refused, whatever their role" with scenarios {
   play(() => {
     (_, (ann, _), bo) = (with_cave(), invited("Ann", each(Role.all)), joined("Bo"))
     plan_ten(ann)
-    eleventh = Server.plans.add(plan_for(ann, "Diggers", "The Dig"))
+    eleventh = Server.plans.add(plan_for(ann, "Diggers", ["The Dig"]))
     expect refusal(ann, eleventh) == too_many
     expect last_logged(ann) == "To The Sump."
 
     for party in ann.send(Server.board.parties()) {
-      change = Edit.of(party.terms.plan, plan_for(ann, party.terms.plan.name, "Streamway"))
+      change = Edit.of(party.terms.plan, plan_for(ann, party.terms.plan.name, ["Streamway"]))
       expect refusal(ann, Server.plans.revise(party.id, change)) == ""
     }
 
-    plan_trip(bo, "Tourists", "Great Hall")
+    plan_trip(bo, "Tourists", ["Great Hall"])
     first = listed(ann, "Trip 1").terms
     ann.send(Server.plans.cancel(first.id, Seen.of(first.plan)))
     expect refusal(ann, eleventh) == ""
@@ -160,7 +161,7 @@ test "a party underground leaves room for one plan, even if two arrive together"
     (con, ann) = (with_cave(), joined("Ann"))
     plan_ten(ann)
     con.send(signing_in(con, "Trip 1"))
-    requests = ["Red", "Blue"].map(name => Server.plans.add(plan_for(ann, name, "The Dig")))
+    requests = ["Red", "Blue"].map(name => Server.plans.add(plan_for(ann, name, ["The Dig"])))
     told = simulate(only: [], () => tasks.map_index(2, i => refusal(ann, requests[i])))
     expect told.sorted() == ["", too_many]
     expect ann.send(Server.board.parties()).size == 11
@@ -270,7 +271,7 @@ test "a change of plan starts from the saved companions, and counts them as they
     with scenarios, test_tabs {
   play(() => {
     con = with_cave()
-    plan = Plan { ..plan_for(con, "Sherpas", "Crossroads"), companions: ["Sam", "Sam"] }
+    plan = Plan { ..plan_for(con, "Sherpas", ["Crossroads"]), companions: ["Sam", "Sam"] }
     tab = con.open_tab("/plan/{con.send(Server.plans.add(plan))}")
     expect tab.value("Who is going with you") == "Sam, Sam"
     tab.type("Who is going with you", "Sam, Sam,Ida, ")

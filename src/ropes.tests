@@ -19,8 +19,8 @@ test "a party holds its ropes through a restart, however late, until it's marked
     with scenarios {
   play(() => {
     (con, ann) = (with_cave(), joined("ann"))
-    plan_trip(ann, "Diggers", "The Dig", lasting: 1m)
-    plan_trip(con, "Deriggers", "Great Hall", remove: ["Big Pitch"])
+    plan_trip(ann, "Diggers", ["The Dig"], lasting: 1m)
+    plan_trip(con, "Deriggers", ["Great Hall"], remove: ["Big Pitch"])
     con.send(signing_in(con, "Diggers"))
     kill()
     wait(1h)
@@ -37,14 +37,14 @@ test "a rope that came out has to be rigged again, and one that was left is open
     with scenarios {
   play(() => {
     (con, ann) = (with_cave(), joined("ann"))
-    plan_trip(con, "Divers", "The Sump", remove: ["Big Pitch", "Wet Pitch"])
+    plan_trip(con, "Divers", ["The Sump"], remove: ["Big Pitch", "Wet Pitch"])
     for rope in ["Big Pitch", "Wet Pitch"] { con.send(approving(con, "Divers", rope)) }
     con.send(signing_in(con, "Divers"))
     con.send(marking_out(con, "Divers", removed: ["Wet Pitch"]))
     expect bare_drops(con) == ["Wet Pitch"]
 
-    plan_trip(ann, "Tourists", "The Sump")
-    plan_trip(con, "Riggers", "The Sump", rig: ["Wet Pitch"])
+    plan_trip(ann, "Tourists", ["The Sump"])
+    plan_trip(con, "Riggers", ["The Sump"], rig: ["Wet Pitch"])
     con.send(signing_in(con, "Riggers"))
     expect listed(con, "Riggers").ropes.map(it => it.rigging) == [:in_place, :in_place, :carried]
     expect refusal(con, signing_in(con, "Tourists"))
@@ -58,7 +58,7 @@ test "a party is only marked out from underground, with a report that could be t
     with scenarios {
   play(() => {
     con = with_cave()
-    plan_trip(con, "Divers", "The Sump", rig: ["Wet Pitch"])
+    plan_trip(con, "Divers", ["The Sump"], rig: ["Wet Pitch"])
     expect refusal(con, marking_out(con, "Divers")) == "Divers hasn't been signed in."
     con.send(signing_in(con, "Divers"))
     expect refusal(con, marking_out(con, "Divers", removed: ["Blind Pot"])).contains("on its way")
@@ -71,8 +71,8 @@ test "a party is only marked out from underground, with a report that could be t
 test "a removal that wasn't approved cuts off those beyond, even if they rigged it" with scenarios {
   play(() => {
     (con, ann) = (with_cave(), joined("ann"))
-    plan_trip(ann, "Diggers", "The Dig", rig: ["Big Pitch"][..each(0, 1)])
-    plan_trip(con, "Tourists", "Great Hall")
+    plan_trip(ann, "Diggers", ["The Dig"], rig: ["Big Pitch"][..each(0, 1)])
+    plan_trip(con, "Tourists", ["Great Hall"])
     for party in ["Diggers", "Tourists"] { con.send(signing_in(con, party)) }
     con.send(marking_out(con, "Tourists", removed: ["Big Pitch"]))
     expect listed(con, "Diggers").ropes.map(it => it.rigging) == [:in_place, :missing, :in_place]
@@ -84,7 +84,7 @@ test "a party that goes in to rig a lost rope isn't cut off, and ends the alarm 
   play(() => {
     con = rigging_day()
     con.send(marking_out(con, "Tourists", removed: ["Big Pitch"]))
-    plan_trip(con, "Relief", "The Dig", rig: ["Big Pitch"])
+    plan_trip(con, "Relief", ["The Dig"], rig: ["Big Pitch"])
     con.send(signing_in(con, "Relief"))
     expect cut_off(con) == ["Diggers"]
     kill()
@@ -100,7 +100,7 @@ test "a rope that's lost again cuts off those who went in since, until it's repo
   play(() => {
     con = rigging_day()
     con.send(marking_out(con, "Tourists", removed: ["Big Pitch"]))
-    plan_trip(con, "Relief", "The Dig", rig: ["Big Pitch"])
+    plan_trip(con, "Relief", ["The Dig"], rig: ["Big Pitch"])
     con.send(signing_in(con, "Relief"))
     con.send(reporting(con, "Big Pitch", is_in_place: false))
     expect cut_off(con) == ["Diggers", "Relief"]
@@ -113,7 +113,7 @@ test "a report that races a sign-in cuts the party off only if it's logged secon
   play(() => {
     con = with_cave()
     con.send(reporting(con, "Big Pitch", is_in_place: false))
-    plan_trip(con, "Diggers", "The Dig", rig: ["Big Pitch"])
+    plan_trip(con, "Diggers", ["The Dig"], rig: ["Big Pitch"])
     requests = [reporting(con, "Big Pitch", is_in_place: false), signing_in(con, "Diggers")]
     first = each(0, 1)
     _ = simulate(only: [], () => tasks.map_index(2, i => con.post_call(requests[(first + i) % 2])))
@@ -168,7 +168,7 @@ test "a walk that's corrected to a drop has no rope, and needs none once it's ch
     _ = con.send(Server.survey.correct(crawl.id, calls.Edit.of(crawl.details, steep)))
     expect bare_drops(con) == ["Sandy Pot"]
     _ = con.send(Server.survey.correct(crawl.id, calls.Edit.of(steep, crawl.details)))
-    plan_trip(con, "Tourists", "Straw Gallery")
+    plan_trip(con, "Tourists", ["Straw Gallery"])
     expect refusal(con, signing_in(con, "Tourists")) == ""
   })
 }
@@ -176,7 +176,7 @@ test "a walk that's corrected to a drop has no rope, and needs none once it's ch
 test "a party leaves the board together with its rope, whatever crashes" with scenarios {
   play(() => {
     con = with_cave()
-    plan_trip(con, "Divers", "The Sump", remove: ["Wet Pitch"])
+    plan_trip(con, "Divers", ["The Sump"], remove: ["Wet Pitch"])
     con.send(approving(con, "Divers", "Wet Pitch"))
     con.send(signing_in(con, "Divers"))
     call = marking_out(con, "Divers", removed: ["Wet Pitch"])
@@ -223,7 +223,7 @@ test "a controller can report a bare drop missing while a party is beyond it"
   play(() => {
     con = rigging_day()
     con.send(reporting(con, "Crystal Pot", is_in_place: false))
-    plan_trip(con, "Surveyors", "The Grotto", rig: ["Crystal Pot"])
+    plan_trip(con, "Surveyors", ["The Grotto"], rig: ["Crystal Pot"])
     wait(10m)
     tab = con.open_tab("/ropes")
     expect not tab.is_visible("Report missing: Crystal Pot")

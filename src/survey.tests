@@ -115,7 +115,7 @@ fn held(name: Str, party: Str) -> Text {
 test "the names on a party's way stand until it's marked out" with scenarios {
   play(() => {
     con = with_cave()
-    plan_trip(joined("Ann"), "Divers", "The Sump")
+    plan_trip(joined("Ann"), "Divers", ["The Sump"])
     for is_underground in [false, true] {
       if is_underground { con.send(signing_in(con, "Divers")) }
       expect refusal(con, renaming_drop(con, "Big Pitch", "Main Shaft"))
@@ -137,7 +137,7 @@ fn renames_logged(member: TestClient) -> List<Text> {
 test "depths and notes on a party's way can be corrected, and other drops renamed" with scenarios {
   play(() => {
     con = with_cave()
-    plan_trip(joined("Ann"), "Divers", "The Sump")
+    plan_trip(joined("Ann"), "Divers", ["The Sump"])
     if each(false, true) { con.send(signing_in(con, "Divers")) }
     _ = con.send(correcting(con, "Big Pitch", it => {
       it.drop = Drop { name: "Big Pitch", meters: 44 }
@@ -254,7 +254,7 @@ test "a new name isn't saved if a plan has come to pass that drop since the form
     tab = con.open_tab("/survey?place={place(con, "Big Pitch").id}")
     tab.click("Edit")
     tab.type("Name of the drop", "Main Shaft")
-    plan_trip(ann, "Diggers", "The Dig")
+    plan_trip(ann, "Diggers", ["The Dig"])
     tab.click("Save")
     expect tab.is_visible(held("Big Pitch", "Diggers"))
     expect place(con, "Great Hall").details.drop?.name == "Big Pitch"

@@ -3,7 +3,7 @@
 import test_tabs { css }
 import server/scenarios
 import ./club {
-  add_top_hole, approving, listed, numbers_with, plan_tour, redirect, reporting, signing_in,
+  add_top_hole, approving, listed, numbers_with, plan_trip, redirect, reporting, signing_in,
   steps_of, with_cave, with_riggers,
 }
 import ./main { play }
@@ -42,7 +42,7 @@ test "a bare drop is rigged on the first descent, and a lost rope warned of at e
     con = with_cave()
     con.send(reporting(con, "Big Pitch", is_in_place: false))
     pitch: [Str] = ["Big Pitch"]
-    plan_tour(con, "Riggers", ["The Sump", "The Grotto", "The Dig"], remove: pitch, rig: pitch)
+    plan_trip(con, "Riggers", ["The Sump", "The Grotto", "The Dig"], remove: pitch, rig: pitch)
     con.send(approving(con, "Riggers", "Big Pitch"))
     steps = steps_of(con, "Riggers")
     expect numbers_with(steps, "Rig Big Pitch.") == [3]
@@ -71,7 +71,7 @@ test "the steps follow a new order of the destinations" with scenarios, test_tab
 test "a destination is marked in its turn, and not when it's passed" with scenarios, test_tabs {
   play(() => {
     con = with_cave()
-    plan_tour(con, "Divers", ["The Sump", "Great Hall"])
+    plan_trip(con, "Divers", ["The Sump", "Great Hall"])
     steps = steps_of(con, "Divers")
     expect steps.size == 10 and numbers_with(steps, "Destination") == [5, 7]
   })
@@ -81,7 +81,7 @@ test "an entrance at the foot of a drop is one step down and one up" with scenar
   play(() => {
     con = with_cave()
     add_top_hole(con)
-    plan_tour(con, "Novices", ["Top Hole"], rig: ["Daylight Pot"])
+    plan_trip(con, "Novices", ["Top Hole"], rig: ["Daylight Pot"])
     expect steps_of(con, "Novices") == [
       "Down Daylight Pot, 9 m, to Top Hole. Rig Daylight Pot. Destination",
       "Up Daylight Pot, 9 m, to the surface. Leave the rope in on Daylight Pot.",
