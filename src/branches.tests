@@ -2,16 +2,14 @@
 import calls { Edit, Seen }
 import tasks
 import test_tabs { css }
-import extra/data_table { Query }
 import server/scenarios { TestClient, wait }
 import ../share/cave { Details }
 import ../share/party { Plan }
 import ./club {
-  add_destination, add_top_hole, approving, cut_off, ids, joined, last_logged, listed, marking_out,
-  on_card, place, plan_for, plan_trip, redirect, refusal, reporting, signing_in, with_cave,
-  with_riggers,
+  add_destination, add_top_hole, approving, cut_off, entries, ids, joined, last_entry, listed,
+  marking_out, on_card, place, plan_for, plan_trip, redirect, refusal, reporting, signing_in,
+  with_cave, with_riggers,
 }
-import ./logbook
 import ./main { play }
 import ./plans
 import ./ropes
@@ -76,7 +74,7 @@ test "reordering keeps the approvals and outdates a screen, and other places dro
     // Great Hall is on the way already, so the ropes are the same.
     redirect(con, "Riggers", ["The Sump", "The Dig", "The Grotto", "Great Hall"])
     expect listed(con, "Riggers").terms.approved.is_empty()
-    expect last_logged(con).ends_with("No longer approved for Big Pitch, Wet Pitch.")
+    expect last_entry(con).ends_with("No longer approved for Big Pitch, Wet Pitch.")
   })
 }
 
@@ -101,7 +99,7 @@ test "a plan has one to six destinations, each once, by one entrance" with scena
       .contains("A place can only be listed once.")
     expect refusal_of_list(con, ["The Sump", "Top Hole"])
       == "All of a trip's destinations have to be reached from the same entrance."
-    expect con.send(Server.logbook.search(Query {})).rows.is_empty()
+    expect entries(con).is_empty()
     expect refusal_of_list(con, six) == ""
 
     terms = listed(con, "Cavers").terms
@@ -145,13 +143,14 @@ test "a party is cut off until the ropes on all of its branches are back" with s
 test "the board and the logbook name every destination, in order" with scenarios, test_tabs {
   play(() => {
     con = with_surveyors()
-    expect last_logged(con) == "To The Sump, then The Grotto."
+    expect last_entry(con) == "Planned, Surveyors, by Ann: To The Sump, then The Grotto."
     tab = con.open_tab("/")
     expect on_card(tab, "Surveyors", ".facts strong") == ["The Sump, then The Grotto"]
     tab.click("Sign in Surveyors")
     expect tab.has_text(css("dialog"), "Ann (leader), Eve, and Femi, to The Sump, then The Grotto.")
     tab.click("Sign them in")
-    expect last_logged(con) == "Ann, Eve, Femi went to The Sump, then The Grotto."
+    expect last_entry(con)
+      == "Signed in, Surveyors, by Admin: Ann, Eve, Femi went to The Sump, then The Grotto."
     tab.close()
     wait(5h)
     late = con.open_tab("/")
@@ -167,7 +166,8 @@ test "the board and the logbook name every destination, in order" with scenarios
     plan_trip(con, "Tourists", ["The Dig", "Great Hall", "Sandy Crawl"])
     terms = listed(con, "Tourists").terms
     con.send(Server.plans.cancel(terms.id, Seen.of(terms.plan)))
-    expect last_logged(con) == "Was going to The Dig, then Great Hall, then Sandy Crawl."
+    expect last_entry(con)
+      == "Canceled, Tourists, by Admin: Was going to The Dig, then Great Hall, then Sandy Crawl."
   })
 }
 

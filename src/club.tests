@@ -128,14 +128,14 @@ pub fn cut_off(member: TestClient) -> List<Text> {
     .map(it => Text(it.terms.plan.name))
 }
 
-// The oldest entry comes first.
-pub fn entries(member: TestClient) -> List<Text> {
-  rows = member.send(Server.logbook.search(Query {})).rows
+// Reads the page of the logbook that the query asks for, with its oldest entry first.
+pub fn entries(member: TestClient, query: Query = Query {}) -> List<Text> {
+  rows = member.send(Server.logbook.search(query)).rows
   rows.reversed().map(it => "{it.event.label}, {it.subject}, by {it.author}: {it.detail}")
 }
 
-pub fn last_logged(member: TestClient) -> Text {
-  copy member.send(Server.logbook.search(Query {})).rows[0].detail
+pub fn last_entry(member: TestClient) -> Text {
+  copy (entries(member).last() else panic("nothing has been logged"))
 }
 
 // ## A controller's calls

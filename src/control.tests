@@ -4,7 +4,7 @@ import test_tabs { css }
 import server/scenarios { anonymous, becomes_true, wait }
 import ./board
 import ./club {
-  approving, busy_day, cut_off, ids, invited, joined, last_logged, listed, marking_out, on_card,
+  approving, busy_day, cut_off, ids, invited, joined, last_entry, listed, marking_out, on_card,
   plan_trip, refusal, reporting, rigging_day, signed_in, signing_in, with_cave, withdrawing,
 }
 import ./main { play }
@@ -205,7 +205,8 @@ test "a party that was to rig a drop is marked out as having brought its rope ou
     tab.click("They're all out")
     expect tab.texts(css(".alarms p")) == ["Diggers is cut off. There's no rope on Big Pitch."]
     expect tab.title() == "⚠ 1 overdue or cut off"
-    expect last_logged(con) == "On time. Without approval, brought out Big Pitch."
+    expect last_entry(con)
+      == "Marked out, Tourists, by Admin: On time. Without approval, brought out Big Pitch."
   })
 }
 
@@ -219,7 +220,7 @@ test "a party is marked out as having left a drop rigged, even one that had cut 
     tab.click("Left Big Pitch rigged")
     tab.click("They're all out")
     expect tab.count(css(".rope.is-missing")) == 0 and tab.count(css(".alarms p")) == 0
-    expect last_logged(con) == "On time. Rigged Big Pitch."
+    expect last_entry(con) == "Marked out, Tourists, by Admin: On time. Rigged Big Pitch."
   })
 }
 
@@ -288,7 +289,7 @@ test "with no approval the answer starts at neither, which changes nothing"
     expect tab.texts(css(".rope.is-missing .name")) == ["Big Pitch"]
     expect on_card(tab, "Diggers", ".rope-list .badge") == ["Rig it"]
     expect tab.count(css(".alarms p")) == 0
-    expect last_logged(con) == "On time."
+    expect last_entry(con) == "Marked out, Tourists, by Admin: On time."
   })
 }
 
@@ -307,7 +308,8 @@ test "each drop that a party was to rig has its own answer, even if it's listed 
     tab.click("Left Big Pitch rigged")
     tab.click("They're all out")
     expect tab.texts(css(".rope.is-missing .name")) == ["Wet Pitch"]
-    expect last_logged(con) == "On time. Brought out Wet Pitch. Rigged Big Pitch."
+    expect last_entry(con)
+      == "Marked out, Divers, by Admin: On time. Brought out Wet Pitch. Rigged Big Pitch."
   })
 }
 
@@ -336,7 +338,7 @@ test "an approved rope that went missing isn't taken to have been brought out"
     tab = con.open_tab("/")
     tab.click("Mark out Divers")
     tab.click("They're all out")
-    expect last_logged(con) == "On time."
+    expect last_entry(con) == "Marked out, Divers, by Admin: On time."
   })
 }
 

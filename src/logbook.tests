@@ -2,8 +2,8 @@ import calls { Edit, Seen }
 import test_tabs { css }
 import server/scenarios
 import ./club {
-  approving, busy_day, joined, listed, marking_out, plan_for, plan_trip, signing_in, with_cave,
-  withdrawing,
+  approving, busy_day, entries, joined, last_entry, listed, marking_out, plan_for, plan_trip,
+  signing_in, with_cave, withdrawing,
 }
 import ./main { play }
 import ./plans
@@ -24,16 +24,15 @@ test "the logbook tells a trip from its plan to its return" with scenarios {
       "Entrance Shaft",
     ]))
 
-    entries = ann.send(Server.logbook.search(Query {})).rows.reversed()
-    expect entries.map(it => "{it.author}, {it.event.label}: {it.detail}") == [
-      "Ann, Planned: To The Dig. Asks to bring out Blind Pot.",
-      "Admin, Removal approved: May bring out Blind Pot.",
-      "Ann, Plan changed: To The Sump. Will rig Entrance Shaft. Asks to bring out Wet Pitch. No longer approved for Blind Pot.",
-      "Admin, Removal approved: May bring out Wet Pitch.",
-      "Admin, Approval withdrawn: Must leave in Wet Pitch.",
-      "Admin, Removal approved: May bring out Wet Pitch.",
-      "Admin, Signed in: Ann went to The Sump. May bring out Wet Pitch.",
-      "Admin, Marked out: On time. Brought out Wet Pitch. Without approval, brought out Big Pitch. Rigged Entrance Shaft.",
+    expect entries(ann) == [
+      "Planned, Divers, by Ann: To The Dig. Asks to bring out Blind Pot.",
+      "Removal approved, Divers, by Admin: May bring out Blind Pot.",
+      "Plan changed, Divers, by Ann: To The Sump. Will rig Entrance Shaft. Asks to bring out Wet Pitch. No longer approved for Blind Pot.",
+      "Removal approved, Divers, by Admin: May bring out Wet Pitch.",
+      "Approval withdrawn, Divers, by Admin: Must leave in Wet Pitch.",
+      "Removal approved, Divers, by Admin: May bring out Wet Pitch.",
+      "Signed in, Divers, by Admin: Ann went to The Sump. May bring out Wet Pitch.",
+      "Marked out, Divers, by Admin: On time. Brought out Wet Pitch. Without approval, brought out Big Pitch. Rigged Entrance Shaft.",
     ]
   })
 }
@@ -43,7 +42,7 @@ test "a late return is logged as overdue" with scenarios {
     con = busy_day()
     scenarios.wait(2m)
     con.send(marking_out(con, "Diggers"))
-    expect con.send(Server.logbook.search(Query {})).rows[0].detail == "Overdue."
+    expect last_entry(con) == "Marked out, Diggers, by Admin: Overdue."
   })
 }
 
@@ -58,7 +57,7 @@ test "the page shows the newest entries first, and can search and filter them"
     expect tab.texts(css("td .badge")) == ["Canceled", "Signed in", "Planned", "Planned"]
     expect tab.is_visible("Ann, Eve Marsh, Femi Oke went to The Sump. May bring out Wet Pitch.")
 
-    reports = con.send(Server.logbook.search(Query {}.with_filter_value("event", "reported"))).rows
-    expect reports.map(it => "{it.subject}: {it.detail}") == ["Crystal Pot: There's no rope."]
+    expect entries(con, Query { filter: "event:reported" })
+      == ["Rope reported, Crystal Pot, by Admin: There's no rope."]
   })
 }

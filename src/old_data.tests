@@ -1,17 +1,15 @@
 // Starts on the files in old_data/, which earlier builds saved.
 import calls { Edit, Seen }
 import test_tabs { css }
-import extra/data_table { Query }
 import server/scenarios { TestClient, anonymous, checkpoint, start }
 import ../share/cave { Details }
 import ../share/party { Plan }
 import ./account
 import ./board
 import ./club {
-  add_destination, line_counts, listed, mailed_code, marking_out, numbers_with, on_card, place,
-  plan_for, refusal, signed_in, signing_in, steps_of,
+  add_destination, entries, line_counts, listed, mailed_code, marking_out, numbers_with, on_card,
+  place, plan_for, refusal, signed_in, signing_in, steps_of,
 }
-import ./logbook
 import ./main { play_with_files }
 import ./names { not_plain }
 import ./plans
@@ -100,16 +98,15 @@ test "parties that were saved with one destination keep it, with their approvals
     expect tab.texts(css(".facts strong")) == ["The Dig", "The Sump", "Great Hall"]
     expect on_card(tab, "Divers", ".order") == ["Leave in", "Leave in", "Bring out"]
     expect tab.texts(css(".alarms p")) == ["Diggers is cut off. There's no rope on Blind Pot."]
-    expect con.send(Server.logbook.search(Query {})).rows.map(it => "{it.subject}: {it.detail}")
-      == [
-        "Blind Pot: There's no rope.",
-        "Diggers: Bo went to The Dig.",
-        "Divers: Ann went to The Sump. May bring out Wet Pitch.",
-        "Divers: May bring out Wet Pitch.",
-        "Tourists: To Great Hall.",
-        "Diggers: To The Dig.",
-        "Divers: To The Sump. Asks to bring out Wet Pitch.",
-      ]
+    expect entries(con) == [
+      "Planned, Divers, by Ann: To The Sump. Asks to bring out Wet Pitch.",
+      "Planned, Diggers, by Bo: To The Dig.",
+      "Planned, Tourists, by Cy: To Great Hall.",
+      "Removal approved, Divers, by Admin: May bring out Wet Pitch.",
+      "Signed in, Divers, by Admin: Ann went to The Sump. May bring out Wet Pitch.",
+      "Signed in, Diggers, by Admin: Bo went to The Dig.",
+      "Rope reported, Blind Pot, by Admin: There's no rope.",
+    ]
   })
 }
 

@@ -4,7 +4,7 @@ import server/scenarios { TestClient, becomes_true, wait }
 import ../share/cave { Details, Drop }
 import ./board
 import ./club {
-  add_destination, busy_day, invited, joined, last_logged, listed, on_card, place, plan_for,
+  add_destination, busy_day, invited, joined, last_entry, listed, on_card, place, plan_for,
   plan_trip, refusal, signed_in, signing_in, with_cave,
 }
 import ./main { play }
@@ -142,7 +142,7 @@ test "a leader's eleventh waiting plan is refused, whatever their role" with sce
     plan_ten(ann)
     eleventh = Server.plans.add(plan_for(ann, "Diggers", ["The Dig"]))
     expect refusal(ann, eleventh) == too_many
-    expect last_logged(ann) == "To The Sump."
+    expect last_entry(ann) == "Planned, Trip 10, by Ann: To The Sump."
 
     for party in ann.send(Server.board.parties()) {
       change = Edit.of(party.terms.plan, plan_for(ann, party.terms.plan.name, ["Streamway"]))

@@ -4,7 +4,7 @@ import server/scenarios { TestClient, kill, start, wait }
 import ../share/cave { Details, Drop }
 import ./board
 import ./club {
-  approving, busy_day, cut_off, joined, last_logged, listed, marking_out, place, plan_trip, refusal,
+  approving, busy_day, cut_off, joined, last_entry, listed, marking_out, place, plan_trip, refusal,
   reporting, rigging_day, signing_in, with_cave,
 }
 import ./main { play }
@@ -118,7 +118,8 @@ test "a report that races a sign-in cuts the party off only if it's logged secon
     first = each(0, 1)
     _ = simulate(only: [], () => tasks.map_index(2, i => con.post_call(requests[(first + i) % 2])))
     expect listed(con, "Diggers").status is :underground
-    expect (cut_off(con) == ["Diggers"]) == (last_logged(con) == "There's no rope.")
+    expect (cut_off(con) == ["Diggers"])
+      == (last_entry(con) == "Rope reported, Big Pitch, by Admin: There's no rope.")
   })
 }
 

@@ -5,7 +5,9 @@ import server/saved_state
 import server/scenarios { TestClient, anonymous }
 import ../share/cave { Drop }
 import ../share/party { Plan }
-import ./club { joined, marking_out, place, plan_trip, refusal, signed_in, signing_in, with_cave }
+import ./club {
+  entries, joined, marking_out, place, plan_trip, refusal, signed_in, signing_in, with_cave,
+}
 import ./main { play }
 import ./plans
 import ./roles { Role }
@@ -129,10 +131,7 @@ test "the names on a party's way stand until it's marked out" with scenarios {
   })
 }
 
-fn renames_logged(member: TestClient) -> List<Text> {
-  found = member.send(Server.logbook.search(Query {}.with_filter_value("event", "renamed")))
-  found.rows.map(it => "{it.author}, {it.event.label} {it.subject}: {it.detail}")
-}
+const only_renames = Query { filter: "event:renamed" }
 
 test "depths and notes on a party's way can be corrected, and other drops renamed" with scenarios {
   play(() => {
@@ -146,11 +145,11 @@ test "depths and notes on a party's way can be corrected, and other drops rename
     _ = con.send(correcting(con, "Streamway", it => { it.notes = "Dry in summer." }))
     expect place(con, "Streamway").depth == 62
     expect place(con, "Streamway").details.notes == "Dry in summer."
-    expect renames_logged(con).is_empty()
+    expect entries(con, only_renames).is_empty()
 
     _ = con.send(renaming_drop(con, "Blind Pot", "Boulder Pot"))
-    expect renames_logged(con)
-      == ["Admin, Renamed Boulder Pot: The drop Blind Pot is now Boulder Pot."]
+    expect entries(con, only_renames)
+      == ["Renamed, Boulder Pot, by Admin: The drop Blind Pot is now Boulder Pot."]
   })
 }
 
@@ -161,9 +160,9 @@ test "a save gets one entry for all that it renames, and a refused one gets none
     _ = con.send(correcting(con, "The Sump", it => { it = Details { name: "THE SUMP" } }))
     _ = con.send(correcting(con, "Streamway", it => { it = pitch("Streamway", "Cascade", 4) }))
     expect refusal(con, renaming_drop(con, "Cascade", "Big Pitch")).contains("already a drop")
-    expect renames_logged(con) == [
-      "Admin, Renamed THE SUMP: The place The Sump is now THE SUMP.",
-      "Admin, Renamed The Face: The place The Dig is now The Face. The drop Blind Pot is now Boulder Pot.",
+    expect entries(con, only_renames) == [
+      "Renamed, The Face, by Admin: The place The Dig is now The Face. The drop Blind Pot is now Boulder Pot.",
+      "Renamed, THE SUMP, by Admin: The place The Sump is now THE SUMP.",
     ]
   })
 }
