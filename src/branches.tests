@@ -1,13 +1,12 @@
 // Trips with several destinations, and each rule about a party's way.
 import calls { Edit, Seen }
-import tasks
 import test_tabs { css }
 import server/scenarios { TestClient, wait }
 import ../share/cave { Details }
 import ../share/party { Plan }
 import ./club {
   add_destination, add_top_hole, approving, cut_off, entries, ids, joined, last_entry, listed,
-  marking_out, on_card, place, plan_for, plan_trip, redirect, refusal, reporting, signing_in,
+  marking_out, on_card, place, plan_for, plan_trip, race, redirect, refusal, reporting, signing_in,
   with_cave, with_riggers,
 }
 import ./main { play }
@@ -52,9 +51,7 @@ test "of a sign-in and an approval on its second branch that arrive together, on
   play(() => {
     con = with_surveyors()
     plan_trip(con, "Photographers", ["The Grotto"], remove: ["Crystal Pot"])
-    requests = [approving(con, "Photographers", "Crystal Pot"), signing_in(con, "Surveyors")]
-    first = each(0, 1)
-    _ = simulate(only: [], () => tasks.map_index(2, i => con.post_call(requests[(first + i) % 2])))
+    race(con, approving(con, "Photographers", "Crystal Pot"), signing_in(con, "Surveyors"))
     is_approved = not listed(con, "Photographers").terms.approved.is_empty()
     expect is_approved != (listed(con, "Surveyors").status is :underground)
   })

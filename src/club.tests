@@ -7,6 +7,7 @@
 //         ├─ Streamway ─[Wet Pitch]─ The Sump
 //         └─[Blind Pot]─ The Dig
 import calls { Edit, ExportCall, Seen }
+import tasks
 import test_tabs { BrowserTab, css, role }
 import extra/data_table { Query }
 import server/scenarios {
@@ -189,6 +190,12 @@ pub fn refusal<T: Owned>(member: TestClient, call: ExportCall<T>) -> Text {
   ""
 }
 
+// Sends two calls together. Each is started first in turn, and the order of tasks is varied.
+pub fn race(member: TestClient, one: ExportCall<()>, other: ExportCall<()>) {
+  (requests, first) = ([copy one, copy other], each(0, 1))
+  _ = simulate(only: [], () => tasks.map_index(2, i => member.post_call(requests[(first + i) % 2])))
+}
+
 // ## Where scenes start
 
 // Returns a controller, who has loaded the sample cave.
@@ -283,6 +290,15 @@ pub fn sign_in_by_form(tab: BrowserTab, name: Str, password: Str) {
 pub fn add_destination(tab: BrowserTab, name: Str) {
   tab.type("Add a destination", name)
   tab.click(role(:option, name))
+}
+
+// Returns the form for a new plan, with just enough filled in to be saved.
+pub fn filled_plan_form(leader: TestClient, name: Str, destination: Str) -> BrowserTab {
+  tab = leader.open_tab("/plan")
+  tab.type("Name of the party", name)
+  add_destination(tab, destination)
+  tab.type("Due out", "2027-03-01T18:30")
+  tab
 }
 
 // Reads part of a party's card.

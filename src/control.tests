@@ -1,11 +1,10 @@
 import calls { Edit }
-import tasks
 import test_tabs { css }
 import server/scenarios { anonymous, becomes_true, wait }
 import ./board
 import ./club {
   approving, busy_day, cut_off, ids, invited, joined, last_entry, listed, marking_out, on_card,
-  plan_trip, refusal, reporting, rigging_day, signed_in, signing_in, with_cave, withdrawing,
+  plan_trip, race, refusal, reporting, rigging_day, signed_in, signing_in, with_cave, withdrawing,
 }
 import ./main { play }
 
@@ -47,9 +46,7 @@ test "of an approval and a sign-in that arrive together, exactly one succeeds" w
     (con, ann) = (with_cave(), joined("ann"))
     plan_trip(con, "Divers", ["The Sump"], remove: ["Big Pitch"])
     plan_trip(ann, "Diggers", ["The Dig"])
-    requests = [approving(con, "Divers", "Big Pitch"), signing_in(con, "Diggers")]
-    first = each(0, 1)
-    _ = simulate(only: [], () => tasks.map_index(2, i => con.post_call(requests[(first + i) % 2])))
+    race(con, approving(con, "Divers", "Big Pitch"), signing_in(con, "Diggers"))
     is_approved = not listed(con, "Divers").terms.approved.is_empty()
     expect is_approved != (listed(con, "Diggers").status is :underground)
   })

@@ -7,7 +7,7 @@ import ../share/party { Plan }
 import ./account
 import ./board
 import ./club {
-  add_destination, entries, joined, listed, place, plan_for, plan_trip, refusal, with_cave,
+  entries, filled_plan_form, joined, listed, place, plan_for, plan_trip, refusal, with_cave,
 }
 import ./main { play }
 import ./people
@@ -75,10 +75,7 @@ test "names in any alphabet are accepted" with scenarios {
 
 test "a plan's form says why at the field that has such a name" with scenarios, test_tabs {
   play(() => {
-    tab = with_divers_waiting().open_tab("/plan")
-    tab.type("Name of the party", "Cavers")
-    add_destination(tab, "The Sump")
-    tab.type("Due out", "2027-03-01T18:30")
+    tab = filled_plan_form(with_divers_waiting(), "Cavers", "The Sump")
     label = each("Name of the party", "Who is going with you")
     tab.type(label, "\u{202e}sreviD")
     tab.click("Put it on the board")

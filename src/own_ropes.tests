@@ -1,10 +1,9 @@
 // Which ropes a sign-in approves. briefing.tests has the same through the page.
 import calls { Seen }
-import tasks
 import server/scenarios { wait }
 import ./club {
-  approvals, entries, ids, joined, listed, marking_out, plan_trip, refusal, reporting, signed_in,
-  signing_in, signing_in_ticked, with_divers, with_photographers,
+  approvals, entries, ids, joined, listed, marking_out, plan_trip, race, refusal, reporting,
+  signed_in, signing_in, signing_in_ticked, with_divers, with_photographers,
 }
 import ./control
 import ./main { play }
@@ -90,9 +89,7 @@ test "of two sign-ins that arrive together, where one would take a rope, exactly
     con = with_photographers()
     pot: [Str] = ["Crystal Pot"]
     plan_trip(joined("Bo"), "Tourists", ["The Grotto"], remove: pot[..each(0, 1)], rig: pot)
-    requests = [signing_in_ticked(con, "Photographers"), signing_in_ticked(con, "Tourists")]
-    first = each(0, 1)
-    _ = simulate(only: [], () => tasks.map_index(2, i => con.post_call(requests[(first + i) % 2])))
+    race(con, signing_in_ticked(con, "Photographers"), signing_in_ticked(con, "Tourists"))
     is_in = listed(con, "Photographers").status is :underground
     expect is_in != (listed(con, "Tourists").status is :underground)
     expect approvals(con, "Photographers").size == if is_in { 1 } else { 0 }
@@ -105,9 +102,7 @@ test "a sign-in that arrives with a report of its rope never approves one that's
   play(() => {
     con = with_photographers()
     earlier = entries(con).size
-    requests = [signing_in_ticked(con, "Photographers"), reporting(con, "Crystal Pot", true)]
-    first = each(0, 1)
-    _ = simulate(only: [], () => tasks.map_index(2, i => con.post_call(requests[(first + i) % 2])))
+    race(con, signing_in_ticked(con, "Photographers"), reporting(con, "Crystal Pot", true))
     events = entries(con)[earlier..].map(entry => Text(entry.cut(',').0))
     if listed(con, "Photographers").status is :waiting {
       expect events == ["Rope reported"] and approvals(con, "Photographers").is_empty()

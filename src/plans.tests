@@ -4,8 +4,8 @@ import server/scenarios { TestClient, becomes_true, wait }
 import ../share/cave { Details, Drop }
 import ./board
 import ./club {
-  add_destination, busy_day, invited, joined, last_entry, listed, on_card, place, plan_for,
-  plan_trip, refusal, signed_in, signing_in, with_cave,
+  add_destination, busy_day, filled_plan_form, invited, joined, last_entry, listed, on_card, place,
+  plan_for, plan_trip, refusal, signed_in, signing_in, with_cave,
 }
 import ./main { play }
 import ./roles { Role }
@@ -237,10 +237,7 @@ test "a place's whole name and Enter add that place, or say that it's already th
 
 test "two companions of one name are both on the board" with scenarios, test_tabs {
   play(() => {
-    tab = with_cave().open_tab("/plan")
-    tab.type("Name of the party", "Sherpas")
-    add_destination(tab, "Crossroads")
-    tab.type("Due out", "2027-03-01T18:30")
+    tab = filled_plan_form(with_cave(), "Sherpas", "Crossroads")
     tab.paste("Who is going with you", "Sam, Ida, Sam")
     tab.click("Put it on the board")
     expect on_card(tab, "Sherpas", ".facts li")[1] == "Admin (leader), Sam, Ida, and Sam"
@@ -254,10 +251,7 @@ test "every companion who is entered is saved, in order, and counted underground
     con = with_cave()
     names: List<Text> = [each("Sam", "Ida Lee"), each("Sam", "sam"), each("Sam", "Admin")]
     separator = each(", ", ";", "\n")
-    tab = con.open_tab("/plan")
-    tab.type("Name of the party", "Sherpas")
-    add_destination(tab, "Crossroads")
-    tab.type("Due out", "2027-03-01T18:30")
+    tab = filled_plan_form(con, "Sherpas", "Crossroads")
     tab.paste("Who is going with you", names.join(separator) + separator)
     tab.click("Put it on the board")
     expect listed(con, "Sherpas").terms.plan.companions.map(name => Text(name)) == names
@@ -285,10 +279,7 @@ test "a change of plan starts from the saved companions, and counts them as they
 test "a companion whose name is too long stops the form, and isn't dropped"
     with scenarios, test_tabs {
   play(() => {
-    tab = with_cave().open_tab("/plan")
-    tab.type("Name of the party", "Sherpas")
-    add_destination(tab, "Crossroads")
-    tab.type("Due out", "2027-03-01T18:30")
+    tab = filled_plan_form(with_cave(), "Sherpas", "Crossroads")
     tab.type("Who is going with you", "x".repeat(41))
     tab.click("Put it on the board")
     expect tab.has_text(css("form"), "Enter a name of up to 40 characters.")
@@ -323,10 +314,7 @@ test "the form says why an eleventh plan is refused, and keeps it" with scenario
   play(() => {
     con = with_cave()
     plan_ten(con)
-    tab = con.open_tab("/plan")
-    tab.type("Name of the party", "Sherpas")
-    add_destination(tab, "Crossroads")
-    tab.type("Due out", "2027-03-01T18:30")
+    tab = filled_plan_form(con, "Sherpas", "Crossroads")
     tab.click("Put it on the board")
     expect tab.is_visible(too_many) and tab.value("Name of the party") == "Sherpas"
   })

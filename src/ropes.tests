@@ -1,11 +1,10 @@
-import tasks
 import test_tabs { css }
 import server/scenarios { TestClient, kill, start, wait }
 import ../share/cave { Details, Drop }
 import ./board
 import ./club {
-  approving, busy_day, cut_off, joined, last_entry, listed, marking_out, place, plan_trip, refusal,
-  reporting, rigging_day, signing_in, with_cave,
+  approving, busy_day, cut_off, joined, last_entry, listed, marking_out, place, plan_trip, race,
+  refusal, reporting, rigging_day, signing_in, with_cave,
 }
 import ./main { play }
 
@@ -114,9 +113,7 @@ test "a report that races a sign-in cuts the party off only if it's logged secon
     con = with_cave()
     con.send(reporting(con, "Big Pitch", is_in_place: false))
     plan_trip(con, "Diggers", ["The Dig"], rig: ["Big Pitch"])
-    requests = [reporting(con, "Big Pitch", is_in_place: false), signing_in(con, "Diggers")]
-    first = each(0, 1)
-    _ = simulate(only: [], () => tasks.map_index(2, i => con.post_call(requests[(first + i) % 2])))
+    race(con, reporting(con, "Big Pitch", is_in_place: false), signing_in(con, "Diggers"))
     expect listed(con, "Diggers").status is :underground
     expect (cut_off(con) == ["Diggers"])
       == (last_entry(con) == "Rope reported, Big Pitch, by Admin: There's no rope.")
