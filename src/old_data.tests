@@ -1,4 +1,4 @@
-// Starts on the files in old_data/, which earlier builds saved.
+// Starts on the folders in old_data/, which earlier builds saved.
 import calls { Edit, Seen }
 import test_tabs { css }
 import server/scenarios { TestClient, anonymous, checkpoint, start }
@@ -16,17 +16,9 @@ import ./plans
 import ./reset
 import ./survey
 
-// These are from before names were unique and plans limited. They have the sample cave, Admin, and
-// two members called Sam. The first has 12 waiting plans.
-const state_0: [u8] = embed "old_data/state.0"
-const state_1: [u8] = embed "old_data/state.1"
-const state_end: [u8] = embed "old_data/state.end"
-
-fn play_on_old_data(scene: fn()) {
-  play_with_files(
-    [("data/state.0", state_0), ("data/state.1", state_1), ("data/state.end", state_end)],
-    scene,
-  )
+fn play_on(folder: [(Str, [u8])], scene: fn()) {
+  paths = folder.map(((name, _)) => "data/{name}")
+  play_with_files(List.filled_by(folder.size, i => (paths[i][..], folder[i].1)), scene)
 }
 
 // A test can't check a password that was hashed outside it, so this sets it again.
@@ -37,8 +29,13 @@ fn returning(name: Str) -> TestClient {
   signed_in(name)
 }
 
+// ## From before names were unique and plans limited
+
+// This has the sample cave, Admin, and two members called Sam. The first has 12 waiting plans.
+const shared_name = embed "old_data/shared_name/"
+
 test "two members who already share a name keep it, and a new admin is numbered" with scenarios {
-  play_on_old_data(() => {
+  play_on(shared_name, () => {
     for sam in [returning("sam"), returning("samuel")] {
       expect sam.send(Server.account.my_name()) == "Sam"
       expect refusal(sam, Server.account.rename(Edit.of("Sam", "SAM"))) == ""
@@ -51,7 +48,7 @@ test "two members who already share a name keep it, and a new admin is numbered"
 
 test "a leader who already has 12 plans keeps them, and adds one only when 9 are waiting"
     with scenarios {
-  play_on_old_data(() => {
+  play_on(shared_name, () => {
     (con, sam) = (returning("admin"), returning("sam"))
     parties = sam.send(Server.board.parties())
     expect parties.size == 12
@@ -77,20 +74,11 @@ test "a leader who already has 12 plans keeps them, and adds one only when 9 are
 
 // Ann's Divers are underground for The Sump, and approved for Wet Pitch. Bo's Diggers are cut off
 // at The Dig by Blind Pot, and Cy's Tourists are waiting for Great Hall.
-const trips_0: [u8] = embed "old_data/one_destination/state.0"
-const trips_1: [u8] = embed "old_data/one_destination/state.1"
-const trips_end: [u8] = embed "old_data/one_destination/state.end"
-
-fn play_on_old_trips(scene: fn()) {
-  play_with_files(
-    [("data/state.0", trips_0), ("data/state.1", trips_1), ("data/state.end", trips_end)],
-    scene,
-  )
-}
+const one_destination = embed "old_data/one_destination/"
 
 test "parties that were saved with one destination keep it, with their approvals and alarms"
     with scenarios, test_tabs {
-  play_on_old_trips(() => {
+  play_on(one_destination, () => {
     con = signed_in("admin")
     tab = con.open_tab("/")
     expect tab.texts(css("[aria-label=Underground] h3")) == ["Diggers", "Divers"]
@@ -112,7 +100,7 @@ test "parties that were saved with one destination keep it, with their approvals
 
 test "those parties get the whole journey, and one that's waiting can add a destination"
     with scenarios, test_tabs {
-  play_on_old_trips(() => {
+  play_on(one_destination, () => {
     cy = signed_in("cy")
     (divers, diggers) = (steps_of(cy, "Divers"), steps_of(cy, "Diggers"))
     expect divers.size == 10 and numbers_with(divers, "Bring out the rope on Wet Pitch.") == [6]
@@ -130,22 +118,13 @@ test "those parties get the whole journey, and one that's waiting can add a dest
 // Ledge lies beyond Adit, down a bare drop, and Still Lake beyond that. Mo's Divers are waiting to
 // go there. Every name but Adit and Admin has U+202E or a line break, and both notes have two
 // lines.
-const turned_0: [u8] = embed "old_data/turned_names/state.0"
-const turned_1: [u8] = embed "old_data/turned_names/state.1"
-const turned_end: [u8] = embed "old_data/turned_names/state.end"
+const turned_names = embed "old_data/turned_names/"
 const turned_divers = "\u{202e}sreviD"
-
-fn play_on_turned_names(scene: fn()) {
-  play_with_files(
-    [("data/state.0", turned_0), ("data/state.1", turned_1), ("data/state.end", turned_end)],
-    scene,
-  )
-}
 
 test "saved names that turn text round or have two lines stay, and stop nothing"
     with scenarios, test_tabs {
   set_time_limit(2m)
-  play_on_turned_names(() => {
+  play_on(turned_names, () => {
     (con, mo) = (returning("admin"), returning("mo"))
     for name in ["\u{202e}egdeL", "Still\nLake"] {
       saved = place(con, name)
@@ -171,7 +150,7 @@ test "saved names that turn text round or have two lines stay, and stop nothing"
 }
 
 test "such a name can be mended, but not respelled or given to anything else" with scenarios {
-  play_on_turned_names(() => {
+  play_on(turned_names, () => {
     (con, mo) = (returning("admin"), returning("mo"))
     expect refusal(mo, Server.account.rename(Edit.of("\u{202e}oM", "\u{202e}OM"))) == not_plain
     terms = listed(mo, turned_divers).terms
@@ -195,7 +174,7 @@ test "such a name can be mended, but not respelled or given to anything else" wi
 }
 
 test "notes that were saved before they kept their lines have them" with scenarios, test_tabs {
-  play_on_turned_names(() => {
+  play_on(turned_names, () => {
     mo = returning("mo")
     expect line_counts(mo.open_tab("/parties/{listed(mo, turned_divers).id}"), css(".note"))
       == [2, 2]
