@@ -2,7 +2,8 @@
 import test_tabs { css }
 import server/scenarios { becomes_true, kill, start, wait }
 import ./club {
-  busy_day, marking_out, on_card, plan_trip, reporting, rigging_day, signed_in, with_cave,
+  busy_day, listed, marking_out, on_card, plan_trip, reporting, rigging_day, signed_in, signing_in,
+  with_cave,
 }
 import ./main { play }
 
@@ -69,6 +70,26 @@ test "a party goes overdue with nobody touching the board, even in a hidden tab"
     expect on_card(tab, "Diggers", ".badge") == ["1 min overdue"]
     expect on_card(tab, "Photographers", ".badge") == ["2 h 27 min left"]
     expect tab.texts(css(".pin.is-alarm")) == ["Diggers"]
+  })
+}
+
+test "a countdown is in whole minutes, on either side of the time out" with scenarios, test_tabs {
+  play(() => {
+    con = with_cave()
+    plan_trip(con, "Diggers", ["The Dig"])
+    con.send(signing_in(con, "Diggers"))
+    due_out = listed(con, "Diggers").terms.plan.due_out
+    for (left, words) in [
+      (60m + 30s, "1 h 0 min left"),
+      (59m + 30s, "59 min left"),
+      (30s, "under a minute left"),
+      (-30s, "under a minute overdue"),
+    ] {
+      wait(due_out - left - Clock.now())
+      tab = con.open_tab("/")
+      expect on_card(tab, "Diggers", ".badge") == [words]
+      tab.close()
+    }
   })
 }
 

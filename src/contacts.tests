@@ -45,3 +45,17 @@ test "any member can read a trip sheet's directions, but not its contact"
     expect tab.count(css(".callout")) == 0
   })
 }
+
+test "a contact's phone has up to 100 characters" with scenarios, test_tabs {
+  play(() => {
+    ann = joined("Ann")
+    tab = ann.open_tab("/account")
+    tab.type("Your phone", "5".repeat(101))
+    tab.click("Save contact")
+    expect tab.texts(css(".field-error")) == ["Keep this to 100 characters."]
+    expect ann.send(Server.contacts.mine()).phone == ""
+    tab.type("Your phone", "5".repeat(100))
+    tab.click("Save contact")
+    expect ann.send(Server.contacts.mine()).phone == "5".repeat(100)
+  })
+}

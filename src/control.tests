@@ -3,8 +3,9 @@ import test_tabs { css }
 import server/scenarios { anonymous, becomes_true, wait }
 import ./board
 import ./club {
-  approving, busy_day, cut_off, ids, invited, joined, last_entry, listed, marking_out, on_card,
-  plan_trip, race, refusal, reporting, rigging_day, signed_in, signing_in, with_cave, withdrawing,
+  approving, busy_day, cut_off, entries, ids, invited, joined, last_entry, listed, marking_out,
+  on_card, plan_trip, race, refusal, reporting, rigging_day, signed_in, signing_in, steps_of,
+  with_cave, withdrawing,
 }
 import ./main { play }
 
@@ -38,6 +39,20 @@ test "an approval closes a rope to other parties, until it's withdrawn" with sce
     expect refusal(con, signing_in(con, "Novices")) == ""
     con.send(withdrawing(con, "Divers", "Big Pitch"))
     expect refusal(con, signing_in(con, "Tourists")) == ""
+  })
+}
+
+test "repeating an approval, or withdrawing one that was never given, changes and logs nothing"
+    with scenarios {
+  play(() => {
+    con = with_cave()
+    plan_trip(joined("Ann"), "Divers", ["The Sump"], remove: ["Big Pitch", "Wet Pitch"])
+    con.send(approving(con, "Divers", "Wet Pitch"))
+    earlier = entries(con)
+    expect refusal(con, approving(con, "Divers", "Wet Pitch")) == ""
+    expect refusal(con, withdrawing(con, "Divers", "Big Pitch")) == ""
+    expect listed(con, "Divers").terms.approved == ids(con, ["Wet Pitch"])
+    expect entries(con) == earlier
   })
 }
 
@@ -393,5 +408,43 @@ test "a leader underground has no buttons on the board" with scenarios, test_tab
   play(() => {
     _ = busy_day()
     expect signed_in("ann").open_tab("/").count(css(".party button")) == 0
+  })
+}
+
+test "a trip that passes no drop is told of no rope, and asked about none"
+    with scenarios, test_tabs {
+  play(() => {
+    con = with_cave()
+    plan_trip(con, "Novices", ["Rowan Sink"])
+    expect steps_of(con, "Novices")
+      == ["To Rowan Sink. Destination The gate key hangs in the hut.", "To the surface."]
+    tab = con.open_tab("/")
+    expect on_card(tab, "Novices", ".rope-list li") == ["No ropes on this route."]
+    tab.click("Sign in Novices")
+    expect tab.texts(css(".briefing li")) == ["Be out by Mar 1, 1:00 PM."]
+    tab.click("Sign them in")
+    tab.click("Mark out Novices")
+    expect tab.is_visible("They're all out") and tab.count(css("dialog :is(fieldset, input)")) == 0
+  })
+}
+
+test "a party's card and its refused sign-in give all of the reasons, in one order"
+    with scenarios, test_tabs {
+  play(() => {
+    (con, ann) = (with_cave(), joined("Ann"))
+    plan_trip(ann, "First", ["Crossroads"])
+    con.send(signing_in(con, "First"))
+    plan_trip(joined("Bo"), "Divers", ["The Sump"], remove: ["Wet Pitch"])
+    con.send(approving(con, "Divers", "Wet Pitch"))
+    con.send(reporting(con, "Big Pitch", is_in_place: false))
+    plan_trip(ann, "Second", ["The Sump"], lasting: 169h)
+    reasons = [
+      "There's no rope on Big Pitch, and the plan doesn't include rigging it.",
+      "Divers has approval to bring out the rope on Wet Pitch.",
+      "The leader is still underground with First.",
+      "The time out is over a week away.",
+    ].join(" ")
+    expect on_card(con.open_tab("/"), "Second", ".alert") == ["Can't go in yet. {reasons}"]
+    expect refusal(con, signing_in(con, "Second")) == "Not signed in. {reasons}"
   })
 }

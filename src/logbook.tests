@@ -2,8 +2,8 @@ import calls { Edit, Seen }
 import test_tabs { css }
 import server/scenarios
 import ./club {
-  approving, busy_day, entries, joined, last_entry, listed, marking_out, plan_for, plan_trip,
-  signing_in, with_cave, withdrawing,
+  approving, busy_day, entries, joined, last_entry, listed, marking_out, on_card, plan_for,
+  plan_trip, reporting, signing_in, with_cave, withdrawing,
 }
 import ./main { play }
 import ./plans
@@ -59,5 +59,32 @@ test "the page shows the newest entries first, and can search and filter them"
 
     expect entries(con, Query { filter: "event:reported" })
       == ["Rope reported, Crystal Pot, by Admin: There's no rope."]
+  })
+}
+
+test "an entry keeps the name that its author had then, and a search needs every word"
+    with scenarios, test_tabs {
+  play(() => {
+    (con, ann) = (with_cave(), joined("Ann"))
+    plan_trip(ann, "Divers", ["The Sump"])
+    _ = ann.send(Server.account.rename(Edit.of("Ann", "Anna")))
+    con.send(signing_in(con, "Divers"))
+    departure = "Signed in, Divers, by Admin: Anna went to The Sump."
+    expect entries(con) == ["Planned, Divers, by Ann: To The Sump.", departure]
+    expect on_card(con.open_tab("/"), "Divers", ".facts li")[1] == "Anna (leader)"
+    expect entries(con, Query { search: "divers admin" }) == [departure]
+  })
+}
+
+test "a page of the logbook has 25 entries, and the next has the older ones"
+    with scenarios, test_tabs {
+  play(() => {
+    con = with_cave()
+    con.send(reporting(con, "Big Pitch", is_in_place: false))
+    for _ in 0..25 { con.send(reporting(con, "Big Pitch", is_in_place: true)) }
+    tab = con.open_tab("/logbook")
+    expect tab.texts(css("tbody td:nth-child(4)")) == List.filled(25, Text("The rope is in place."))
+    tab.click("Next page")
+    expect tab.texts(css("tbody td:nth-child(4)")) == ["There's no rope."]
   })
 }

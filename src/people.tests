@@ -1,6 +1,6 @@
 import calls { Edit, ExportCall }
 import tasks
-import test_tabs { open_tab }
+import test_tabs { css }
 import server/scenarios { TestClient, anonymous, checkpoint, start, wait }
 import ./club { id_of, invited, joined, mailed_code, refusal, signed_in }
 import ./main { play }
@@ -24,6 +24,18 @@ test "an admin invites someone as a controller, demotes them, and disables them"
     expect ann.send(Server.people.list()) fails e and e.kind is :forbidden
     office.click("Disable ann@example.com")
     expect ann.send(Server.people.list()) fails e and e.kind is :signed_out
+  })
+}
+
+test "an invitation is listed until it's deleted" with scenarios, test_tabs {
+  play(() => {
+    admin = signed_in("admin")
+    admin.send(Server.people.invite("Cy", "cy@example.com", :member))
+    (tab, rows) = (admin.open_tab("/people"), css(".people li small"))
+    expect tab.texts(rows).sorted()
+      == ["admin@example.com, admin", "cy@example.com, member, invited"]
+    tab.click("Delete cy@example.com")
+    expect tab.texts(rows) == ["admin@example.com, admin"]
   })
 }
 

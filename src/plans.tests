@@ -286,6 +286,31 @@ test "a companion whose name is too long stops the form, and isn't dropped"
   })
 }
 
+test "a plan has up to 30 companions, and 500 characters of notes" with scenarios, test_tabs {
+  play(() => {
+    tab = filled_plan_form(with_cave(), "Sherpas", "Crossroads")
+    (label, piece, limit, refused) = each(
+      ("Who is going with you", "Sam, ", 30, "List up to 30 companions."),
+      ("Notes for the surface", "é", 500, "Keep the notes to 500 characters."),
+    )
+
+    tab.type(label, piece.repeat(limit + 1))
+    tab.click("Put it on the board")
+    expect tab.texts(css(".field-error")) == [refused]
+    tab.type(label, piece.repeat(limit))
+    tab.click("Put it on the board")
+    expect on_card(tab, "Sherpas", ".badge") == ["Clear to go"]
+  })
+}
+
+test "a tab separates companions" with scenarios, test_tabs {
+  play(() => {
+    tab = with_cave().open_tab("/plan")
+    tab.paste("Who is going with you", "Eve\tFemi")
+    expect tab.has_text(css(".companions"), "With you, that's 3 people.")
+  })
+}
+
 test "a leader who is held picks a nearer destination, and then cancels" with scenarios, test_tabs {
   play(() => {
     (_, tab) = (busy_day(), signed_in("di").open_tab("/"))

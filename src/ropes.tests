@@ -134,6 +134,16 @@ test "a new drop has no rope until one is reported, and a stale report is refuse
   })
 }
 
+test "a rope can't be reported at a place that has no drop" with scenarios {
+  play(() => {
+    (con, seen) = (with_cave(), Seen.of(Standing { unroped_since: none, times_recorded: 0 }))
+    for is_in_place in [true, false] {
+      expect refusal(con, Server.ropes.report(place(con, "Streamway").id, seen, is_in_place))
+        == "There's no drop there."
+    }
+  })
+}
+
 test "a late report that a bare drop is rigged doesn't end an alarm that its sender hadn't seen"
     with scenarios {
   play(() => {
