@@ -1,5 +1,7 @@
 // The cave is a tree of places. Each is reached from the one before it, on foot or down a drop.
 // A drop and its rope go by the id of the place at their foot.
+//
+// A *route* is the one path from an entrance to a place. A *way* is several routes, merged.
 
 // A form shows the message that follows each `where`.
 pub type Name = Text
@@ -16,8 +18,8 @@ pub data Details { name: Name, drop: Drop? = none, notes: Notes = "" }
 pub data Place {
   details: Details,
 
-  // The ids of the places on the way in, from an entrance up to and including this one. So a place
-  // is beyond a rope exactly when its route has that rope's id.
+  // The ids of the places from an entrance up to and including this one. So a place is beyond a
+  // rope exactly when its route has that rope's id.
   route: List<Text>,
 
   // This is none while the drop's rope is in place, and if there's no drop.
@@ -46,7 +48,7 @@ pub fn Place.was_lost_behind(self, party_id: Str, went_in: Moment?) -> Bool {
   }
 }
 
-// Lists each place that's on any of the routes once, in the order that it's first reached.
+// Returns the way that has each place on any of the routes once, in the order first reached.
 pub fn merge_routes(routes: [List<Text>]) -> List<Text> {
   claim result == merged(routes)
 

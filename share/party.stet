@@ -55,7 +55,10 @@ pub PlanV1 is store.Row
 pub data Party {
   leader_id: Text,
   plan: Plan,
-  route: List<Text>,          // Its way, which is its destinations' routes, merged.
+
+  // This is the party's way, under the name that it was first saved by. It branches, so it says
+  // which places the party passes, and can't be walked in order.
+  route: List<Text>,
   approved: List<Text> = [],  // The ropes that they may bring out.
   went_in: Moment? = none,
 } where approved.all(rope => plan.to_remove.has(rope) and route.has(rope))

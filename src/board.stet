@@ -34,11 +34,11 @@ pub data ListedParty {
   leader: Text,
   destination_names: Text,
   destination_routes: List<List<Text>>,  // In the order of visiting.
-  route: List<Text>,
-  ropes: List<PartyRope>,     // The ropes that it depends on, in the order first reached.
-  own_ropes: List<Text>,      // Those that its sign-in can approve, if it's waiting.
+  route: List<Text>,  // Its way, which is those routes, merged.
+  ropes: List<PartyRope>,  // The ropes that it depends on, in the order first reached.
+  own_ropes: List<Text>,  // Those that its sign-in can approve, if it's waiting.
   standings: List<Standing>,  // What has been recorded on its way, for a marking out to send back.
-  holdups: List<Text>,        // Why it can't be signed in yet, if it's waiting.
+  holdups: List<Text>,  // Why it can't be signed in yet, if it's waiting.
   may_revise: Bool,
   may_cancel: Bool,
 }

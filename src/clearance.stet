@@ -75,7 +75,7 @@ pub fn entry_obstacles(db: State, party_id: Str, party: Party, now: Moment) -> L
   obstacles
 }
 
-// Returns why a party may not take one step of its route.
+// Returns why a party may not pass one place on its way.
 pub fn step_obstacles(db: State, party_id: Str, to_rig: [Text], step: Str) -> List<Obstacle> {
   claim result.is_empty() == is_passable(db, party_id, to_rig, step)
 

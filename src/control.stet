@@ -281,6 +281,6 @@ spec fn is_approved(db: State, party_id: Str, rope: Str) -> Bool {
   db.parties.row(party_id) is some(party) and party.approved.has(rope)
 }
 
-spec fn is_drop_on(db: State, route: [Text], rope: Str) -> Bool {
-  route.has(rope) and db.places.row(rope)?.details.drop is not none
+spec fn is_drop_on(db: State, way: [Text], rope: Str) -> Bool {
+  way.has(rope) and db.places.row(rope)?.details.drop is not none
 }

@@ -38,11 +38,11 @@ export query clashes(
   to_remove: List<Text>,
   to_rig: List<Text>,
 ) -> Clashes {
-  route = way_to(db, destinations)
-  wanted = route.filter(step => to_remove.has(step))
+  way = way_to(db, destinations)
+  wanted = way.filter(step => to_remove.has(step))
   Clashes {
     entry: clearance.explain(
-      route.flat_map(step => clearance.step_obstacles(db, party_id, to_rig, step))
+      way.flat_map(step => clearance.step_obstacles(db, party_id, to_rig, step))
     ),
     removal: clearance.explain(
       wanted.flat_map(rope => clearance.removal_obstacles(db, party_id, rope))
@@ -54,10 +54,10 @@ export query clashes(
 export mutation add(edit db: State, edit tx: Tx, plan: Plan) -> Text {
   check_has_room(db, tx.user_id)
   names.check_plan(plan)
-  route = checked_route(db, plan, tx.now)
+  way = checked_way(db, plan, tx.now)
   id = tx.new_id()
   check_name_is_free(db, id, plan.name)
-  db.parties.insert(id, Party { leader_id: tx.user_id, plan, route })
+  db.parties.insert(id, Party { leader_id: tx.user_id, plan, route: way })
   logbook.write(edit db, edit tx, :planned, plan.name, summary(db, plan))
   id
 }
@@ -67,13 +67,13 @@ export mutation revise(edit db: State, edit tx: Tx, id: Text, change: Edit<Plan>
   access.check_plan(tx.user_id, tx.role, party, :revise)
   plan = change.over(party.plan)
   names.check_plan(plan, saved: party.plan)
-  route = checked_route(db, plan, tx.now)
+  way = checked_way(db, plan, tx.now)
   check_name_is_free(db, id, plan.name)
   var detail = summary(db, plan)
   if has_same_ropework(plan, party.plan) {
-    db.parties.put(id, Party { ..party, plan, route })
+    db.parties.put(id, Party { ..party, plan, route: way })
   } else {
-    db.parties.put(id, Party { ..party, plan, route, approved: [] })
+    db.parties.put(id, Party { ..party, plan, route: way, approved: [] })
     detail += logbook.sentence(db, "No longer approved for", party.approved)
   }
 
@@ -136,18 +136,18 @@ fn has_same_ropework(a: Plan, b: Plan) -> Bool {
 
 // Returns the way to the plan's destinations, or fails if the plan makes no sense. A clash with
 // another party is no reason to fail, since it may be over by the time that this one sets off.
-fn checked_route(db: State, plan: Plan, now: Moment) -> List<Text> {
+fn checked_way(db: State, plan: Plan, now: Moment) -> List<Text> {
   if plan.due_out <= now {
     fail calls.invalid("That time has already passed.", field: "due_out")
   }
 
-  route = way_to(db, plan.destinations)
-  drops = survey.drops_on(db, route)
+  way = way_to(db, plan.destinations)
+  drops = survey.drops_on(db, way)
   if not (is_choice_of(plan.to_remove, drops) and is_choice_of(plan.to_rig, drops)) {
     fail calls.invalid("Choose only from the ropes on the way to {destination_names(db, plan)}.")
   }
 
-  route
+  way
 }
 
 fn way_to(db: State, destinations: Destinations) -> List<Text> {

@@ -14,12 +14,12 @@ test "a plan names only ropes on its way, each once, and a time that's still to 
     with scenarios {
   play(() => {
     (_, ann) = (with_cave(), joined("ann"))
-    off_route = "Choose only from the ropes on the way to Streamway."
+    off_the_way = "Choose only from the ropes on the way to Streamway."
     for name in ["Crystal Pot", "Wet Pitch", "Streamway", "Big Pitch"] {
       removing = plan_for(ann, "Divers", ["Streamway"], remove: ["Big Pitch", name])
       rigging = plan_for(ann, "Divers", ["Streamway"], rig: ["Big Pitch", name])
-      expect refusal(ann, Server.plans.add(removing)) == off_route
-      expect refusal(ann, Server.plans.add(rigging)) == off_route
+      expect refusal(ann, Server.plans.add(removing)) == off_the_way
+      expect refusal(ann, Server.plans.add(rigging)) == off_the_way
     }
 
     plan = plan_for(ann, "Divers", ["Streamway"], remove: ["Big Pitch"], lasting: 1m)

@@ -21,8 +21,8 @@ fn Standing.new(place: Place) -> Standing {
   Standing { unroped_since: place.unroped_since, times_recorded: place.times_recorded }
 }
 
-pub fn standings_on(db: State, route: [Text]) -> List<Standing> {
-  route.filter_map(step => Standing(try db.places.get(step)))
+pub fn standings_on(db: State, way: [Text]) -> List<Standing> {
+  way.filter_map(step => Standing(try db.places.get(step)))
 }
 
 pub data Rope {

@@ -54,9 +54,10 @@ pub fn routes_follow_on(before: State, after: State) -> Bool {
   after.places.all_changes(before.places, (id, old_place, new_place) => {
     place = new_place else return after.places.all().values().all(other => not other.route.has(id))
     if old_place is some(previous) { return place.route == previous.route }
-    way_in = place.route[..max(0, place.route.size - 1)]
+    parent_route = place.route[..max(0, place.route.size - 1)]
     place.route.last() == id
-      and (way_in.last() is not some(parent) or after.places.get(parent)?.route == way_in)
+      and (parent_route.last() is not some(parent)
+        or after.places.get(parent)?.route == parent_route)
   })
 }
 
@@ -64,7 +65,7 @@ pub fn parties_follow_the_survey(before: State, after: State) -> Bool {
   after.parties.all_new_values(
     before.parties,
     party => (copy party.plan.destinations, copy party.route),
-    ((destinations, route)) => is_way_to(after, destinations, route),
+    ((destinations, way)) => is_way_to(after, destinations, way),
   )
 }
 
@@ -86,8 +87,8 @@ fn first_reached(routes: [List<Text>]) -> List<Text> {
   earlier + last.filter(step => not earlier.has(step))
 }
 
-// No place on a party's route is removed, and none gains or loses its drop.
-pub fn routes_in_use_are_fixed(before: State, after: State) -> Bool {
+// No place on a party's way is removed, and none gains or loses its drop.
+pub fn ways_in_use_are_fixed(before: State, after: State) -> Bool {
   after.places.all_changes(before.places, (id, old_place, new_place) => {
     previous = old_place else return true
     (new_place is some(place) and (place.details.drop is none) == (previous.details.drop is none))
@@ -119,7 +120,7 @@ fn keeps_its_names(before: Details, after: Details) -> Bool {
     and (before.drop is none or after.drop is none or after.drop?.name == before.drop?.name)
 }
 
-// Every place's route is its parent's with itself on the end, and every party's has just the
+// Every place's route is its parent's with itself on the end, and every party's way has just the
 // places on its destinations' routes.
 pub spec fn is_mapped(db: State) -> Bool {
   (every id: Text { follows_on(db, id) }) and every id: Text {
@@ -172,7 +173,7 @@ pub proof fn routes_have_no_short_cuts(db: State, id: Str) {
   }
 }
 
-pub proof fn routes_stay_on_the_survey(db: State, party_id: Str) {
+pub proof fn ways_stay_on_the_survey(db: State, party_id: Str) {
   require is_mapped(db)
 
   claim if db.parties.row(party_id) is some(party) {
@@ -337,7 +338,7 @@ spec fn has_way_home(db: State, id: Str) -> Bool {
 
 pub proof fn a_new_board_is_safe() { claim is_safe(State {}) }
 
-// This says the same by the survey and the plan, and not by the route that's saved with the party.
+// This says the same by the survey and the plan, and not by the way that's saved with the party.
 pub proof fn every_branch_is_held(db: State, party_id: Str, other_id: Str) {
   require is_mapped(db) and is_safe(db) and other_id != party_id
 
@@ -395,7 +396,7 @@ pub fn alarms_follow_the_news(before: State, after: State) -> Bool {
     .to_list()
     .map(((id, party)) => (copy id, before.parties.get(id), copy party))
   at_changed_places = after.places.all_changes(before.places, (rope, old_place, new_place) => {
-    if old_place is none { return true }  // Nobody was beyond it, by `routes_stay_on_the_survey`.
+    if old_place is none { return true }  // Nobody was beyond it, by `ways_stay_on_the_survey`.
     has_news = brings_news(before, after, rope)
     parties.all(((id, old_party, party)) => {
       is_fair(

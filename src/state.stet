@@ -97,11 +97,11 @@ pub State is saved_state.Stored {
     )
     proved require kept_logbook
 
-    kept_routes = tx.keeps_rule(
+    kept_ways = tx.keeps_rule(
       "the way to a party's destinations doesn't change",
-      rules.routes_in_use_are_fixed(before, after),
+      rules.ways_in_use_are_fixed(before, after),
     )
-    proved require kept_routes
+    proved require kept_ways
 
     kept_way_names = tx.keeps_rule(
       "the places and drops on a party's way keep their names",
@@ -194,7 +194,7 @@ pub State is saved_state.Stored {
       // None silences an alarm while the danger lasts, whatever it writes in the logbook.
       proved require rules.nobody_is_forgotten(before, after)
 
-      // Nor does any put a route out of step with the survey, or move a place.
+      // Nor does any put a route or a way out of step with the survey, or move a place.
       proved require if rules.is_mapped(before) { rules.is_mapped(after) }
       proved require rules.no_place_moves(before, after)
     }
@@ -207,11 +207,11 @@ pub State is saved_state.Stored {
       rules.routes_follow_on(before, after),
     )
 
-    kept_party_routes = checks.keeps_rule(
+    kept_ways = checks.keeps_rule(
       "a party's route is the way to its destinations",
       rules.parties_follow_the_survey(before, after),
     )
-    proved require kept_party_routes
+    proved require kept_ways
 
     is_safe = rules.nobody_depends_on_a_leaving_rope(after)
     checks.guard_rule("nobody underground depends on a rope that another party may remove", is_safe)

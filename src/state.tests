@@ -19,16 +19,16 @@ fn below_drop(route: List<Text>) -> Place {
 }
 
 // The party asks for every rope on its way.
-fn party_of(leader_id: Str, route: List<Text>) -> Party {
-  destination = route.last() else ""
+fn party_of(leader_id: Str, way: List<Text>) -> Party {
+  destination = way.last() else ""
   plan = Plan {
     name: "Cavers",
     destinations: [destination],
     due_out: Moment.epoch(),
-    to_remove: route,
+    to_remove: way,
   }
 
-  Party { leader_id, plan, route }
+  Party { leader_id, plan, route: way }
 }
 
 fn change(edit db: State, id: Str, make_edit: fn(edit Party)) {
@@ -210,8 +210,8 @@ test "with several destinations, that's each place on the way to any, in the ord
   }
 }
 
-fn broken_by_way(before: State, destinations: Destinations, route: List<Text>) -> Text {
-  var party = party_of("cy", route)
+fn broken_by_way(before: State, destinations: Destinations, way: List<Text>) -> Text {
+  var party = party_of("cy", way)
   party.plan.destinations = destinations
   broken_rule("cy", before, db => db.parties.put("c", party))
 }

@@ -9,7 +9,7 @@ import ./sample_cave
 import ../share/spelling { is_same_name }
 import ./state { State }
 
-// `depth` adds up the drops on the way there, in meters.
+// `depth` adds up the drops on its route, in meters.
 pub data SurveyedPlace {
   key id: Text,
   parent_id: Text?,
@@ -46,8 +46,8 @@ pub fn find(db: State, id: Str) -> Place {
   db.places.get(id) else fail calls.not_found("That place is no longer on the survey.")
 }
 
-pub fn drops_on(db: State, route: [Text]) -> List<Text> {
-  route.filter(id => db.places.get(id)?.details.drop is not none)
+pub fn drops_on(db: State, way: [Text]) -> List<Text> {
+  way.filter(id => db.places.get(id)?.details.drop is not none)
 }
 
 // With no `parent_id`, this adds an entrance. It returns the new place's id.

@@ -9,14 +9,14 @@ pub view BoardMap(
   places: [SurveyedPlace],
   ropes: [Rope],
   parties: [ListedParty] = [],
-  route: [Text] = [],
+  lit: [Text] = [],
   on.pick: Text,
 ) {
   <CaveMap
     places={places}
     ropes={Map.of(ropes, rope => (copy rope.id, look_of(rope)))}
     pins={parties.flat_map(pins_for)}
-    route={route}
+    lit={lit}
     on.pick={on.pick(value)}
   />
 }

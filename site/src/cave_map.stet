@@ -24,12 +24,13 @@ pub type PinLook = waiting | underground | alarm
 // A party's name, under one of its destinations.
 pub data Pin { key id: Text, place_id: Text, label: Text, look: PinLook }
 
-// A rope that isn't in `ropes` is drawn as in place. The passages on `route` are lit.
+// A rope that isn't in `ropes` is drawn as in place. `lit` has the ids of the places to light,
+// each with the passage that leads to it.
 pub view CaveMap(
   places: [SurveyedPlace],
   ropes: Map<Text, RopeLook> = Map(),
   pins: [Pin] = [],
-  route: [Text] = [],
+  lit: [Text] = [],
   on.pick: Text,
 ) {
   live drawn = section.lay_out(places, pins.map(pin => copy pin.place_id))
@@ -62,7 +63,7 @@ pub view CaveMap(
         <rect class="sky" width={@drawn.width} height={section.surface_y}/>
         <rect class="turf" y={section.surface_y - 4} width={@drawn.width} height="6"/>
         for spot in @drawn.spots { <path class="passage" d={spot.passage()}/> }
-        for spot in @drawn.spots if route.has(spot.id) {
+        for spot in @drawn.spots if lit.has(spot.id) {
           <path class="passage lit" d={spot.passage()}/>
         }
         for spot in @drawn.spots {
@@ -71,7 +72,7 @@ pub view CaveMap(
           <g
             role="presentation"
             class="place"
-            class.lit={route.has(spot.id)}
+            class.lit={lit.has(spot.id)}
             on.click={on.pick(spot.id)}
           >
             <ellipse cx={spot.x} cy={spot.y} rx="20" ry="13"/>

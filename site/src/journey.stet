@@ -48,7 +48,7 @@ fn moves_along(routes: [List<Text>]) -> List<Move> {
   moves + moves_between(here, [], none)
 }
 
-// The cave has no loops, so the shortest way is back to where the two routes part, and in again.
+// The cave has no loops, so the shortest path is back to where the two routes part, and in again.
 fn moves_between(from: [Text], to: [Text], turn: Int?) -> List<Move> {
   var shared = 0, moves = List<Move>()
   while shared < min(from.size, to.size) and from[shared] == to[shared] { shared += 1 }

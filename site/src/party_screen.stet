@@ -38,7 +38,7 @@ view PartyScreen(id: Text) at "/parties/{id}" in Shell {
     </header>
     <div class="beside-map trip-sheet">
       <div class="stack">
-        <BoardMap places={@places} ropes={@all_ropes} parties={@parties} route={party.route}/>
+        <BoardMap places={@places} ropes={@all_ropes} parties={@parties} lit={party.route}/>
         <Directions party={party} places={@places}/>
       </div>
       <div class="stack">
@@ -54,14 +54,13 @@ view PartyScreen(id: Text) at "/parties/{id}" in Shell {
 
 view Directions(party: ListedParty, places: [SurveyedPlace]) {
   destinations = party.terms.plan.destinations
-  routes = destinations.filter_map(id => copy places.first_where(it => it.id == id)?.route)
 
-  // The survey may be a moment behind the board, and steps that left a branch out would be wrong.
-  if routes.size < destinations.size { return }
+  // The survey may be a moment behind the board, and the steps take their places' names from it.
+  if not destinations.all(id => places.any(it => it.id == id)) { return }
 
   <h2>"The journey"</h2>
   <ol class="directions">
-    for i, step in journey.steps(routes, party.ropes) key i {
+    for i, step in journey.steps(party.destination_routes, party.ropes) key i {
       <StepRow step={step} places={places} is_numbered={destinations.size > 1}/>
     }
   </ol>
@@ -73,8 +72,8 @@ view StepRow(step: Step, places: [SurveyedPlace], is_numbered: Bool) {
 
   <li>
     if step.crossing is some(crossing) {
-      way = if step.move.is_inward { "Down" } else { "Up" }
-      <strong>"{way} {crossing.rope.name}, {crossing.rope.meters} m, to {name}."</strong>
+      direction = if step.move.is_inward { "Down" } else { "Up" }
+      <strong>"{direction} {crossing.rope.name}, {crossing.rope.meters} m, to {name}."</strong>
       if crossing.order is some(order) { " {words.order(order, crossing.rope.name)}" }
     } else {
       <strong>"To {name}."</strong>

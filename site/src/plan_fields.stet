@@ -21,7 +21,7 @@ pub view PlanFields(
   children: view(),
 ) {
   live destinations = @plan.destinations.map(id => Text(id.text()))
-  live route = way_to(places, @destinations)
+  live way = way_to(places, @destinations)
 
   fn add_destination(id: Str) {
     if refusal_of(places, @destinations, id) is some(reason) {
@@ -33,9 +33,9 @@ pub view PlanFields(
 
   fn remove_destination(id: Str) {
     @plan.destinations.retain(other => other.text() != id)
-    way = copy @route
-    @plan.to_remove.retain(rope => way.has(rope.text()))
-    @plan.to_rig.retain(rope => way.has(rope.text()))
+    remaining = copy @way
+    @plan.to_remove.retain(rope => remaining.has(rope.text()))
+    @plan.to_rig.retain(rope => remaining.has(rope.text()))
   }
 
   <div class="planner">
@@ -51,11 +51,11 @@ pub view PlanFields(
       <Field label="Due out" type="datetime-local" value={edit @plan.due_out} required/>
       <label>"Notes for the surface" <textarea value={edit @plan.notes}></textarea></label>
     </div>
-    <BoardMap places={places} ropes={ropes} route={@route} on.pick={add_destination(value)}/>
+    <BoardMap places={places} ropes={ropes} lit={@way} on.pick={add_destination(value)}/>
   </div>
   if @plan.destinations.value() is some(chosen) {
     <div class="rope-choices">
-      for rope in @route.filter_map(step => copy ropes.first_where(it => it.id == step)) {
+      for rope in @way.filter_map(step => copy ropes.first_where(it => it.id == step)) {
         <RopeChoice rope={rope} plan={edit @plan}/>
       }
     </div>

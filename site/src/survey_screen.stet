@@ -33,12 +33,7 @@ view SurveyScreen(edit place: Text = "") at "/survey" in Shell {
   if @chosen is some(chosen) {
     <div class="beside-map survey">
       <div class="stack">
-        <BoardMap
-          places={@places}
-          ropes={@all_ropes}
-          route={chosen.route}
-          on.pick={@place = value}
-        />
+        <BoardMap places={@places} ropes={@all_ropes} lit={chosen.route} on.pick={@place = value}/>
         <PlaceCard
           key={chosen.id}
           place={chosen}
