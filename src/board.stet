@@ -8,7 +8,7 @@ import ./clearance
 import ./control { Terms }
 import ./plans
 import ./ropes { Standing, standings_on }
-import ./rules
+import ./safety
 import ./state { State }
 
 pub type Status = waiting | underground | overdue
@@ -218,7 +218,7 @@ spec fn shows_rope(db: State, party_id: Str, party: Party, rope: PartyRope) -> B
   place.details.drop?.name == rope.name
     and (rope.rigging is :in_place) == (place.unroped_since is none)
     and (rope.rigging is :missing and party.went_in is not none)
-      == rules.is_cut_off(db, party_id, rope.id)
+      == safety.is_cut_off(db, party_id, rope.id)
     and (rope.rigging is :carried and party.went_in is none)
       == (party.went_in is none
         and place.unroped_since is not none
@@ -240,5 +240,5 @@ spec fn is_overdue(db: State, id: Str, now: Moment) -> Bool {
 }
 
 spec fn lacks_a_rope(db: State, id: Str) -> Bool {
-  any rope: Text { rules.is_cut_off(db, id, rope) }
+  any rope: Text { safety.is_cut_off(db, id, rope) }
 }

@@ -10,7 +10,7 @@ import ./logbook
 import ./plans
 import ./roles { Role }
 import ./ropes { Standing }
-import ./rules
+import ./safety
 import ./state { State }
 import ./survey
 
@@ -96,7 +96,7 @@ export mutation sign_in(
   }
 
   claim db.parties.differs_only_at(old db.parties, seen.value.id)
-  claim rules.has_same_alarms(old db, db)
+  claim safety.has_same_alarms(old db, db)
 
   access.check_controller(tx, "sign a party in")
   (id, party) = (seen.value.id, party_as_seen(db, seen))
@@ -118,7 +118,7 @@ export mutation sign_in(
   // No rope that was lost before now cuts this party off.
   for done, step in party.route {
     invariant identical(db, State { ..old db, places: db.places })
-    invariant rules.has_same_alarms(old db, db)
+    invariant safety.has_same_alarms(old db, db)
     invariant every rope in party.route[..done] {
       db.places.row(rope)?.was_lost_behind(id, tx.now) != true
     }

@@ -8,6 +8,7 @@ import ./clearance
 import ./logbook
 import ./names
 import ./rules
+import ./safety
 import ../share/spelling { is_same_name }
 import ./state { State }
 import ./survey
@@ -152,7 +153,7 @@ fn checked_way(db: State, plan: Plan, now: Moment) -> List<Text> {
 
 fn way_to(db: State, destinations: Destinations) -> List<Text> {
   claim if succeeds { rules.is_way_to(db, destinations, result) }
-  claim if succeeds { rules.covers_just(db, destinations, result) }
+  claim if succeeds { safety.covers_just(db, destinations, result) }
 
   routes = destinations.map(id => survey.find(db, id).route)
   if routes.any(route => route.first() != routes[0].first()) {

@@ -7,7 +7,7 @@ import ../share/party { Party }
 import ./access
 import ./logbook
 import ./roles { Role }
-import ./rules { is_cut_off }
+import ./safety { is_cut_off }
 import ./state { State }
 import ./survey
 

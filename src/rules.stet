@@ -1,192 +1,209 @@
-// The longer rules about saved data, which state.stet names and enforces. Each compares the State
-// before a change with the State after it. They share no code with the mutations' own checks, so
-// that one slip can't get into both, apart from spelling.stet and the index of waiting plans.
+// The checks that run on each save, in the groups that state.stet names and enforces them in. Each
+// compares the State before a change with the State after it. They share no code with the
+// mutations' own checks, so that one slip can't get into both, apart from spelling.stet and the
+// index of waiting plans.
 import ../share/cave { Details, Place }
 import ../share/entry { Event }
 import ../share/party { Party }
 import ../share/spelling { is_plain, is_same_name }
+import ./safety { has_way_home, is_safe }
 import ./state { State }
 
-// ## Names
+// ## For several groups of rules
 
-// A name from before this rule may stay where it is, so these only look at names that are new
-// there.
-pub fn new_account_names_are_plain(before: State, after: State) -> Bool {
-  after.names.all_new_values(before.names, name => copy name, name => is_plain(name))
-}
-
-pub fn new_survey_names_are_plain(before: State, after: State) -> Bool {
-  after.places.all_changes(before.places, (_, old_place, new_place) => {
-    details = new_place?.details else return true
-    (is_plain(details.name) or old_place?.details.name == details.name)
-      and (details.drop is not some(drop)
-        or is_plain(drop.name)
-        or old_place?.details.drop?.name == drop.name)
+// Whether the change adds such an entry to the logbook.
+fn logs(before: State, after: State, event: Event, subject: Str) -> Bool {
+  not after.logbook.all_changes(before.logbook, (_, _, new_entry) => {
+    new_entry is not some(entry) or entry.event != event or entry.subject != subject
   })
 }
 
-pub fn new_party_names_are_plain(before: State, after: State) -> Bool {
+pub fn may_remove(party: Party?, rope: Str) -> Bool { party is some(it) and it.approved.has(rope) }
+
+// ## Ropes
+
+pub fn no_approval_strands_anyone(before: State, after: State) -> Bool {
+  all_new_approvals(
+    before,
+    after,
+    (rope, other) => other.went_in is none or not other.route.has(rope),
+  )
+}
+
+pub fn nobody_passes_an_approved_rope(before: State, after: State) -> Bool {
+  all_sign_ins(before, after, (id, party) => {
+    all_others(after, id, other => other.approved.all(rope => not party.route.has(rope)))
+  })
+}
+
+pub fn one_approval_for_each_rope(before: State, after: State) -> Bool {
+  all_new_approvals(before, after, (rope, other) => not other.approved.has(rope))
+}
+
+pub fn nobody_passes_a_bare_drop(before: State, after: State) -> Bool {
+  all_sign_ins(before, after, (_, party) => {
+    party.route.all(id => after.places.get(id)?.unroped_since is none or party.plan.to_rig.has(id))
+  })
+}
+
+// By hand is one rope at a time, in a change that does nothing else to the party. The only other
+// way is a sign-in, for bare drops that the party will rig.
+pub fn only_own_ropes_come_with_a_sign_in(before: State, after: State) -> Bool {
   after.parties.all_changes(before.parties, (_, old_party, new_party) => {
-    plan = new_party?.plan else return true
-    (is_plain(plan.name) or old_party?.plan.name == plan.name) and plan.companions.all(name => {
-      is_plain(name)
-        or (old_party is some(previous)
-          and plan.companions.count(it => it == name)
-            <= previous.plan.companions.count(it => it == name))
+    party = new_party else return true
+    previous = old_party else return party.approved.is_empty()
+    is_sign_in = previous.went_in is none and party.went_in is not none
+    added = party.approved.filter(rope => not previous.approved.has(rope))
+    is_by_hand =
+      added.size == 1 and party.plan == previous.plan and party.went_in == previous.went_in
+    is_by_hand or added.all(rope => {
+      is_sign_in
+        and party.plan.to_rig.has(rope)
+        and before.places.get(rope)?.unroped_since is not none
     })
   })
 }
 
-// Two accounts may have shared a name from before this rule, so each can keep or respell its own.
-pub fn no_name_is_borrowed(before: State, after: State) -> Bool {
-  after.names.all_changes(before.names, (id, old_name, new_name) => {
-    name = new_name else return true
-    (old_name is some(previous) and is_same_name(previous, name))
-      or after.names.all()
-        .to_list()
-        .all(((other_id, other)) => { other_id == id or not is_same_name(other, name) })
+// This is the harm that the board is there to prevent. It looks at the whole board, and not at how
+// it came to be that way.
+pub fn nobody_depends_on_a_leaving_rope(db: State) -> Bool {
+  claim if result { is_safe(db) }
+
+  ids = db.parties.all().keys()
+  prove every id: Text {
+    if db.parties.row(id) is not none { ids.has(id) }
+  }
+
+  for done, id in ids {
+    invariant every earlier in ids[..done] { has_way_home(db, earlier) }
+
+    if not can_get_home(db, id) { return false }
+  }
+
+  true
+}
+
+fn can_get_home(db: State, id: Str) -> Bool {
+  claim if result { has_way_home(db, id) }
+
+  below = db.parties.get(id) else return true
+  below.went_in is none
+    or all_others(db, id, other => other.approved.all(rope => not below.route.has(rope)))
+}
+
+// Tests each rope that has just been approved against every other party on the board.
+fn all_new_approvals(
+  before: State,
+  after: State,
+  is_fine: readonly fn(Str, Party) -> Bool,
+) -> Bool {
+  after.parties.all_changes(before.parties, (id, old_party, new_party) => {
+    party = new_party else return true
+    party.approved.all(rope => {
+      may_remove(old_party, rope) or all_others(after, id, other => is_fine(rope, other))
+    })
   })
 }
 
-// ## The cave
-
-pub fn routes_follow_on(before: State, after: State) -> Bool {
-  after.places.all_changes(before.places, (id, old_place, new_place) => {
-    place = new_place else return after.places.all().values().all(other => not other.route.has(id))
-    if old_place is some(previous) { return place.route == previous.route }
-    parent_route = place.route[..max(0, place.route.size - 1)]
-    place.route.last() == id
-      and (parent_route.last() is not some(parent)
-        or after.places.get(parent)?.route == parent_route)
+fn all_sign_ins(before: State, after: State, is_fine: readonly fn(Str, Party) -> Bool) -> Bool {
+  after.parties.all_changes(before.parties, (id, old_party, new_party) => {
+    party = new_party else return true
+    party.went_in is none or old_party?.went_in is not none or is_fine(id, party)
   })
 }
 
-pub fn parties_follow_the_survey(before: State, after: State) -> Bool {
-  after.parties.all_new_values(
-    before.parties,
-    party => (copy party.plan.destinations, copy party.route),
-    ((destinations, way)) => is_way_to(after, destinations, way),
-  )
+fn all_others(db: State, id: Str, is_fine: readonly fn(Party) -> Bool) -> Bool {
+  claim result == every other_id: Text {
+    other_id == id or db.parties.row(other_id) is not some(other) or is_fine(other)
+  }
+
+  rows = db.parties.all().to_list()
+  prove every row in rows { identical(db.parties.row(row.0), some(row.1)) }
+  prove every other_id: Text {
+    if db.parties.row(other_id) is not none { rows.any(row => row.0 == other_id) }
+  }
+
+  rows.all(((other_id, other)) => other_id == id or is_fine(other))
 }
 
-// The destinations share an entrance, and `way` has each place on their routes, in the order first
-// reached.
-pub fn is_way_to(db: State, destinations: [Text], way: [Text]) -> Bool {
-  routes = destinations.map(id => db.places.get(id)?.route else List<Text>())
-  destinations.all(id => db.places.has(id))
-    and routes.all(route => route.first() == routes[0].first())
-    and way == first_reached(routes)
-}
+// ## News of ropes, and being cut off
 
-// allow(may-not-terminate): each call has one route fewer, and a plan has at most six.
-fn first_reached(routes: [List<Text>]) -> List<Text> {
-  claim result == cave.merged(routes)
+// An alarm rests on a party's row and a place's, so this looks at each pair in which either
+// changed.
+pub fn alarms_follow_the_news(before: State, after: State) -> Bool {
+  parties = after.parties.all()
+    .to_list()
+    .map(((id, party)) => (copy id, before.parties.get(id), copy party))
+  at_changed_places = after.places.all_changes(before.places, (rope, old_place, new_place) => {
+    // Nobody was beyond a new place, by `safety.ways_stay_on_the_survey`.
+    if old_place is none { return true }
+    has_news = brings_news(before, after, rope)
+    parties.all(((id, old_party, party)) => {
+      is_fair(
+        footing(id, old_party, rope, old_place),
+        footing(id, party, rope, new_place),
+        has_news,
+      )
+    })
+  })
 
-  last = routes.last() else return []
-  earlier = first_reached(routes[..routes.size - 1])
-  earlier + last.filter(step => not earlier.has(step))
-}
-
-// No place on a party's way is removed, and none gains or loses its drop.
-pub fn ways_in_use_are_fixed(before: State, after: State) -> Bool {
-  after.places.all_changes(before.places, (id, old_place, new_place) => {
-    previous = old_place else return true
-    (new_place is some(place) and (place.details.drop is none) == (previous.details.drop is none))
-      or after.parties.all().values().all(party => not party.route.has(id))
+  at_changed_places and after.parties.all_changes(before.parties, (id, old_party, new_party) => {
+    party = new_party else return true
+    ropes = party.route + (old_party?.route else [])
+    ropes.all(rope => {
+      was = footing(id, old_party, rope, before.places.get(rope))
+      is_fair(
+        was,
+        footing(id, party, rope, after.places.get(rope)),
+        brings_news(before, after, rope),
+      )
+    })
   })
 }
 
-// A party is told of its ropes by name, and can't be told of a new one.
-pub fn names_in_use_are_fixed(before: State, after: State) -> Bool {
-  after.places.all_changes(before.places, (id, old_place, new_place) => {
+// How a party stands with one drop. It's `elsewhere` unless it's underground beyond it.
+pub type Footing = elsewhere | roped | rigging | cut_off
+
+pub fn footing(party_id: Str, saved_party: Party?, rope: Str, saved_place: Place?) -> Footing {
+  party = saved_party else return :elsewhere
+  place = saved_place else return :elsewhere
+  went_in = party.went_in else return :elsewhere
+  if not party.route.has(rope) { return :elsewhere }
+  bare_since = place.unroped_since else return :roped
+  is_lost = if place.cut_off is some(ids) { ids.has(party_id) } else { went_in < bare_since }
+  if is_lost or not party.plan.to_rig.has(rope) { :cut_off } else { :rigging }
+}
+
+// The first row that matches wins.
+table is_fair(before: Footing, after: Footing, has_news: Bool) -> Bool {
+  :cut_off           | :cut_off | _    => true
+  :cut_off           | :roped   | true => true
+  :cut_off           | _        | _    => false  // Nothing else ends an alarm.
+  :roped or :rigging | :cut_off | true => true
+  _                  | :cut_off | _    => false  // Nothing else raises one.
+  :roped             | :rigging | _    => false  // A lost rope cuts off even those who carry one.
+  _                  | _        | _    => true
+}
+
+// A drop that was wrongly listed as roped would let a party in with no rope for it. This leaves out
+// new places, since the sample cave's come roped.
+pub fn ropes_follow_the_news(before: State, after: State) -> Bool {
+  after.places.all_changes(before.places, (rope, old_place, new_place) => {
     (some(previous), some(place)) = (old_place, new_place) else return true
-    keeps_its_names(previous.details, place.details)
-      or after.parties.all().values().all(party => not party.route.has(id))
+    if place.details.drop is none { return true }
+    was_roped = previous.details.drop is not none and previous.unroped_since is none
+    (place.unroped_since is none) == was_roped or brings_news(before, after, rope)
   })
 }
 
-pub fn renames_are_logged(before: State, after: State) -> Bool {
-  after.places.all_changes(before.places, (_, old_place, new_place) => {
-    (some(previous), some(place)) = (old_place, new_place) else return true
-    keeps_its_names(previous.details, place.details)
-      or logs(before, after, :renamed, place.details.name)
-      or (place.details.drop is some(drop) and logs(before, after, :renamed, drop.name))
-  })
-}
-
-// Gaining or losing a drop isn't a change of name.
-fn keeps_its_names(before: Details, after: Details) -> Bool {
-  after.name == before.name
-    and (before.drop is none or after.drop is none or after.drop?.name == before.drop?.name)
-}
-
-// Every place's route is its parent's with itself on the end, and every party's way has just the
-// places on its destinations' routes.
-pub spec fn is_mapped(db: State) -> Bool {
-  (every id: Text { follows_on(db, id) }) and every id: Text {
-    if db.parties.row(id) is some(party) { covers_just(db, party.plan.destinations, party.route) }
-  }
-}
-
-pub spec fn covers_just(db: State, destinations: [Text], way: [Text]) -> Bool {
-  (every id in destinations {
-    db.places.row(id) is some(place) and every step in place.route { way.has(step) }
-  })
-    and every step in way {
-      any id in destinations { db.places.row(id) is some(place) and place.route.has(step) }
-    }
-}
-
-spec fn follows_on(db: State, id: Str) -> Bool {
-  place = db.places.row(id) else return true
-  last = place.route.size - 1
-  last >= 0
-    and place.route[last] == id
-    and (last == 0 or db.places.row(place.route[last - 1])?.route == place.route[..last])
-}
-
-pub spec fn no_place_moves(before: State, after: State) -> Bool {
-  every id: Text {
-    if before.places.row(id) is some(previous) and after.places.row(id) is some(place) {
-      place.route == previous.route
-    }
-  }
-}
-
-pub proof fn a_new_cave_is_mapped() { claim is_mapped(State {}) }
-
-// This is what lets a route stand for "beyond a rope". Each step of it is on the survey, and is
-// reached by just the steps before it, so no route can skip a rope or take in one that's elsewhere.
-pub proof fn routes_have_no_short_cuts(db: State, id: Str) {
-  require is_mapped(db)
-
-  claim if db.places.row(id) is some(place) {
-    every i in 0..place.route.size { db.places.row(place.route[i])?.route == place.route[..i + 1] }
-  }
-
-  decreases db.places.row(id)?.route.size else 0
-
-  place = db.places.row(id) else return
-  prove follows_on(db, id)
-  if place.route.size > 1 {
-    routes_have_no_short_cuts(db, place.route[place.route.size - 2])
-  }
-}
-
-pub proof fn ways_stay_on_the_survey(db: State, party_id: Str) {
-  require is_mapped(db)
-
-  claim if db.parties.row(party_id) is some(party) {
-    every step in party.route { db.places.row(step) is not none }
-  }
-
-  party = db.parties.row(party_id) else return
-  prove every id in party.plan.destinations {
-    db.places.row(id) is some(place)
-      and every step in place.route { db.places.row(step) is not none }
-  } by {
-    routes_have_no_short_cuts(db, id)
-  }
+// Whether the change logs a report of that rope, or marks out a party that was beyond it.
+fn brings_news(before: State, after: State, rope: Str) -> Bool {
+  drop = after.places.get(rope)?.details.drop else return false
+  logs(before, after, :reported, drop.name)
+    or not after.parties.all_changes(before.parties, (_, old_party, new_party) => {
+      party = old_party else return true
+      new_party is not none or party.went_in is none or not party.route.has(rope)
+    })
 }
 
 // ## Parties
@@ -239,250 +256,115 @@ pub fn leavers_are_marked_out(before: State, after: State) -> Bool {
   })
 }
 
-// ## Ropes
-
-// A drop that was wrongly listed as roped would let a party in with no rope for it. This leaves out
-// new places, since the sample cave's come roped.
-pub fn ropes_follow_the_news(before: State, after: State) -> Bool {
-  after.places.all_changes(before.places, (rope, old_place, new_place) => {
-    (some(previous), some(place)) = (old_place, new_place) else return true
-    if place.details.drop is none { return true }
-    was_roped = previous.details.drop is not none and previous.unroped_since is none
-    (place.unroped_since is none) == was_roped or brings_news(before, after, rope)
-  })
-}
-
-pub fn no_approval_strands_anyone(before: State, after: State) -> Bool {
-  all_new_approvals(
-    before,
-    after,
-    (rope, other) => other.went_in is none or not other.route.has(rope),
+pub fn parties_follow_the_survey(before: State, after: State) -> Bool {
+  after.parties.all_new_values(
+    before.parties,
+    party => (copy party.plan.destinations, copy party.route),
+    ((destinations, way)) => is_way_to(after, destinations, way),
   )
 }
 
-pub fn one_approval_for_each_rope(before: State, after: State) -> Bool {
-  all_new_approvals(before, after, (rope, other) => not other.approved.has(rope))
+// The destinations share an entrance, and `way` has each place on their routes, in the order first
+// reached.
+pub fn is_way_to(db: State, destinations: [Text], way: [Text]) -> Bool {
+  routes = destinations.map(id => db.places.get(id)?.route else List<Text>())
+  destinations.all(id => db.places.has(id))
+    and routes.all(route => route.first() == routes[0].first())
+    and way == first_reached(routes)
 }
 
-// By hand is one rope at a time, in a change that does nothing else to the party. The only other
-// way is a sign-in, for bare drops that the party will rig.
-pub fn only_own_ropes_come_with_a_sign_in(before: State, after: State) -> Bool {
+// allow(may-not-terminate): each call has one route fewer, and a plan has at most six.
+fn first_reached(routes: [List<Text>]) -> List<Text> {
+  claim result == cave.merged(routes)
+
+  last = routes.last() else return []
+  earlier = first_reached(routes[..routes.size - 1])
+  earlier + last.filter(step => not earlier.has(step))
+}
+
+// ## The cave
+
+pub fn routes_follow_on(before: State, after: State) -> Bool {
+  after.places.all_changes(before.places, (id, old_place, new_place) => {
+    place = new_place else return after.places.all().values().all(other => not other.route.has(id))
+    if old_place is some(previous) { return place.route == previous.route }
+    parent_route = place.route[..max(0, place.route.size - 1)]
+    place.route.last() == id
+      and (parent_route.last() is not some(parent)
+        or after.places.get(parent)?.route == parent_route)
+  })
+}
+
+// No place on a party's way is removed, and none gains or loses its drop.
+pub fn ways_in_use_are_fixed(before: State, after: State) -> Bool {
+  after.places.all_changes(before.places, (id, old_place, new_place) => {
+    previous = old_place else return true
+    (new_place is some(place) and (place.details.drop is none) == (previous.details.drop is none))
+      or after.parties.all().values().all(party => not party.route.has(id))
+  })
+}
+
+// A party is told of its ropes by name, and can't be told of a new one.
+pub fn names_in_use_are_fixed(before: State, after: State) -> Bool {
+  after.places.all_changes(before.places, (id, old_place, new_place) => {
+    (some(previous), some(place)) = (old_place, new_place) else return true
+    keeps_its_names(previous.details, place.details)
+      or after.parties.all().values().all(party => not party.route.has(id))
+  })
+}
+
+pub fn renames_are_logged(before: State, after: State) -> Bool {
+  after.places.all_changes(before.places, (_, old_place, new_place) => {
+    (some(previous), some(place)) = (old_place, new_place) else return true
+    keeps_its_names(previous.details, place.details)
+      or logs(before, after, :renamed, place.details.name)
+      or (place.details.drop is some(drop) and logs(before, after, :renamed, drop.name))
+  })
+}
+
+// Gaining or losing a drop isn't a change of name.
+fn keeps_its_names(before: Details, after: Details) -> Bool {
+  after.name == before.name
+    and (before.drop is none or after.drop is none or after.drop?.name == before.drop?.name)
+}
+
+// ## People and records
+
+// Two accounts may have shared a name from before this rule, so each can keep or respell its own.
+pub fn no_name_is_borrowed(before: State, after: State) -> Bool {
+  after.names.all_changes(before.names, (id, old_name, new_name) => {
+    name = new_name else return true
+    (old_name is some(previous) and is_same_name(previous, name))
+      or after.names.all()
+        .to_list()
+        .all(((other_id, other)) => { other_id == id or not is_same_name(other, name) })
+  })
+}
+
+// A name from before this rule may stay where it is, so these only look at names that are new
+// there.
+pub fn new_account_names_are_plain(before: State, after: State) -> Bool {
+  after.names.all_new_values(before.names, name => copy name, name => is_plain(name))
+}
+
+pub fn new_survey_names_are_plain(before: State, after: State) -> Bool {
+  after.places.all_changes(before.places, (_, old_place, new_place) => {
+    details = new_place?.details else return true
+    (is_plain(details.name) or old_place?.details.name == details.name)
+      and (details.drop is not some(drop)
+        or is_plain(drop.name)
+        or old_place?.details.drop?.name == drop.name)
+  })
+}
+
+pub fn new_party_names_are_plain(before: State, after: State) -> Bool {
   after.parties.all_changes(before.parties, (_, old_party, new_party) => {
-    party = new_party else return true
-    previous = old_party else return party.approved.is_empty()
-    is_sign_in = previous.went_in is none and party.went_in is not none
-    added = party.approved.filter(rope => not previous.approved.has(rope))
-    is_by_hand =
-      added.size == 1 and party.plan == previous.plan and party.went_in == previous.went_in
-    is_by_hand or added.all(rope => {
-      is_sign_in
-        and party.plan.to_rig.has(rope)
-        and before.places.get(rope)?.unroped_since is not none
+    plan = new_party?.plan else return true
+    (is_plain(plan.name) or old_party?.plan.name == plan.name) and plan.companions.all(name => {
+      is_plain(name)
+        or (old_party is some(previous)
+          and plan.companions.count(it => it == name)
+            <= previous.plan.companions.count(it => it == name))
     })
   })
-}
-
-pub fn nobody_passes_an_approved_rope(before: State, after: State) -> Bool {
-  all_sign_ins(before, after, (id, party) => {
-    all_others(after, id, other => other.approved.all(rope => not party.route.has(rope)))
-  })
-}
-
-pub fn nobody_passes_a_bare_drop(before: State, after: State) -> Bool {
-  all_sign_ins(before, after, (_, party) => {
-    party.route.all(id => after.places.get(id)?.unroped_since is none or party.plan.to_rig.has(id))
-  })
-}
-
-// This is the harm that the board is there to prevent. It looks at the whole board, and not at how
-// it came to be that way.
-pub fn nobody_depends_on_a_leaving_rope(db: State) -> Bool {
-  claim if result { is_safe(db) }
-
-  ids = db.parties.all().keys()
-  prove every id: Text {
-    if db.parties.row(id) is not none { ids.has(id) }
-  }
-
-  for done, id in ids {
-    invariant every earlier in ids[..done] { has_way_home(db, earlier) }
-
-    if not can_get_home(db, id) { return false }
-  }
-
-  true
-}
-
-fn can_get_home(db: State, id: Str) -> Bool {
-  claim if result { has_way_home(db, id) }
-
-  below = db.parties.get(id) else return true
-  below.went_in is none
-    or all_others(db, id, other => other.approved.all(rope => not below.route.has(rope)))
-}
-
-pub spec fn is_safe(db: State) -> Bool {
-  every id: Text { has_way_home(db, id) }
-}
-
-spec fn has_way_home(db: State, id: Str) -> Bool {
-  every other_id: Text {
-    if other_id != id
-        and db.parties.row(id) is some(below)
-        and below.went_in is not none
-        and db.parties.row(other_id) is some(other) {
-      every rope in other.approved { not below.route.has(rope) }
-    }
-  }
-}
-
-pub proof fn a_new_board_is_safe() { claim is_safe(State {}) }
-
-// This says the same by the survey and the plan, and not by the way that's saved with the party.
-pub proof fn every_branch_is_held(db: State, party_id: Str, other_id: Str) {
-  require is_mapped(db) and is_safe(db) and other_id != party_id
-
-  claim if db.parties.row(party_id) is some(below) and below.went_in is not none {
-    every id in below.plan.destinations {
-      db.places.row(id) is some(destination)
-        and every rope in destination.route { not may_remove(db.parties.row(other_id), rope) }
-    }
-  }
-}
-
-fn may_remove(party: Party?, rope: Str) -> Bool { party is some(it) and it.approved.has(rope) }
-
-// Tests each rope that has just been approved against every other party on the board.
-fn all_new_approvals(
-  before: State,
-  after: State,
-  is_fine: readonly fn(Str, Party) -> Bool,
-) -> Bool {
-  after.parties.all_changes(before.parties, (id, old_party, new_party) => {
-    party = new_party else return true
-    party.approved.all(rope => {
-      may_remove(old_party, rope) or all_others(after, id, other => is_fine(rope, other))
-    })
-  })
-}
-
-fn all_sign_ins(before: State, after: State, is_fine: readonly fn(Str, Party) -> Bool) -> Bool {
-  after.parties.all_changes(before.parties, (id, old_party, new_party) => {
-    party = new_party else return true
-    party.went_in is none or old_party?.went_in is not none or is_fine(id, party)
-  })
-}
-
-fn all_others(db: State, id: Str, is_fine: readonly fn(Party) -> Bool) -> Bool {
-  claim result == every other_id: Text {
-    other_id == id or db.parties.row(other_id) is not some(other) or is_fine(other)
-  }
-
-  rows = db.parties.all().to_list()
-  prove every row in rows { identical(db.parties.row(row.0), some(row.1)) }
-  prove every other_id: Text {
-    if db.parties.row(other_id) is not none { rows.any(row => row.0 == other_id) }
-  }
-
-  rows.all(((other_id, other)) => other_id == id or is_fine(other))
-}
-
-// ## Alarms
-
-// An alarm rests on a party's row and a place's, so this looks at each pair in which either
-// changed.
-pub fn alarms_follow_the_news(before: State, after: State) -> Bool {
-  parties = after.parties.all()
-    .to_list()
-    .map(((id, party)) => (copy id, before.parties.get(id), copy party))
-  at_changed_places = after.places.all_changes(before.places, (rope, old_place, new_place) => {
-    if old_place is none { return true }  // Nobody was beyond it, by `ways_stay_on_the_survey`.
-    has_news = brings_news(before, after, rope)
-    parties.all(((id, old_party, party)) => {
-      is_fair(
-        footing(id, old_party, rope, old_place),
-        footing(id, party, rope, new_place),
-        has_news,
-      )
-    })
-  })
-
-  at_changed_places and after.parties.all_changes(before.parties, (id, old_party, new_party) => {
-    party = new_party else return true
-    ropes = party.route + (old_party?.route else [])
-    ropes.all(rope => {
-      was = footing(id, old_party, rope, before.places.get(rope))
-      is_fair(
-        was,
-        footing(id, party, rope, after.places.get(rope)),
-        brings_news(before, after, rope),
-      )
-    })
-  })
-}
-
-// How a party stands with one drop. It's `elsewhere` unless it's underground beyond it.
-type Footing = elsewhere | roped | rigging | cut_off
-
-fn footing(party_id: Str, saved_party: Party?, rope: Str, saved_place: Place?) -> Footing {
-  party = saved_party else return :elsewhere
-  place = saved_place else return :elsewhere
-  went_in = party.went_in else return :elsewhere
-  if not party.route.has(rope) { return :elsewhere }
-  bare_since = place.unroped_since else return :roped
-  is_lost = if place.cut_off is some(ids) { ids.has(party_id) } else { went_in < bare_since }
-  if is_lost or not party.plan.to_rig.has(rope) { :cut_off } else { :rigging }
-}
-
-// The first row that matches wins.
-table is_fair(before: Footing, after: Footing, has_news: Bool) -> Bool {
-  :cut_off           | :cut_off | _    => true
-  :cut_off           | :roped   | true => true
-  :cut_off           | _        | _    => false  // Nothing else ends an alarm.
-  :roped or :rigging | :cut_off | true => true
-  _                  | :cut_off | _    => false  // Nothing else raises one.
-  :roped             | :rigging | _    => false  // A lost rope cuts off even those who carry one.
-  _                  | _        | _    => true
-}
-
-// Whether the change logs a report of that rope, or marks out a party that was beyond it.
-fn brings_news(before: State, after: State, rope: Str) -> Bool {
-  drop = after.places.get(rope)?.details.drop else return false
-  logs(before, after, :reported, drop.name)
-    or not after.parties.all_changes(before.parties, (_, old_party, new_party) => {
-      party = old_party else return true
-      new_party is not none or party.went_in is none or not party.route.has(rope)
-    })
-}
-
-fn logs(before: State, after: State, event: Event, subject: Str) -> Bool {
-  not after.logbook.all_changes(before.logbook, (_, _, new_entry) => {
-    new_entry is not some(entry) or entry.event != event or entry.subject != subject
-  })
-}
-
-// Whether the saved rows have that party as cut off at that drop. `board.parties` claims to show
-// just this.
-pub spec fn is_cut_off(db: State, party_id: Str, rope: Str) -> Bool {
-  footing(party_id, db.parties.row(party_id), rope, db.places.row(rope)) is :cut_off
-}
-
-pub spec fn has_same_alarms(before: State, after: State) -> Bool {
-  every party_id: Text {
-    every rope: Text {
-      is_cut_off(after, party_id, rope) == is_cut_off(before, party_id, rope)
-    }
-  }
-}
-
-// This is the harm: an alarm that stops while its party is still below and the drop is still bare.
-pub spec fn nobody_is_forgotten(before: State, after: State) -> Bool {
-  every party_id: Text {
-    every rope: Text {
-      if is_cut_off(before, party_id, rope) and not is_cut_off(after, party_id, rope) {
-        after.parties.row(party_id) is none
-          or (after.places.row(rope) is some(place) and place.unroped_since is none)
-      }
-    }
-  }
 }

@@ -11,6 +11,7 @@ import ../share/party { Party }
 import ./roles
 import ./roles { Role }
 import ./rules
+import ./safety
 
 // A form shows the message that follows each `where`.
 pub type UserName = Text
@@ -189,14 +190,14 @@ pub State is saved_state.Stored {
 
     if not tx.skips_proof {
       // Whatever the rules above allow, no mutation turns a safe board into an unsafe one.
-      proved require if rules.is_safe(before) { rules.is_safe(after) }
+      proved require if safety.is_safe(before) { safety.is_safe(after) }
 
       // None silences an alarm while the danger lasts, whatever it writes in the logbook.
-      proved require rules.nobody_is_forgotten(before, after)
+      proved require safety.nobody_is_forgotten(before, after)
 
       // Nor does any put a route or a way out of step with the survey, or move a place.
-      proved require if rules.is_mapped(before) { rules.is_mapped(after) }
-      proved require rules.no_place_moves(before, after)
+      proved require if safety.is_mapped(before) { safety.is_mapped(after) }
+      proved require safety.no_place_moves(before, after)
     }
   }
 
