@@ -7,6 +7,7 @@ import ./access
 import ./account
 import ./clearance { Obstacle }
 import ./logbook
+import ./old_drops
 import ./plans
 import ./roles { Role }
 import ./ropes { Standing }
@@ -115,27 +116,11 @@ export mutation sign_in(
     }
   }
 
-  // No rope that was lost before now cuts this party off.
-  for done, step in party.route {
-    invariant identical(db, State { ..old db, places: db.places })
-    invariant safety.has_same_alarms(old db, db)
-    invariant every rope in party.route[..done] {
-      db.places.row(rope)?.was_lost_behind(id, tx.now) != true
-    }
-
-    invariant every rope: Text {
-      db.places.row(rope)?.route == (old db).places.row(rope)?.route
-        and db.places.row(rope)?.details == (old db).places.row(rope)?.details
-        and db.places.row(rope)?.unroped_since == (old db).places.row(rope)?.unroped_since
-    }
-
-    ropes.spare_newcomer(edit db, step, id, tx.now)
-  }
-
+  old_drops.spare_newcomer(edit db, id, party.route, tx.now)
   below = Party { ..party, approved: party.approved + own_ropes.value, went_in: tx.now }
   db.parties.put(id, below)
   for rope in own_ropes.value { log_approval(edit db, edit tx, party, rope) }
-  logbook.write(edit db, edit tx, :signed_in, party.plan.name, departure(db, below))
+  log_departure(edit db, edit tx, below)
 }
 
 // `removed` and `rigged` are what the party says it did, which may not be what it planned. Even a
@@ -185,16 +170,25 @@ export mutation mark_out(
 
   seen_ropes.check_unchanged(ropes.standings_on(db, party.route))
   drops = survey.drops_on(db, party.route)
+  check_could_be_true(drops, party.plan.to_rig, removed, rigged)
+  record_ropework(edit db, drops, removed, rigged, tx.now)
+  db.parties.remove(id)
+  log_homecoming(edit db, edit tx, party, removed, rigged)
+}
+
+// `drops` are those on the party's way, and `carried` those that it took a rope for.
+fn check_could_be_true(drops: [Text], carried: [Text], removed: [Text], rigged: [Text]) {
   if not removed.all(rope => drops.has(rope)) {
     fail calls.invalid("A party can only have removed ropes that were on its way.")
   }
 
-  if not rigged.all(
-    rope => drops.has(rope) and party.plan.to_rig.has(rope) and not removed.has(rope)
-  ) {
+  if not rigged.all(rope => drops.has(rope) and carried.has(rope) and not removed.has(rope)) {
     fail calls.invalid("A party can only have rigged ropes that it carried in and left behind.")
   }
+}
 
+// This goes through the drops, so that a rope that's named twice is only recorded once.
+fn record_ropework(edit db: State, drops: [Text], removed: [Text], rigged: [Text], now: Moment) {
   for done, rope in drops {
     invariant identical(db, State { ..old db, places: db.places })
     invariant every step in drops[..done] {
@@ -211,14 +205,8 @@ export mutation mark_out(
       db.places.row(step)?.route == (old db).places.row(step)?.route
     }
 
-    if removed.has(rope) or rigged.has(rope) {
-      ropes.record(edit db, rope, rigged.has(rope), tx.now)
-    }
+    if removed.has(rope) or rigged.has(rope) { ropes.record(edit db, rope, rigged.has(rope), now) }
   }
-
-  db.parties.remove(id)
-  detail = homecoming(db, party, removed, rigged, tx.now)
-  logbook.write(edit db, edit tx, :marked_out, party.plan.name, detail)
 }
 
 fn party_as_seen(db: State, seen: Seen<Terms>) -> Party {
@@ -239,21 +227,23 @@ fn log_approval(edit db: State, edit tx: Tx, party: Party, rope: Str) {
   logbook.write(edit db, edit tx, :approved, party.plan.name, detail)
 }
 
-fn departure(db: State, party: Party) -> Text {
+fn log_departure(edit db: State, edit tx: Tx, party: Party) {
   var people = account.name_of(db, party.leader_id)
   for name in party.plan.companions { people += ", {name}" }
-  "{people} went to {plans.destination_names(db, party.plan)}."
+  detail = "{people} went to {plans.destination_names(db, party.plan)}."
     + logbook.sentence(db, "May bring out", party.approved)
+  logbook.write(edit db, edit tx, :signed_in, party.plan.name, detail)
 }
 
-fn homecoming(db: State, party: Party, removed: [Text], rigged: [Text], now: Moment) -> Text {
+fn log_homecoming(edit db: State, edit tx: Tx, party: Party, removed: [Text], rigged: [Text]) {
   allowed = removed.filter(rope => party.approved.has(rope))
   unapproved = removed.filter(rope => not party.approved.has(rope))
-  timing = if now > party.plan.due_out { "Overdue." } else { "On time." }
-  timing
+  timing = if tx.now > party.plan.due_out { "Overdue." } else { "On time." }
+  detail = timing
     + logbook.sentence(db, "Brought out", allowed)
     + logbook.sentence(db, "Without approval, brought out", unapproved)
     + logbook.sentence(db, "Rigged", rigged)
+  logbook.write(edit db, edit tx, :marked_out, party.plan.name, detail)
 }
 
 // ## The words that the claims use

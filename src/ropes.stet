@@ -66,7 +66,7 @@ export query list(_user: User, db: State) -> List<Rope> {
   })
 }
 
-fn parties_beyond(db: State, rope: Str) -> List<PartyName> {
+pub fn parties_beyond(db: State, rope: Str) -> List<PartyName> {
   claim names_those_beyond(db, rope, result)
 
   parties_where(db, party => party.is_underground() and party.route.has(rope))
@@ -135,27 +135,6 @@ pub fn record(edit db: State, id: Str, is_in_place: Bool, now: Moment) {
   db.places.put(id, place)
 }
 
-// Keeps earlier news of a rope from cutting off a party that's about to go in. That could happen at
-// a drop that still goes by the time, if the clock has been set back, so it then gets its list.
-pub fn spare_newcomer(edit db: State, id: Str, newcomer_id: Str, now: Moment) {
-  proved require db.parties.row(newcomer_id)?.went_in is none
-  claim db.places.row(id)?.was_lost_behind(newcomer_id, now) != true
-  claim every party_id: Text {
-    is_cut_off(db, party_id, id) == is_cut_off(old db, party_id, id)
-  }
-
-  claim db.places.row(id)?.unroped_since == (old db).places.row(id)?.unroped_since
-  claim changes_only_standing(old db, db, id)
-
-  var place = db.places.get(id) else return
-  if not place.was_lost_behind(newcomer_id, now) { return }
-  beyond = parties_beyond(db, id).map(party => copy party.id)
-  cut_off =
-    beyond.filter(party_id => place.was_lost_behind(party_id, db.parties.get(party_id)?.went_in))
-  place.cut_off = cut_off
-  db.places.put(id, place)
-}
-
 // ## The words that the claims use
 
 // A rope that has gone cuts off everyone who is underground beyond it, whatever was known of it
@@ -168,7 +147,7 @@ pub spec fn is_recorded(db: State, rope: Str, is_in_place: Bool) -> Bool {
     }
 }
 
-spec fn changes_only_standing(before: State, after: State, rope: Text) -> Bool {
+pub spec fn changes_only_standing(before: State, after: State, rope: Text) -> Bool {
   identical(after, State { ..before, places: after.places })
     and after.places.differs_only_at(before.places, rope)
     and after.places.row(rope)?.route == before.places.row(rope)?.route
