@@ -8,6 +8,7 @@ import ./clearance
 import ./control { Terms }
 import ./plans
 import ./ropes { Standing, standings_on }
+import ./roster
 import ./safety
 import ./state { State }
 
@@ -144,7 +145,8 @@ fn removal_of(db: State, party_id: Str, party: Party, rope: Str) -> Removal {
   if not party.plan.to_remove.has(rope) { return :not_asked }
   obstacles = clearance.removal_obstacles(db, party_id, rope)
   if not obstacles.is_empty() { return :blocked(clearance.explain(obstacles)) }
-  :approvable(clearance.others(db, party_id, other => other.route.has(rope)))
+  held = roster.parties_where(db, other => other.route.has(rope), except: party_id)
+  :approvable(held.map(other => copy other.name))
 }
 
 fn rigging_of(party_id: Str, party: Party, rope: Str, place: Place) -> Rigging {

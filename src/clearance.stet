@@ -1,7 +1,9 @@
 // Works out whether a rope may come out and whether a party may go in. The controller's mutations
 // and the board both ask here, so the board shows just what the server would decide.
 import ../share/party { Party }
+import ./roster { parties_where }
 import ./state { State }
+import ./survey { rope_name }
 
 // A mistyped date would keep a party from ever being overdue.
 const longest_trip = 168h
@@ -34,8 +36,9 @@ fn Obstacle.explained(self) -> Text {
 pub fn removal_obstacles(db: State, party_id: Str, rope: Str) -> List<Obstacle> {
   claim result.is_empty() == may_come_out(db, party_id, rope)
 
-  beyond = others(db, party_id, other => other.is_underground() and other.route.has(rope))
-  beyond.map(name => Obstacle.party_beyond(rope_name(db, rope), name))
+  beyond =
+    parties_where(db, other => other.is_underground() and other.route.has(rope), except: party_id)
+  beyond.map(other => Obstacle.party_beyond(rope_name(db, rope), other.name))
     + rival_approvals(db, party_id, rope)
 }
 
@@ -68,8 +71,12 @@ pub fn entry_obstacles(db: State, party_id: Str, party: Party, now: Moment) -> L
     obstacles += step_obstacles(db, party_id, party.plan.to_rig, step)
   }
 
-  led = others(db, party_id, other => other.is_underground() and other.leader_id == party.leader_id)
-  if led.first() is some(name) { obstacles.push(:leader_below(name)) }
+  led = parties_where(
+    db,
+    other => other.is_underground() and other.leader_id == party.leader_id,
+    except: party_id,
+  )
+  if led.first() is some(other) { obstacles.push(:leader_below(other.name)) }
   if party.plan.due_out <= now { obstacles.push(:time_passed) }
   if party.plan.due_out > now + longest_trip { obstacles.push(:time_too_far) }
   obstacles
@@ -90,38 +97,8 @@ pub fn step_obstacles(db: State, party_id: Str, to_rig: [Text], step: Str) -> Li
 fn rival_approvals(db: State, party_id: Str, rope: Str) -> List<Obstacle> {
   claim result.is_empty() == is_open(db, party_id, rope)
 
-  rivals = others(db, party_id, other => other.approved.has(rope))
-  rivals.map(name => Obstacle.approved_for(rope_name(db, rope), name))
-}
-
-// Returns the names of the other parties that pass the test.
-pub fn others(db: State, party_id: Str, is_wanted: readonly fn(Party) -> Bool) -> List<Text> {
-  claim result.is_empty() == every id: Text {
-    id == party_id or db.parties.row(id) is not some(other) or not is_wanted(other)
-  }
-
-  var names = List<Text>()
-  ids = db.parties.all().keys()
-  prove every id: Text {
-    if db.parties.row(id) is not none { ids.has(id) }
-  }
-
-  for done, id in ids {
-    invariant names.is_empty() == every seen in ids[..done] {
-      seen == party_id or db.parties.row(seen) is not some(other) or not is_wanted(other)
-    }
-
-    // The board asks this several times for each rope, so it doesn't copy the rows.
-    _ = db.parties.read(id, other => {
-      if id != party_id and is_wanted(other) { names.push(other.plan.name) }
-    })
-  }
-
-  names
-}
-
-pub fn rope_name(db: State, rope: Str) -> Text {
-  db.places.get(rope)?.details.drop?.name else "an unknown drop"
+  rivals = parties_where(db, other => other.approved.has(rope), except: party_id)
+  rivals.map(rival => Obstacle.approved_for(rope_name(db, rope), rival.name))
 }
 
 // ## The words that the claims use

@@ -64,7 +64,7 @@ export mutation withdraw(edit db: State, edit tx: Tx, seen: Seen<Terms>, rope: T
   }
 
   db.parties.put(id, Party { ..party, approved: party.approved.filter(other => other != rope) })
-  detail = "Must leave in {clearance.rope_name(db, rope)}."
+  detail = "Must leave in {survey.rope_name(db, rope)}."
   logbook.write(edit db, edit tx, :withdrawn, party.plan.name, detail)
 }
 
@@ -223,7 +223,7 @@ fn check_clear(verdict: Str, obstacles: [Obstacle]) {
 // ## For the logbook
 
 fn log_approval(edit db: State, edit tx: Tx, party: Party, rope: Str) {
-  detail = "May bring out {clearance.rope_name(db, rope)}."
+  detail = "May bring out {survey.rope_name(db, rope)}."
   logbook.write(edit db, edit tx, :approved, party.plan.name, detail)
 }
 
@@ -231,7 +231,7 @@ fn log_departure(edit db: State, edit tx: Tx, party: Party) {
   var people = account.name_of(db, party.leader_id)
   for name in party.plan.companions { people += ", {name}" }
   detail = "{people} went to {plans.destination_names(db, party.plan)}."
-    + logbook.sentence(db, "May bring out", party.approved)
+    + logbook.sentence("May bring out", survey.rope_names(db, party.approved))
   logbook.write(edit db, edit tx, :signed_in, party.plan.name, detail)
 }
 
@@ -240,9 +240,9 @@ fn log_homecoming(edit db: State, edit tx: Tx, party: Party, removed: [Text], ri
   unapproved = removed.filter(rope => not party.approved.has(rope))
   timing = if tx.now > party.plan.due_out { "Overdue." } else { "On time." }
   detail = timing
-    + logbook.sentence(db, "Brought out", allowed)
-    + logbook.sentence(db, "Without approval, brought out", unapproved)
-    + logbook.sentence(db, "Rigged", rigged)
+    + logbook.sentence("Brought out", survey.rope_names(db, allowed))
+    + logbook.sentence("Without approval, brought out", survey.rope_names(db, unapproved))
+    + logbook.sentence("Rigged", survey.rope_names(db, rigged))
   logbook.write(edit db, edit tx, :marked_out, party.plan.name, detail)
 }
 

@@ -5,7 +5,6 @@ import extra/data_table { Query, ServerPage }
 import server/backend { Tx, User }
 import ../share/entry { Entry, Event }
 import ./account
-import ./clearance
 import ./state { State }
 
 // An entry, as the page gets it.
@@ -36,8 +35,7 @@ pub fn write(edit db: State, edit tx: Tx, event: Event, subject: Str, detail: St
   db.logbook.insert(tx.new_id(), Entry { at: tx.now, author, event, subject, detail })
 }
 
-// Gives a sentence such as " Brought out Big Pitch.", or nothing if there are no ropes.
-pub fn sentence(db: State, opening: Str, ropes: [Text]) -> Text {
-  if ropes.is_empty() { return "" }
-  " {opening} {ropes.map(rope => clearance.rope_name(db, rope)).join(", ")}."
+// Gives a sentence such as " Brought out Big Pitch.", or nothing if there's nothing to list.
+pub fn sentence(opening: Str, listed: [Text]) -> Text {
+  if listed.is_empty() { "" } else { " {opening} {listed.join(", ")}." }
 }

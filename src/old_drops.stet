@@ -8,7 +8,10 @@ import ./state { State }
 // been set back since its rope was lost.
 pub fn spare_newcomer(edit db: State, newcomer_id: Str, way: [Text], now: Moment) {
   proved require db.parties.row(newcomer_id)?.went_in is none
-  claim every rope in way { db.places.row(rope)?.was_lost_behind(newcomer_id, now) != true }
+  claim every rope in way {
+    db.places.row(rope)?.was_lost_behind(newcomer_id, now) != true
+  }
+
   claim has_same_alarms(old db, db)
   claim keeps_ropes_and_survey(old db, db)
 
@@ -24,7 +27,8 @@ pub fn spare_newcomer(edit db: State, newcomer_id: Str, way: [Text], now: Moment
   }
 }
 
-// If the clock would cut the newcomer off, the drop gets a list of those that it has cut off so far.
+// If the clock would cut the newcomer off, the drop gets a list of those that it has cut off so
+// far.
 fn spare_at(edit db: State, id: Str, newcomer_id: Str, now: Moment) {
   proved require db.parties.row(newcomer_id)?.went_in is none
   claim db.places.row(id)?.was_lost_behind(newcomer_id, now) != true

@@ -7,6 +7,7 @@ import ./access
 import ./clearance
 import ./logbook
 import ./names
+import ./roster
 import ./rules
 import ./safety
 import ../share/spelling { is_same_name }
@@ -75,7 +76,7 @@ export mutation revise(edit db: State, edit tx: Tx, id: Text, change: Edit<Plan>
     db.parties.put(id, Party { ..party, plan, route: way })
   } else {
     db.parties.put(id, Party { ..party, plan, route: way, approved: [] })
-    detail += logbook.sentence(db, "No longer approved for", party.approved)
+    detail += logbook.sentence("No longer approved for", survey.rope_names(db, party.approved))
   }
 
   logbook.write(edit db, edit tx, :revised, plan.name, detail)
@@ -107,8 +108,8 @@ pub fn destination_names(db: State, plan: Plan) -> Text {
 
 fn summary(db: State, plan: Plan) -> Text {
   "To {destination_names(db, plan)}."
-    + logbook.sentence(db, "Will rig", plan.to_rig)
-    + logbook.sentence(db, "Asks to bring out", plan.to_remove)
+    + logbook.sentence("Will rig", survey.rope_names(db, plan.to_rig))
+    + logbook.sentence("Asks to bring out", survey.rope_names(db, plan.to_remove))
 }
 
 fn check_has_room(db: State, leader_id: Str) {
@@ -122,7 +123,7 @@ fn check_has_room(db: State, leader_id: Str) {
 
 // With two of one name on the board, a controller could mark out the wrong party.
 fn check_name_is_free(db: State, id: Str, name: Str) {
-  namesakes = clearance.others(db, id, other => is_same_name(other.plan.name, name))
+  namesakes = roster.parties_where(db, other => is_same_name(other.plan.name, name), except: id)
   if not namesakes.is_empty() {
     fail calls.invalid("Another party on the board has that name.", field: "name")
   }

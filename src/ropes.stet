@@ -3,15 +3,13 @@ import calls { Seen }
 import fields
 import server/backend { Tx, User }
 import ../share/cave { Place }
-import ../share/party { Party }
 import ./access
 import ./logbook
 import ./roles { Role }
+import ./roster { PartyName, parties_where }
 import ./safety { is_cut_off }
 import ./state { State }
 import ./survey
-
-pub data PartyName { key id: Text, name: Text }
 
 // What has been recorded of a rope. A report or a marking out is refused if this has changed since
 // the controller saw it, or it could end an alarm that they knew nothing of.
@@ -36,7 +34,6 @@ pub data Rope {
   approved_for: PartyName?,
 }
 
-pub PartyName is fields.Fields
 pub Standing is fields.Fields
 pub Rope is fields.Fields
 
@@ -70,18 +67,6 @@ pub fn parties_beyond(db: State, rope: Str) -> List<PartyName> {
   claim names_those_beyond(db, rope, result)
 
   parties_where(db, party => party.is_underground() and party.route.has(rope))
-}
-
-fn parties_where(db: State, is_wanted: readonly fn(Party) -> Bool) -> List<PartyName> {
-  claim every named in result { db.parties.row(named.id) is some(party) and is_wanted(party) }
-  claim every id: Text {
-    if db.parties.row(id) is some(party) and is_wanted(party) {
-      result.any(named => named.id == id)
-    }
-  }
-
-  wanted = db.parties.all().to_list().filter(((_, party)) => is_wanted(party))
-  wanted.map(((id, party)) => PartyName { id, name: party.plan.name })
 }
 
 // Records what someone has found at a drop. That's news and not permission, so it's accepted even

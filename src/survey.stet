@@ -5,6 +5,7 @@ import ./access
 import ../share/cave { Details, Place }
 import ./logbook
 import ./names
+import ./roster
 import ./sample_cave
 import ../share/spelling { is_same_name }
 import ./state { State }
@@ -49,6 +50,12 @@ pub fn find(db: State, id: Str) -> Place {
 pub fn drops_on(db: State, way: [Text]) -> List<Text> {
   way.filter(id => db.places.get(id)?.details.drop is not none)
 }
+
+pub fn rope_name(db: State, rope: Str) -> Text {
+  db.places.get(rope)?.details.drop?.name else "an unknown drop"
+}
+
+pub fn rope_names(db: State, ropes: [Text]) -> List<Text> { ropes.map(rope => rope_name(db, rope)) }
 
 // With no `parent_id`, this adds an entrance. It returns the new place's id.
 export mutation add(edit db: State, edit tx: Tx, parent_id: Text?, details: Details) -> Text {
@@ -129,7 +136,7 @@ export mutation load_sample(edit db: State, edit tx: Tx) {
 
 // Returns the name of a party on the board whose way goes through that place.
 fn party_using(db: State, id: Str) -> Text? {
-  db.parties.all().values().first_where(party => party.route.has(id))?.plan.name
+  roster.parties_where(db, party => party.route.has(id)).first()?.name
 }
 
 // `name` is the place's or its drop's.

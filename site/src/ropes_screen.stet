@@ -4,7 +4,8 @@ import locale
 import extra/data_table
 import widgets/dialog
 import ../../src/account
-import ../../src/ropes { PartyName, Rope }
+import ../../src/ropes { Rope }
+import ../../src/roster { PartyName }
 import ./board_map { look_of }
 import ./cave_map { RopeLook }
 import ./layout { Shell }
