@@ -1,5 +1,6 @@
 import test_tabs { css, open_tab }
 import server/scenarios { Reply, anonymous, checkpoint }
+import ../share/joining { anyone_may_join }
 import ./club { joined, mailed_code, sign_in_by_form, signed_in }
 import ./main { play }
 

@@ -11,7 +11,7 @@ import ./club {
   place, plan_for, refusal, signed_in, signing_in, steps_of,
 }
 import ./main { play_with_files }
-import ./names { not_plain }
+import ./naming { not_plain }
 import ./plans
 import ./reset
 import ./survey

@@ -11,6 +11,7 @@ import ../share/spelling { is_plain }
 import ./account
 import ./account { UserName }
 import ./account_mail
+import ./naming
 import ./roles
 import ./roles { Role }
 import ./state { database, State }
@@ -31,7 +32,7 @@ pub fn add_first_admin() {
 
 fn free_admin_name(db: State) -> UserName {
   var name: UserName = "Admin", number = 1
-  while account.is_name_taken(db, name) {
+  while not naming.is_free_for_account(db, name) {
     invariant is_plain(name)
 
     number += 1

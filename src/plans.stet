@@ -6,11 +6,9 @@ import ../share/party { Destinations, Party, Plan, one_entrance }
 import ./access
 import ./clearance
 import ./logbook
-import ./names
-import ./roster
+import ./naming
 import ./rules
 import ./safety
-import ../share/spelling { is_same_name }
 import ./state { State }
 import ./survey
 
@@ -55,10 +53,10 @@ export query clashes(
 // Returns the new party's id.
 export mutation add(edit db: State, edit tx: Tx, plan: Plan) -> Text {
   check_has_room(db, tx.user_id)
-  names.check_plan(plan)
+  naming.check_plain_for_party(plan)
   way = checked_way(db, plan, tx.now)
   id = tx.new_id()
-  check_name_is_free(db, id, plan.name)
+  naming.check_free_for_party(db, id, plan.name)
   db.parties.insert(id, Party { leader_id: tx.user_id, plan, route: way })
   logbook.write(edit db, edit tx, :planned, plan.name, summary(db, plan))
   id
@@ -68,9 +66,9 @@ export mutation revise(edit db: State, edit tx: Tx, id: Text, change: Edit<Plan>
   party = find(db, id)
   access.check_plan(tx.user_id, tx.role, party, :revise)
   plan = change.over(party.plan)
-  names.check_plan(plan, saved: party.plan)
+  naming.check_plain_for_party(plan, saved: party.plan)
   way = checked_way(db, plan, tx.now)
-  check_name_is_free(db, id, plan.name)
+  naming.check_free_for_party(db, id, plan.name)
   var detail = summary(db, plan)
   if has_same_ropework(plan, party.plan) {
     db.parties.put(id, Party { ..party, plan, route: way })
@@ -99,11 +97,11 @@ export mutation cancel(edit db: State, edit tx: Tx, id: Text, seen: Seen<Plan>) 
 
 // Gives words such as "The Sump, then The Grotto".
 pub fn destination_names(db: State, plan: Plan) -> Text {
-  names = plan.destinations.map(id => {
+  stops = plan.destinations.map(id => {
     db.places.get(id)?.details.name else panic("a destination stays on the survey")
   })
 
-  names.join(", then ")
+  stops.join(", then ")
 }
 
 fn summary(db: State, plan: Plan) -> Text {
@@ -118,14 +116,6 @@ fn check_has_room(db: State, leader_id: Str) {
     fail calls.invalid(
       "You have {waiting} plans waiting, and the limit is {max_waiting}. Cancel one first."
     )
-  }
-}
-
-// With two of one name on the board, a controller could mark out the wrong party.
-fn check_name_is_free(db: State, id: Str, name: Str) {
-  namesakes = roster.parties_where(db, other => is_same_name(other.plan.name, name), except: id)
-  if not namesakes.is_empty() {
-    fail calls.invalid("Another party on the board has that name.", field: "name")
   }
 }
 

@@ -1,13 +1,12 @@
 // The map of the cave, which every member reads and the controllers keep.
 import calls { Edit, Seen }
 import server/backend { Tx, User }
-import ./access
 import ../share/cave { Details, Place }
+import ./access
 import ./logbook
-import ./names
+import ./naming
 import ./roster
 import ./sample_cave
-import ../share/spelling { is_same_name }
 import ./state { State }
 
 // `depth` adds up the drops on its route, in meters.
@@ -60,9 +59,9 @@ pub fn rope_names(db: State, ropes: [Text]) -> List<Text> { ropes.map(rope => ro
 // With no `parent_id`, this adds an entrance. It returns the new place's id.
 export mutation add(edit db: State, edit tx: Tx, parent_id: Text?, details: Details) -> Text {
   access.check_controller(tx, "change the survey")
-  names.check_place(details)
+  naming.check_plain_for_place(details)
   id = tx.new_id()
-  check_names_are_free(db, id, details)
+  naming.check_free_for_place(db, id, details)
   var route = if parent_id is some(parent) { find(db, parent).route } else { List<Text>() }
   route.push(id)
 
@@ -76,7 +75,7 @@ export mutation correct(edit db: State, edit tx: Tx, id: Text, change: Edit<Deta
   access.check_controller(tx, "change the survey")
   var place = find(db, id)
   details = change.over(place.details)
-  names.check_place(details, saved: place.details)
+  naming.check_plain_for_place(details, saved: place.details)
   renames = renames_between(place.details, details)
   if renames.first() is some(first) {
     check_not_in_use(db, id, first.was)
@@ -91,7 +90,7 @@ export mutation correct(edit db: State, edit tx: Tx, id: Text, change: Edit<Deta
   }
 
   // An older survey may have two names that match, which can't be mended while they're in use.
-  if party_using(db, id) is none { check_names_are_free(db, id, details) }
+  if party_using(db, id) is none { naming.check_free_for_place(db, id, details) }
   place.details = details
   db.places.put(id, place)
   details
@@ -145,22 +144,5 @@ fn check_not_in_use(db: State, id: Str, name: Str) {
     fail calls.invalid(
       "{name} is on the route of {party}, so that has to wait until they're off the board."
     )
-  }
-}
-
-// People go by these names underground, so two ropes that shared one could be mixed up.
-fn check_names_are_free(db: State, id: Str, details: Details) {
-  for row in db.places.all() {
-    if row.key() == id { continue }
-    other = row.value().details
-    if is_same_name(other.name, details.name) {
-      fail calls.invalid("There's already a place called {other.name}.")
-    }
-
-    if other.drop is some(taken)
-        and details.drop is some(drop)
-        and is_same_name(taken.name, drop.name) {
-      fail calls.invalid("There's already a drop called {taken.name}.")
-    }
   }
 }
