@@ -19,7 +19,6 @@
 .sign-in-again[open] { display: grid; gap: 1rem }
 .sign-in-again > .row { order: -1 }
 .sign-in-again::backdrop { background: var(--background) }
-fieldset[name=code] { display: contents }
 .shell .brand svg { background: #c2570c; color: #fff }
 .account, .people { align-items: start }
 .place-card > *, .callout > *, .people > *, dialog form > :is(p, ul) { margin-block: 0 }

@@ -1,7 +1,6 @@
 // Signing in, and a user's own account.
 import calls { Edit }
 import server/backend { Password, Session, User }
-import ../share/joining { anyone_may_join }
 import ./naming
 import ./roles
 import ./roles { Role }

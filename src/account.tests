@@ -1,12 +1,7 @@
 import test_tabs { css, open_tab }
-import server/scenarios { Reply, anonymous, checkpoint }
-import ../share/joining { anyone_may_join }
-import ./club { joined, mailed_code, sign_in_by_form, signed_in }
+import server/scenarios { anonymous, checkpoint, wait }
+import ./club { joined, sign_in_by_form, signed_in }
 import ./main { play }
-
-fn post_join(name: Str, code: Text?) -> Reply {
-  anonymous().post_call(Server.account.join(name, "{name}@example.com", "a-password", code))
-}
 
 test "signing in takes the right password, which its owner can change" with scenarios, test_tabs {
   play(() => {
@@ -22,13 +17,18 @@ test "signing in takes the right password, which its owner can change" with scen
   })
 }
 
-test "nobody joins without the code that was mailed to their address" with scenarios {
+test "nobody joins without an invitation, with or without a code" with scenarios {
   play(() => {
     since = checkpoint()
-    _ = post_join("ann", none)
-    code = if anyone_may_join { mailed_code("ann", since) } else { "" }
-    refusal = if anyone_may_join { "That code is wrong" } else { "You need an invitation" }
-    expect post_join("bo", code).contains(refusal)
+    account = `"name":"Bo","email":"bo@example.com","password":"a-password"`
+    for code in ["", `,"code":""`, `,"code":"123456"`] {
+      reply = anonymous().post("/_calls/account/join", "\{{account}{code}\}")
+      expect reply.status() == 403
+      expect reply.text_at("message") == "You need an invitation to join."
+    }
+
+    wait(1m)
+    expect since.outgoing_calls("MAIL").is_empty()
     expect anonymous().send(Server.account.sign_in("bo@example.com", "a-password")) fails _
   })
 }
