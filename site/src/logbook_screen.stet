@@ -12,22 +12,9 @@ view LogbookScreen(
   edit page: Int = 1,
   edit page_size: Int = 25,
 ) at "/logbook" in Shell {
-  live found = await Server.logbook.search(Query {
-    search: @search,
-    filter: @filter,
-    sort: @sort,
-    page: @page,
-    page_size: @page_size,
-  })
-
-  live query = Query {
-    search: @search,
-    filter: @filter,
-    sort: @sort,
-    page: @page,
-    page_size: @page_size,
-  }
-
+  // An awaited query's arguments can only use the parameters, so this can't pass `@query`.
+  live found = await Server.logbook.search(query_of(@search, @filter, @sort, @page, @page_size))
+  live query = query_of(@search, @filter, @sort, @page, @page_size)
   live columns = logbook_columns()
   live table = data_table.table(
     @found.rows,
@@ -52,6 +39,10 @@ view LogbookScreen(
       }
     }
   </data_table.DataTable>
+}
+
+fn query_of(search: Str, filter: Str, sort: Str, page: Int, page_size: Int) -> Query {
+  Query { search, filter, sort, page, page_size }
 }
 
 fn logbook_columns() -> List<data_table.Column> {
