@@ -5,7 +5,7 @@ import ./club { busy_day, joined }  // so that stet eval has them
 // Starts the server and runs a scene. stet eval calls this too, so it takes nothing else.
 pub fn play(scene: fn()) { play_with_files([], scene) }
 
-// Put any settings that the server needs here, as in "LIMIT=5".
+// The same, with those files already on its disk.
 pub fn play_with_files(files: [(Str, [u8])], scene: fn()) {
   settings: [Str] = [
     "ADMIN_EMAIL=admin@example.com",

@@ -4,7 +4,7 @@ import calls
 
 pub type Role = member | controller | admin
 
-// The gap is for roles that you add later, since a saved rank can't change its meaning.
+// The gap leaves room for more roles, since a saved rank can't change its meaning.
 pub table Role.rank(self) -> Int {
   :member     => 0
   :controller => 1

@@ -14,7 +14,7 @@ import ./ropes_screen
 import ./sign_in { SignInForm }
 import ./survey_screen
 
-// The page's settings, which an ordinary app leaves as they are.
+// The page keeps Stet's usual settings.
 const config = site.Config {}
 
 // This takes a screen's place if there's no such address, or if a query that the screen awaits is
