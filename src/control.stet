@@ -118,6 +118,11 @@ export mutation sign_in(
 
   old_drops.spare_newcomer(edit db, id, party.route, tx.now)
   below = Party { ..party, approved: party.approved + own_ropes.value, went_in: tx.now }
+  prove every rope in below.approved {
+    party.approved.has(rope)
+      or (party.plan.to_rig.has(rope) and (old db).places.row(rope)?.unroped_since is not none)
+  }
+
   db.parties.put(id, below)
   for rope in own_ropes.value { log_approval(edit db, edit tx, party, rope) }
   log_departure(edit db, edit tx, below)
@@ -203,6 +208,7 @@ fn record_ropework(edit db: State, drops: [Text], removed: [Text], rigged: [Text
 
     invariant every step: Text {
       db.places.row(step)?.route == (old db).places.row(step)?.route
+        and db.places.row(step)?.details == (old db).places.row(step)?.details
     }
 
     if removed.has(rope) or rigged.has(rope) { ropes.record(edit db, rope, rigged.has(rope), now) }

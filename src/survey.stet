@@ -5,7 +5,6 @@ import ../share/cave { Details, Place }
 import ./access
 import ./logbook
 import ./naming
-import ./roster
 import ./sample_cave
 import ./state { State }
 
@@ -135,7 +134,7 @@ export mutation load_sample(edit db: State, edit tx: Tx) {
 
 // Returns the name of a party on the board whose way goes through that place.
 fn party_using(db: State, id: Str) -> Text? {
-  roster.parties_where(db, party => party.route.has(id)).first()?.name
+  db.parties.all().values().first_where(party => party.route.has(id))?.plan.name
 }
 
 // `name` is the place's or its drop's.
