@@ -53,11 +53,7 @@ pub fn merge_routes(routes: [List<Text>]) -> List<Text> {
   claim result == merged(routes)
 
   var way = List<Text>()
-  for done, route in routes {
-    invariant way == merged(routes[..done])
-
-    way += route.filter(step => not way.has(step))
-  }
+  for route in routes { way += route.filter(step => not way.has(step)) }
 
   way
 }

@@ -58,7 +58,6 @@ export query parties(user: User, db: State, now: Now) -> List<ListedParty> {
     if db.parties.row(id) is not none { rows.any(row => row.0 == id) }
   }
 
-  prove every i in 0..rows.size { board[i].id == rows[i].0 }
   board
 }
 

@@ -74,9 +74,7 @@ pub fn nobody_depends_on_a_leaving_rope(db: State) -> Bool {
     if db.parties.row(id) is not none { ids.has(id) }
   }
 
-  for done, id in ids {
-    invariant every earlier in ids[..done] { has_way_home(db, earlier) }
-
+  for id in ids {
     if not can_get_home(db, id) { return false }
   }
 

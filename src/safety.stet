@@ -111,6 +111,8 @@ pub proof fn routes_have_no_short_cuts(db: State, id: Str) {
   decreases db.places.row(id)?.route.size else 0
 
   place = db.places.row(id) else return
+
+  // This route is its parent's with one more step, so the rest follows from the parent's.
   prove follows_on(db, id)
   if place.route.size > 1 {
     routes_have_no_short_cuts(db, place.route[place.route.size - 2])
